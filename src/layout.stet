@@ -1,0 +1,74 @@
+// The caller's description of a screen, and the flat form that the rest of the package works on.
+
+pub type Wait = Duration where it >= 0s
+
+pub data Timing {
+  // How long a region's work may take before it gets a spinner.
+  delay: Wait = 200ms,
+  // How long a spinner stays, counted from the first frame that has it.
+  min_spinner: Wait = 500ms,
+}
+
+pub data Region {
+  name: Text,
+  // The names of the jobs that have to finish before it has a result. Regions may share a job.
+  needs: List<Text> = [],
+  children: List<Region> = [],
+  // If this is none, the region has its parent's timing.
+  timing: Timing? = none,
+}
+
+pub type LayoutError = duplicate_region(Text)
+
+LayoutError is Shown {
+  fn text(self) -> Text {
+    match self {
+      :duplicate_region(name) => "two regions are named {name}"
+    }
+  }
+}
+
+// A region, with its jobs and its relatives given by their positions in a Layout.
+pub data Node {
+  name: Text,
+  needs: List<Size>,
+  timing: Timing,
+  parent: Size?,
+  // The position just past the last region inside this one.
+  end: Size,
+}
+
+// The nodes are in reading order: each is followed at once by all those inside it.
+pub data Layout {
+  nodes: List<Node> = [],
+  region_positions: Map<Text, Size> = Map(),
+  job_positions: Map<Text, Size> = Map(),
+  // For each job, the regions that need it.
+  needed_by: List<List<Size>> = [],
+}
+
+pub fn Layout.new(root: Region) -> Layout fails LayoutError {
+  var layout = Layout {}
+  layout.add(root, none, Timing {})
+  layout
+}
+
+fn Layout.add(edit self, region: Region, parent: Size?, inherited: Timing) fails LayoutError {
+  if @region_positions.has(region.name) { fail :duplicate_region(region.name) }
+
+  at = @nodes.size
+  timing = region.timing else inherited
+  needs = Set.of(region.needs).map(job => @add_need(job, at))
+  @region_positions[region.name] = at
+  @nodes.push(Node { name: region.name, needs, timing, parent, end: at })
+  for child in region.children { @add(child, at, timing) }
+  @nodes[at].end = @nodes.size
+}
+
+// Records that a region needs a job, and returns the job's position.
+fn Layout.add_need(edit self, name: Str, region: Size) -> Size {
+  job = @job_positions.get_or_insert(name, @needed_by.size)
+  if job == @needed_by.size { @needed_by.push([]) }
+  @needed_by[job].push(region)
+  job
+}
