@@ -7,6 +7,8 @@ pub data Timing {
   delay: Wait = 200ms,
   // How long a spinner stays, counted from the first frame that has it.
   min_spinner: Wait = 500ms,
+  // How long the last result stays once a reload has begun. No spinner comes until it has gone.
+  keep_old: Wait = 300ms,
 }
 
 pub data Region {

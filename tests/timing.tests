@@ -1,0 +1,113 @@
+// One region, with the default timing: a delay of 200ms, spinners of at least 500ms, and old
+// content for 300ms.
+
+import steady { Outcome, Region, Screen, Timing }
+import ./helpers { at, draw }
+
+fn feed(timing: Timing = Timing {}) -> Screen {
+  Screen(Region { name: "feed", needs: ["posts"], timing })
+}
+
+fn loaded_feed(timing: Timing = Timing {}) -> Screen {
+  var screen = feed(timing)
+  screen.finish(screen.start("posts", at(-1s)))
+  _ = screen.frame(at(-1s))
+  screen
+}
+
+test "a region waits as a placeholder until its work starts" {
+  var screen = feed()
+  frame = screen.frame(at(1h))
+  expect frame.get("feed")?.appearance == :placeholder and frame.next_change is none
+  expect frame.get("posts") is none
+}
+
+test "quick work never shows a spinner" {
+  var screen = feed()
+  posts = screen.start("posts", at(0ms))
+  expect screen.frame(at(0ms)).next_change == at(200ms)
+  expect draw(edit screen, 199ms) == [:placeholder]
+  screen.finish(posts)
+  expect draw(edit screen, 200ms) == [:content]
+  expect screen.frame(at(200ms)).next_change is none
+}
+
+test "a spinner stays for its minimum time, however the work ends" {
+  var screen = feed()
+  outcome = each(Outcome.all)
+  posts = screen.start("posts", at(0ms))
+  expect draw(edit screen, 200ms) == [:spinner]
+  screen.finish(posts, outcome)
+  expect screen.frame(at(210ms)).next_change == at(700ms)
+  expect draw(edit screen, 699ms) == [:spinner]
+  expect draw(edit screen, 700ms) == [if outcome is :done { :content } else { :failure }]
+}
+
+test "a late frame doesn't shorten a spinner" {
+  var screen = feed()
+  posts = screen.start("posts", at(0ms))
+  expect draw(edit screen, 650ms) == [:spinner]
+  screen.finish(posts)
+  expect draw(edit screen, 1149ms) == [:spinner]
+  expect draw(edit screen, 1150ms) == [:content]
+}
+
+test "slow work that ends before anyone draws needs no spinner" {
+  var screen = feed()
+  screen.finish(screen.start("posts", at(0ms)))
+  expect draw(edit screen, 5s) == [:content]
+}
+
+test "a reload keeps the old content briefly" {
+  var screen = loaded_feed()
+  _ = screen.start("posts", at(0ms))
+  expect screen.frame(at(0ms)).next_change == at(300ms)
+  expect draw(edit screen, 299ms) == [:old_content]
+  expect draw(edit screen, 300ms) == [:spinner]
+}
+
+test "a placeholder fills the gap if the old content goes before the delay is up" {
+  var screen = loaded_feed(Timing { keep_old: 50ms })
+  _ = screen.start("posts", at(0ms))
+  expect draw(edit screen, 50ms) == [:placeholder]
+  expect draw(edit screen, 200ms) == [:spinner]
+}
+
+test "each load has a delay of its own, even with no frame between them" {
+  var screen = feed()
+  screen.finish(screen.start("posts", at(0ms)))
+  _ = screen.start("posts", at(1s))
+  expect draw(edit screen, 1199ms) == [:placeholder]
+}
+
+test "restarting a job doesn't put off its spinner, and its earlier answer is ignored" {
+  var screen = feed()
+  first = screen.start("posts", at(0ms))
+  second = screen.start("posts", at(150ms))
+  screen.finish(first, each(Outcome.all))
+  expect draw(edit screen, 200ms) == [:spinner]
+  screen.finish(second)
+  expect draw(edit screen, 700ms) == [:content]
+}
+
+test "a first load lasts through the gap between one job and the next" {
+  var screen = Screen(Region { name: "feed", needs: ["user", "posts"] })
+  screen.finish(screen.start("user", at(0ms)))
+  _ = screen.start("posts", at(150ms))
+  expect draw(edit screen, 200ms) == [:spinner]
+}
+
+test "a failure stays until the job that failed is tried again" {
+  var screen = Screen(Region { name: "feed", needs: ["user", "posts"] })
+  screen.finish(screen.start("user", at(0ms)), :failed)
+  expect draw(edit screen, 0ms) == [:failure]
+  _ = screen.start("posts", at(1s))
+  expect draw(edit screen, 2s) == [:failure]
+  _ = screen.start("user", at(2s))
+  expect draw(edit screen, 2199ms) == [:placeholder]
+}
+
+test "a job that no region needs is refused" {
+  var screen = feed()
+  expect screen.start("post", at(0ms)) fails :unknown_job("post")
+}
