@@ -9,6 +9,7 @@ pub module
 import ./src/jobs { Job, outcome_of }
 import ./src/layout { Layout }
 import ./src/pane { Pane, Showing }
+import ./src/reveals
 
 pub type Region = layout.Region
 pub type Timing = layout.Timing
@@ -16,7 +17,15 @@ pub type Wait = layout.Wait
 pub type LayoutError = layout.LayoutError
 pub type Outcome = jobs.Outcome
 
-pub type Appearance = placeholder | old_content | spinner | content | failure
+pub type Appearance =
+  // A region around it shows a placeholder, a spinner or a failure in its place.
+  | hidden
+  | placeholder
+  // What the region last showed as content, which a reload is about to replace.
+  | old_content
+  | spinner
+  | content
+  | failure
 
 // How to draw one region.
 pub data View { name: Text, appearance: Appearance }
@@ -90,10 +99,7 @@ pub fn Screen.finish(edit self, run: Run, outcome: Outcome = :done) {
 // Decides what to draw now. The screen takes it that you do draw it, and counts a new spinner's
 // minimum time from this call.
 pub fn Screen.frame(edit self, now: MonotonicTime) -> Frame {
-  for at, node in @layout.nodes {
-    @panes[at].showing = @panes[at].next(outcome_of(node.needs, @jobs), node.timing, now)
-  }
-
+  reveals.update(edit @panes, @layout.nodes, @jobs, now)
   regions = List.filled_by(@panes.size, at => @view(at))
   Frame { regions, next_change: @next_change(now), positions: @positions }
 }
@@ -103,6 +109,7 @@ fn Screen.view(self, at: Int) -> View {
 }
 
 table appearance_of(showing: Showing) -> Appearance {
+  :hidden         => :hidden
   :placeholder    => :placeholder
   :old_content(_) => :old_content
   :spinner(_)     => :spinner

@@ -5,6 +5,7 @@ import ./layout { Timing }
 
 // What a region shows, with the time that it began where a rule depends on that.
 pub type Showing =
+  | hidden
   | placeholder
   | old_content(MonotonicTime)
   | spinner(MonotonicTime)
@@ -12,12 +13,26 @@ pub type Showing =
   | failure
 
 pub data Pane {
-  showing: Showing = :placeholder,
+  showing: Showing = :hidden,
   // When the region's unfinished work began. It's none until a job starts, and after the work ends.
   busy_since: MonotonicTime? = none,
 }
 
-pub fn Pane.has_result(self) -> Bool { @showing is :content | :failure }
+// What a region's own jobs and the regions inside it mean for it, in one frame.
+pub data Situation {
+  timing: Timing,
+  outcome: Outcome?,
+  // Whether a spinner somewhere inside it hasn't had its minimum time, and so mustn't be covered.
+  shelters_spinner: Bool,
+}
+
+// What the regions around one allow it, in one frame.
+pub type Access =
+  // It's out of sight.
+  | covered
+  // It can't show a new result. It gets no new spinner either, which could hold up those around it.
+  | queued
+  | free
 
 // Whether it shows a spinner that hasn't had its minimum time.
 pub fn Pane.has_young_spinner(self, timing: Timing, now: MonotonicTime) -> Bool {
@@ -30,24 +45,32 @@ pub fn Pane.begin_work(edit self, now: MonotonicTime) {
   match @showing {
     :content => @showing = :old_content(now)
     :failure => @showing = :placeholder
-    :placeholder | :old_content(_) | :spinner(_) => {}
+    :hidden | :placeholder | :old_content(_) | :spinner(_) => {}
   }
 }
 
 pub fn Pane.end_work(edit self) { @busy_since = none }
 
+// Whether its result could appear now, without cutting any spinner short.
+pub fn Pane.is_ready(self, own: Situation, now: MonotonicTime) -> Bool {
+  own.outcome is some(outcome)
+    and not @has_young_spinner(own.timing, now)
+    and not (outcome is :failed and own.shelters_spinner)
+}
+
 // Returns what the region shows in a frame that's drawn now.
-pub fn Pane.next(self, outcome: Outcome?, timing: Timing, now: MonotonicTime) -> Showing {
-  if outcome is some(ended) and not @has_young_spinner(timing, now) {
-    return if ended is :done { :content } else { :failure }
+pub fn Pane.next(self, own: Situation, access: Access, now: MonotonicTime) -> Showing {
+  if access is :covered { return :hidden }
+  if access is :free and @is_ready(own, now) {
+    return if own.outcome == :done { :content } else { :failure }
   }
 
   match @showing {
     :spinner(_) | :content | :failure => @showing
-    :old_content(since) if now - since < timing.keep_old => @showing
-    :old_content(_) | :placeholder => {
-      is_slow = @busy_since is some(since) and now - since >= timing.delay
-      if is_slow { :spinner(now) } else { :placeholder }
+    :old_content(since) if now - since < own.timing.keep_old or own.shelters_spinner => @showing
+    :old_content(_) | :placeholder | :hidden => {
+      is_slow = @busy_since is some(since) and now - since >= own.timing.delay
+      if is_slow and access is not :queued { :spinner(now) } else { :placeholder }
     }
   }
 }
@@ -58,6 +81,6 @@ pub fn Pane.deadline(self, timing: Timing) -> MonotonicTime? {
     :placeholder => (try @busy_since) + timing.delay
     :old_content(since) => since + timing.keep_old
     :spinner(since) => since + timing.min_spinner
-    :content | :failure => none
+    :hidden | :content | :failure => none
   }
 }
