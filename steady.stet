@@ -12,6 +12,7 @@ import ./src/pane { Pane, Showing }
 import ./src/reveals
 
 pub type Region = layout.Region
+pub type Order = layout.Order
 pub type Timing = layout.Timing
 pub type Wait = layout.Wait
 pub type LayoutError = layout.LayoutError

@@ -11,11 +11,21 @@ pub data Timing {
   keep_old: Wait = 300ms,
 }
 
+// How a region's children appear.
+pub type Order =
+  // Each appears as soon as it can.
+  | any_order
+  // None appears until they all can.
+  | together
+  // Each waits for those before it, and for all that's inside them.
+  | in_order
+
 pub data Region {
   name: Text,
   // The names of the jobs that have to finish before it has a result. Regions may share a job.
   needs: List<Text> = [],
   children: List<Region> = [],
+  order: Order = :any_order,
   // If this is none, the region has its parent's timing.
   timing: Timing? = none,
 }
@@ -34,6 +44,7 @@ LayoutError is Shown {
 pub data Node {
   name: Text,
   needs: List<Size>,
+  order: Order,
   timing: Timing,
   parent: Size?,
   // The position just past the last region inside this one.
@@ -62,7 +73,7 @@ fn Layout.add(edit self, region: Region, parent: Size?, inherited: Timing) fails
   timing = region.timing else inherited
   needs = Set.of(region.needs).map(job => @add_need(job, at))
   @region_positions[region.name] = at
-  @nodes.push(Node { name: region.name, needs, timing, parent, end: at })
+  @nodes.push(Node { name: region.name, needs, order: region.order, timing, parent, end: at })
   for child in region.children { @add(child, at, timing) }
   @nodes[at].end = @nodes.size
 }

@@ -32,7 +32,12 @@ pub type Access =
   | covered
   // It can't show a new result. It gets no new spinner either, which could hold up those around it.
   | queued
+  // Its result has to wait for a sibling's.
+  | held
   | free
+
+// Whether it's on screen without a current result.
+pub fn Pane.is_waiting(self) -> Bool { @showing is :placeholder | :old_content(_) | :spinner(_) }
 
 // Whether it shows a spinner that hasn't had its minimum time.
 pub fn Pane.has_young_spinner(self, timing: Timing, now: MonotonicTime) -> Bool {
