@@ -1,20 +1,24 @@
 // Loading indicators without flicker. Decides when the nested parts of a screen show old content,
 // placeholders, spinners or results.
 //
-// Describe the screen as a tree of regions, and tell it as jobs start and finish. Call `frame`
-// after each batch of reports, and again at the frame's `next_change`, and draw what it returns.
+// Describe the screen as a tree of regions, and tell it as jobs start, advance and finish. Call
+// `frame` after each batch of reports, and again at the frame's `next_change`, and draw what it
+// returns.
 
 pub module
 
-import ./src/jobs { Job, outcome_of }
+import ./src/jobs { Job, outcome_of, share_of }
 import ./src/layout { Layout }
 import ./src/pane { Pane, Showing }
+import ./src/progress { Meter, stage_of }
 import ./src/reveals
 
 pub type Region = layout.Region
 pub type Order = layout.Order
 pub type Timing = layout.Timing
 pub type Wait = layout.Wait
+pub type Weight = layout.Weight
+pub type Percent = progress.Percent
 pub type LayoutError = layout.LayoutError
 pub type Outcome = jobs.Outcome
 
@@ -29,7 +33,15 @@ pub type Appearance =
   | failure
 
 // How to draw one region.
-pub data View { name: Text, appearance: Appearance }
+pub data View {
+  name: Text,
+  appearance: Appearance,
+  // A load begins when a job starts in the region or inside it, and ends when they all show their
+  // results. The first begins with the screen.
+  is_loading: Bool,
+  // The progress of that load. It's 100 only once the load has ended, with no failure.
+  percent: Percent,
+}
 
 pub type Frame {
   // Each region is followed by those inside it.
@@ -46,12 +58,13 @@ pub fn Frame.get(self, name: Str) -> read View? { @regions[try @positions.get(na
 // One attempt at a job. Use it only with the screen that it came from.
 pub type Run { job: Size, number: Int }
 
-pub type ReportError = unknown_job(Text)
+pub type ReportError = unknown_job(Text) | bad_progress(Int, Int)
 
 ReportError is Shown {
   fn text(self) -> Text {
     match self {
       :unknown_job(name) => "no region needs a job named {name}"
+      :bad_progress(done, total) => "a job can't have done {done} of {total}"
     }
   }
 }
@@ -62,14 +75,21 @@ pub type Screen {
   positions: Frozen<Map<Text, Size>>,
   jobs: List<Job>,
   panes: List<Pane>,
+  meters: List<Meter>,
   run_count: Int,
 }
 
-pub fn Screen.new(root: Region) -> Screen fails LayoutError {
-  flat = Layout(root)
+// A job that isn't in `weights` has a weight of 1.
+pub fn Screen.new(root: Region, weights: Map<Text, Weight> = Map()) -> Screen fails LayoutError {
+  flat = Layout(root, weights)
+  unstarted = List.filled(flat.needed_by.size, Job.unstarted)
   Screen {
     positions: Frozen.of(flat.region_positions),
-    jobs: List.filled(flat.needed_by.size, Job.unstarted),
+    meters: List.filled_by(
+      flat.nodes.size,
+      at => Meter(flat.nodes[at..flat.nodes[at].end], unstarted),
+    ),
+    jobs: unstarted,
     panes: List.filled(flat.nodes.size, Pane {}),
     run_count: 0,
     layout: flat,
@@ -81,12 +101,32 @@ pub fn Screen.new(root: Region) -> Screen fails LayoutError {
 pub fn Screen.start(edit self, name: Str, now: MonotonicTime) -> Run fails ReportError {
   job = @layout.job_positions.get(name) else fail :unknown_job(name)
   @run_count += 1
-  @jobs[job] = :running(@run_count)
+  @jobs[job] = :running(@run_count, 0)
   for at in @layout.needed_by[job] {
     if outcome_of(@layout.nodes[at].needs, @jobs) is none { @panes[at].begin_work(now) }
   }
 
+  @join_loads(job)
+
   Run { job, number: @run_count }
+}
+
+// Makes a job part of the load of each region that needs it, and of each region around those.
+fn Screen.join_loads(edit self, job: Size) {
+  for region in @layout.needed_by[job] {
+    var next: Size? = region
+    while next is some(at) {
+      @meters[at].join(job, @layout.nodes[at..@layout.nodes[at].end], @jobs)
+      next = @layout.nodes[at].parent
+    }
+  }
+}
+
+// Reports that a run has done `done` of `total`, in any unit. The total may change between reports.
+// Only `finish` ends the run. It does nothing if the run has ended, or has been replaced.
+pub fn Screen.advance(edit self, run: Run, done: Int, total: Int) fails ReportError {
+  share = share_of(done, total) else fail :bad_progress(done, total)
+  @jobs[run.job].advance(run.number, share)
 }
 
 // Ends a run. It does nothing if the run has already ended, or has been replaced.
@@ -101,12 +141,21 @@ pub fn Screen.finish(edit self, run: Run, outcome: Outcome = :done) {
 // minimum time from this call.
 pub fn Screen.frame(edit self, now: MonotonicTime) -> Frame {
   reveals.update(edit @panes, @layout.nodes, @jobs, now)
+  for at, node in @layout.nodes {
+    @meters[at].update(stage_of(@panes[at..node.end]), @jobs, @layout.weights)
+  }
+
   regions = List.filled_by(@panes.size, at => @view(at))
   Frame { regions, next_change: @next_change(now), positions: @positions }
 }
 
 fn Screen.view(self, at: Int) -> View {
-  View { name: @layout.nodes[at].name, appearance: appearance_of(@panes[at].showing) }
+  View {
+    name: @layout.nodes[at].name,
+    appearance: appearance_of(@panes[at].showing),
+    is_loading: @meters[at].is_loading,
+    percent: @meters[at].percent,
+  }
 }
 
 table appearance_of(showing: Showing) -> Appearance {

@@ -30,12 +30,16 @@ pub data Region {
   timing: Timing? = none,
 }
 
-pub type LayoutError = duplicate_region(Text)
+// How much a job counts toward progress, next to the others.
+pub type Weight = Int where it >= 0
+
+pub type LayoutError = duplicate_region(Text) | unused_weight(Text)
 
 LayoutError is Shown {
   fn text(self) -> Text {
     match self {
       :duplicate_region(name) => "two regions are named {name}"
+      :unused_weight(name) => "the job {name} has a weight, but no region needs it"
     }
   }
 }
@@ -58,11 +62,18 @@ pub data Layout {
   job_positions: Map<Text, Size> = Map(),
   // For each job, the regions that need it.
   needed_by: List<List<Size>> = [],
+  weights: List<Weight> = [],
 }
 
-pub fn Layout.new(root: Region) -> Layout fails LayoutError {
+pub fn Layout.new(root: Region, weights: Map<Text, Weight> = Map()) -> Layout fails LayoutError {
   var layout = Layout {}
   layout.add(root, none, Timing {})
+  layout.weights = List.filled(layout.needed_by.size, Weight(1))
+  for name, weight in weights {
+    job = layout.job_positions.get(name) else fail :unused_weight(name)
+    layout.weights[job] = weight
+  }
+
   layout
 }
 

@@ -1,0 +1,64 @@
+// Combines the progress of jobs into a percentage that doesn't run backward.
+
+import ./jobs { Job, Share, whole }
+import ./layout { Node, Weight }
+import ./pane { Pane }
+
+pub type Percent = Int where 0 <= it <= 100
+
+// Where a region's load stands, going by what it and the regions inside it show.
+pub type Stage = loading | failed | complete
+
+// The progress of one region's latest load.
+pub type Meter {
+  pub readonly is_loading: Bool,
+  pub readonly percent: Percent,
+  // The jobs that count. Those that were done before the load began are left out, so that a reload
+  // of one small job doesn't begin at 90%.
+  members: Set<Size>,
+}
+
+// Begins a load, given the region and all those inside it.
+pub fn Meter.new(regions: [Node], jobs: [Job]) -> Meter {
+  var members = Set<Size>()
+  for region in regions {
+    for job in region.needs {
+      if jobs[job] is not :done { members.add(job) }
+    }
+  }
+
+  Meter { is_loading: true, percent: 0, members }
+}
+
+// Notes that a job has started in the region, or inside it.
+pub fn Meter.join(edit self, job: Size, regions: [Node], jobs: [Job]) {
+  if @is_loading { @members.add(job) } else { self = Meter(regions, jobs) }
+}
+
+pub fn Meter.update(edit self, stage: Stage, jobs: [Job], weights: [Weight]) {
+  if not @is_loading { return }
+  @is_loading = stage is :loading
+  @percent = if stage is :complete { 100 } else { max(@percent, min(@estimate(jobs, weights), 99)) }
+}
+
+// The weighted mean of the members' progress, rounded down. It falls if a job joins or starts
+// again.
+fn Meter.estimate(self, jobs: [Job], weights: [Weight]) -> Int {
+  var done: i128 = 0, total: i128 = 0
+  for job in @members {
+    done += i128(weights[job]) * jobs[job].share()
+    total += i128(weights[job]) * whole
+  }
+
+  if total == 0 { 0 } else { Int(done * 100 / total) }
+}
+
+// Takes the panes of a region and of all those inside it.
+pub fn stage_of(panes: [Pane]) -> Stage {
+  if panes.all(pane => pane.showing is :content) { return :complete }
+  if panes[0].showing is :hidden or panes.any(pane => pane.is_waiting()) {
+    :loading
+  } else {
+    :failed
+  }
+}

@@ -1,0 +1,101 @@
+import steady { Region, Screen, Weight }
+import ./helpers { at }
+
+// The regions are a page, and an article and a gallery in it. Both need the text.
+fn page(text: Weight = 1, photos: Weight = 3) -> Screen {
+  children: List<Region> = [
+    Region { name: "article", needs: ["text"] },
+    Region { name: "gallery", needs: ["text", "photos"] },
+  ]
+
+  Screen(Region { name: "page", children }, Map.of_pairs([("text", text), ("photos", photos)]))
+}
+
+fn loaded_page() -> Screen {
+  var screen = page()
+  for job in ["text", "photos"] { screen.finish(screen.start(job, at(-1s))) }
+  _ = screen.frame(at(-1s))
+  screen
+}
+
+fn percents(edit screen: Screen, time: Duration) -> List<Int> {
+  screen.frame(at(time)).regions.map(view => Int(view.percent))
+}
+
+test "progress is weighted, and a job that regions share counts once" {
+  var screen = page()
+  screen.advance(screen.start("text", at(0ms)), 4, 5)
+  expect percents(edit screen, 0ms) == [20, 80, 20]
+  screen.advance(screen.start("photos", at(0ms)), 500, 1000)
+  expect percents(edit screen, 10ms) == [57, 80, 57]
+}
+
+test "progress waits for a job that has slipped back or started again" {
+  var screen = page()
+  var text = screen.start("text", at(0ms))
+  screen.advance(text, 4, 5)
+  expect percents(edit screen, 0ms) == [20, 80, 20]
+  if each(false, true) { screen.advance(text, 4, 50) } else { text = screen.start("text", at(5ms)) }
+  expect percents(edit screen, 10ms) == [20, 80, 20]
+  screen.advance(text, 48, 50)
+  expect percents(edit screen, 20ms) == [24, 96, 24]
+}
+
+test "progress is 100 only once the results are on screen" {
+  var screen = page()
+  runs = ["text", "photos"].map(job => screen.start(job, at(0ms)))
+  for run in runs { screen.advance(run, 1, 1) }
+  expect percents(edit screen, 200ms) == [99, 99, 99]
+  for run in runs { screen.finish(run) }
+  expect percents(edit screen, 699ms) == [99, 99, 99]
+  expect screen.frame(at(700ms)).regions.all(view => view.percent == 100 and not view.is_loading)
+}
+
+test "a reload counts only its own jobs, from 0" {
+  var screen = loaded_page()
+  photos = screen.start("photos", at(0ms))
+  expect percents(edit screen, 0ms) == [0, 100, 0]
+  screen.advance(photos, 1, 2)
+  expect percents(edit screen, 10ms) == [50, 100, 50]
+  _ = screen.start("text", at(20ms))
+  expect percents(edit screen, 20ms) == [50, 0, 50]
+  screen.finish(photos)
+  expect percents(edit screen, 30ms) == [75, 0, 75]
+}
+
+test "a failure ends the load short of 100, and a retry is a new load" {
+  var screen = page()
+  screen.finish(screen.start("text", at(0ms)))
+  photos = screen.start("photos", at(0ms))
+  screen.advance(photos, 1, 2)
+  screen.finish(photos, :failed)
+  expect percents(edit screen, 10ms) == [62, 100, 62]
+  expect screen.frame(at(10ms)).regions.all(view => not view.is_loading)
+  _ = screen.start("photos", at(1s))
+  expect percents(edit screen, 1s) == [0, 100, 0]
+}
+
+test "a replaced run's progress is ignored" {
+  var screen = page()
+  first = screen.start("text", at(0ms))
+  _ = screen.start("text", at(0ms))
+  screen.advance(first, 9, 10)
+  expect percents(edit screen, 0ms) == [0, 0, 0]
+}
+
+test "weights can be 0, or as large as an Int" {
+  var screen = page(text: 0, photos: Int.max_value())
+  for job in ["text", "photos"] { screen.advance(screen.start(job, at(0ms)), 1, 2) }
+  expect percents(edit screen, 0ms) == [50, 0, 50]
+}
+
+test "impossible progress is refused" {
+  var screen = page()
+  text = screen.start("text", at(0ms))
+  expect screen.advance(text, 6, 5) fails :bad_progress(6, 5)
+}
+
+test "a weight for a job that no region needs is refused" {
+  weights: Map<Text, Weight> = Map.of_pairs([("phtoos", 3)])
+  expect Screen(Region { name: "page", needs: ["photos"] }, weights) fails :unused_weight("phtoos")
+}
