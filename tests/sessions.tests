@@ -1,0 +1,102 @@
+// Random trees go through long random sessions, and a Watcher checks every frame.
+
+import random { Rng }
+import steady { Frame, Order, Region, Run, Screen, Timing }
+import ./helpers { at }
+import ./watcher { Watched, Watcher }
+
+const job_count = 5
+
+// These are few and round, so that deadlines often tie with each other and with reports.
+const waits: List<Duration> = [0ms, 100ms, 200ms, 500ms]
+const pauses: List<Duration> = [0ms, 1us, 100ms, 100ms, 200ms, 1s]
+
+data Issued { job: Int, run: Run }
+
+type Session {
+  screen: Screen,
+  watcher: Watcher,
+  jobs: List<Int>,
+  issued: List<Issued> = [],
+  now: Duration = 0s,
+}
+
+fn random_region(edit rng: Rng, edit seen: List<Watched>, parent: Int?, depth: Int) -> Region {
+  position = seen.size
+  needs = List.filled_by(rng.below(3), _ => Int(rng.below(job_count)))
+  order = Order.all[rng.below(3)]
+  timing = Timing {
+    delay: waits[rng.below(waits.size)],
+    min_spinner: waits[rng.below(waits.size)],
+    keep_old: waits[rng.below(waits.size)],
+  }
+
+  seen.push(Watched { parent, needs, order, timing })
+  var children = List<Region>()
+  for _ in 0..rng.below(5 - depth) {
+    children.push(random_region(edit rng, edit seen, position, depth + 1))
+  }
+
+  Region { name: "region {position}", needs: needs.map(job => "{job}"), children, order, timing }
+}
+
+fn Session.new(edit rng: Rng) -> Session {
+  var regions = List<Watched>()
+  root = random_region(edit rng, edit regions, none, 0)
+  Session {
+    screen: Screen(root),
+    jobs: regions.flat_map(region => region.needs),
+    watcher: Watcher { regions, jobs: List.filled(job_count, :unstarted) },
+  }
+}
+
+fn Session.start(edit self, job: Int) -> Issued {
+  issued = Issued { job, run: @screen.start("{job}", at(@now)) }
+  @issued.push(issued)
+  @watcher.report(job, :running, @now)
+  issued
+}
+
+fn Session.finish(edit self, issued: Issued, is_done: Bool) {
+  @screen.finish(issued.run, if is_done { :done } else { :failed })
+  is_latest = @issued.last_where(other => other.job == issued.job)?.run == issued.run
+  if is_latest and @watcher.jobs[issued.job] is :running {
+    @watcher.report(issued.job, if is_done { :done } else { :failed }, @now)
+  }
+}
+
+fn Session.draw(edit self) -> Frame {
+  frame = @screen.frame(at(@now))
+  @watcher.see(frame.regions, @now)
+
+  // A caller who sleeps until the next change misses nothing.
+  wake = frame.next_change else at(@now + 1000h)
+  expect wake > at(@now)
+  for time in [at(@now), wake - 1us] {
+    var spare = copy @screen
+    expect spare.frame(time).regions == frame.regions
+  }
+
+  frame
+}
+
+fn Session.act(edit self, edit rng: Rng) {
+  recent = rng.choice(@issued.last_items(4))
+  match rng.below(10) {
+    0 => if rng.choice(@jobs) is some(job) { _ = @start(job) }
+    1 => if recent is some(issued) { @screen.advance(issued.run, rng.below(11), 10) }
+    2..=4 => if recent is some(issued) { @finish(issued, rng.below(6) > 0) }
+    5 | 6 => @now += pauses[rng.below(pauses.size)]
+    else => _ = @draw()
+  }
+}
+
+test "every frame keeps the rules, and everything appears in the end" (seed: u32) {
+  var rng = random.new(seed)
+  var session = Session(edit rng)
+  for _ in 0..300 { session.act(edit rng) }
+
+  for job in copy session.jobs { session.finish(session.start(job), true) }
+  while session.draw().next_change is some(next) { session.now = next - at(0s) }
+  expect session.draw().regions.all(view => view.appearance is :content and view.percent == 100)
+}

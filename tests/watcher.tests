@@ -1,0 +1,164 @@
+// Watches a screen from outside, and checks each frame against the rules in NOTES.md. It keeps its
+// own record of the jobs, and shares no logic with the package.
+
+import steady { Appearance, Order, Timing, View }
+
+pub type Status = unstarted | running | done | failed
+
+// A region, and what has been seen of it.
+pub data Watched {
+  parent: Int?,
+  needs: List<Int>,
+  order: Order,
+  timing: Timing,
+  last: View? = none,
+  work_began: Duration? = none,
+  spinner_began: Duration = 0s,
+  // When the result that it last showed became outdated.
+  outdated_at: Duration? = none,
+}
+
+pub data Watcher { regions: List<Watched>, jobs: List<Status> }
+
+pub fn Watcher.report(edit self, job: Int, status: Status, now: Duration) {
+  @jobs[job] = status
+  for at in 0..@regions.size {
+    if not @regions[at].needs.has(job) { continue }
+    has_ended = @has_ended(at)
+    edit region = @regions[at]
+    region.work_began = if has_ended { none } else { region.work_began else now }
+    if not has_ended { region.outdated_at = region.outdated_at else now }
+  }
+}
+
+pub fn Watcher.see(edit self, views: [View], now: Duration) {
+  for at, view in views {
+    @check_spinner(at, view.appearance, now)
+    @check_result(at, views)
+    @check_progress(at, views)
+    @check_promptness(at, views, now)
+  }
+
+  for at, view in views {
+    edit region = @regions[at]
+    if region.last?.appearance != :spinner { region.spinner_began = now }
+    if is_result(view.appearance) { region.outdated_at = none }
+    region.last = view
+  }
+}
+
+fn Watcher.check_spinner(self, at: Int, appearance: Appearance, now: Duration) {
+  region = @regions[at]
+  if appearance is :spinner and region.last?.appearance != :spinner {
+    expect region.work_began is some(began) and now - began >= region.timing.delay
+  }
+
+  if @has_young_spinner(at, now) { expect appearance == :spinner }
+}
+
+fn Watcher.check_result(self, at: Int, views: [View]) {
+  region = @regions[at]
+  appearance = views[at].appearance
+  is_in_sight = region.parent is not some(_)
+    or (region.parent is some(parent) and views[parent].appearance is :content | :old_content)
+  expect (appearance is not :hidden) == is_in_sight
+  if appearance is :content { expect region.needs.all(job => @jobs[job] is :done) }
+  if appearance is :failure { expect region.needs.any(job => @jobs[job] is :failed) }
+  if appearance is :old_content {
+    expect region.last?.appearance is some(:content | :old_content)
+  }
+
+  is_new = region.last?.appearance != appearance or region.outdated_at is not none
+  if is_result(appearance) and is_new {
+    expect @has_turn(at, views)
+    expect @companions(at).all(other => is_result(views[other].appearance))
+  }
+}
+
+fn Watcher.check_progress(self, at: Int, views: [View]) {
+  view = views[at]
+  if @regions[at].last is some(last) and last.is_loading { expect view.percent >= last.percent }
+  needs = @within(at).flat_map(inner => @regions[inner].needs)
+  if view.percent == 100 {
+    expect not view.is_loading and needs.all(job => @jobs[job] is :done)
+  }
+
+  if view.appearance is :spinner | :old_content { expect view.is_loading }
+  if @within(at).all(inner => views[inner].appearance is :content) { expect view.percent == 100 }
+  if @is_settled(at, views) { expect not view.is_loading }
+}
+
+// Nothing is held back without a reason.
+fn Watcher.check_promptness(self, at: Int, views: [View], now: Duration) {
+  region = @regions[at]
+  appearance = views[at].appearance
+  if appearance is :old_content and not @shelters_spinner(at, now) {
+    expect region.outdated_at is some(since) and now - since < region.timing.keep_old
+  }
+
+  if region.last?.appearance is some(:content | :old_content)
+      and region.outdated_at is some(since) {
+    if now - since < region.timing.keep_old { expect appearance is not (:placeholder | :spinner) }
+  }
+
+  if not @has_turn(at, views) { return }
+  if region.work_began is some(began) and now - began >= region.timing.delay {
+    expect appearance != :placeholder
+  }
+
+  if @companions(at).all(other => @could_appear(other, now)) { expect is_result(appearance) }
+}
+
+fn is_result(appearance: Appearance) -> Bool { appearance is :content | :failure }
+
+fn Watcher.has_failed(self, at: Int) -> Bool {
+  @regions[at].needs.any(job => @jobs[job] is :failed)
+}
+
+fn Watcher.has_ended(self, at: Int) -> Bool {
+  @has_failed(at) or @regions[at].needs.all(job => @jobs[job] is :done)
+}
+
+fn Watcher.has_young_spinner(self, at: Int, now: Duration) -> Bool {
+  region = @regions[at]
+  region.last?.appearance == :spinner and now - region.spinner_began < region.timing.min_spinner
+}
+
+fn Watcher.shelters_spinner(self, at: Int, now: Duration) -> Bool {
+  @within(at).any(inner => inner != at and @has_young_spinner(inner, now))
+}
+
+fn Watcher.could_appear(self, at: Int, now: Duration) -> Bool {
+  @has_ended(at)
+    and not @has_young_spinner(at, now)
+    and not (@has_failed(at) and @shelters_spinner(at, now))
+}
+
+fn Watcher.is_settled(self, at: Int, views: [View]) -> Bool {
+  views[at].appearance is :failure
+    or (views[at].appearance is :content and @children(at).all(child => @is_settled(child, views)))
+}
+
+// Whether all the regions around it show content, and neither it nor they have to wait their turn.
+fn Watcher.has_turn(self, at: Int, views: [View]) -> Bool {
+  parent = @regions[at].parent else return true
+  is_behind = @regions[parent].order is :in_order
+    and @children(parent).any(other => other < at and not @is_settled(other, views))
+
+  views[parent].appearance is :content and not is_behind and @has_turn(parent, views)
+}
+
+// A region, and those that have to appear with it.
+fn Watcher.companions(self, at: Int) -> List<Int> {
+  parent = @regions[at].parent else return [at]
+  if @regions[parent].order is :together { @children(parent) } else { [at] }
+}
+
+fn Watcher.children(self, at: Int) -> List<Int> {
+  List.filled_by(@regions.size, other => Int(other)).filter(other => @regions[other].parent == at)
+}
+
+// A region, and all those inside it.
+fn Watcher.within(self, at: Int) -> List<Int> {
+  [at] + @children(at).flat_map(child => @within(child))
+}
