@@ -32,8 +32,8 @@ pub fn Watcher.report(edit self, job: Int, status: Status, now: Duration) {
 }
 
 pub fn Watcher.see(edit self, views: [View], now: Duration) {
-  for at, view in views {
-    @check_spinner(at, view.appearance, now)
+  for at in 0..views.size {
+    @check_spinner(at, views, now)
     @check_result(at, views)
     @check_progress(at, views)
     @check_promptness(at, views, now)
@@ -47,10 +47,12 @@ pub fn Watcher.see(edit self, views: [View], now: Duration) {
   }
 }
 
-fn Watcher.check_spinner(self, at: Int, appearance: Appearance, now: Duration) {
+fn Watcher.check_spinner(self, at: Int, views: [View], now: Duration) {
   region = @regions[at]
+  appearance = views[at].appearance
   if appearance is :spinner and region.last?.appearance != :spinner {
     expect region.work_began is some(began) and now - began >= region.timing.delay
+    expect @has_turn(at, views)
   }
 
   if @has_young_spinner(at, now) { expect appearance == :spinner }
