@@ -8,10 +8,11 @@
 pub module
 
 import ./src/jobs { Job, outcome_of, share_of }
-import ./src/layout { Layout }
+import ./src/layout { Layout, is_tree }
 import ./src/pane { Pane, Showing }
 import ./src/progress { Meter, stage_of }
 import ./src/reveals
+import ./src/rules
 
 pub type Region = layout.Region
 pub type Order = layout.Order
@@ -78,6 +79,12 @@ pub type Screen {
   meters: List<Meter>,
   run_count: Int,
 }
+  claim is_tree(@layout.nodes) and @panes.size == @meters.size == @layout.nodes.size
+  claim every at in 0..@panes.size { rules.is_nested(@panes, @layout.nodes, at) }
+  claim every pub method { identical(@layout, old @layout) }
+  claim every pub method except [frame] {
+    every at, pane in @panes { rules.only_expires((old @panes)[at], pane) }
+  }
 
 // A job that isn't in `weights` has a weight of 1.
 pub fn Screen.new(root: Region, weights: Map<Text, Weight> = Map()) -> Screen fails LayoutError {
@@ -140,6 +147,13 @@ pub fn Screen.finish(edit self, run: Run, outcome: Outcome = :done) {
 // Decides what to draw now. The screen takes it that you do draw it, and counts a new spinner's
 // minimum time from this call.
 pub fn Screen.frame(edit self, now: MonotonicTime) -> Frame {
+  claim result.regions.size == @panes.size
+  claim every at, view in result.regions { @is_shown_by(view, at) }
+  claim every at, node in @layout.nodes {
+    rules.spinner_stays((old @panes)[at], @panes[at], node.timing, now)
+      and rules.spinner_waits((old @panes)[at], @panes[at], node.timing, now)
+  }
+
   reveals.update(edit @panes, @layout.nodes, @jobs, now)
   for at, node in @layout.nodes {
     @meters[at].update(stage_of(@panes[at..node.end]), @jobs, @layout.weights)
@@ -175,4 +189,17 @@ fn Screen.next_change(self, now: MonotonicTime) -> MonotonicTime? {
   }
 
   earliest
+}
+
+// A frame says what the screen decided, so the claims about panes hold of what the caller draws.
+spec fn Screen.is_shown_by(self, view: View, at: Int) -> Bool {
+  showing = @panes[at].showing
+  view.name == @layout.nodes[at].name and match view.appearance {
+    :hidden => showing is :hidden
+    :placeholder => showing is :placeholder
+    :old_content => showing is :old_content(_)
+    :spinner => showing is :spinner(_)
+    :content => showing is :content
+    :failure => showing is :failure
+  }
 }

@@ -66,6 +66,8 @@ pub data Layout {
 }
 
 pub fn Layout.new(root: Region, weights: Map<Text, Weight> = Map()) -> Layout fails LayoutError {
+  claim if succeeds { is_tree(result.nodes) }
+
   var layout = Layout {}
   layout.add(root, none, Timing {})
   layout.weights = List.filled(layout.needed_by.size, Weight(1))
@@ -78,6 +80,11 @@ pub fn Layout.new(root: Region, weights: Map<Text, Weight> = Map()) -> Layout fa
 }
 
 fn Layout.add(edit self, region: Region, parent: Size?, inherited: Timing) fails LayoutError {
+  claim if succeeds { has_subtree(@nodes, old @nodes.size, parent) }
+  claim if succeeds {
+    every at in 0..old @nodes.size { @nodes[at] == (old @nodes)[at] }
+  }
+
   if @region_positions.has(region.name) { fail :duplicate_region(region.name) }
 
   at = @nodes.size
@@ -85,7 +92,14 @@ fn Layout.add(edit self, region: Region, parent: Size?, inherited: Timing) fails
   needs = Set.of(region.needs).map(job => @add_need(job, at))
   @region_positions[region.name] = at
   @nodes.push(Node { name: region.name, needs, order: region.order, timing, parent, end: at })
-  for child in region.children { @add(child, at, timing) }
+  for child in region.children {
+    invariant at < @nodes.size and @nodes[at].parent == parent
+    invariant every earlier in 0..at { @nodes[earlier] == (old @nodes)[earlier] }
+    invariant every inner in at + 1..@nodes.size { is_below(@nodes, inner, at) }
+
+    @add(child, at, timing)
+  }
+
   @nodes[at].end = @nodes.size
 }
 
@@ -95,4 +109,29 @@ fn Layout.add_need(edit self, name: Str, region: Size) -> Size {
   if job == @needed_by.size { @needed_by.push([]) }
   @needed_by[job].push(region)
   job
+}
+
+// Each node lies within its parent's range.
+pub spec fn is_tree(nodes: [Node]) -> Bool {
+  every at, node in nodes {
+    at < node.end <= nodes.size
+      and if node.parent is some(parent) { parent < at and node.end <= nodes[parent].end }
+  }
+}
+
+// The nodes from `top` on are a finished subtree.
+spec fn has_subtree(nodes: [Node], top: Int, parent: Size?) -> Bool {
+  0 <= top < nodes.size
+    and nodes[top].parent == parent
+    and nodes[top].end == nodes.size
+    and every inner in top + 1..nodes.size { is_below(nodes, inner, top) }
+}
+
+// A node is inside `top`, whose own end may not be known yet.
+spec fn is_below(nodes: [Node], at: Int, top: Int) -> Bool {
+  0 <= top < at < nodes.size
+    and at < nodes[at].end <= nodes.size
+    and nodes[at].parent is some(parent)
+    and top <= parent < at
+    and (parent == top or nodes[at].end <= nodes[parent].end)
 }

@@ -1,18 +1,63 @@
 // Coordinates the regions of a tree, so that each appears in its turn.
 
 import ./jobs { Job, outcome_of }
-import ./layout { Node, Order }
+import ./layout { Node, Order, is_tree }
 import ./pane { Access, Pane, Showing, Situation }
+import ./rules
 
 // Brings every pane up to date for a frame that's drawn now.
 pub fn update(edit panes: List<Pane>, nodes: [Node], jobs: [Job], now: MonotonicTime) {
-  situations = List.filled_by(nodes.size, at => situation_of(at, panes, nodes, jobs, now))
+  proved require is_tree(nodes) and panes.size == nodes.size
+  proved require every at in 0..nodes.size { rules.is_nested(panes, nodes, at) }
+
+  claim panes.size == nodes.size
+  claim every at in 0..nodes.size { rules.is_nested(panes, nodes, at) }
+  claim every at, node in nodes {
+    rules.spinner_stays((old panes)[at], panes[at], node.timing, now)
+  }
+
+  claim every at, node in nodes {
+    rules.spinner_waits((old panes)[at], panes[at], node.timing, now)
+  }
+
+  spec before = panes
+  situations = situations_of(panes, nodes, jobs, now)
+  prove every at, node in nodes {
+    if node.parent is some(parent) {
+      if situations[at].shelters_spinner or rules.must_keep_spinning(panes[at], node.timing, now) {
+        situations[parent].shelters_spinner
+      }
+    }
+  }
+
   has_unready_child = parents_of_unready(panes, nodes, situations, now)
 
   // What each region that has been updated allows its children.
   var inside = List<Access>()
   var last_waiting = -1
   for at, node in nodes {
+    invariant panes.size == nodes.size and inside.size == at
+    invariant every later in at..nodes.size { panes[later] == before[later] }
+    invariant every i in 0..at {
+      (inside[i] is not :covered) == rules.shows_children(panes[i])
+    }
+
+    invariant every i in 0..at { rules.is_nested(panes, nodes, i) }
+    invariant every i in 0..at {
+      rules.spinner_stays(before[i], panes[i], nodes[i].timing, now)
+    }
+
+    invariant every i in 0..at {
+      rules.spinner_waits(before[i], panes[i], nodes[i].timing, now)
+    }
+
+    // A young spinner is safe because no region around it stops showing its children.
+    invariant every i in 0..at {
+      if situations[i].shelters_spinner and rules.shows_children(before[i]) {
+        rules.shows_children(panes[i])
+      }
+    }
+
     var access = Access.free
     if node.parent is some(parent) {
       // The regions between a parent and its child are the child's predecessors, and all that's
@@ -28,19 +73,38 @@ pub fn update(edit panes: List<Pane>, nodes: [Node], jobs: [Job], now: Monotonic
   }
 }
 
-fn situation_of(
-  at: Int,
-  panes: [Pane],
-  nodes: [Node],
-  jobs: [Job],
-  now: MonotonicTime,
-) -> Situation {
-  node = nodes[at]
-  shelters_spinner = any inner in at + 1..node.end {
-    panes[inner].has_young_spinner(nodes[inner].timing, now)
+fn situations_of(panes: [Pane], nodes: [Node], jobs: [Job], now: MonotonicTime) -> List<Situation> {
+  proved require is_tree(nodes) and panes.size == nodes.size
+
+  claim result.size == nodes.size
+  claim every at, node in nodes { result[at].timing == node.timing }
+  claim every at in 0..nodes.size {
+    result[at].shelters_spinner == shelters(panes, nodes, at, now)
   }
 
-  Situation { timing: node.timing, outcome: outcome_of(node.needs, jobs), shelters_spinner }
+  var situations = List<Situation>()
+  for at, node in nodes {
+    invariant situations.size == at
+    invariant every i in 0..at { situations[i].timing == nodes[i].timing }
+    invariant every i in 0..at {
+      situations[i].shelters_spinner == shelters(panes, nodes, i, now)
+    }
+
+    shelters_spinner = any inner in at + 1..node.end {
+      panes[inner].has_young_spinner(nodes[inner].timing, now)
+    }
+
+    outcome = outcome_of(node.needs, jobs)
+    situations.push(Situation { timing: node.timing, outcome, shelters_spinner })
+  }
+
+  situations
+}
+
+spec fn shelters(panes: [Pane], nodes: [Node], at: Int, now: MonotonicTime) -> Bool {
+  any inner in at + 1..nodes[at].end {
+    rules.must_keep_spinning(panes[inner], nodes[inner].timing, now)
+  }
 }
 
 // Says for each region whether it has a child whose result couldn't appear now.
