@@ -154,6 +154,10 @@ pub fn Screen.frame(edit self, now: MonotonicTime) -> Frame {
       and rules.spinner_waits((old @panes)[at], @panes[at], node.timing, now)
   }
 
+  claim every at, pane in @panes {
+    if rules.appears((old @panes)[at], pane) { rules.had_its_turn(@panes, @layout.nodes, at) }
+  }
+
   reveals.update(edit @panes, @layout.nodes, @jobs, now)
   for at, node in @layout.nodes {
     @meters[at].update(stage_of(@panes[at..node.end]), @jobs, @layout.weights)

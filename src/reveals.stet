@@ -20,6 +20,10 @@ pub fn update(edit panes: List<Pane>, nodes: [Node], jobs: [Job], now: Monotonic
     rules.spinner_waits((old panes)[at], panes[at], node.timing, now)
   }
 
+  claim every at in 0..nodes.size {
+    if rules.appears((old panes)[at], panes[at]) { rules.had_its_turn(panes, nodes, at) }
+  }
+
   spec before = panes
   situations = situations_of(panes, nodes, jobs, now)
   prove every at, node in nodes {
@@ -55,6 +59,32 @@ pub fn update(edit panes: List<Pane>, nodes: [Node], jobs: [Job], now: Monotonic
     invariant every i in 0..at {
       if situations[i].shelters_spinner and rules.shows_children(before[i]) {
         rules.shows_children(panes[i])
+      }
+    }
+
+    invariant every i in 0..at {
+      if inside[i] is :free { panes[i].showing is :content }
+    }
+
+    invariant every i in 0..at {
+      if not rules.is_settled_or_hidden(panes[i]) { i <= last_waiting }
+    }
+
+    invariant every i in 0..at {
+      if nodes[i].parent is some(parent) and rules.appears(before[i], panes[i]) {
+        inside[parent] is :free
+          and (if nodes[parent].order is :together { not has_unready_child[parent] })
+          and if nodes[parent].order is :in_order {
+            every other in parent + 1..i { rules.is_settled_or_hidden(panes[other]) }
+          }
+      }
+    }
+
+    invariant every i in 0..at {
+      if nodes[i].parent is some(parent) and nodes[parent].order is :together {
+        if inside[parent] is :free and not has_unready_child[parent] {
+          rules.shows_result(panes[i])
+        }
       }
     }
 
@@ -114,8 +144,20 @@ fn parents_of_unready(
   situations: [Situation],
   now: MonotonicTime,
 ) -> List<Bool> {
+  proved require is_tree(nodes) and panes.size == situations.size == nodes.size
+
+  claim result.size == nodes.size
+  claim every at, node in nodes {
+    if node.parent is some(parent) { result[parent] or panes[at].is_ready(situations[at], now) }
+  }
+
   var marks = List.filled(nodes.size, false)
   for at, node in nodes {
+    invariant marks.size == nodes.size
+    invariant every i in 0..at {
+      if nodes[i].parent is some(parent) { marks[parent] or panes[i].is_ready(situations[i], now) }
+    }
+
     parent = node.parent else continue
     if not panes[at].is_ready(situations[at], now) { marks[parent] = true }
   }

@@ -34,3 +34,34 @@ pub spec fn only_expires(before: Pane, after: Pane) -> Bool {
     or (before.showing is :content and after.showing is :old_content(_))
     or (before.showing is :failure and after.showing is :placeholder)
 }
+
+pub spec fn shows_result(pane: Pane) -> Bool { pane.showing is :content | :failure }
+
+pub spec fn is_settled_or_hidden(pane: Pane) -> Bool {
+  shows_result(pane) or pane.showing is :hidden
+}
+
+pub spec fn appears(before: Pane, after: Pane) -> Bool {
+  shows_result(after) and after.showing != before.showing
+}
+
+// Each earlier sibling shows its result, and nothing in sight inside them is waiting.
+pub spec fn predecessors_are_settled(panes: [Pane], nodes: [Node], parent: Int, at: Int) -> Bool {
+  every other in parent + 1..at {
+    is_settled_or_hidden(panes[other])
+      and if nodes[other].parent == parent { shows_result(panes[other]) }
+  }
+}
+
+// Whether a region may have appeared in the frame that left these panes.
+pub spec fn had_its_turn(panes: [Pane], nodes: [Node], at: Int) -> Bool {
+  if nodes[at].parent is some(parent) {
+    panes[parent].showing is :content and match nodes[parent].order {
+      :any_order => true
+      :in_order => predecessors_are_settled(panes, nodes, parent, at)
+      :together => every other, node in nodes {
+        if node.parent == parent { shows_result(panes[other]) }
+      }
+    }
+  }
+}
