@@ -8,7 +8,7 @@
 pub module
 
 import ./src/jobs { Job, outcome_of, share_of }
-import ./src/layout { Layout, is_tree }
+import ./src/layout { Layout, is_tree, lists_needs }
 import ./src/pane { Pane, Showing }
 import ./src/progress { Meter, stage_of }
 import ./src/reveals
@@ -81,6 +81,13 @@ pub type Screen {
 }
   claim is_tree(@layout.nodes) and @panes.size == @meters.size == @layout.nodes.size
   claim every at in 0..@panes.size { rules.is_nested(@panes, @layout.nodes, at) }
+  claim lists_needs(@layout.needed_by, @layout.nodes) and @jobs.size == @layout.needed_by.size
+  claim every at, node in @layout.nodes { rules.matches_work(@panes[at], node.needs, @jobs) }
+  claim every pub method except [start] {
+    every at, pane in @panes {
+      pane.busy_since is none or pane.busy_since == (old @panes)[at].busy_since
+    }
+  }
   claim every pub method { identical(@layout, old @layout) }
   claim every pub method except [frame] {
     every at, pane in @panes { rules.only_expires((old @panes)[at], pane) }
@@ -106,10 +113,18 @@ pub fn Screen.new(root: Region, weights: Map<Text, Weight> = Map()) -> Screen fa
 // Starts a job, or starts it again. If it was running, reports about the earlier run are ignored
 // from now on, so a slow answer to an old request can't pass for the new one.
 pub fn Screen.start(edit self, name: Str, now: MonotonicTime) -> Run fails ReportError {
+  claim every at, pane in @panes {
+    pane.busy_since == now or pane.busy_since == (old @panes)[at].busy_since
+  }
+
   job = @layout.job_positions.get(name) else fail :unknown_job(name)
   @run_count += 1
   @jobs[job] = :running(@run_count, 0)
-  for at in @layout.needed_by[job] {
+  for done, at in @layout.needed_by[job] {
+    invariant every i, node in @layout.nodes {
+      rules.matches_work(@panes[i], node.needs, @jobs) or @layout.needed_by[job][done..].has(i)
+    }
+
     if outcome_of(@layout.nodes[at].needs, @jobs) is none { @panes[at].begin_work(now) }
   }
 
@@ -139,7 +154,11 @@ pub fn Screen.advance(edit self, run: Run, done: Int, total: Int) fails ReportEr
 // Ends a run. It does nothing if the run has already ended, or has been replaced.
 pub fn Screen.finish(edit self, run: Run, outcome: Outcome = :done) {
   @jobs[run.job].finish(run.number, outcome)
-  for at in @layout.needed_by[run.job] {
+  for done, at in @layout.needed_by[run.job] {
+    invariant every i, node in @layout.nodes {
+      rules.matches_work(@panes[i], node.needs, @jobs) or @layout.needed_by[run.job][done..].has(i)
+    }
+
     if outcome_of(@layout.nodes[at].needs, @jobs) is not none { @panes[at].end_work() }
   }
 }

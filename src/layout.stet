@@ -66,10 +66,13 @@ pub data Layout {
 }
 
 pub fn Layout.new(root: Region, weights: Map<Text, Weight> = Map()) -> Layout fails LayoutError {
-  claim if succeeds { is_tree(result.nodes) }
+  claim if succeeds {
+    is_tree(result.nodes) and lists_needs(result.needed_by, result.nodes)
+  }
 
   var layout = Layout {}
   layout.add(root, none, Timing {})
+  layout.needed_by = regions_by_job(layout.nodes, layout.job_positions.size)
   layout.weights = List.filled(layout.needed_by.size, Weight(1))
   for name, weight in weights {
     job = layout.job_positions.get(name) else fail :unused_weight(name)
@@ -89,7 +92,7 @@ fn Layout.add(edit self, region: Region, parent: Size?, inherited: Timing) fails
 
   at = @nodes.size
   timing = region.timing else inherited
-  needs = Set.of(region.needs).map(job => @add_need(job, at))
+  needs = Set.of(region.needs).map(job => @job_position(job))
   @region_positions[region.name] = at
   @nodes.push(Node { name: region.name, needs, order: region.order, timing, parent, end: at })
   for child in region.children {
@@ -103,12 +106,42 @@ fn Layout.add(edit self, region: Region, parent: Size?, inherited: Timing) fails
   @nodes[at].end = @nodes.size
 }
 
-// Records that a region needs a job, and returns the job's position.
-fn Layout.add_need(edit self, name: Str, region: Size) -> Size {
-  job = @job_positions.get_or_insert(name, @needed_by.size)
-  if job == @needed_by.size { @needed_by.push([]) }
-  @needed_by[job].push(region)
-  job
+// Returns a job's position, which is the next one if the job is new.
+fn Layout.job_position(edit self, name: Str) -> Size {
+  next = @job_positions.size
+  @job_positions.get_or_insert(name, next)
+}
+
+fn regions_by_job(nodes: [Node], job_count: Size) -> List<List<Size>> {
+  claim lists_needs(result, nodes)
+
+  var needed_by = List.filled(job_count, List<Size>())
+  for at, node in nodes {
+    invariant needed_by.size == job_count
+    invariant every i in 0..at {
+      every job in nodes[i].needs { job < job_count and needed_by[job].has(i) }
+    }
+
+    for done, needed in node.needs {
+      invariant needed_by.size == job_count
+      invariant every i in 0..at {
+        every job in nodes[i].needs { job < job_count and needed_by[job].has(i) }
+      }
+
+      invariant every job in node.needs[..done] { job < job_count and needed_by[job].has(at) }
+
+      needed_by[needed].push(at)
+    }
+  }
+
+  needed_by
+}
+
+// Every region is listed under each job that it needs.
+pub spec fn lists_needs(needed_by: [List<Size>], nodes: [Node]) -> Bool {
+  every at, node in nodes {
+    every job in node.needs { job < needed_by.size and needed_by[job].has(at) }
+  }
 }
 
 // Each node lies within its parent's range.

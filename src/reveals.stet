@@ -9,6 +9,11 @@ import ./rules
 pub fn update(edit panes: List<Pane>, nodes: [Node], jobs: [Job], now: MonotonicTime) {
   proved require is_tree(nodes) and panes.size == nodes.size
   proved require every at in 0..nodes.size { rules.is_nested(panes, nodes, at) }
+  proved require every node in nodes {
+    every job in node.needs { job < jobs.size }
+  }
+
+  proved require every at, node in nodes { rules.matches_work(panes[at], node.needs, jobs) }
 
   claim panes.size == nodes.size
   claim every at in 0..nodes.size { rules.is_nested(panes, nodes, at) }
@@ -23,6 +28,9 @@ pub fn update(edit panes: List<Pane>, nodes: [Node], jobs: [Job], now: Monotonic
   claim every at in 0..nodes.size {
     if rules.appears((old panes)[at], panes[at]) { rules.had_its_turn(panes, nodes, at) }
   }
+
+  claim every at, pane in panes { pane.busy_since == (old panes)[at].busy_since }
+  claim every at, node in nodes { rules.matches_work(panes[at], node.needs, jobs) }
 
   spec before = panes
   situations = situations_of(panes, nodes, jobs, now)
@@ -88,6 +96,9 @@ pub fn update(edit panes: List<Pane>, nodes: [Node], jobs: [Job], now: Monotonic
       }
     }
 
+    invariant every i, pane in panes { pane.busy_since == before[i].busy_since }
+    invariant every i in 0..at { rules.matches_work(panes[i], nodes[i].needs, jobs) }
+
     var access = Access.free
     if node.parent is some(parent) {
       // The regions between a parent and its child are the child's predecessors, and all that's
@@ -105,11 +116,19 @@ pub fn update(edit panes: List<Pane>, nodes: [Node], jobs: [Job], now: Monotonic
 
 fn situations_of(panes: [Pane], nodes: [Node], jobs: [Job], now: MonotonicTime) -> List<Situation> {
   proved require is_tree(nodes) and panes.size == nodes.size
+  proved require every node in nodes {
+    every job in node.needs { job < jobs.size }
+  }
 
   claim result.size == nodes.size
   claim every at, node in nodes { result[at].timing == node.timing }
   claim every at in 0..nodes.size {
     result[at].shelters_spinner == shelters(panes, nodes, at, now)
+  }
+
+  claim every at, node in nodes {
+    (if result[at].outcome == :done { rules.is_done(node.needs, jobs) })
+      and if result[at].outcome == :failed { rules.has_failed(node.needs, jobs) }
   }
 
   var situations = List<Situation>()
@@ -118,6 +137,11 @@ fn situations_of(panes: [Pane], nodes: [Node], jobs: [Job], now: MonotonicTime) 
     invariant every i in 0..at { situations[i].timing == nodes[i].timing }
     invariant every i in 0..at {
       situations[i].shelters_spinner == shelters(panes, nodes, i, now)
+    }
+
+    invariant every i in 0..at {
+      (if situations[i].outcome == :done { rules.is_done(nodes[i].needs, jobs) })
+        and if situations[i].outcome == :failed { rules.has_failed(nodes[i].needs, jobs) }
     }
 
     shelters_spinner = any inner in at + 1..node.end {

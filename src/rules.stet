@@ -1,6 +1,7 @@
 // The rules of NOTES.md, as the claims state them. They call none of the code that they judge.
 // `before` and `after` are a region's pane on either side of one call.
 
+import ./jobs { Job }
 import ./layout { Node, Timing }
 import ./pane { Pane }
 
@@ -64,4 +65,19 @@ pub spec fn had_its_turn(panes: [Pane], nodes: [Node], at: Int) -> Bool {
       }
     }
   }
+}
+
+pub spec fn is_done(needs: [Size], jobs: [Job]) -> Bool {
+  every job in needs { jobs[job] is :done }
+}
+
+pub spec fn has_failed(needs: [Size], jobs: [Job]) -> Bool {
+  any job in needs { jobs[job] is :failed(_) }
+}
+
+// A result is the one that the jobs have now, and the delay runs only while work is unfinished.
+pub spec fn matches_work(pane: Pane, needs: [Size], jobs: [Job]) -> Bool {
+  (if pane.showing is :content { is_done(needs, jobs) })
+    and (if pane.showing is :failure { has_failed(needs, jobs) })
+    and if pane.busy_since is not none { not is_done(needs, jobs) and not has_failed(needs, jobs) }
 }
