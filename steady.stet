@@ -92,6 +92,9 @@ pub type Screen {
   claim every pub method except [frame] {
     every at, pane in @panes { rules.only_expires((old @panes)[at], pane) }
   }
+  claim every pub method except [frame] {
+    every at, meter in @meters { rules.load_goes_on((old @meters)[at], meter) }
+  }
 
 // A job that isn't in `weights` has a weight of 1.
 pub fn Screen.new(root: Region, weights: Map<Text, Weight> = Map()) -> Screen fails LayoutError {
@@ -135,6 +138,8 @@ pub fn Screen.start(edit self, name: Str, now: MonotonicTime) -> Run fails Repor
 
 // Makes a job part of the load of each region that needs it, and of each region around those.
 fn Screen.join_loads(edit self, job: Size) {
+  claim every at, meter in @meters { rules.load_goes_on((old @meters)[at], meter) }
+
   for region in @layout.needed_by[job] {
     var next: Size? = region
     while next is some(at) {
@@ -177,8 +182,17 @@ pub fn Screen.frame(edit self, now: MonotonicTime) -> Frame {
     if rules.appears((old @panes)[at], pane) { rules.had_its_turn(@panes, @layout.nodes, at) }
   }
 
+  claim every at, node in @layout.nodes {
+    rules.progress_is_honest((old @meters)[at], @meters[at], @panes[at..node.end])
+  }
+
   reveals.update(edit @panes, @layout.nodes, @jobs, now)
   for at, node in @layout.nodes {
+    invariant every i in at..@meters.size { identical(@meters[i], (old @meters)[i]) }
+    invariant every i in 0..at {
+      rules.progress_is_honest((old @meters)[i], @meters[i], @panes[i..@layout.nodes[i].end])
+    }
+
     @meters[at].update(stage_of(@panes[at..node.end]), @jobs, @layout.weights)
   }
 
@@ -214,15 +228,19 @@ fn Screen.next_change(self, now: MonotonicTime) -> MonotonicTime? {
   earliest
 }
 
-// A frame says what the screen decided, so the claims about panes hold of what the caller draws.
+// A frame says what the screen decided, so the claims about panes and meters hold of what the
+// caller draws.
 spec fn Screen.is_shown_by(self, view: View, at: Int) -> Bool {
   showing = @panes[at].showing
-  view.name == @layout.nodes[at].name and match view.appearance {
-    :hidden => showing is :hidden
-    :placeholder => showing is :placeholder
-    :old_content => showing is :old_content(_)
-    :spinner => showing is :spinner(_)
-    :content => showing is :content
-    :failure => showing is :failure
-  }
+  view.name == @layout.nodes[at].name
+    and view.is_loading == @meters[at].is_loading
+    and view.percent == @meters[at].percent
+    and match view.appearance {
+      :hidden => showing is :hidden
+      :placeholder => showing is :placeholder
+      :old_content => showing is :old_content(_)
+      :spinner => showing is :spinner(_)
+      :content => showing is :content
+      :failure => showing is :failure
+    }
 }

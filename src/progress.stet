@@ -17,6 +17,7 @@ pub type Meter {
   // of one small job doesn't begin at 90%.
   members: Set<Size>,
 }
+  claim if @is_loading { @percent < 100 }
 
 // Begins a load, given the region and all those inside it.
 pub fn Meter.new(regions: [Node], jobs: [Job]) -> Meter {

@@ -1,9 +1,10 @@
 // The rules of NOTES.md, as the claims state them. They call none of the code that they judge.
-// `before` and `after` are a region's pane on either side of one call.
+// `before` and `after` are a region's pane or meter on either side of one call.
 
 import ./jobs { Job }
 import ./layout { Node, Timing }
 import ./pane { Pane }
+import ./progress { Meter }
 
 pub spec fn shows_children(pane: Pane) -> Bool { pane.showing is :content | :old_content(_) }
 
@@ -80,4 +81,21 @@ pub spec fn matches_work(pane: Pane, needs: [Size], jobs: [Job]) -> Bool {
   (if pane.showing is :content { is_done(needs, jobs) })
     and (if pane.showing is :failure { has_failed(needs, jobs) })
     and if pane.busy_since is not none { not is_done(needs, jobs) and not has_failed(needs, jobs) }
+}
+
+// A report doesn't change a load's progress, or end the load. It can only begin a new one.
+pub spec fn load_goes_on(before: Meter, after: Meter) -> Bool {
+  (after.is_loading == before.is_loading and after.percent == before.percent)
+    or (not before.is_loading and after.is_loading)
+}
+
+// What a frame does to a region's progress, given its pane and those of the regions inside it.
+pub spec fn progress_is_honest(before: Meter, after: Meter, panes: [Pane]) -> Bool {
+  is_complete = every pane in panes { pane.showing is :content }
+  after.percent >= before.percent
+    and if before.is_loading {
+      (after.percent == 100) == is_complete
+    } else {
+      after.percent == before.percent and not after.is_loading
+    }
 }
