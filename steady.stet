@@ -83,17 +83,17 @@ pub type Screen {
   claim every at in 0..@panes.size { rules.is_nested(@panes, @layout.nodes, at) }
   claim lists_needs(@layout.needed_by, @layout.nodes) and @jobs.size == @layout.needed_by.size
   claim every at, node in @layout.nodes { rules.matches_work(@panes[at], node.needs, @jobs) }
-  claim every pub method except [start] {
+  claim every pub method except [start] {  // Only a start sets the delay running.
     every at, pane in @panes {
       pane.busy_since is none or pane.busy_since == (old @panes)[at].busy_since
     }
   }
   claim every pub method { identical(@layout, old @layout) }
   claim every pub method except [frame] {
-    every at, pane in @panes { rules.only_expires((old @panes)[at], pane) }
-  }
-  claim every pub method except [frame] {
-    every at, meter in @meters { rules.load_goes_on((old @meters)[at], meter) }
+    every at, pane in @panes {
+      rules.only_expires((old @panes)[at], pane)
+        and rules.load_goes_on((old @meters)[at], @meters[at])
+    }
   }
 
 // A job that isn't in `weights` has a weight of 1.
@@ -132,7 +132,6 @@ pub fn Screen.start(edit self, name: Str, now: MonotonicTime) -> Run fails Repor
   }
 
   @join_loads(job)
-
   Run { job, number: @run_count }
 }
 
@@ -143,6 +142,8 @@ fn Screen.join_loads(edit self, job: Size) {
   for region in @layout.needed_by[job] {
     var next: Size? = region
     while next is some(at) {
+      decreases next else -1
+
       @meters[at].join(job, @layout.nodes[at..@layout.nodes[at].end], @jobs)
       next = @layout.nodes[at].parent
     }
@@ -188,7 +189,6 @@ pub fn Screen.frame(edit self, now: MonotonicTime) -> Frame {
 
   reveals.update(edit @panes, @layout.nodes, @jobs, now)
   for at, node in @layout.nodes {
-    invariant every i in at..@meters.size { identical(@meters[i], (old @meters)[i]) }
     invariant every i in 0..at {
       rules.progress_is_honest((old @meters)[i], @meters[i], @panes[i..@layout.nodes[i].end])
     }

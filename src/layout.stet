@@ -95,14 +95,7 @@ fn Layout.add(edit self, region: Region, parent: Size?, inherited: Timing) fails
   needs = Set.of(region.needs).map(job => @job_position(job))
   @region_positions[region.name] = at
   @nodes.push(Node { name: region.name, needs, order: region.order, timing, parent, end: at })
-  for child in region.children {
-    invariant at < @nodes.size and @nodes[at].parent == parent
-    invariant every earlier in 0..at { @nodes[earlier] == (old @nodes)[earlier] }
-    invariant every inner in at + 1..@nodes.size { is_below(@nodes, inner, at) }
-
-    @add(child, at, timing)
-  }
-
+  for child in region.children { @add(child, at, timing) }
   @nodes[at].end = @nodes.size
 }
 
@@ -117,21 +110,7 @@ fn regions_by_job(nodes: [Node], job_count: Size) -> List<List<Size>> {
 
   var needed_by = List.filled(job_count, List<Size>())
   for at, node in nodes {
-    invariant needed_by.size == job_count
-    invariant every i in 0..at {
-      every job in nodes[i].needs { job < job_count and needed_by[job].has(i) }
-    }
-
-    for done, needed in node.needs {
-      invariant needed_by.size == job_count
-      invariant every i in 0..at {
-        every job in nodes[i].needs { job < job_count and needed_by[job].has(i) }
-      }
-
-      invariant every job in node.needs[..done] { job < job_count and needed_by[job].has(at) }
-
-      needed_by[needed].push(at)
-    }
+    for needed in node.needs { needed_by[needed].push(at) }
   }
 
   needed_by

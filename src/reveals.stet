@@ -34,33 +34,18 @@ pub fn update(edit panes: List<Pane>, nodes: [Node], jobs: [Job], now: Monotonic
 
   spec before = panes
   situations = situations_of(panes, nodes, jobs, now)
-  prove every at, node in nodes {
-    if node.parent is some(parent) {
-      if situations[at].shelters_spinner or rules.must_keep_spinning(panes[at], node.timing, now) {
-        situations[parent].shelters_spinner
-      }
-    }
-  }
-
   has_unready_child = parents_of_unready(panes, nodes, situations, now)
 
   // What each region that has been updated allows its children.
   var inside = List<Access>()
+
+  // The latest of those regions that's still waiting for its result.
   var last_waiting = -1
   for at, node in nodes {
     invariant panes.size == nodes.size and inside.size == at
     invariant every later in at..nodes.size { panes[later] == before[later] }
     invariant every i in 0..at {
       (inside[i] is not :covered) == rules.shows_children(panes[i])
-    }
-
-    invariant every i in 0..at { rules.is_nested(panes, nodes, i) }
-    invariant every i in 0..at {
-      rules.spinner_stays(before[i], panes[i], nodes[i].timing, now)
-    }
-
-    invariant every i in 0..at {
-      rules.spinner_waits(before[i], panes[i], nodes[i].timing, now)
     }
 
     // A young spinner is safe because no region around it stops showing its children.
@@ -78,6 +63,7 @@ pub fn update(edit panes: List<Pane>, nodes: [Node], jobs: [Job], now: Monotonic
       if not rules.is_settled_or_hidden(panes[i]) { i <= last_waiting }
     }
 
+    // A region has appeared only if its parent allowed that, and its siblings didn't hold it back.
     invariant every i in 0..at {
       if nodes[i].parent is some(parent) and rules.appears(before[i], panes[i]) {
         inside[parent] is :free
@@ -88,6 +74,7 @@ pub fn update(edit panes: List<Pane>, nodes: [Node], jobs: [Job], now: Monotonic
       }
     }
 
+    // If nothing holds a group back, all of it appears.
     invariant every i in 0..at {
       if nodes[i].parent is some(parent) and nodes[parent].order is :together {
         if inside[parent] is :free and not has_unready_child[parent] {
@@ -95,9 +82,6 @@ pub fn update(edit panes: List<Pane>, nodes: [Node], jobs: [Job], now: Monotonic
         }
       }
     }
-
-    invariant every i, pane in panes { pane.busy_since == before[i].busy_since }
-    invariant every i in 0..at { rules.matches_work(panes[i], nodes[i].needs, jobs) }
 
     var access = Access.free
     if node.parent is some(parent) {
@@ -134,14 +118,8 @@ fn situations_of(panes: [Pane], nodes: [Node], jobs: [Job], now: MonotonicTime) 
   var situations = List<Situation>()
   for at, node in nodes {
     invariant situations.size == at
-    invariant every i in 0..at { situations[i].timing == nodes[i].timing }
     invariant every i in 0..at {
       situations[i].shelters_spinner == shelters(panes, nodes, i, now)
-    }
-
-    invariant every i in 0..at {
-      (if situations[i].outcome == :done { rules.is_done(nodes[i].needs, jobs) })
-        and if situations[i].outcome == :failed { rules.has_failed(nodes[i].needs, jobs) }
     }
 
     shelters_spinner = any inner in at + 1..node.end {
@@ -177,11 +155,6 @@ fn parents_of_unready(
 
   var marks = List.filled(nodes.size, false)
   for at, node in nodes {
-    invariant marks.size == nodes.size
-    invariant every i in 0..at {
-      if nodes[i].parent is some(parent) { marks[parent] or panes[i].is_ready(situations[i], now) }
-    }
-
     parent = node.parent else continue
     if not panes[at].is_ready(situations[at], now) { marks[parent] = true }
   }
