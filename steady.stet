@@ -98,6 +98,10 @@ pub type Screen {
 
 // A job that isn't in `weights` has a weight of 1.
 pub fn Screen.new(root: Region, weights: Map<Text, Weight> = Map()) -> Screen fails LayoutError {
+  claim if succeeds {
+    every pane in result.panes { pane.showing is :hidden and pane.busy_since is none }
+  }
+
   flat = Layout(root, weights)
   unstarted = List.filled(flat.needed_by.size, Job.unstarted)
   Screen {
@@ -117,7 +121,8 @@ pub fn Screen.new(root: Region, weights: Map<Text, Weight> = Map()) -> Screen fa
 // from now on, so a slow answer to an old request can't pass for the new one.
 pub fn Screen.start(edit self, name: Str, now: MonotonicTime) -> Run fails ReportError {
   claim every at, pane in @panes {
-    pane.busy_since == now or pane.busy_since == (old @panes)[at].busy_since
+    pane.busy_since == (old @panes)[at].busy_since
+      or (succeeds and pane.busy_since == now and @layout.nodes[at].needs.has(result.job))
   }
 
   job = @layout.job_positions.get(name) else fail :unknown_job(name)

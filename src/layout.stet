@@ -116,11 +116,14 @@ fn regions_by_job(nodes: [Node], job_count: Size) -> List<List<Size>> {
   needed_by
 }
 
-// Every region is listed under each job that it needs.
+// Every region is listed under each job that it needs, and under no other.
 pub spec fn lists_needs(needed_by: [List<Size>], nodes: [Node]) -> Bool {
-  every at, node in nodes {
+  (every at, node in nodes {
     every job in node.needs { job < needed_by.size and needed_by[job].has(at) }
-  }
+  })
+    and every job, regions in needed_by {
+      every at in regions { at < nodes.size and nodes[at].needs.has(job) }
+    }
 }
 
 // Each node lies within its parent's range.
