@@ -21,3 +21,26 @@
 6. I'm never shown a result that isn't there, or an outdated one as if it were new.
 7. If I draw after each report and at each time that I'm given, I miss no change, and once all the
    jobs have ended nothing is left loading.
+
+## Other rules
+- A region's delay runs from the first start of any of its jobs until all are done or one has failed,
+  even while a job that it needs hasn't been started. Starting a running job again doesn't reset it.
+- In a reload, a job that starts after the others have finished gets a new delay. To have a chain of
+  jobs count as one piece of work, start each before finishing the last.
+- A frame at exactly the end of the delay has the spinner, unless the finish was reported first.
+- Only frames put things on screen, so slow work that ends before any frame showed a spinner gets none.
+- A job that's never started keeps its region, and those that wait for it, from appearing.
+- A region that's behind an unsettled predecessor, or inside old content, gets no new spinner or
+  result, and nor do the regions inside it. Its delay still runs.
+- A spinner stays past its minimum time while its result is held back, and doesn't give way to a
+  placeholder.
+- Old content gives way to a placeholder after `keep_old`, even if its new result is only waiting for
+  its turn. It stays longer only to let a spinner inside it have its minimum time.
+- One failed job fails its region without waiting for the others. The failure stays until each failed
+  job has been started again, and is never kept as old content.
+- A load's progress counts each job once, and leaves out those that were done before it began. It's
+  rounded down, and stays at 99 or less until the results are on screen.
+- A load ends short of 100 if its region or one inside it shows a failure, even an earlier one. A
+  hidden region's load doesn't end until it's in sight.
+- A job of weight 0 has to finish, but doesn't move progress. A report of 0 of 0 is no progress.
+- Times are taken as given. An earlier time than the last isn't refused, and undoes nothing.
