@@ -129,8 +129,11 @@ pub fn Screen.start(edit self, name: Str, now: MonotonicTime) -> Run fails Repor
   @run_count += 1
   @jobs[job] = :running(@run_count, 0)
   for done, at in @layout.needed_by[job] {
+    // A region is up to date, or else it's still to come and matches the jobs as they were.
     invariant every i, node in @layout.nodes {
-      rules.matches_work(@panes[i], node.needs, @jobs) or @layout.needed_by[job][done..].has(i)
+      rules.matches_work(@panes[i], node.needs, @jobs)
+        or (@layout.needed_by[job][done..].has(i)
+          and rules.matches_work(@panes[i], node.needs, old @jobs))
     }
 
     if outcome_of(@layout.nodes[at].needs, @jobs) is none { @panes[at].begin_work(now) }
@@ -166,8 +169,11 @@ pub fn Screen.advance(edit self, run: Run, done: Int, total: Int) fails ReportEr
 pub fn Screen.finish(edit self, run: Run, outcome: Outcome = :done) {
   @jobs[run.job].finish(run.number, outcome)
   for done, at in @layout.needed_by[run.job] {
+    // A region is up to date, or else it's still to come and matches the jobs as they were.
     invariant every i, node in @layout.nodes {
-      rules.matches_work(@panes[i], node.needs, @jobs) or @layout.needed_by[run.job][done..].has(i)
+      rules.matches_work(@panes[i], node.needs, @jobs)
+        or (@layout.needed_by[run.job][done..].has(i)
+          and rules.matches_work(@panes[i], node.needs, old @jobs))
     }
 
     if outcome_of(@layout.nodes[at].needs, @jobs) is not none { @panes[at].end_work() }
