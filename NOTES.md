@@ -11,6 +11,9 @@
   frees those behind it. It isn't completion, so progress stays below 100.
 - **When is a load complete?** Taken as when its results are on screen. If a lingering spinner showed
   100 and a job then started again, progress would have to run backward or lie.
+- **Is a region that an outer failure hides "left loading" (rule 7)?** Taken as no, since nothing is
+  drawn for it. But its `is_loading` stays true until it's in sight, so that it can reach 100 after a
+  retry. To know whether the screen is loading, ask the root, and not every region.
 
 ## What must always hold
 1. Work that finishes within the delay never shows a spinner.
@@ -40,7 +43,7 @@
   job has been started again, and is never kept as old content.
 - A load's progress counts each job once, and leaves out those that were done before it began. It's
   rounded down, and stays at 99 or less until the results are on screen.
-- A load ends short of 100 if its region or one inside it shows a failure, even an earlier one. A
-  hidden region's load doesn't end until it's in sight.
+- A load ends when its region shows a result, and nothing in sight inside it is waiting. It ends short
+  of 100 if one of those results is a failure, even an earlier one.
 - A job of weight 0 has to finish, but doesn't move progress. A report of 0 of 0 is no progress.
 - Times are taken as given. An earlier time than the last isn't refused, and undoes nothing.

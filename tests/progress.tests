@@ -1,5 +1,5 @@
 import steady { Region, Screen, Weight }
-import ./helpers { at }
+import ./helpers { at, draw }
 
 // The regions are a page, and an article and a gallery in it. Both need the text.
 fn page(text: Weight = 1, photos: Weight = 3) -> Screen {
@@ -20,6 +20,10 @@ fn loaded_page() -> Screen {
 
 fn percents(edit screen: Screen, time: Duration) -> List<Int> {
   screen.frame(at(time)).regions.map(view => Int(view.percent))
+}
+
+fn loading(edit screen: Screen, time: Duration) -> List<Bool> {
+  screen.frame(at(time)).regions.map(view => view.is_loading)
 }
 
 test "progress is weighted, and a job that regions share counts once" {
@@ -73,6 +77,34 @@ test "a failure ends the load short of 100, and a retry is a new load" {
   expect screen.frame(at(10ms)).regions.all(view => not view.is_loading)
   _ = screen.start("photos", at(1s))
   expect percents(edit screen, 1s) == [0, 100, 0]
+}
+
+test "one child's failure doesn't end the load while another has a spinner" {
+  children = ["a", "b"].map(name => Region { name, needs: [name] })
+  var screen = Screen(Region { name: "row", children })
+  screen.advance(screen.start("b", at(0ms)), 4, 5)
+  screen.finish(screen.start("a", at(0ms)), :failed)
+  expect draw(edit screen, 200ms) == [:content, :failure, :spinner]
+  expect loading(edit screen, 200ms) == [true, false, true]
+  expect percents(edit screen, 200ms) == [40, 0, 80]
+
+  // If the row's load had ended, this would take it back to 0.
+  b = screen.start("b", at(300ms))
+  expect percents(edit screen, 300ms) == [40, 0, 80]
+  screen.finish(b)
+  expect loading(edit screen, 699ms) == [true, false, true]
+  expect loading(edit screen, 700ms) == [false, false, false]
+}
+
+test "the load of a region that a failure hides goes on after a retry" {
+  chart = Region { name: "chart", needs: ["sales"] }
+  var screen = Screen(Region { name: "page", needs: ["user"], children: [chart] })
+  screen.finish(screen.start("sales", at(0ms)))
+  screen.finish(screen.start("user", at(0ms)), :failed)
+  expect draw(edit screen, 1h) == [:failure, :hidden]
+  expect loading(edit screen, 1h) == [false, true]
+  screen.finish(screen.start("user", at(1h)))
+  expect percents(edit screen, 1h) == [100, 100]
 }
 
 test "a replaced run's progress is ignored" {

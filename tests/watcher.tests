@@ -16,6 +16,8 @@ pub data Watched {
   spinner_began: Duration = 0s,
   // When the result that it last showed became outdated.
   outdated_at: Duration? = none,
+  // Whether a load has begun that no frame has ended yet.
+  is_loading: Bool = true,
 }
 
 pub data Watcher { regions: List<Watched>, jobs: List<Status> }
@@ -23,6 +25,7 @@ pub data Watcher { regions: List<Watched>, jobs: List<Status> }
 pub fn Watcher.report(edit self, job: Int, status: Status, now: Duration) {
   @jobs[job] = status
   for at in 0..@regions.size {
+    if status is :running and @needs_within(at).has(job) { @regions[at].is_loading = true }
     if not @regions[at].needs.has(job) { continue }
     has_ended = @has_ended(at)
     edit region = @regions[at]
@@ -36,6 +39,7 @@ pub fn Watcher.see(edit self, views: [View], now: Duration) {
     @check_spinner(at, views, now)
     @check_result(at, views)
     @check_progress(at, views)
+    @check_load(at, views)
     @check_promptness(at, views, now)
   }
 
@@ -43,6 +47,7 @@ pub fn Watcher.see(edit self, views: [View], now: Duration) {
     edit region = @regions[at]
     if region.last?.appearance != :spinner { region.spinner_began = now }
     if is_result(view.appearance) { region.outdated_at = none }
+    region.is_loading = view.is_loading
     region.last = view
   }
 }
@@ -80,14 +85,18 @@ fn Watcher.check_result(self, at: Int, views: [View]) {
 fn Watcher.check_progress(self, at: Int, views: [View]) {
   view = views[at]
   if @regions[at].last is some(last) and last.is_loading { expect view.percent >= last.percent }
-  needs = @within(at).flat_map(inner => @regions[inner].needs)
   if view.percent == 100 {
-    expect not view.is_loading and needs.all(job => @jobs[job] is :done)
+    expect not view.is_loading and @needs_within(at).all(job => @jobs[job] is :done)
   }
 
   if view.appearance is :spinner | :old_content { expect view.is_loading }
   if @within(at).all(inner => views[inner].appearance is :content) { expect view.percent == 100 }
   if @is_settled(at, views) { expect not view.is_loading }
+}
+
+// A load lasts from a start until the region and all that's in sight inside it show results.
+fn Watcher.check_load(self, at: Int, views: [View]) {
+  expect views[at].is_loading == (@regions[at].is_loading and not @is_settled(at, views))
 }
 
 // Nothing is held back without a reason.
@@ -163,4 +172,8 @@ fn Watcher.children(self, at: Int) -> List<Int> {
 // A region, and all those inside it.
 fn Watcher.within(self, at: Int) -> List<Int> {
   [at] + @children(at).flat_map(child => @within(child))
+}
+
+fn Watcher.needs_within(self, at: Int) -> List<Int> {
+  @within(at).flat_map(inner => @regions[inner].needs)
 }
