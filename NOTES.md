@@ -41,8 +41,10 @@
   its turn. It stays longer only to let a spinner inside it have its minimum time.
 - One failed job fails its region without waiting for the others. The failure stays until each failed
   job has been started again, and is never kept as old content.
-- A load's progress counts each job once, and leaves out those that were done before it began. It's
-  rounded down, and stays at 99 or less until the results are on screen.
+- A load's progress counts each job once, and leaves out those that were done before it began, unless
+  they start again. A failed job counts for as far as it got, and one that hasn't started counts as 0.
+- Progress is rounded down, and stays at 99 or less until the results are on screen. Each job's share
+  is first rounded down to a millionth, so a third of three quarters shows as 24.
 - A load ends when its region shows a result, and nothing in sight inside it is waiting. It ends short
   of 100 if one of those results is a failure, even an earlier one.
 - A job of weight 0 has to finish, but doesn't move progress. A report of 0 of 0 is no progress.

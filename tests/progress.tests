@@ -79,6 +79,26 @@ test "a failure ends the load short of 100, and a retry is a new load" {
   expect percents(edit screen, 1s) == [0, 100, 0]
 }
 
+test "a job that failed earlier counts in a new load, for as far as it got" {
+  children = ["a", "b"].map(name => Region { name, needs: [name] })
+  var screen = Screen(Region { name: "row", children }, Map.of_pairs([("a", 3)]))
+  a = screen.start("a", at(0ms))
+  screen.advance(a, 1, 5)
+  screen.finish(a, :failed)
+  screen.finish(screen.start("b", at(0ms)))
+  expect percents(edit screen, 0ms) == [40, 20, 100]
+  b = screen.start("b", at(1s))
+  expect percents(edit screen, 1s) == [15, 20, 0]
+  screen.finish(b)
+  expect percents(edit screen, 1s) == [40, 20, 100]
+}
+
+test "each job's share is rounded down before it's weighted" {
+  var screen = page()
+  screen.advance(screen.start("photos", at(0ms)), 1, 3)
+  expect percents(edit screen, 0ms) == [24, 0, 24]
+}
+
 test "one child's failure doesn't end the load while another has a spinner" {
   children = ["a", "b"].map(name => Region { name, needs: [name] })
   var screen = Screen(Region { name: "row", children })

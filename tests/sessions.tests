@@ -1,15 +1,18 @@
 // Random trees go through long random sessions, and a Watcher checks every frame.
 
 import random { Rng }
-import steady { Frame, Order, Region, Run, Screen, Timing }
+import steady { Frame, Order, Region, Run, Screen, Timing, Weight }
 import ./helpers { at }
-import ./watcher { Watched, Watcher }
+import ./watcher { Reported, Watched, Watcher }
 
 const job_count = 5
 
 // These are few and round, so that deadlines often tie with each other and with reports.
 const waits: List<Duration> = [0ms, 100ms, 200ms, 500ms]
 const pauses: List<Duration> = [0ms, 1us, 100ms, 100ms, 200ms, 1s]
+
+// None leaves the job out of the screen's weights.
+const weight_choices: List<Weight?> = [none, none, 0, 2, 3, 50]
 
 data Issued { job: Int, run: Run }
 
@@ -43,11 +46,14 @@ fn random_region(edit rng: Rng, edit seen: List<Watched>, parent: Int?, depth: I
 fn Session.new(edit rng: Rng) -> Session {
   var regions = List<Watched>()
   root = random_region(edit rng, edit regions, none, 0)
-  Session {
-    screen: Screen(root),
-    jobs: regions.flat_map(region => region.needs),
-    watcher: Watcher { regions, jobs: List.filled(job_count, :unstarted) },
+  jobs = regions.flat_map(region => region.needs)
+  var weights = Map<Text, Weight>()
+  for job in Set.of(jobs) {
+    if weight_choices[rng.below(weight_choices.size)] is some(weight) { weights["{job}"] = weight }
   }
+
+  reported = List.filled_by(job_count, job => Reported { weight: weights.get("{job}") else 1 })
+  Session { screen: Screen(root, weights), jobs, watcher: Watcher { regions, jobs: reported } }
 }
 
 fn Session.start(edit self, job: Int) -> Issued {
@@ -57,10 +63,19 @@ fn Session.start(edit self, job: Int) -> Issued {
   issued
 }
 
+fn Session.is_current(self, issued: Issued) -> Bool {
+  @issued.last_where(other => other.job == issued.job)?.run == issued.run
+    and @watcher.jobs[issued.job].status is :running
+}
+
+fn Session.advance(edit self, issued: Issued, done: Int, total: Int) {
+  @screen.advance(issued.run, done, total)
+  if @is_current(issued) { @watcher.advance(issued.job, done, total) }
+}
+
 fn Session.finish(edit self, issued: Issued, is_done: Bool) {
   @screen.finish(issued.run, if is_done { :done } else { :failed })
-  is_latest = @issued.last_where(other => other.job == issued.job)?.run == issued.run
-  if is_latest and @watcher.jobs[issued.job] is :running {
+  if @is_current(issued) {
     @watcher.report(issued.job, if is_done { :done } else { :failed }, @now)
   }
 }
@@ -84,7 +99,10 @@ fn Session.act(edit self, edit rng: Rng) {
   recent = rng.choice(@issued.last_items(4))
   match rng.below(10) {
     0 => if rng.choice(@jobs) is some(job) { _ = @start(job) }
-    1 => if recent is some(issued) { @screen.advance(issued.run, rng.below(11), 10) }
+    1 => if recent is some(issued) {
+      total = rng.below(11)
+      @advance(issued, rng.below(total + 1), total)
+    }
     2..=4 => if recent is some(issued) { @finish(issued, rng.below(6) > 0) }
     5 | 6 => @now += pauses[rng.below(pauses.size)]
     else => _ = @draw()

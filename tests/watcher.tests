@@ -5,6 +5,17 @@ import steady { Appearance, Order, Timing, View }
 
 pub type Status = unstarted | running | done | failed
 
+// A job, and what has been reported of its latest run.
+pub data Reported { weight: Int, status: Status = :unstarted, millionths: Int = 0 }
+
+// A region's latest load.
+pub data Load {
+  has_ended: Bool = false,
+  percent: Int = 0,
+  // The jobs that were done when it began, and haven't been started since.
+  left_out: List<Int> = [],
+}
+
 // A region, and what has been seen of it.
 pub data Watched {
   parent: Int?,
@@ -16,22 +27,36 @@ pub data Watched {
   spinner_began: Duration = 0s,
   // When the result that it last showed became outdated.
   outdated_at: Duration? = none,
-  // Whether a load has begun that no frame has ended yet.
-  is_loading: Bool = true,
+  load: Load = Load {},
 }
 
-pub data Watcher { regions: List<Watched>, jobs: List<Status> }
+pub data Watcher { regions: List<Watched>, jobs: List<Reported> }
 
 pub fn Watcher.report(edit self, job: Int, status: Status, now: Duration) {
-  @jobs[job] = status
+  @jobs[job].status = status
+  if status is :running { @advance(job, 0, 1) }
+  if status is :done { @advance(job, 1, 1) }
   for at in 0..@regions.size {
-    if status is :running and @needs_within(at).has(job) { @regions[at].is_loading = true }
+    if status is :running and @needs_within(at).has(job) { @join_load(at, job) }
     if not @regions[at].needs.has(job) { continue }
     has_ended = @has_ended(at)
     edit region = @regions[at]
     region.work_began = if has_ended { none } else { region.work_began else now }
     if not has_ended { region.outdated_at = region.outdated_at else now }
   }
+}
+
+pub fn Watcher.advance(edit self, job: Int, done: Int, total: Int) {
+  @jobs[job].millionths = if total == 0 { 0 } else { 1_000_000 * done / total }
+}
+
+fn Watcher.join_load(edit self, at: Int, job: Int) {
+  if @regions[at].load.has_ended {
+    left_out = @needs_within(at).filter(other => @jobs[other].status is :done)
+    @regions[at].load = Load { left_out }
+  }
+
+  @regions[at].load.left_out.retain(other => other != job)
 }
 
 pub fn Watcher.see(edit self, views: [View], now: Duration) {
@@ -47,7 +72,8 @@ pub fn Watcher.see(edit self, views: [View], now: Duration) {
     edit region = @regions[at]
     if region.last?.appearance != :spinner { region.spinner_began = now }
     if is_result(view.appearance) { region.outdated_at = none }
-    region.is_loading = view.is_loading
+    region.load.has_ended = not view.is_loading
+    region.load.percent = view.percent
     region.last = view
   }
 }
@@ -69,8 +95,8 @@ fn Watcher.check_result(self, at: Int, views: [View]) {
   is_in_sight = region.parent is not some(_)
     or (region.parent is some(parent) and views[parent].appearance is :content | :old_content)
   expect (appearance is not :hidden) == is_in_sight
-  if appearance is :content { expect region.needs.all(job => @jobs[job] is :done) }
-  if appearance is :failure { expect region.needs.any(job => @jobs[job] is :failed) }
+  if appearance is :content { expect region.needs.all(job => @jobs[job].status is :done) }
+  if appearance is :failure { expect region.needs.any(job => @jobs[job].status is :failed) }
   if appearance is :old_content {
     expect region.last?.appearance is some(:content | :old_content)
   }
@@ -86,7 +112,7 @@ fn Watcher.check_progress(self, at: Int, views: [View]) {
   view = views[at]
   if @regions[at].last is some(last) and last.is_loading { expect view.percent >= last.percent }
   if view.percent == 100 {
-    expect not view.is_loading and @needs_within(at).all(job => @jobs[job] is :done)
+    expect not view.is_loading and @needs_within(at).all(job => @jobs[job].status is :done)
   }
 
   if view.appearance is :spinner | :old_content { expect view.is_loading }
@@ -96,7 +122,25 @@ fn Watcher.check_progress(self, at: Int, views: [View]) {
 
 // A load lasts from a start until the region and all that's in sight inside it show results.
 fn Watcher.check_load(self, at: Int, views: [View]) {
-  expect views[at].is_loading == (@regions[at].is_loading and not @is_settled(at, views))
+  load = @regions[at].load
+  expect views[at].is_loading == not (load.has_ended or @is_settled(at, views))
+  if load.has_ended {
+    expect views[at].percent == load.percent
+  } else if @within(at).any(inner => views[inner].appearance is not :content) {
+    expect views[at].percent == @weighted_percent(at).clamp(load.percent, 99)
+  }
+}
+
+fn Watcher.weighted_percent(self, at: Int) -> Int {
+  needs = @needs_within(at)
+  var millionths = 0, weight = 0
+  for job, reported in @jobs {
+    if not needs.has(job) or @regions[at].load.left_out.has(job) { continue }
+    millionths += reported.weight * reported.millionths
+    weight += reported.weight
+  }
+
+  if weight == 0 { 0 } else { millionths / weight / 10_000 }
 }
 
 // Nothing is held back without a reason.
@@ -123,11 +167,11 @@ fn Watcher.check_promptness(self, at: Int, views: [View], now: Duration) {
 fn is_result(appearance: Appearance) -> Bool { appearance is :content | :failure }
 
 fn Watcher.has_failed(self, at: Int) -> Bool {
-  @regions[at].needs.any(job => @jobs[job] is :failed)
+  @regions[at].needs.any(job => @jobs[job].status is :failed)
 }
 
 fn Watcher.has_ended(self, at: Int) -> Bool {
-  @has_failed(at) or @regions[at].needs.all(job => @jobs[job] is :done)
+  @has_failed(at) or @regions[at].needs.all(job => @jobs[job].status is :done)
 }
 
 fn Watcher.has_young_spinner(self, at: Int, now: Duration) -> Bool {
