@@ -1,4 +1,4 @@
-import steady { Region, Screen }
+import steady { Region, Screen, Timing }
 import ./helpers { at, draw }
 
 // The regions are a page, a panel in it that has no jobs, and a chart in that.
@@ -63,4 +63,21 @@ test "no spinner starts inside old content" {
   _ = screen.start("sales", at(0ms))
   expect draw(edit screen, 200ms) == [:old_content, :content, :placeholder]
   expect draw(edit screen, 300ms) == [:spinner, :hidden, :hidden]
+}
+
+test "a region has the timing of the nearest one around it that gives any" {
+  chart = Region { name: "chart", needs: ["sales"] }
+  tab = Region { name: "tab", children: [Region { name: "panel", children: [chart] }] }
+  timing = Timing { delay: 1s, min_spinner: 2s, keep_old: 3s }
+  page = Region { name: "page", timing, children: [tab] }
+  var screen = Screen(Region { name: "app", timing: Timing { delay: 0ms }, children: [page] })
+  sales = screen.start("sales", at(0ms))
+  expect draw(edit screen, 999ms).last() == :placeholder
+  expect draw(edit screen, 1s).last() == :spinner
+  screen.finish(sales)
+  expect draw(edit screen, 2999ms).last() == :spinner
+  expect draw(edit screen, 3s).last() == :content
+  _ = screen.start("sales", at(10s))
+  expect draw(edit screen, 12_999ms).last() == :old_content
+  expect draw(edit screen, 13s).last() == :spinner
 }

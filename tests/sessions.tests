@@ -6,6 +6,7 @@ import ./helpers { at }
 import ./watcher { Reported, Watched, Watcher }
 
 const job_count = 5
+const default_timing = Timing { delay: 200ms, min_spinner: 500ms, keep_old: 300ms }
 
 // These are few and round, so that deadlines often tie with each other and with reports.
 const waits: List<Duration> = [0ms, 100ms, 200ms, 500ms]
@@ -24,17 +25,21 @@ type Session {
   now: Duration = 0s,
 }
 
-fn random_region(edit rng: Rng, edit seen: List<Watched>, parent: Int?, depth: Int) -> Region {
-  position = seen.size
-  needs = List.filled_by(rng.below(3), _ => Int(rng.below(job_count)))
-  order = Order.all[rng.below(3)]
-  timing = Timing {
+fn random_timing(edit rng: Rng) -> Timing {
+  Timing {
     delay: waits[rng.below(waits.size)],
     min_spinner: waits[rng.below(waits.size)],
     keep_old: waits[rng.below(waits.size)],
   }
+}
 
-  seen.push(Watched { parent, needs, order, timing })
+fn random_region(edit rng: Rng, edit seen: List<Watched>, parent: Int?, depth: Int) -> Region {
+  position = seen.size
+  needs = List.filled_by(rng.below(3), _ => Int(rng.below(job_count)))
+  order = Order.all[rng.below(3)]
+  timing: Timing? = if rng.below(2) == 0 { random_timing(edit rng) } else { none }
+  inherited = if parent is some(outer) { seen[outer].timing } else { default_timing }
+  seen.push(Watched { parent, needs, order, timing: timing else inherited })
   var children = List<Region>()
   for _ in 0..rng.below(5 - depth) {
     children.push(random_region(edit rng, edit seen, position, depth + 1))
