@@ -92,12 +92,24 @@ fn Session.draw(edit self) -> Frame {
   // A caller who sleeps until the next change misses nothing.
   wake = frame.next_change else at(@now + 1000h)
   expect wake > at(@now)
-  for time in [at(@now), wake - 1us] {
+  for time in [at(@now - 1s), at(@now), wake - 1us] {
     var spare = copy @screen
-    expect spare.frame(time).regions == frame.regions
+    again = spare.frame(time)
+    expect again.regions == frame.regions
+
+    // From an earlier time, a wait that has run out may still lie ahead.
+    if time >= at(@now) { expect again.next_change == frame.next_change }
   }
 
+  // Nor is that caller woken before some region's wait runs out.
+  expect frame.next_change == @watcher.next_deadline(@now).map(at)
   frame
+}
+
+// Draws at each time that it's given, as a caller does, and returns the last frame.
+fn Session.draw_until_quiet(edit self) -> Frame {
+  while @draw().next_change is some(next) { @now = next - at(0s) }
+  @draw()
 }
 
 fn Session.act(edit self, edit rng: Rng) {
@@ -120,6 +132,20 @@ test "every frame keeps the rules, and everything appears in the end" (seed: u32
   for _ in 0..300 { session.act(edit rng) }
 
   for job in copy session.jobs { session.finish(session.start(job), true) }
-  while session.draw().next_change is some(next) { session.now = next - at(0s) }
-  expect session.draw().regions.all(view => view.appearance is :content and view.percent == 100)
+  views = session.draw_until_quiet().regions
+  expect views.all(view => view.appearance is :content and view.percent == 100)
+}
+
+test "nothing in sight is left loading, however the jobs end" (seed: u32) {
+  var rng = random.new(seed)
+  var session = Session(edit rng)
+  for job in copy session.jobs { _ = session.start(job) }
+  for _ in 0..50 { session.act(edit rng) }
+
+  // Most of these reports come too late.
+  for issued in copy session.issued { session.finish(issued, rng.below(3) > 0) }
+  for view in session.draw_until_quiet().regions {
+    if view.appearance is :hidden { continue }
+    expect view.appearance is :content | :failure and not view.is_loading
+  }
 }

@@ -78,6 +78,20 @@ pub fn Watcher.see(edit self, views: [View], now: Duration) {
   }
 }
 
+// The first time after now at which the wait for what a region last showed runs out.
+pub fn Watcher.next_deadline(self, now: Duration) -> Duration? {
+  @regions.filter_map(region => region.deadline()).filter(time => time > now).min()
+}
+
+fn Watched.deadline(self) -> Duration? {
+  match (try @last).appearance {
+    :placeholder => (try @work_began) + @timing.delay
+    :old_content => (try @outdated_at) + @timing.keep_old
+    :spinner => @spinner_began + @timing.min_spinner
+    :hidden | :content | :failure => none
+  }
+}
+
 fn Watcher.check_spinner(self, at: Int, views: [View], now: Duration) {
   region = @regions[at]
   appearance = views[at].appearance
