@@ -88,6 +88,14 @@ pub type Screen {
       pane.busy_since is none or pane.busy_since == (old @panes)[at].busy_since
     }
   }
+  claim every job in @jobs {
+    if job is :running(number, _) { number <= @run_count }
+  }
+  claim every pub method {  // A run that has ended or been replaced never counts again.
+    every run: Run {
+      if (old self).is_over(run) { @is_over(run) }
+    }
+  }
   claim every pub method { identical(@layout, old @layout) }
   claim every pub method except [frame] {
     every at, pane in @panes {
@@ -100,6 +108,10 @@ pub type Screen {
 pub fn Screen.new(root: Region, weights: Map<Text, Weight> = Map()) -> Screen fails LayoutError {
   claim if succeeds {
     every pane in result.panes { pane.showing is :hidden and pane.busy_since is none }
+  }
+
+  claim if succeeds {
+    every job in result.jobs { job is :unstarted }
   }
 
   flat = Layout(root, weights)
@@ -120,6 +132,18 @@ pub fn Screen.new(root: Region, weights: Map<Text, Weight> = Map()) -> Screen fa
 // Starts a job, or starts it again. If it was running, reports about the earlier run are ignored
 // from now on, so a slow answer to an old request can't pass for the new one.
 pub fn Screen.start(edit self, name: Str, now: MonotonicTime) -> Run fails ReportError {
+  claim fails == not @layout.job_positions.has(name)
+  claim if fails { identical(self, old self) }
+  claim if succeeds {
+    @layout.job_positions.get(name) == result.job
+      and @jobs == (old @jobs).with_item_at(result.job, :running(result.number, 0))
+  }
+
+  // It replaces the job's earlier run.
+  claim every run: Run {
+    if succeeds and run.job == result.job and (old self).is_current(run) { @is_over(run) }
+  }
+
   claim every at, pane in @panes {
     pane.busy_since == (old @panes)[at].busy_since
       or (succeeds and pane.busy_since == now and @layout.nodes[at].needs.has(result.job))
@@ -161,12 +185,31 @@ fn Screen.join_loads(edit self, job: Size) {
 // Reports that a run has done `done` of `total`, in any unit. The total may change between reports.
 // Only `finish` ends the run. It does nothing if the run has ended, or has been replaced.
 pub fn Screen.advance(edit self, run: Run, done: Int, total: Int) fails ReportError {
+  claim fails == not 0 <= done <= total
+  claim if fails or not (old self).is_current(run) {
+    identical(self, old self)
+  } else {
+    @jobs[run.job] is :running(_, share)
+      and rules.is_share(share, done, total)
+      and @jobs == (old @jobs).with_item_at(run.job, :running(run.number, share))
+  }
+
+  claim identical(self, Screen { ..old self, jobs: @jobs })
+
   share = share_of(done, total) else fail :bad_progress(done, total)
   @jobs[run.job].advance(run.number, share)
 }
 
 // Ends a run. It does nothing if the run has already ended, or has been replaced.
 pub fn Screen.finish(edit self, run: Run, outcome: Outcome = :done) {
+  claim if (old self).is_current(run) {
+    @is_over(run)
+      and rules.ends_as((old @jobs)[run.job], @jobs[run.job], outcome)
+      and @jobs == (old @jobs).with_item_at(run.job, @jobs[run.job])
+  } else {
+    identical(self, old self)
+  }
+
   @jobs[run.job].finish(run.number, outcome)
   for done, at in @layout.needed_by[run.job] {
     // A region is up to date, or else it's still to come and matches the jobs as they were.
@@ -183,6 +226,7 @@ pub fn Screen.finish(edit self, run: Run, outcome: Outcome = :done) {
 // Decides what to draw now. The screen takes it that you do draw it, and counts a new spinner's
 // minimum time from this call.
 pub fn Screen.frame(edit self, now: MonotonicTime) -> Frame {
+  claim @jobs == old @jobs
   claim result.regions.size == @panes.size
   claim every at, view in result.regions { @is_shown_by(view, at) }
   claim every at, node in @layout.nodes {
@@ -238,6 +282,13 @@ fn Screen.next_change(self, now: MonotonicTime) -> MonotonicTime? {
 
   earliest
 }
+
+spec fn Screen.is_current(self, run: Run) -> Bool {
+  run.job < @jobs.size and @jobs[run.job] is :running(number, _) and number == run.number
+}
+
+// Its number has been given out, so no later run will have it.
+spec fn Screen.is_over(self, run: Run) -> Bool { run.number <= @run_count and not @is_current(run) }
 
 // A frame says what the screen decided, so the claims about panes and meters hold of what the
 // caller draws.

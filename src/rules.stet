@@ -1,7 +1,7 @@
 // The rules of NOTES.md, as the claims state them. They call none of the code that they judge.
 // `before` and `after` are a region's pane or meter on either side of one call.
 
-import ./jobs { Job }
+import ./jobs { Job, Outcome }
 import ./layout { Node, Timing }
 import ./pane { Pane }
 import ./progress { Meter }
@@ -65,6 +65,19 @@ pub spec fn had_its_turn(panes: [Pane], nodes: [Node], at: Int) -> Bool {
         if node.parent == parent { shows_result(panes[other]) }
       }
     }
+  }
+}
+
+// A share is `done` of `total` in millionths, rounded down.
+pub spec fn is_share(share: Int, done: Int, total: Int) -> Bool {
+  share == if total == 0 { 0 } else { done * 1_000_000 / total }
+}
+
+// A job that fails keeps the progress that it had made.
+pub spec fn ends_as(before: Job, after: Job, outcome: Outcome) -> Bool {
+  match outcome {
+    :done => after is :done
+    :failed => before is :running(_, share) and after == :failed(share)
   }
 }
 
