@@ -9,10 +9,11 @@ pub module
 
 import ./src/jobs { Job, outcome_of, share_of }
 import ./src/layout { Layout, is_tree, lists_needs }
+import ./src/lemmas
 import ./src/pane { Pane, Showing }
 import ./src/progress { Meter, stage_of }
 import ./src/reveals
-import ./src/rules
+import ./src/rules { Scene }
 
 pub type Region = layout.Region
 pub type Order = layout.Order
@@ -226,16 +227,22 @@ pub fn Screen.finish(edit self, run: Run, outcome: Outcome = :done) {
 // Decides what to draw now. The screen takes it that you do draw it, and counts a new spinner's
 // minimum time from this call.
 pub fn Screen.frame(edit self, now: MonotonicTime) -> Frame {
+  spec before = (old self).scene()
+
   claim @jobs == old @jobs
   claim result.regions.size == @panes.size
   claim every at, view in result.regions { @is_shown_by(view, at) }
   claim every at, node in @layout.nodes {
     rules.spinner_stays((old @panes)[at], @panes[at], node.timing, now)
       and rules.spinner_waits((old @panes)[at], @panes[at], node.timing, now)
+  } by {
+    lemmas.spinner_keeps_time(before, @panes, at, now)
   }
 
   claim every at, pane in @panes {
     if rules.appears((old @panes)[at], pane) { rules.had_its_turn(@panes, @layout.nodes, at) }
+  } by {
+    lemmas.order_is_kept(before, @panes, at, now)
   }
 
   claim every at, node in @layout.nodes {
@@ -243,6 +250,7 @@ pub fn Screen.frame(edit self, now: MonotonicTime) -> Frame {
   }
 
   reveals.update(edit @panes, @layout.nodes, @jobs, now)
+  proof lemmas.frame_is_sound(before, @panes, now)
   for at, node in @layout.nodes {
     invariant every i in 0..at {
       rules.progress_is_honest((old @meters)[i], @meters[i], @panes[i..@layout.nodes[i].end])
@@ -282,6 +290,8 @@ fn Screen.next_change(self, now: MonotonicTime) -> MonotonicTime? {
 
   earliest
 }
+
+spec fn Screen.scene(self) -> Scene { Scene { panes: @panes, nodes: @layout.nodes, jobs: @jobs } }
 
 spec fn Screen.is_current(self, run: Run) -> Bool {
   run.job < @jobs.size and @jobs[run.job] is :running(number, _) and number == run.number

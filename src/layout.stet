@@ -126,11 +126,19 @@ pub spec fn lists_needs(needed_by: [List<Size>], nodes: [Node]) -> Bool {
     }
 }
 
-// Each node lies within its parent's range.
+// Each node lies within its parent's range, and a range holds only the node's own descendants.
 pub spec fn is_tree(nodes: [Node]) -> Bool {
   every at, node in nodes {
     at < node.end <= nodes.size
+      and encloses(nodes, at)
       and if node.parent is some(parent) { parent < at and node.end <= nodes[parent].end }
+  }
+}
+
+// Following the parents of any node in its range leads to it.
+spec fn encloses(nodes: [Node], at: Int) -> Bool {
+  every inner in at + 1..nodes[at].end {
+    nodes[inner].end <= nodes[at].end and nodes[inner].parent is some(parent) and parent >= at
   }
 }
 
@@ -146,6 +154,7 @@ spec fn has_subtree(nodes: [Node], top: Int, parent: Size?) -> Bool {
 spec fn is_below(nodes: [Node], at: Int, top: Int) -> Bool {
   0 <= top < at < nodes.size
     and at < nodes[at].end <= nodes.size
+    and encloses(nodes, at)
     and nodes[at].parent is some(parent)
     and top <= parent < at
     and (parent == top or nodes[at].end <= nodes[parent].end)

@@ -2,39 +2,24 @@
 
 import ./jobs { Job, outcome_of }
 import ./layout { Node, Order, is_tree }
+import ./lemmas
+import ./model
 import ./pane { Access, Pane, Showing, Situation }
-import ./rules
+import ./rules { Scene }
 
 // Brings every pane up to date for a frame that's drawn now.
 pub fn update(edit panes: List<Pane>, nodes: [Node], jobs: [Job], now: MonotonicTime) {
-  proved require is_tree(nodes) and panes.size == nodes.size
-  proved require every at in 0..nodes.size { rules.is_nested(panes, nodes, at) }
-  proved require every node in nodes {
-    every job in node.needs { job < jobs.size }
-  }
+  spec before = Scene { panes: old panes, nodes, jobs }
 
-  proved require every at, node in nodes { rules.matches_work(panes[at], node.needs, jobs) }
+  proved require model.is_sound(before)
 
-  claim panes.size == nodes.size
-  claim every at in 0..nodes.size { rules.is_nested(panes, nodes, at) }
-  claim every at, node in nodes {
-    rules.spinner_stays((old panes)[at], panes[at], node.timing, now)
-  }
+  claim model.is_frame(before, panes, now)
 
-  claim every at, node in nodes {
-    rules.spinner_waits((old panes)[at], panes[at], node.timing, now)
-  }
-
-  claim every at in 0..nodes.size {
-    if rules.appears((old panes)[at], panes[at]) { rules.had_its_turn(panes, nodes, at) }
-  }
-
-  claim every at, pane in panes { pane.busy_since == (old panes)[at].busy_since }
-  claim every at, node in nodes { rules.matches_work(panes[at], node.needs, jobs) }
-
-  spec before = panes
   situations = situations_of(panes, nodes, jobs, now)
   has_unready_child = parents_of_unready(panes, nodes, situations, now)
+  prove every at in 0..nodes.size {
+    before.panes[at].is_ready(situations[at], now) == before.could_appear(at, now)
+  }
 
   // What each region that has been updated allows its children.
   var inside = List<Access>()
@@ -43,44 +28,21 @@ pub fn update(edit panes: List<Pane>, nodes: [Node], jobs: [Job], now: Monotonic
   var last_waiting = -1
   for at, node in nodes {
     invariant panes.size == nodes.size and inside.size == at
-    invariant every later in at..nodes.size { panes[later] == before[later] }
+    invariant every later in at..nodes.size { panes[later] == before.panes[later] }
     invariant every i in 0..at {
       (inside[i] is not :covered) == rules.shows_children(panes[i])
     }
 
-    // A young spinner is safe because no region around it stops showing its children.
     invariant every i in 0..at {
-      if situations[i].shelters_spinner and rules.shows_children(before[i]) {
-        rules.shows_children(panes[i])
-      }
+      (inside[i] is :free) == (panes[i].showing is :content and rules.has_turn(panes, nodes, i))
     }
 
+    invariant -1 <= last_waiting < at
+    invariant last_waiting == -1 or not rules.is_settled_or_hidden(panes[last_waiting])
+    invariant every i in last_waiting + 1..at { rules.is_settled_or_hidden(panes[i]) }
     invariant every i in 0..at {
-      if inside[i] is :free { panes[i].showing is :content }
-    }
-
-    invariant every i in 0..at {
-      if not rules.is_settled_or_hidden(panes[i]) { i <= last_waiting }
-    }
-
-    // A region has appeared only if its parent allowed that, and its siblings didn't hold it back.
-    invariant every i in 0..at {
-      if nodes[i].parent is some(parent) and rules.appears(before[i], panes[i]) {
-        inside[parent] is :free
-          and (if nodes[parent].order is :together { not has_unready_child[parent] })
-          and if nodes[parent].order is :in_order {
-            every other in parent + 1..i { rules.is_settled_or_hidden(panes[other]) }
-          }
-      }
-    }
-
-    // If nothing holds a group back, all of it appears.
-    invariant every i in 0..at {
-      if nodes[i].parent is some(parent) and nodes[parent].order is :together {
-        if inside[parent] is :free and not has_unready_child[parent] {
-          rules.shows_result(panes[i])
-        }
-      }
+      panes[i].busy_since == before.panes[i].busy_since
+        and panes[i].showing == model.due(before, panes, i, now)
     }
 
     var access = Access.free
@@ -92,7 +54,17 @@ pub fn update(edit panes: List<Pane>, nodes: [Node], jobs: [Job], now: Monotonic
         access_among(nodes[parent].order, inside[parent], is_behind, has_unready_child[parent])
     }
 
+    prove (access is :free | :held) == rules.has_turn(panes, nodes, at) by {
+      lemmas.turn_comes_from_parent(panes, nodes, at)
+    }
+
+    prove (access is :free and before.panes[at].is_ready(situations[at], now))
+      == (rules.has_turn(panes, nodes, at) and before.group_could_appear(at, now))
+
+    spec earlier = panes
     panes[at].showing = panes[at].next(situations[at], access, now)
+    prove panes[at].showing == model.due(before, earlier, at, now)
+    proof lemmas.due_looks_back(before, earlier, panes, at, now)
     inside.push(access_inside(panes[at].showing, access))
     if panes[at].is_waiting() { last_waiting = at }
   }
@@ -107,19 +79,19 @@ fn situations_of(panes: [Pane], nodes: [Node], jobs: [Job], now: MonotonicTime) 
   claim result.size == nodes.size
   claim every at, node in nodes { result[at].timing == node.timing }
   claim every at in 0..nodes.size {
-    result[at].shelters_spinner == shelters(panes, nodes, at, now)
+    result[at].shelters_spinner == rules.shelters(panes, nodes, at, now)
   }
 
   claim every at, node in nodes {
-    (if result[at].outcome == :done { rules.is_done(node.needs, jobs) })
-      and if result[at].outcome == :failed { rules.has_failed(node.needs, jobs) }
+    (result[at].outcome == :done) == rules.is_done(node.needs, jobs)
+      and (result[at].outcome == :failed) == rules.has_failed(node.needs, jobs)
   }
 
   var situations = List<Situation>()
   for at, node in nodes {
     invariant situations.size == at
     invariant every i in 0..at {
-      situations[i].shelters_spinner == shelters(panes, nodes, i, now)
+      situations[i].shelters_spinner == rules.shelters(panes, nodes, i, now)
     }
 
     shelters_spinner = any inner in at + 1..node.end {
@@ -133,12 +105,6 @@ fn situations_of(panes: [Pane], nodes: [Node], jobs: [Job], now: MonotonicTime) 
   situations
 }
 
-spec fn shelters(panes: [Pane], nodes: [Node], at: Int, now: MonotonicTime) -> Bool {
-  any inner in at + 1..nodes[at].end {
-    rules.must_keep_spinning(panes[inner], nodes[inner].timing, now)
-  }
-}
-
 // Says for each region whether it has a child whose result couldn't appear now.
 fn parents_of_unready(
   panes: [Pane],
@@ -149,8 +115,10 @@ fn parents_of_unready(
   proved require is_tree(nodes) and panes.size == situations.size == nodes.size
 
   claim result.size == nodes.size
-  claim every at, node in nodes {
-    if node.parent is some(parent) { result[parent] or panes[at].is_ready(situations[at], now) }
+  claim every parent in 0..nodes.size {
+    result[parent] == any at, node in nodes {
+      node.parent == parent and not panes[at].is_ready(situations[at], now)
+    }
   }
 
   var marks = List.filled(nodes.size, false)

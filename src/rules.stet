@@ -55,6 +55,25 @@ pub spec fn predecessors_are_settled(panes: [Pane], nodes: [Node], parent: Int, 
   }
 }
 
+// Its parent shows content, and has no order that holds it back.
+pub spec fn is_let_in(panes: [Pane], nodes: [Node], at: Int) -> Bool {
+  if nodes[at].parent is some(parent) {
+    panes[parent].showing is :content
+      and if nodes[parent].order is :in_order {
+        every other in parent + 1..at { is_settled_or_hidden(panes[other]) }
+      }
+  }
+}
+
+// It's let in, and so is every region around it, however far out.
+pub spec fn has_turn(panes: [Pane], nodes: [Node], at: Int) -> Bool {
+  opaque
+
+  every outer in 0..=at {
+    if at < nodes[outer].end { is_let_in(panes, nodes, outer) }
+  }
+}
+
 // Whether a region may have appeared in the frame that left these panes.
 pub spec fn had_its_turn(panes: [Pane], nodes: [Node], at: Int) -> Bool {
   if nodes[at].parent is some(parent) {
@@ -96,6 +115,14 @@ pub spec fn matches_work(pane: Pane, needs: [Size], jobs: [Job]) -> Bool {
     and if pane.busy_since is not none { not is_done(needs, jobs) and not has_failed(needs, jobs) }
 }
 
+pub spec fn shelters(panes: [Pane], nodes: [Node], at: Int, now: MonotonicTime) -> Bool {
+  any inner in at + 1..nodes[at].end { must_keep_spinning(panes[inner], nodes[inner].timing, now) }
+}
+
+pub spec fn is_slow(pane: Pane, timing: Timing, now: MonotonicTime) -> Bool {
+  pane.busy_since is some(began) and now - began >= timing.delay
+}
+
 // A report doesn't change a load's progress, or end the load. It can only begin a new one.
 pub spec fn load_goes_on(before: Meter, after: Meter) -> Bool {
   (after.is_loading == before.is_loading and after.percent == before.percent)
@@ -111,4 +138,31 @@ pub spec fn progress_is_honest(before: Meter, after: Meter, panes: [Pane]) -> Bo
     } else {
       after.percent == before.percent and not after.is_loading
     }
+}
+
+// A screen between two calls.
+pub spec data Scene { panes: List<Pane>, nodes: List<Node>, jobs: List<Job> }
+
+// Its work has ended, and showing the result would cut no spinner short.
+pub spec fn Scene.could_appear(self, at: Int, now: MonotonicTime) -> Bool {
+  opaque
+
+  not must_keep_spinning(@panes[at], @nodes[at].timing, now)
+    and (is_done(@nodes[at].needs, @jobs)
+      or (has_failed(@nodes[at].needs, @jobs) and not shelters(@panes, @nodes, at, now)))
+}
+
+// It could appear, and so could any siblings that have to appear with it.
+pub spec fn Scene.group_could_appear(self, at: Int, now: MonotonicTime) -> Bool {
+  @could_appear(at, now)
+    and if @nodes[at].parent is some(parent) and @nodes[parent].order is :together {
+      every other, node in @nodes {
+        if node.parent == parent { @could_appear(other, now) }
+      }
+    }
+}
+
+pub spec fn Scene.keeps_old(self, at: Int, now: MonotonicTime) -> Bool {
+  @panes[at].showing is :old_content(since)
+    and (now - since < @nodes[at].timing.keep_old or shelters(@panes, @nodes, at, now))
 }

@@ -1,0 +1,79 @@
+// Facts about the model that the proofs of the code rely on.
+
+import ./layout { Node, is_tree }
+import ./model { due, is_frame, is_sound }
+import ./pane { Pane }
+import ./rules { Scene, has_turn, is_let_in }
+
+pub proof fn turn_comes_from_parent(panes: [Pane], nodes: [Node], at: Int) {
+  require is_tree(nodes), 0 <= at < nodes.size, panes.size == nodes.size
+
+  claim has_turn(panes, nodes, at)
+    == (is_let_in(panes, nodes, at)
+      and if nodes[at].parent is some(parent) { has_turn(panes, nodes, parent) })
+}
+
+// What's due in a region depends only on what the regions that are listed before it have become.
+pub proof fn due_looks_back(before: Scene, a: [Pane], b: [Pane], at: Int, now: MonotonicTime) {
+  require is_sound(before), 0 <= at < a.size, a.size == b.size == before.panes.size
+  require every i in 0..at { a[i] == b[i] }
+
+  claim every i in 0..=at { has_turn(a, before.nodes, i) == has_turn(b, before.nodes, i) }
+  claim every i in 0..=at { due(before, a, i, now) == due(before, b, i, now) }
+
+  prove every i in 0..=at {
+    is_let_in(a, before.nodes, i) == is_let_in(b, before.nodes, i)
+  }
+
+  prove every i in 0..=at { has_turn(a, before.nodes, i) == has_turn(b, before.nodes, i) }
+}
+
+pub proof fn frame_is_sound(before: Scene, after: [Pane], now: MonotonicTime) {
+  require is_frame(before, after, now)
+
+  claim is_sound(Scene { ..before, panes: after })
+}
+
+// No region around a young spinner stops showing its children.
+proof fn shelter_holds(before: Scene, after: [Pane], at: Int, now: MonotonicTime) {
+  require is_frame(before, after, now), 0 <= at < after.size
+  require rules.shows_children(before.panes[at]),
+    rules.shelters(before.panes, before.nodes, at, now)
+  decreases at
+
+  claim rules.shows_children(after[at])
+
+  if before.nodes[at].parent is some(parent) { shelter_holds(before, after, parent, now) }
+}
+
+pub proof fn spinner_keeps_time(before: Scene, after: [Pane], at: Int, now: MonotonicTime) {
+  require is_frame(before, after, now), 0 <= at < after.size
+
+  claim rules.spinner_stays(before.panes[at], after[at], before.nodes[at].timing, now)
+  claim rules.spinner_waits(before.panes[at], after[at], before.nodes[at].timing, now)
+
+  if rules.must_keep_spinning(before.panes[at], before.nodes[at].timing, now) {
+    if before.nodes[at].parent is some(parent) { shelter_holds(before, after, parent, now) }
+  }
+}
+
+pub proof fn order_is_kept(before: Scene, after: [Pane], at: Int, now: MonotonicTime) {
+  require is_frame(before, after, now), 0 <= at < after.size
+
+  claim if rules.appears(before.panes[at], after[at]) {
+    rules.had_its_turn(after, before.nodes, at)
+  }
+
+  nodes = before.nodes
+  frame_is_sound(before, after, now)
+  turn_comes_from_parent(after, nodes, at)
+  if has_turn(after, nodes, at)
+      and nodes[at].parent is some(parent)
+      and nodes[parent].order is :together {
+    prove every other, node in nodes {
+      if node.parent == parent { has_turn(after, nodes, other) }
+    } by {
+      turn_comes_from_parent(after, nodes, other)
+    }
+  }
+}
