@@ -245,6 +245,14 @@ pub fn Screen.frame(edit self, now: MonotonicTime) -> Frame {
     lemmas.order_is_kept(before, @panes, at, now)
   }
 
+  claim every at, pane in @panes {
+    if rules.comes_forward((old @panes)[at], pane) {
+      rules.jumps_no_queue(@panes, @layout.nodes, at) and rules.has_turn(@panes, @layout.nodes, at)
+    }
+  } by {
+    lemmas.order_reaches_inside(before, @panes, at, now)
+  }
+
   claim every at, node in @layout.nodes {
     rules.progress_is_honest((old @meters)[at], @meters[at], @panes[at..node.end])
   }

@@ -77,3 +77,13 @@ pub proof fn order_is_kept(before: Scene, after: [Pane], at: Int, now: Monotonic
     }
   }
 }
+
+pub proof fn order_reaches_inside(before: Scene, after: [Pane], at: Int, now: MonotonicTime) {
+  require is_frame(before, after, now), 0 <= at < after.size
+
+  claim if rules.comes_forward(before.panes[at], after[at]) {
+    has_turn(after, before.nodes, at) and rules.jumps_no_queue(after, before.nodes, at)
+  }
+
+  frame_is_sound(before, after, now)
+}

@@ -47,6 +47,11 @@ pub spec fn appears(before: Pane, after: Pane) -> Bool {
   shows_result(after) and after.showing != before.showing
 }
 
+// It has a new result or a new spinner.
+pub spec fn comes_forward(before: Pane, after: Pane) -> Bool {
+  after.showing is :content | :failure | :spinner(_) and after.showing != before.showing
+}
+
 // Each earlier sibling shows its result, and nothing in sight inside them is waiting.
 pub spec fn predecessors_are_settled(panes: [Pane], nodes: [Node], parent: Int, at: Int) -> Bool {
   every other in parent + 1..at {
@@ -71,6 +76,15 @@ pub spec fn has_turn(panes: [Pane], nodes: [Node], at: Int) -> Bool {
 
   every outer in 0..=at {
     if at < nodes[outer].end { is_let_in(panes, nodes, outer) }
+  }
+}
+
+// No ordered region around it, however far out, has an unsettled child ahead of it.
+pub spec fn jumps_no_queue(panes: [Pane], nodes: [Node], at: Int) -> Bool {
+  every outer in 0..=at {
+    if at < nodes[outer].end and nodes[outer].parent is some(parent) {
+      if nodes[parent].order is :in_order { predecessors_are_settled(panes, nodes, parent, outer) }
+    }
   }
 }
 

@@ -93,3 +93,18 @@ test "siblings that appear together don't wait for the regions inside each other
   load(edit screen, ["b"], 0ms)
   expect draw_row(edit screen, 0ms) == [:content, :placeholder, :content]
 }
+
+test "an order holds back the regions deep inside a later sibling that's already showing" {
+  inner = ["quick", "slow"].map(name => Region { name, needs: [name] })
+  b = Region { name: "b", children: [Region { name: "panel", children: inner }] }
+  a = Region { name: "a", needs: ["a"] }
+  var screen = Screen(Region { name: "row", order: :in_order, children: [a, b] })
+  load(edit screen, ["a"], 0ms)
+  _ = screen.frame(at(0ms))
+  reload = screen.start("a", at(1s))
+  load(edit screen, ["quick"], 1s)
+  _ = screen.start("slow", at(1s))
+  expect draw_row(edit screen, 2s) == [:spinner, :content, :content, :placeholder, :placeholder]
+  screen.finish(reload)
+  expect draw_row(edit screen, 3s) == [:content, :content, :content, :content, :spinner]
+}
