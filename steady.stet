@@ -150,15 +150,25 @@ pub fn Screen.start(edit self, name: Str, now: MonotonicTime) -> Run fails Repor
       or (succeeds and pane.busy_since == now and @layout.nodes[at].needs.has(result.job))
   }
 
+  claim every at, node in @layout.nodes {
+    if succeeds and node.needs.has(result.job) and not rules.has_failed(node.needs, @jobs) {
+      rules.begins_work((old @panes)[at], @panes[at], now)
+    } else {
+      @panes[at] == (old @panes)[at]
+    }
+  }
+
   job = @layout.job_positions.get(name) else fail :unknown_job(name)
   @run_count += 1
   @jobs[job] = :running(@run_count, 0)
   for done, at in @layout.needed_by[job] {
-    // A region is up to date, or else it's still to come and matches the jobs as they were.
+    // The regions so far have begun work, unless another of their jobs has failed.
     invariant every i, node in @layout.nodes {
-      rules.matches_work(@panes[i], node.needs, @jobs)
-        or (@layout.needed_by[job][done..].has(i)
-          and rules.matches_work(@panes[i], node.needs, old @jobs))
+      if @layout.needed_by[job][..done].has(i) and not rules.has_failed(node.needs, @jobs) {
+        rules.begins_work((old @panes)[i], @panes[i], now)
+      } else {
+        @panes[i] == (old @panes)[i]
+      }
     }
 
     if outcome_of(@layout.nodes[at].needs, @jobs) is none { @panes[at].begin_work(now) }
@@ -211,6 +221,13 @@ pub fn Screen.finish(edit self, run: Run, outcome: Outcome = :done) {
     identical(self, old self)
   }
 
+  // It changes nothing on screen, and the delay goes on running for work that's still unfinished.
+  claim every at, node in @layout.nodes {
+    @panes[at].showing == (old @panes)[at].showing
+      and (@panes[at].busy_since == (old @panes)[at].busy_since
+        or rules.has_ended(node.needs, @jobs))
+  }
+
   @jobs[run.job].finish(run.number, outcome)
   for done, at in @layout.needed_by[run.job] {
     // A region is up to date, or else it's still to come and matches the jobs as they were.
@@ -251,6 +268,13 @@ pub fn Screen.frame(edit self, now: MonotonicTime) -> Frame {
     }
   } by {
     lemmas.order_reaches_inside(before, @panes, at, now)
+  }
+
+  claim every at, node in @layout.nodes {
+    rules.moves_forward((old @panes)[at], @panes[at], node.timing, now)
+      and @scene().is_up_to_date(at, now)
+  } by {
+    lemmas.frame_is_prompt(before, @panes, at, now)
   }
 
   claim every at, node in @layout.nodes {

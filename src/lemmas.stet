@@ -87,3 +87,22 @@ pub proof fn order_reaches_inside(before: Scene, after: [Pane], at: Int, now: Mo
 
   frame_is_sound(before, after, now)
 }
+
+pub proof fn frame_is_prompt(before: Scene, after: [Pane], at: Int, now: MonotonicTime) {
+  require is_frame(before, after, now), 0 <= at < after.size
+
+  claim rules.moves_forward(before.panes[at], after[at], before.nodes[at].timing, now)
+  claim Scene { ..before, panes: after }.is_up_to_date(at, now)
+
+  // The young spinners are all still there, so whatever they held back is still held back.
+  drawn = Scene { ..before, panes: after }
+  prove every i, node in before.nodes {
+    rules.spinner_stays(before.panes[i], after[i], node.timing, now)
+  } by {
+    spinner_keeps_time(before, after, i, now)
+  }
+
+  prove every i in 0..after.size {
+    if drawn.could_appear(i, now) { before.could_appear(i, now) }
+  }
+}

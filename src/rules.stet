@@ -30,6 +30,26 @@ pub spec fn spinner_waits(before: Pane, after: Pane, timing: Timing, now: Monoto
   }
 }
 
+// A start sets the delay running, unless it already is, and puts any result out of date.
+pub spec fn begins_work(before: Pane, after: Pane, now: MonotonicTime) -> Bool {
+  after.busy_since == (before.busy_since else now)
+    and not shows_result(after)
+    and if before.showing is :content { after.showing == :old_content(now) }
+}
+
+// While a region is in sight, a frame only moves it toward its result, and gives old content its
+// time.
+pub spec fn moves_forward(before: Pane, after: Pane, timing: Timing, now: MonotonicTime) -> Bool {
+  after.showing == before.showing
+    or after.showing is :hidden
+    or (after.showing is not :old_content(_) and match before.showing {
+      :content | :failure => false
+      :old_content(since) => shows_result(after) or now - since >= timing.keep_old
+      :hidden | :placeholder => true
+      :spinner(_) => shows_result(after)
+    })
+}
+
 // Between frames, all that can happen to what a region shows is that its result goes out of date.
 pub spec fn only_expires(before: Pane, after: Pane) -> Bool {
   after.showing == before.showing
@@ -122,6 +142,10 @@ pub spec fn has_failed(needs: [Size], jobs: [Job]) -> Bool {
   any job in needs { jobs[job] is :failed(_) }
 }
 
+pub spec fn has_ended(needs: [Size], jobs: [Job]) -> Bool {
+  is_done(needs, jobs) or has_failed(needs, jobs)
+}
+
 // A result is the one that the jobs have now, and the delay runs only while work is unfinished.
 pub spec fn matches_work(pane: Pane, needs: [Size], jobs: [Job]) -> Bool {
   (if pane.showing is :content { is_done(needs, jobs) })
@@ -179,4 +203,16 @@ pub spec fn Scene.group_could_appear(self, at: Int, now: MonotonicTime) -> Bool 
 pub spec fn Scene.keeps_old(self, at: Int, now: MonotonicTime) -> Bool {
   @panes[at].showing is :old_content(since)
     and (now - since < @nodes[at].timing.keep_old or shelters(@panes, @nodes, at, now))
+}
+
+// Nothing about the region is overdue: old content has gone once it has had its time, and when it's
+// the region's turn, it has any result or spinner that it could have.
+pub spec fn Scene.is_up_to_date(self, at: Int, now: MonotonicTime) -> Bool {
+  pane = @panes[at]
+  (if @nodes[at].parent is none { pane.showing is not :hidden })
+    and (if pane.showing is :old_content(_) { @keeps_old(at, now) })
+    and if has_turn(@panes, @nodes, at) {
+      (if @group_could_appear(at, now) { shows_result(pane) })
+        and if is_slow(pane, @nodes[at].timing, now) { pane.showing is not :placeholder }
+    }
 }
