@@ -277,6 +277,13 @@ pub fn Screen.frame(edit self, now: MonotonicTime) -> Frame {
     lemmas.frame_is_prompt(before, @panes, at, now)
   }
 
+  claim @scene().is_next_deadline(result.next_change, now)
+  claim every drawn: MonotonicTime {
+    if before.is_quiet_since(drawn, now) { @panes == old @panes }
+  } by {
+    lemmas.quiet_frame_changes_nothing(before, @panes, @panes.size, drawn, now)
+  }
+
   claim every at, node in @layout.nodes {
     rules.progress_is_honest((old @meters)[at], @meters[at], @panes[at..node.end])
   }
@@ -314,8 +321,20 @@ table appearance_of(showing: Showing) -> Appearance {
 }
 
 fn Screen.next_change(self, now: MonotonicTime) -> MonotonicTime? {
+  claim @scene().is_next_deadline(result, now)
+
   var earliest: MonotonicTime? = none
   for at, node in @layout.nodes {
+    invariant if earliest is some(time) {
+      time > now and any i in 0..at { @panes[i].deadline(@layout.nodes[i].timing) == time }
+    }
+
+    invariant every i in 0..at {
+      if @panes[i].deadline(@layout.nodes[i].timing) is some(time) and time > now {
+        not rules.comes_before(time, earliest)
+      }
+    }
+
     deadline = @panes[at].deadline(node.timing) else continue
     if deadline > now { earliest = min(deadline, earliest else deadline) }
   }

@@ -106,3 +106,29 @@ pub proof fn frame_is_prompt(before: Scene, after: [Pane], at: Int, now: Monoton
     if drawn.could_appear(i, now) { before.could_appear(i, now) }
   }
 }
+
+// This goes by induction over the first `count` panes.
+pub proof fn quiet_frame_changes_nothing(
+  before: Scene,
+  after: [Pane],
+  count: Int,
+  drawn: MonotonicTime,
+  now: MonotonicTime,
+) {
+  require is_frame(before, after, now), 0 <= count <= after.size
+  require before.is_quiet_since(drawn, now)
+  decreases count
+
+  claim every at in 0..count { after[at] == before.panes[at] }
+
+  if count == 0 { return }
+  last = count - 1
+  quiet_frame_changes_nothing(before, after, last, drawn, now)
+  due_looks_back(before, after, before.panes, last, now)
+  prove every at in 0..after.size {
+    if before.could_appear(at, now) { before.could_appear(at, drawn) }
+  }
+
+  prove if before.keeps_old(last, drawn) { before.keeps_old(last, now) }
+  prove due(before, before.panes, last, now) == before.panes[last].showing
+}

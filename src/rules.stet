@@ -161,6 +161,16 @@ pub spec fn is_slow(pane: Pane, timing: Timing, now: MonotonicTime) -> Bool {
   pane.busy_since is some(began) and now - began >= timing.delay
 }
 
+// Whether what the region shows has had its time.
+pub spec fn wait_is_over(pane: Pane, timing: Timing, now: MonotonicTime) -> Bool {
+  match pane.showing {
+    :placeholder => is_slow(pane, timing, now)
+    :old_content(since) => now - since >= timing.keep_old
+    :spinner(since) => now - since >= timing.min_spinner
+    :hidden | :content | :failure => false
+  }
+}
+
 // A report doesn't change a load's progress, or end the load. It can only begin a new one.
 pub spec fn load_goes_on(before: Meter, after: Meter) -> Bool {
   (after.is_loading == before.is_loading and after.percent == before.percent)
@@ -215,4 +225,32 @@ pub spec fn Scene.is_up_to_date(self, at: Int, now: MonotonicTime) -> Bool {
       (if @group_could_appear(at, now) { shows_result(pane) })
         and if is_slow(pane, @nodes[at].timing, now) { pane.showing is not :placeholder }
     }
+}
+
+// Some region's wait isn't over now, and is over by the later time.
+pub spec fn Scene.has_deadline_by(self, now: MonotonicTime, later: MonotonicTime) -> Bool {
+  any at, node in @nodes {
+    not wait_is_over(@panes[at], node.timing, now) and wait_is_over(@panes[at], node.timing, later)
+  }
+}
+
+// `next` is the first time after now at which a wait runs out. If that's beyond the clock's range,
+// it's the clock's last time.
+pub spec fn Scene.is_next_deadline(self, next: MonotonicTime?, now: MonotonicTime) -> Bool {
+  (every time: MonotonicTime {
+    if comes_before(time, next) { not @has_deadline_by(now, time) }
+  })
+    and if next is some(time) {
+      time > now and (@has_deadline_by(now, time) or time == MonotonicTime.distant_future())
+    }
+}
+
+// A deadline of none never comes.
+pub spec fn comes_before(time: MonotonicTime, deadline: MonotonicTime?) -> Bool {
+  if deadline is some(limit) { time < limit }
+}
+
+// Nothing was overdue at the time `drawn`, and no wait has run out since.
+pub spec fn Scene.is_quiet_since(self, drawn: MonotonicTime, now: MonotonicTime) -> Bool {
+  (every at in 0..@nodes.size { @is_up_to_date(at, drawn) }) and not @has_deadline_by(drawn, now)
 }
