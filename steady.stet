@@ -284,6 +284,23 @@ pub fn Screen.frame(edit self, now: MonotonicTime) -> Frame {
     lemmas.quiet_frame_changes_nothing(before, @panes, @panes.size, drawn, now)
   }
 
+  // Once the work has ended, only a spinner's minimum time can keep anything waiting.
+  claim if before.has_nothing_to_wait_for(now) {
+    every pane in @panes { rules.is_settled_or_hidden(pane) }
+  } by {
+    lemmas.everything_appears(before, @panes, now)
+  }
+
+  // And a caller isn't told to stop drawing before that's up.
+  claim if result.next_change is none
+      and now < MonotonicTime.distant_future()
+      and every job in @jobs { job is :done | :failed(_) } {
+    every pane in @panes { rules.is_settled_or_hidden(pane) }
+  } by {
+    prove @scene().has_nothing_to_wait_for(now)
+    lemmas.everything_appears(before, @panes, now)
+  }
+
   claim every at, node in @layout.nodes {
     rules.progress_is_honest((old @meters)[at], @meters[at], @panes[at..node.end])
   }

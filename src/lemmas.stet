@@ -132,3 +132,45 @@ pub proof fn quiet_frame_changes_nothing(
   prove if before.keeps_old(last, drawn) { before.keeps_old(last, now) }
   prove due(before, before.panes, last, now) == before.panes[last].showing
 }
+
+// Regions can't wait for each other in a circle, since the first that was waiting would have its
+// turn. This goes by induction over the first `count` panes.
+pub proof fn no_deadlock(scene: Scene, count: Int, now: MonotonicTime) {
+  require is_sound(scene), 0 <= count <= scene.panes.size, scene.has_nothing_to_wait_for(now)
+  require every at in 0..scene.nodes.size { scene.is_up_to_date(at, now) }
+  decreases count
+
+  claim every at in 0..count {
+    scene.panes[at].showing is :hidden
+      or (rules.shows_result(scene.panes[at]) and has_turn(scene.panes, scene.nodes, at))
+  }
+
+  if count == 0 { return }
+  no_deadlock(scene, count - 1, now)
+  turn_comes_from_parent(scene.panes, scene.nodes, count - 1)
+  prove every at in 0..scene.nodes.size { scene.could_appear(at, now) }
+}
+
+pub proof fn everything_appears(before: Scene, after: [Pane], now: MonotonicTime) {
+  require is_frame(before, after, now)
+
+  spec drawn = Scene { ..before, panes: after }
+
+  claim if before.has_nothing_to_wait_for(now) or drawn.has_nothing_to_wait_for(now) {
+    every pane in after { rules.is_settled_or_hidden(pane) }
+  }
+
+  frame_is_sound(before, after, now)
+  prove every at in 0..after.size { drawn.is_up_to_date(at, now) } by {
+    frame_is_prompt(before, after, at, now)
+  }
+
+  prove every at, node in before.nodes {
+    rules.spinner_waits(before.panes[at], after[at], node.timing, now)
+  } by {
+    spinner_keeps_time(before, after, at, now)
+  }
+
+  prove if before.has_nothing_to_wait_for(now) { drawn.has_nothing_to_wait_for(now) }
+  if drawn.has_nothing_to_wait_for(now) { no_deadlock(drawn, after.size, now) }
+}

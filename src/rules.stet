@@ -234,14 +234,17 @@ pub spec fn Scene.has_deadline_by(self, now: MonotonicTime, later: MonotonicTime
   }
 }
 
-// `next` is the first time after now at which a wait runs out. If that's beyond the clock's range,
-// it's the clock's last time.
+// `next` is the first time after now at which a wait runs out. The clock's last time stands in for
+// a deadline beyond its range, so a spinner with a huge minimum doesn't give none.
 pub spec fn Scene.is_next_deadline(self, next: MonotonicTime?, now: MonotonicTime) -> Bool {
   (every time: MonotonicTime {
     if comes_before(time, next) { not @has_deadline_by(now, time) }
   })
     and if next is some(time) {
       time > now and (@has_deadline_by(now, time) or time == MonotonicTime.distant_future())
+    } else {
+      now == MonotonicTime.distant_future()
+        or every at, node in @nodes { not must_keep_spinning(@panes[at], node.timing, now) }
     }
 }
 
@@ -253,4 +256,11 @@ pub spec fn comes_before(time: MonotonicTime, deadline: MonotonicTime?) -> Bool 
 // Nothing was overdue at the time `drawn`, and no wait has run out since.
 pub spec fn Scene.is_quiet_since(self, drawn: MonotonicTime, now: MonotonicTime) -> Bool {
   (every at in 0..@nodes.size { @is_up_to_date(at, drawn) }) and not @has_deadline_by(drawn, now)
+}
+
+// Every region's work has ended, and every spinner has had its time.
+pub spec fn Scene.has_nothing_to_wait_for(self, now: MonotonicTime) -> Bool {
+  every at, node in @nodes {
+    has_ended(node.needs, @jobs) and not must_keep_spinning(@panes[at], node.timing, now)
+  }
 }

@@ -107,6 +107,15 @@ test "a failure stays until the job that failed is tried again" {
   expect draw(edit screen, 2199ms) == [:placeholder]
 }
 
+test "a deadline beyond the clock's range is given as its last time" {
+  var screen = feed(Timing { min_spinner: Duration.from_ms(Int.max_value()) })
+  posts = screen.start("posts", at(0ms))
+  expect draw(edit screen, 200ms) == [:spinner]
+  screen.finish(posts)
+  expect screen.frame(at(1h)).next_change == MonotonicTime.distant_future()
+  expect screen.frame(MonotonicTime.distant_future()).next_change is none
+}
+
 test "a job that no region needs is refused" {
   var screen = feed()
   expect screen.start("post", at(0ms)) fails :unknown_job("post")
