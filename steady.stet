@@ -8,7 +8,7 @@
 pub module
 
 import ./src/jobs { Job, outcome_of, share_of }
-import ./src/layout { Layout, is_tree, lists_needs }
+import ./src/layout { Layout, Node, is_tree, lists_needs }
 import ./src/lemmas
 import ./src/pane { Pane, Showing }
 import ./src/progress { Meter, stage_of }
@@ -115,6 +115,10 @@ pub fn Screen.new(root: Region, weights: Map<Text, Weight> = Map()) -> Screen fa
     every job in result.jobs { job is :unstarted }
   }
 
+  claim if succeeds {
+    every at, meter in result.meters { rules.is_new_load(meter, result.within(at), result.jobs) }
+  }
+
   flat = Layout(root, weights)
   unstarted = List.filled(flat.needed_by.size, Job.unstarted)
   Screen {
@@ -158,6 +162,10 @@ pub fn Screen.start(edit self, name: Str, now: MonotonicTime) -> Run fails Repor
     }
   }
 
+  claim if succeeds {
+    every at, meter in old @meters { @has_joined(result.job, at, meter) }
+  }
+
   job = @layout.job_positions.get(name) else fail :unknown_job(name)
   @run_count += 1
   @jobs[job] = :running(@run_count, 0)
@@ -180,11 +188,32 @@ pub fn Screen.start(edit self, name: Str, now: MonotonicTime) -> Run fails Repor
 
 // Makes a job part of the load of each region that needs it, and of each region around those.
 fn Screen.join_loads(edit self, job: Size) {
-  claim every at, meter in @meters { rules.load_goes_on((old @meters)[at], meter) }
+  proved require job < @jobs.size and @jobs[job] is :running(_, _)
 
-  for region in @layout.needed_by[job] {
+  claim every at, meter in @meters { rules.load_goes_on((old @meters)[at], meter) }
+  claim every at, meter in old @meters { @has_joined(job, at, meter) }
+
+  for done, region in @layout.needed_by[job] {
+    invariant every i, node in @layout.nodes {
+      if any inner in @layout.needed_by[job][..done] { i <= inner < node.end } {
+        rules.joins_load((old @meters)[i], @meters[i], job, @within(i), @jobs)
+      } else {
+        identical(@meters[i], (old @meters)[i])
+      }
+    }
+
+    spec earlier = @meters
     var next: Size? = region
     while next is some(at) {
+      invariant if next is some(outer) { outer <= region < @layout.nodes[outer].end }
+      invariant every i, node in @layout.nodes {
+        if (next else -1) < i <= region < node.end {
+          rules.joins_load(earlier[i], @meters[i], job, @within(i), @jobs)
+        } else {
+          identical(@meters[i], earlier[i])
+        }
+      }
+
       decreases next else -1
 
       @meters[at].join(job, @layout.nodes[at..@layout.nodes[at].end], @jobs)
@@ -227,6 +256,8 @@ pub fn Screen.finish(edit self, run: Run, outcome: Outcome = :done) {
       and (@panes[at].busy_since == (old @panes)[at].busy_since
         or rules.has_ended(node.needs, @jobs))
   }
+
+  claim identical(@meters, old @meters)
 
   @jobs[run.job].finish(run.number, outcome)
   for done, at in @layout.needed_by[run.job] {
@@ -303,6 +334,7 @@ pub fn Screen.frame(edit self, now: MonotonicTime) -> Frame {
 
   claim every at, node in @layout.nodes {
     rules.progress_is_honest((old @meters)[at], @meters[at], @panes[at..node.end])
+      and rules.load_ends_on_time((old @meters)[at], @meters[at], @panes[at..node.end])
   }
 
   reveals.update(edit @panes, @layout.nodes, @jobs, now)
@@ -310,6 +342,7 @@ pub fn Screen.frame(edit self, now: MonotonicTime) -> Frame {
   for at, node in @layout.nodes {
     invariant every i in 0..at {
       rules.progress_is_honest((old @meters)[i], @meters[i], @panes[i..@layout.nodes[i].end])
+        and rules.load_ends_on_time((old @meters)[i], @meters[i], @panes[i..@layout.nodes[i].end])
     }
 
     @meters[at].update(stage_of(@panes[at..node.end]), @jobs, @layout.weights)
@@ -360,6 +393,18 @@ fn Screen.next_change(self, now: MonotonicTime) -> MonotonicTime? {
 }
 
 spec fn Screen.scene(self) -> Scene { Scene { panes: @panes, nodes: @layout.nodes, jobs: @jobs } }
+
+// A region, and all those inside it.
+spec fn Screen.within(self, at: Int) -> [Node] { @layout.nodes[at..@layout.nodes[at].end] }
+
+// A job's start reaches a region's load exactly if the region or one inside it needs the job.
+spec fn Screen.has_joined(self, job: Size, at: Int, before: Meter) -> Bool {
+  if rules.is_needed(job, @within(at)) {
+    rules.joins_load(before, @meters[at], job, @within(at), @jobs)
+  } else {
+    identical(@meters[at], before)
+  }
+}
 
 spec fn Screen.is_current(self, run: Run) -> Bool {
   run.job < @jobs.size and @jobs[run.job] is :running(number, _) and number == run.number

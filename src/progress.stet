@@ -3,6 +3,7 @@
 import ./jobs { Job, Share, whole }
 import ./layout { Node, Weight }
 import ./pane { Pane }
+import ./rules
 
 pub type Percent = Int where 0 <= it <= 100
 
@@ -15,15 +16,28 @@ pub type Meter {
   pub readonly percent: Percent,
   // The jobs that count. Those that were done before the load began are left out, so that a reload
   // of one small job doesn't begin at 90%.
-  members: Set<Size>,
+  pub readonly members: Set<Size>,
 }
   claim if @is_loading { @percent < 100 }
 
 // Begins a load, given the region and all those inside it.
 pub fn Meter.new(regions: [Node], jobs: [Job]) -> Meter {
+  claim rules.is_new_load(result, regions, jobs)
+
   var members = Set<Size>()
-  for region in regions {
-    for job in region.needs {
+  for at, region in regions {
+    invariant every job: Size {
+      members.has(job) == (rules.is_needed(job, regions[..at]) and rules.is_outstanding(job, jobs))
+    }
+
+    spec earlier = members
+    for seen, job in region.needs {
+      invariant every other: Size {
+        members.has(other)
+          == (earlier.has(other)
+            or (region.needs[..seen].has(other) and rules.is_outstanding(other, jobs)))
+      }
+
       if jobs[job] is not :done { members.add(job) }
     }
   }
@@ -33,6 +47,8 @@ pub fn Meter.new(regions: [Node], jobs: [Job]) -> Meter {
 
 // Notes that a job has started in the region, or inside it.
 pub fn Meter.join(edit self, job: Size, regions: [Node], jobs: [Job]) {
+  claim rules.joins_load(old self, self, job, regions, jobs)
+
   if @is_loading { @members.add(job) } else { self = Meter(regions, jobs) }
 }
 

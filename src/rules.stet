@@ -177,6 +177,44 @@ pub spec fn load_goes_on(before: Meter, after: Meter) -> Bool {
     or (not before.is_loading and after.is_loading)
 }
 
+pub spec fn is_needed(job: Size, regions: [Node]) -> Bool {
+  any region in regions { region.needs.has(job) }
+}
+
+pub spec fn is_outstanding(job: Size, jobs: [Job]) -> Bool {
+  job < jobs.size and jobs[job] is not :done
+}
+
+// A load begins at 0, and counts the jobs that these regions need and that aren't done.
+pub spec fn is_new_load(meter: Meter, regions: [Node], jobs: [Job]) -> Bool {
+  meter.is_loading and meter.percent == 0 and every job: Size {
+    meter.members.has(job) == (is_needed(job, regions) and is_outstanding(job, jobs))
+  }
+}
+
+// A job that starts joins the load that's under way, or else begins one.
+pub spec fn joins_load(
+  before: Meter,
+  after: Meter,
+  job: Size,
+  regions: [Node],
+  jobs: [Job],
+) -> Bool {
+  if before.is_loading {
+    after.is_loading and after.percent == before.percent and every other: Size {
+      after.members.has(other) == (other == job or before.members.has(other))
+    }
+  } else {
+    is_new_load(after, regions, jobs)
+  }
+}
+
+// A load ends when the region shows its result and nothing inside it is waiting, and no sooner.
+pub spec fn load_ends_on_time(before: Meter, after: Meter, panes: [Pane]) -> Bool {
+  is_settled = shows_result(panes[0]) and every pane in panes { is_settled_or_hidden(pane) }
+  after.is_loading == (before.is_loading and not is_settled)
+}
+
 // What a frame does to a region's progress, given its pane and those of the regions inside it.
 pub spec fn progress_is_honest(before: Meter, after: Meter, panes: [Pane]) -> Bool {
   is_complete = every pane in panes { pane.showing is :content }
