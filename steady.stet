@@ -89,6 +89,9 @@ pub type Screen {
       pane.busy_since is none or pane.busy_since == (old @panes)[at].busy_since
     }
   }
+  claim every pub method {
+    if (old self).is_100_only_when_done() { @is_100_only_when_done() }
+  }
   claim every job in @jobs {
     if job is :running(number, _) { number <= @run_count }
   }
@@ -118,6 +121,8 @@ pub fn Screen.new(root: Region, weights: Map<Text, Weight> = Map()) -> Screen fa
   claim if succeeds {
     every at, meter in result.meters { rules.is_new_load(meter, result.within(at), result.jobs) }
   }
+
+  claim if succeeds { result.is_100_only_when_done() }
 
   flat = Layout(root, weights)
   unstarted = List.filled(flat.needed_by.size, Job.unstarted)
@@ -335,6 +340,7 @@ pub fn Screen.frame(edit self, now: MonotonicTime) -> Frame {
   claim every at, node in @layout.nodes {
     rules.progress_is_honest((old @meters)[at], @meters[at], @panes[at..node.end])
       and rules.load_ends_on_time((old @meters)[at], @meters[at], @panes[at..node.end])
+      and rules.progress_is_weighted((old @meters)[at], @meters[at], @jobs, @layout.weights)
   }
 
   reveals.update(edit @panes, @layout.nodes, @jobs, now)
@@ -343,6 +349,7 @@ pub fn Screen.frame(edit self, now: MonotonicTime) -> Frame {
     invariant every i in 0..at {
       rules.progress_is_honest((old @meters)[i], @meters[i], @panes[i..@layout.nodes[i].end])
         and rules.load_ends_on_time((old @meters)[i], @meters[i], @panes[i..@layout.nodes[i].end])
+        and rules.progress_is_weighted((old @meters)[i], @meters[i], @jobs, @layout.weights)
     }
 
     @meters[at].update(stage_of(@panes[at..node.end]), @jobs, @layout.weights)
@@ -403,6 +410,17 @@ spec fn Screen.has_joined(self, job: Size, at: Int, before: Meter) -> Bool {
     rules.joins_load(before, @meters[at], job, @within(at), @jobs)
   } else {
     identical(@meters[at], before)
+  }
+}
+
+// No region is at 100, even from an earlier load, while a job in it or inside it isn't done.
+spec fn Screen.is_100_only_when_done(self) -> Bool {
+  every at, meter in @meters {
+    every job: Size {
+      if rules.is_needed(job, @within(at)) and rules.is_outstanding(job, @jobs) {
+        meter.percent < 100
+      }
+    }
   }
 }
 

@@ -61,8 +61,15 @@ pub fn Meter.update(edit self, stage: Stage, jobs: [Job], weights: [Weight]) {
 // The weighted mean of the members' progress, rounded down. It falls if a job joins or starts
 // again.
 fn Meter.estimate(self, jobs: [Job], weights: [Weight]) -> Int {
+  claim result == rules.weighted_percent(@members, jobs, weights)
+
   var done: i128 = 0, total: i128 = 0
   for job in @members {
+    spec counted = @members.keys()[..@members.size - _rest.size()]
+
+    invariant done == rules.weighted_millionths(counted, jobs, weights)
+    invariant total == rules.total_weight(counted, weights) * whole
+
     done += i128(weights[job]) * jobs[job].share()
     total += i128(weights[job]) * whole
   }

@@ -2,7 +2,7 @@
 // `before` and `after` are a region's pane or meter on either side of one call.
 
 import ./jobs { Job, Outcome }
-import ./layout { Node, Timing }
+import ./layout { Node, Timing, Weight }
 import ./pane { Pane }
 import ./progress { Meter }
 
@@ -213,6 +213,44 @@ pub spec fn joins_load(
 pub spec fn load_ends_on_time(before: Meter, after: Meter, panes: [Pane]) -> Bool {
   is_settled = shows_result(panes[0]) and every pane in panes { is_settled_or_hidden(pane) }
   after.is_loading == (before.is_loading and not is_settled)
+}
+
+pub spec fn millionths_done(job: Job) -> Int {
+  match job {
+    :unstarted => 0
+    :running(_, share) | :failed(share) => share
+    :done => 1_000_000
+  }
+}
+
+pub spec fn total_weight(members: [Size], weights: [Weight]) -> Int {
+  members.sum(job => weights.get(job) else 0)
+}
+
+pub spec fn weighted_millionths(members: [Size], jobs: [Job], weights: [Weight]) -> Int {
+  members.sum(job => (weights.get(job) else 0) * millionths_done(jobs.get(job) else :unstarted))
+}
+
+// The weighted mean of the members' progress, as a percentage that's rounded down.
+pub spec fn weighted_percent(members: Set<Size>, jobs: [Job], weights: [Weight]) -> Int {
+  opaque
+
+  total = total_weight(members.keys(), weights)
+  done = weighted_millionths(members.keys(), jobs, weights)
+  if total == 0 { 0 } else { done * 100 / (total * 1_000_000) }
+}
+
+// Short of completion, a load shows the highest weighted mean that a frame has seen, up to 99.
+pub spec fn progress_is_weighted(
+  before: Meter,
+  after: Meter,
+  jobs: [Job],
+  weights: [Weight],
+) -> Bool {
+  identical(after.members, before.members)
+    and if before.is_loading and after.percent != 100 {
+      after.percent == max(before.percent, min(weighted_percent(before.members, jobs, weights), 99))
+    }
 }
 
 // What a frame does to a region's progress, given its pane and those of the regions inside it.
