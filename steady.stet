@@ -10,6 +10,7 @@ pub module
 import ./src/jobs { Job, outcome_of, share_of }
 import ./src/layout { Layout, Node, is_tree, lists_needs }
 import ./src/lemmas
+import ./src/outline
 import ./src/pane { Pane, Showing }
 import ./src/progress { Meter, stage_of }
 import ./src/reveals
@@ -110,6 +111,10 @@ pub type Screen {
 
 // A job that isn't in `weights` has a weight of 1.
 pub fn Screen.new(root: Region, weights: Map<Text, Weight> = Map()) -> Screen fails LayoutError {
+  claim if succeeds {
+    outline.is_laid_out(result.layout, 0, outline.entries(root, Timing {}))
+  }
+
   claim if succeeds {
     every pane in result.panes { pane.showing is :hidden and pane.busy_since is none }
   }

@@ -1,5 +1,7 @@
 // The caller's description of a screen, and the flat form that the rest of the package works on.
 
+import ./outline
+
 pub type Wait = Duration where it >= 0s
 
 pub data Timing {
@@ -70,6 +72,10 @@ pub fn Layout.new(root: Region, weights: Map<Text, Weight> = Map()) -> Layout fa
     is_tree(result.nodes) and lists_needs(result.needed_by, result.nodes)
   }
 
+  claim if succeeds {
+    outline.is_laid_out(result, 0, outline.entries(root, Timing {}))
+  }
+
   var layout = Layout {}
   layout.add(root, none, Timing {})
   layout.needed_by = regions_by_job(layout.nodes, layout.job_positions.size)
@@ -88,6 +94,10 @@ fn Layout.add(edit self, region: Region, parent: Size?, inherited: Timing) fails
     every at in 0..old @nodes.size { @nodes[at] == (old @nodes)[at] }
   }
 
+  claim if succeeds {
+    outline.is_laid_out(self, old @nodes.size, outline.entries(region, inherited))
+  }
+
   if @region_positions.has(region.name) { fail :duplicate_region(region.name) }
 
   at = @nodes.size
@@ -95,7 +105,16 @@ fn Layout.add(edit self, region: Region, parent: Size?, inherited: Timing) fails
   needs = Set.of(region.needs).map(job => @job_position(job))
   @region_positions[region.name] = at
   @nodes.push(Node { name: region.name, needs, order: region.order, timing, parent, end: at })
-  for child in region.children { @add(child, at, timing) }
+  for added, child in region.children {
+    invariant outline.is_laid_out(
+      self,
+      at + 1,
+      region.children[..added].flat_map(each => outline.entries(each, timing)),
+    )
+
+    @add(child, at, timing)
+  }
+
   @nodes[at].end = @nodes.size
 }
 
