@@ -113,6 +113,8 @@ pub type Screen {
 pub fn Screen.new(root: Region, weights: Map<Text, Weight> = Map()) -> Screen fails LayoutError {
   claim if succeeds {
     outline.is_laid_out(result.layout, 0, outline.entries(root, Timing {}))
+      and outline.numbers_jobs(result.layout.job_positions)
+      and outline.has_weights(result.layout, weights)
   }
 
   claim if succeeds {

@@ -76,11 +76,19 @@ pub fn Layout.new(root: Region, weights: Map<Text, Weight> = Map()) -> Layout fa
     outline.is_laid_out(result, 0, outline.entries(root, Timing {}))
   }
 
+  claim if succeeds {
+    outline.numbers_jobs(result.job_positions) and outline.has_weights(result, weights)
+  }
+
   var layout = Layout {}
   layout.add(root, none, Timing {})
   layout.needed_by = regions_by_job(layout.nodes, layout.job_positions.size)
   layout.weights = List.filled(layout.needed_by.size, Weight(1))
   for name, weight in weights {
+    invariant every each, job in layout.job_positions {
+      layout.weights.get(job) == if _rest.has(each) { 1 } else { weights.get(each) else 1 }
+    }
+
     job = layout.job_positions.get(name) else fail :unused_weight(name)
     layout.weights[job] = weight
   }
@@ -89,6 +97,10 @@ pub fn Layout.new(root: Region, weights: Map<Text, Weight> = Map()) -> Layout fa
 }
 
 fn Layout.add(edit self, region: Region, parent: Size?, inherited: Timing) fails LayoutError {
+  proved require outline.numbers_jobs(@job_positions)
+
+  claim outline.numbers_jobs(@job_positions)
+  claim outline.keeps_positions(old @job_positions, @job_positions)
   claim if succeeds { has_subtree(@nodes, old @nodes.size, parent) }
   claim if succeeds {
     every at in 0..old @nodes.size { @nodes[at] == (old @nodes)[at] }
@@ -102,7 +114,7 @@ fn Layout.add(edit self, region: Region, parent: Size?, inherited: Timing) fails
 
   at = @nodes.size
   timing = region.timing else inherited
-  needs = Set.of(region.needs).map(job => @job_position(job))
+  needs = @jobs_named(region.needs)
   @region_positions[region.name] = at
   @nodes.push(Node { name: region.name, needs, order: region.order, timing, parent, end: at })
   for added, child in region.children {
@@ -116,6 +128,16 @@ fn Layout.add(edit self, region: Region, parent: Size?, inherited: Timing) fails
   }
 
   @nodes[at].end = @nodes.size
+}
+
+fn Layout.jobs_named(edit self, names: [Text]) -> List<Size> {
+  proved require outline.numbers_jobs(@job_positions)
+
+  claim outline.numbers_jobs(@job_positions)
+  claim outline.keeps_positions(old @job_positions, @job_positions)
+  claim outline.stand_for(result, names, @job_positions)
+
+  Set.of(names).map(name => @job_position(name))
 }
 
 // Returns a job's position, which is the next one if the job is new.
