@@ -88,6 +88,10 @@ fn Session.finish(edit self, issued: Issued, is_done: Bool) {
 fn Session.draw(edit self) -> Frame {
   frame = @screen.frame(at(@now))
   @watcher.see(frame.regions, @now)
+  expect frame.regions.size == @watcher.regions.size
+  for position, view in frame.regions {
+    expect view.name == "region {position}" and frame.get(view.name) == view
+  }
 
   // A caller who sleeps until the next change misses nothing.
   wake = frame.next_change else at(@now + 1000h)
