@@ -10,6 +10,7 @@ pub module
 import ./src/jobs { Job, outcome_of, share_of }
 import ./src/layout { Layout, Node, is_tree, lists_needs }
 import ./src/lemmas
+import ./src/load_rules
 import ./src/outline
 import ./src/pane { Pane, Showing }
 import ./src/progress { Meter, stage_of }
@@ -105,7 +106,7 @@ pub type Screen {
   claim every pub method except [frame] {
     every at, pane in @panes {
       rules.only_expires((old @panes)[at], pane)
-        and rules.load_goes_on((old @meters)[at], @meters[at])
+        and load_rules.load_goes_on((old @meters)[at], @meters[at])
     }
   }
 
@@ -126,7 +127,9 @@ pub fn Screen.new(root: Region, weights: Map<Text, Weight> = Map()) -> Screen fa
   }
 
   claim if succeeds {
-    every at, meter in result.meters { rules.is_new_load(meter, result.within(at), result.jobs) }
+    every at, meter in result.meters {
+      load_rules.is_new_load(meter, result.within(at), result.jobs)
+    }
   }
 
   claim if succeeds { result.is_100_only_when_done() }
@@ -202,13 +205,13 @@ pub fn Screen.start(edit self, name: Str, now: MonotonicTime) -> Run fails Repor
 fn Screen.join_loads(edit self, job: Size) {
   proved require job < @jobs.size and @jobs[job] is :running(_, _)
 
-  claim every at, meter in @meters { rules.load_goes_on((old @meters)[at], meter) }
+  claim every at, meter in @meters { load_rules.load_goes_on((old @meters)[at], meter) }
   claim every at, meter in old @meters { @has_joined(job, at, meter) }
 
   for done, region in @layout.needed_by[job] {
     invariant every i, node in @layout.nodes {
       if any inner in @layout.needed_by[job][..done] { i <= inner < node.end } {
-        rules.joins_load((old @meters)[i], @meters[i], job, @within(i), @jobs)
+        load_rules.joins_load((old @meters)[i], @meters[i], job, @within(i), @jobs)
       } else {
         identical(@meters[i], (old @meters)[i])
       }
@@ -220,7 +223,7 @@ fn Screen.join_loads(edit self, job: Size) {
       invariant if next is some(outer) { outer <= region < @layout.nodes[outer].end }
       invariant every i, node in @layout.nodes {
         if (next else -1) < i <= region < node.end {
-          rules.joins_load(earlier[i], @meters[i], job, @within(i), @jobs)
+          load_rules.joins_load(earlier[i], @meters[i], job, @within(i), @jobs)
         } else {
           identical(@meters[i], earlier[i])
         }
@@ -345,18 +348,22 @@ pub fn Screen.frame(edit self, now: MonotonicTime) -> Frame {
   }
 
   claim every at, node in @layout.nodes {
-    rules.progress_is_honest((old @meters)[at], @meters[at], @panes[at..node.end])
-      and rules.load_ends_on_time((old @meters)[at], @meters[at], @panes[at..node.end])
-      and rules.progress_is_weighted((old @meters)[at], @meters[at], @jobs, @layout.weights)
+    load_rules.progress_is_honest((old @meters)[at], @meters[at], @panes[at..node.end])
+      and load_rules.load_ends_on_time((old @meters)[at], @meters[at], @panes[at..node.end])
+      and load_rules.progress_is_weighted((old @meters)[at], @meters[at], @jobs, @layout.weights)
   }
 
   reveals.update(edit @panes, @layout.nodes, @jobs, now)
   proof lemmas.frame_is_sound(before, @panes, now)
   for at, node in @layout.nodes {
     invariant every i in 0..at {
-      rules.progress_is_honest((old @meters)[i], @meters[i], @panes[i..@layout.nodes[i].end])
-        and rules.load_ends_on_time((old @meters)[i], @meters[i], @panes[i..@layout.nodes[i].end])
-        and rules.progress_is_weighted((old @meters)[i], @meters[i], @jobs, @layout.weights)
+      load_rules.progress_is_honest((old @meters)[i], @meters[i], @panes[i..@layout.nodes[i].end])
+        and load_rules.load_ends_on_time(
+          (old @meters)[i],
+          @meters[i],
+          @panes[i..@layout.nodes[i].end],
+        )
+        and load_rules.progress_is_weighted((old @meters)[i], @meters[i], @jobs, @layout.weights)
     }
 
     @meters[at].update(stage_of(@panes[at..node.end]), @jobs, @layout.weights)
@@ -413,8 +420,8 @@ spec fn Screen.within(self, at: Int) -> [Node] { @layout.nodes[at..@layout.nodes
 
 // A job's start reaches a region's load exactly if the region or one inside it needs the job.
 spec fn Screen.has_joined(self, job: Size, at: Int, before: Meter) -> Bool {
-  if rules.is_needed(job, @within(at)) {
-    rules.joins_load(before, @meters[at], job, @within(at), @jobs)
+  if load_rules.is_needed(job, @within(at)) {
+    load_rules.joins_load(before, @meters[at], job, @within(at), @jobs)
   } else {
     identical(@meters[at], before)
   }
@@ -424,7 +431,7 @@ spec fn Screen.has_joined(self, job: Size, at: Int, before: Meter) -> Bool {
 spec fn Screen.is_100_only_when_done(self) -> Bool {
   every at, meter in @meters {
     every job: Size {
-      if rules.is_needed(job, @within(at)) and rules.is_outstanding(job, @jobs) {
+      if load_rules.is_needed(job, @within(at)) and load_rules.is_outstanding(job, @jobs) {
         meter.percent < 100
       }
     }

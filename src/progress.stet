@@ -2,8 +2,8 @@
 
 import ./jobs { Job, Share, whole }
 import ./layout { Node, Weight }
+import ./load_rules
 import ./pane { Pane }
-import ./rules
 
 pub type Percent = Int where 0 <= it <= 100
 
@@ -22,12 +22,13 @@ pub type Meter {
 
 // Begins a load, given the region and all those inside it.
 pub fn Meter.new(regions: [Node], jobs: [Job]) -> Meter {
-  claim rules.is_new_load(result, regions, jobs)
+  claim load_rules.is_new_load(result, regions, jobs)
 
   var members = Set<Size>()
   for at, region in regions {
     invariant every job: Size {
-      members.has(job) == (rules.is_needed(job, regions[..at]) and rules.is_outstanding(job, jobs))
+      members.has(job)
+        == (load_rules.is_needed(job, regions[..at]) and load_rules.is_outstanding(job, jobs))
     }
 
     spec earlier = members
@@ -35,7 +36,7 @@ pub fn Meter.new(regions: [Node], jobs: [Job]) -> Meter {
       invariant every other: Size {
         members.has(other)
           == (earlier.has(other)
-            or (region.needs[..seen].has(other) and rules.is_outstanding(other, jobs)))
+            or (region.needs[..seen].has(other) and load_rules.is_outstanding(other, jobs)))
       }
 
       if jobs[job] is not :done { members.add(job) }
@@ -47,7 +48,7 @@ pub fn Meter.new(regions: [Node], jobs: [Job]) -> Meter {
 
 // Notes that a job has started in the region, or inside it.
 pub fn Meter.join(edit self, job: Size, regions: [Node], jobs: [Job]) {
-  claim rules.joins_load(old self, self, job, regions, jobs)
+  claim load_rules.joins_load(old self, self, job, regions, jobs)
 
   if @is_loading { @members.add(job) } else { self = Meter(regions, jobs) }
 }
@@ -61,14 +62,14 @@ pub fn Meter.update(edit self, stage: Stage, jobs: [Job], weights: [Weight]) {
 // The weighted mean of the members' progress, rounded down. It falls if a job joins or starts
 // again.
 fn Meter.estimate(self, jobs: [Job], weights: [Weight]) -> Int {
-  claim result == rules.weighted_percent(@members, jobs, weights)
+  claim result == load_rules.weighted_percent(@members, jobs, weights)
 
   var done: i128 = 0, total: i128 = 0
   for job in @members {
     spec counted = @members.keys()[..@members.size - _rest.size()]
 
-    invariant done == rules.weighted_millionths(counted, jobs, weights)
-    invariant total == rules.total_weight(counted, weights) * whole
+    invariant done == load_rules.weighted_millionths(counted, jobs, weights)
+    invariant total == load_rules.total_weight(counted, weights) * whole
 
     done += i128(weights[job]) * jobs[job].share()
     total += i128(weights[job]) * whole

@@ -1,10 +1,9 @@
-// The rules of NOTES.md, as the claims state them. They call none of the code that they judge.
-// `before` and `after` are a region's pane or meter on either side of one call.
+// The rules of NOTES.md about what regions show. They call none of the code that they judge.
+// `before` and `after` are a region's pane on either side of one call.
 
 import ./jobs { Job, Outcome }
-import ./layout { Node, Timing, Weight }
+import ./layout { Node, Timing }
 import ./pane { Pane }
-import ./progress { Meter }
 
 pub spec fn shows_children(pane: Pane) -> Bool { pane.showing is :content | :old_content(_) }
 
@@ -153,6 +152,7 @@ pub spec fn matches_work(pane: Pane, needs: [Size], jobs: [Job]) -> Bool {
     and if pane.busy_since is not none { not is_done(needs, jobs) and not has_failed(needs, jobs) }
 }
 
+// A spinner somewhere inside it hasn't had its minimum time.
 pub spec fn shelters(panes: [Pane], nodes: [Node], at: Int, now: MonotonicTime) -> Bool {
   any inner in at + 1..nodes[at].end { must_keep_spinning(panes[inner], nodes[inner].timing, now) }
 }
@@ -169,99 +169,6 @@ pub spec fn wait_is_over(pane: Pane, timing: Timing, now: MonotonicTime) -> Bool
     :spinner(since) => now - since >= timing.min_spinner
     :hidden | :content | :failure => false
   }
-}
-
-// A report doesn't change a load's progress, or end the load. It can only begin a new one.
-pub spec fn load_goes_on(before: Meter, after: Meter) -> Bool {
-  (after.is_loading == before.is_loading and after.percent == before.percent)
-    or (not before.is_loading and after.is_loading)
-}
-
-pub spec fn is_needed(job: Size, regions: [Node]) -> Bool {
-  any region in regions { region.needs.has(job) }
-}
-
-pub spec fn is_outstanding(job: Size, jobs: [Job]) -> Bool {
-  job < jobs.size and jobs[job] is not :done
-}
-
-// A load begins at 0, and counts the jobs that these regions need and that aren't done.
-pub spec fn is_new_load(meter: Meter, regions: [Node], jobs: [Job]) -> Bool {
-  meter.is_loading and meter.percent == 0 and every job: Size {
-    meter.members.has(job) == (is_needed(job, regions) and is_outstanding(job, jobs))
-  }
-}
-
-// A job that starts joins the load that's under way, or else begins one.
-pub spec fn joins_load(
-  before: Meter,
-  after: Meter,
-  job: Size,
-  regions: [Node],
-  jobs: [Job],
-) -> Bool {
-  if before.is_loading {
-    after.is_loading and after.percent == before.percent and every other: Size {
-      after.members.has(other) == (other == job or before.members.has(other))
-    }
-  } else {
-    is_new_load(after, regions, jobs)
-  }
-}
-
-// A load ends when the region shows its result and nothing inside it is waiting, and no sooner.
-pub spec fn load_ends_on_time(before: Meter, after: Meter, panes: [Pane]) -> Bool {
-  is_settled = shows_result(panes[0]) and every pane in panes { is_settled_or_hidden(pane) }
-  after.is_loading == (before.is_loading and not is_settled)
-}
-
-pub spec fn millionths_done(job: Job) -> Int {
-  match job {
-    :unstarted => 0
-    :running(_, share) | :failed(share) => share
-    :done => 1_000_000
-  }
-}
-
-pub spec fn total_weight(members: [Size], weights: [Weight]) -> Int {
-  members.sum(job => weights.get(job) else 0)
-}
-
-pub spec fn weighted_millionths(members: [Size], jobs: [Job], weights: [Weight]) -> Int {
-  members.sum(job => (weights.get(job) else 0) * millionths_done(jobs.get(job) else :unstarted))
-}
-
-// The weighted mean of the members' progress, as a percentage that's rounded down.
-pub spec fn weighted_percent(members: Set<Size>, jobs: [Job], weights: [Weight]) -> Int {
-  opaque
-
-  total = total_weight(members.keys(), weights)
-  done = weighted_millionths(members.keys(), jobs, weights)
-  if total == 0 { 0 } else { done * 100 / (total * 1_000_000) }
-}
-
-// Short of completion, a load shows the highest weighted mean that a frame has seen, up to 99.
-pub spec fn progress_is_weighted(
-  before: Meter,
-  after: Meter,
-  jobs: [Job],
-  weights: [Weight],
-) -> Bool {
-  identical(after.members, before.members)
-    and if before.is_loading and after.percent != 100 {
-      after.percent == max(before.percent, min(weighted_percent(before.members, jobs, weights), 99))
-    }
-}
-
-// What a frame does to a region's progress, given its pane and those of the regions inside it.
-pub spec fn progress_is_honest(before: Meter, after: Meter, panes: [Pane]) -> Bool {
-  is_complete = every pane in panes { pane.showing is :content }
-  after.percent >= before.percent
-    and if before.is_loading {
-      (after.percent == 100) == is_complete
-    } else {
-      after.percent == before.percent and not after.is_loading
-    }
 }
 
 // A screen between two calls.
