@@ -11,6 +11,7 @@ import ./src/jobs { Job, outcome_of, share_of }
 import ./src/layout { Layout, Node, is_tree, lists_needs }
 import ./src/lemmas
 import ./src/load_rules
+import ./src/model
 import ./src/outline
 import ./src/pane { Pane, Showing }
 import ./src/progress { Meter, stage_of }
@@ -295,6 +296,9 @@ pub fn Screen.frame(edit self, now: MonotonicTime) -> Frame {
   claim @jobs == old @jobs
   claim result.regions.size == @panes.size
   claim every at, view in result.regions { @is_shown_by(view, at) }
+
+  // This fixes what every region shows. The model could be wrong, so each rule is claimed as well.
+  claim model.is_frame(before, @panes, now)
   claim every at, node in @layout.nodes {
     rules.spinner_stays((old @panes)[at], @panes[at], node.timing, now)
       and rules.spinner_waits((old @panes)[at], @panes[at], node.timing, now)
@@ -323,6 +327,7 @@ pub fn Screen.frame(edit self, now: MonotonicTime) -> Frame {
     lemmas.frame_is_prompt(before, @panes, at, now)
   }
 
+  // proved.stet joins these two into the law that a caller's loop relies on.
   claim @scene().is_next_deadline(result.next_change, now)
   claim every drawn: MonotonicTime {
     if before.is_quiet_since(drawn, now) { @panes == old @panes }
