@@ -7,6 +7,8 @@
 
 pub module
 
+part src/laws
+
 import ./src/jobs { Job, outcome_of, share_of }
 import ./src/layout { Layout, Node, is_tree, lists_needs }
 import ./src/lemmas
@@ -327,7 +329,7 @@ pub fn Screen.frame(edit self, now: MonotonicTime) -> Frame {
     lemmas.frame_is_prompt(before, @panes, at, now)
   }
 
-  // proved.stet joins these two into the law that a caller's loop relies on.
+  // src/laws.stet joins these two into the law that a caller's loop relies on.
   claim @scene().is_next_deadline(result.next_change, now)
   claim every drawn: MonotonicTime {
     if before.is_quiet_since(drawn, now) { @panes == old @panes }

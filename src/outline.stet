@@ -1,5 +1,4 @@
-// Says what it is for a Layout to match the caller's tree. It calls none of the code that it
-// judges.
+// Says when a Layout matches the caller's tree. It calls none of the code that it judges.
 
 import ./layout { Layout, Order, Region, Timing, Weight }
 
