@@ -350,7 +350,6 @@ pub fn Screen.frame(edit self, now: MonotonicTime) -> Frame {
       and every job in @jobs { job is :done | :failed(_) } {
     every pane in @panes { rules.is_settled_or_hidden(pane) }
   } by {
-    prove @scene().has_nothing_to_wait_for(now)
     lemmas.everything_appears(before, @panes, now)
   }
 

@@ -20,12 +20,6 @@ pub proof fn due_looks_back(before: Scene, a: [Pane], b: [Pane], at: Int, now: M
 
   claim every i in 0..=at { has_turn(a, before.nodes, i) == has_turn(b, before.nodes, i) }
   claim every i in 0..=at { due(before, a, i, now) == due(before, b, i, now) }
-
-  prove every i in 0..=at {
-    is_let_in(a, before.nodes, i) == is_let_in(b, before.nodes, i)
-  }
-
-  prove every i in 0..=at { has_turn(a, before.nodes, i) == has_turn(b, before.nodes, i) }
 }
 
 pub proof fn frame_is_sound(before: Scene, after: [Pane], now: MonotonicTime) {
@@ -63,19 +57,6 @@ pub proof fn order_is_kept(before: Scene, after: [Pane], at: Int, now: Monotonic
   claim if rules.appears(before.panes[at], after[at]) {
     rules.had_its_turn(after, before.nodes, at)
   }
-
-  nodes = before.nodes
-  frame_is_sound(before, after, now)
-  turn_comes_from_parent(after, nodes, at)
-  if has_turn(after, nodes, at)
-      and nodes[at].parent is some(parent)
-      and nodes[parent].order is :together {
-    prove every other, node in nodes {
-      if node.parent == parent { has_turn(after, nodes, other) }
-    } by {
-      turn_comes_from_parent(after, nodes, other)
-    }
-  }
 }
 
 pub proof fn order_reaches_inside(before: Scene, after: [Pane], at: Int, now: MonotonicTime) {
@@ -84,8 +65,6 @@ pub proof fn order_reaches_inside(before: Scene, after: [Pane], at: Int, now: Mo
   claim if rules.comes_forward(before.panes[at], after[at]) {
     has_turn(after, before.nodes, at) and rules.jumps_no_queue(after, before.nodes, at)
   }
-
-  frame_is_sound(before, after, now)
 }
 
 pub proof fn frame_is_prompt(before: Scene, after: [Pane], at: Int, now: MonotonicTime) {
@@ -95,15 +74,10 @@ pub proof fn frame_is_prompt(before: Scene, after: [Pane], at: Int, now: Monoton
   claim Scene { ..before, panes: after }.is_up_to_date(at, now)
 
   // The young spinners are all still there, so whatever they held back is still held back.
-  drawn = Scene { ..before, panes: after }
   prove every i, node in before.nodes {
     rules.spinner_stays(before.panes[i], after[i], node.timing, now)
   } by {
     spinner_keeps_time(before, after, i, now)
-  }
-
-  prove every i in 0..after.size {
-    if drawn.could_appear(i, now) { before.could_appear(i, now) }
   }
 }
 
@@ -124,13 +98,9 @@ pub proof fn quiet_frame_changes_nothing(
   if count == 0 { return }
   last = count - 1
   quiet_frame_changes_nothing(before, after, last, drawn, now)
-  due_looks_back(before, after, before.panes, last, now)
-  prove every at in 0..after.size {
-    if before.could_appear(at, now) { before.could_appear(at, drawn) }
-  }
 
-  prove if before.keeps_old(last, drawn) { before.keeps_old(last, now) }
-  prove due(before, before.panes, last, now) == before.panes[last].showing
+  // The earlier panes are unchanged, so this one has its turn only if it already had.
+  due_looks_back(before, after, before.panes, last, now)
 }
 
 // Regions can't wait for each other in a circle, since the first that was waiting would have its
@@ -147,8 +117,6 @@ pub proof fn no_deadlock(scene: Scene, count: Int, now: MonotonicTime) {
 
   if count == 0 { return }
   no_deadlock(scene, count - 1, now)
-  turn_comes_from_parent(scene.panes, scene.nodes, count - 1)
-  prove every at in 0..scene.nodes.size { scene.could_appear(at, now) }
 }
 
 pub proof fn everything_appears(before: Scene, after: [Pane], now: MonotonicTime) {
@@ -160,17 +128,9 @@ pub proof fn everything_appears(before: Scene, after: [Pane], now: MonotonicTime
     every pane in after { rules.is_settled_or_hidden(pane) }
   }
 
-  frame_is_sound(before, after, now)
   prove every at in 0..after.size { drawn.is_up_to_date(at, now) } by {
     frame_is_prompt(before, after, at, now)
   }
 
-  prove every at, node in before.nodes {
-    rules.spinner_waits(before.panes[at], after[at], node.timing, now)
-  } by {
-    spinner_keeps_time(before, after, at, now)
-  }
-
-  prove if before.has_nothing_to_wait_for(now) { drawn.has_nothing_to_wait_for(now) }
   if drawn.has_nothing_to_wait_for(now) { no_deadlock(drawn, after.size, now) }
 }

@@ -25,12 +25,7 @@ pub fn Meter.new(regions: [Node], jobs: [Job]) -> Meter {
   claim load_rules.is_new_load(result, regions, jobs)
 
   var members = Set<Size>()
-  for at, region in regions {
-    invariant every job: Size {
-      members.has(job)
-        == (load_rules.is_needed(job, regions[..at]) and load_rules.is_outstanding(job, jobs))
-    }
-
+  for region in regions {
     spec earlier = members
     for seen, job in region.needs {
       invariant every other: Size {
