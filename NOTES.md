@@ -49,3 +49,4 @@
   of 100 if one of those results is a failure, even an earlier one.
 - A job of weight 0 has to finish, but doesn't move progress. A report of 0 of 0 is no progress.
 - Times are taken as given. An earlier time than the last isn't refused, and undoes nothing.
+- A deadline beyond the clock's range is given as the clock's last time.
