@@ -97,6 +97,19 @@ test "a first load lasts through the gap between one job and the next" {
   expect draw(edit screen, 200ms) == [:spinner]
 }
 
+test "quick jobs get no spinner, however long the second is in starting" {
+  var screen = Screen(Region { name: "feed", needs: ["user", "posts"] })
+  user = screen.start("user", at(0ms))
+  expect draw(edit screen, 0ms) == [:placeholder]
+  screen.finish(user)
+  expect draw(edit screen, 10ms) == [:placeholder]
+  if each(false, true) { expect draw(edit screen, 200ms) == [:placeholder] }
+  posts = screen.start("posts", at(5s))
+  expect draw(edit screen, 5s) == [:placeholder]
+  screen.finish(posts)
+  expect draw(edit screen, 5010ms) == [:content]
+}
+
 test "a failure stays until the job that failed is tried again" {
   var screen = Screen(Region { name: "feed", needs: ["user", "posts"] })
   screen.finish(screen.start("user", at(0ms)), :failed)
