@@ -268,11 +268,11 @@ pub fn Screen.finish(edit self, run: Run, outcome: Outcome = :done) {
     identical(self, old self)
   }
 
-  // It changes nothing on screen, and the delay goes on running for work that's still unfinished.
+  // It changes nothing on screen, and the delay goes on running in a region that's still busy.
   claim every at, node in @layout.nodes {
     @panes[at].showing == (old @panes)[at].showing
       and (@panes[at].busy_since == (old @panes)[at].busy_since
-        or rules.has_ended(node.needs, @jobs))
+        or not rules.is_busy(node.needs, @jobs))
   }
 
   claim identical(@meters, old @meters)
@@ -304,6 +304,15 @@ pub fn Screen.frame(edit self, now: MonotonicTime) -> Frame {
   claim every at, node in @layout.nodes {
     rules.spinner_stays((old @panes)[at], @panes[at], node.timing, now)
       and rules.spinner_waits((old @panes)[at], @panes[at], node.timing, now)
+  } by {
+    lemmas.spinner_keeps_time(before, @panes, at, now)
+  }
+
+  // No spinner begins with nothing to spin for.
+  claim every at, pane in @panes {
+    if pane.showing is :spinner(_) and (old @panes)[at].showing is not :spinner(_) {
+      rules.is_busy(@layout.nodes[at].needs, @jobs)
+    }
   } by {
     lemmas.spinner_keeps_time(before, @panes, at, now)
   }

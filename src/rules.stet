@@ -145,11 +145,16 @@ pub spec fn has_ended(needs: [Size], jobs: [Job]) -> Bool {
   is_done(needs, jobs) or has_failed(needs, jobs)
 }
 
-// A result is the one that the jobs have now, and the delay runs only while work is unfinished.
+// One of its jobs is running, and none has failed.
+pub spec fn is_busy(needs: [Size], jobs: [Job]) -> Bool {
+  (any job in needs { jobs[job] is :running(_, _) }) and not has_failed(needs, jobs)
+}
+
+// A result is the one that the jobs have now, and the delay runs exactly while the region is busy.
 pub spec fn matches_work(pane: Pane, needs: [Size], jobs: [Job]) -> Bool {
   (if pane.showing is :content { is_done(needs, jobs) })
     and (if pane.showing is :failure { has_failed(needs, jobs) })
-    and if pane.busy_since is not none { not is_done(needs, jobs) and not has_failed(needs, jobs) }
+    and (pane.busy_since is not none) == is_busy(needs, jobs)
 }
 
 // A spinner somewhere inside it hasn't had its minimum time.

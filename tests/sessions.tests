@@ -116,6 +116,13 @@ fn Session.draw_until_quiet(edit self) -> Frame {
   @draw()
 }
 
+// Draws a frame, in a session whose work has always taken less than the limit.
+fn Session.draw_quick_work(edit self, limit: Duration) {
+  for position, view in @draw().regions {
+    if @watcher.regions[position].timing.delay >= limit { expect view.appearance != :spinner }
+  }
+}
+
 fn Session.act(edit self, edit rng: Rng) {
   recent = rng.choice(@issued.last_items(4))
   match rng.below(10) {
@@ -151,5 +158,19 @@ test "nothing in sight is left loading, however the jobs end" (seed: u32) {
   for view in session.draw_until_quiet().regions {
     if view.appearance is :hidden { continue }
     expect view.appearance is :content | :failure and not view.is_loading
+  }
+}
+
+test "jobs that run one at a time, each within the delay, never get a spinner" (seed: u32) {
+  var rng = random.new(seed)
+  var session = Session(edit rng)
+  for _ in 0..20 {
+    issued = session.start(rng.choice(session.jobs) else return)
+    session.draw_quick_work(100ms)
+    session.now += 99ms
+    session.draw_quick_work(100ms)
+    session.finish(issued, rng.below(6) > 0)
+    session.now += pauses[rng.below(pauses.size)]
+    if rng.below(2) == 0 { session.draw_quick_work(100ms) }
   }
 }

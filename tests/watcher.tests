@@ -40,8 +40,9 @@ pub fn Watcher.report(edit self, job: Int, status: Status, now: Duration) {
     if status is :running and @needs_within(at).has(job) { @join_load(at, job) }
     if not @regions[at].needs.has(job) { continue }
     has_ended = @has_ended(at)
+    is_idle = @regions[at].needs.all(other => @jobs[other].status is not :running)
     edit region = @regions[at]
-    region.work_began = if has_ended { none } else { region.work_began else now }
+    region.work_began = if has_ended or is_idle { none } else { region.work_began else now }
     if not has_ended { region.outdated_at = region.outdated_at else now }
   }
 }
