@@ -1,8 +1,9 @@
 # Notes
 
 ## Open questions about the spec
-- **Is "work" a job, or all that a region waits for?** Taken as all that the region waits for. Two
-  quick jobs that overlap can so add up to a spinner. Otherwise a long chain of them would show none.
+- **Is "work" a job, or all that a region waits for?** Taken as a stretch of time in which the
+  region always has a job running. Quick jobs that overlap can so add up to a spinner. Quick jobs
+  that run one after another get none, however many there are.
 - **Does an ordered region disappear when its predecessor reloads?** Taken as no, since that would
   be flicker. Only its next result has to wait.
 - **Is a predecessor settled while a region inside it is loading?** Taken as no. Siblings that appear
@@ -26,17 +27,17 @@
    jobs have ended nothing is left loading.
 
 ## Other rules
-- A region's delay runs from the first start of any of its jobs until all are done or one has failed,
-  even while a job that it needs hasn't been started. Starting a running job again doesn't reset it.
-- In a reload, a job that starts after the others have finished gets a new delay. To have a chain of
+- A region's delay runs while one of its jobs is running and none has failed. Starting a running job
+  again doesn't reset it.
+- A job that starts while none of the region's others is running gets a new delay. To have a chain of
   jobs count as one piece of work, start each before finishing the last.
 - A frame at exactly the end of the delay has the spinner, unless the finish was reported first.
 - Only frames put things on screen, so slow work that ends before any frame showed a spinner gets none.
 - A job that's never started keeps its region, and those that wait for it, from appearing.
 - A region that's behind an unsettled predecessor, or inside old content, gets no new spinner or
   result, and nor do the regions inside it. Its delay still runs.
-- A spinner stays past its minimum time while its result is held back, and doesn't give way to a
-  placeholder.
+- A spinner stays past its minimum time while its result is held back, or waits for a job that hasn't
+  been started. It doesn't give way to a placeholder.
 - Old content gives way to a placeholder after `keep_old`, even if its new result is only waiting for
   its turn. It stays longer only to let a spinner inside it have its minimum time.
 - One failed job fails its region without waiting for the others. The failure stays until each failed

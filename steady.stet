@@ -9,7 +9,7 @@ pub module
 
 part src/laws
 
-import ./src/jobs { Job, outcome_of, share_of }
+import ./src/jobs { Job, is_busy, share_of }
 import ./src/layout { Layout, Node, is_tree, lists_needs }
 import ./src/lemmas
 import ./src/load_rules
@@ -197,7 +197,7 @@ pub fn Screen.start(edit self, name: Str, now: MonotonicTime) -> Run fails Repor
       }
     }
 
-    if outcome_of(@layout.nodes[at].needs, @jobs) is none { @panes[at].begin_work(now) }
+    if is_busy(@layout.nodes[at].needs, @jobs) { @panes[at].begin_work(now) }
   }
 
   @join_loads(job)
@@ -286,7 +286,7 @@ pub fn Screen.finish(edit self, run: Run, outcome: Outcome = :done) {
           and rules.matches_work(@panes[i], node.needs, old @jobs))
     }
 
-    if outcome_of(@layout.nodes[at].needs, @jobs) is not none { @panes[at].end_work() }
+    if not is_busy(@layout.nodes[at].needs, @jobs) { @panes[at].end_work() }
   }
 }
 

@@ -45,3 +45,8 @@ pub fn outcome_of(needs: [Size], jobs: [Job]) -> Outcome? {
   if needs.any(job => jobs[job] is :failed(_)) { return :failed }
   if needs.all(job => jobs[job] is :done) { :done } else { none }
 }
+
+// Whether a region has work under way. A job that hasn't been started isn't any.
+pub fn is_busy(needs: [Size], jobs: [Job]) -> Bool {
+  outcome_of(needs, jobs) is none and needs.any(job => jobs[job] is :running(_, _))
+}

@@ -14,7 +14,7 @@ pub type Showing =
 
 pub data Pane {
   showing: Showing = :hidden,
-  // When the region's unfinished work began. It's none until a job starts, and after the work ends.
+  // When the region's work began. It's none while none of its jobs is running, or one has failed.
   busy_since: MonotonicTime? = none,
 }
 

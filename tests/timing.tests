@@ -90,10 +90,19 @@ test "restarting a job doesn't put off its spinner, and its earlier answer is ig
   expect draw(edit screen, 700ms) == [:content]
 }
 
-test "a first load lasts through the gap between one job and the next" {
+test "a job that starts after a gap gets a delay of its own" {
   var screen = Screen(Region { name: "feed", needs: ["user", "posts"] })
   screen.finish(screen.start("user", at(0ms)))
   _ = screen.start("posts", at(150ms))
+  expect draw(edit screen, 349ms) == [:placeholder]
+  expect draw(edit screen, 350ms) == [:spinner]
+}
+
+test "jobs that overlap share one delay" {
+  var screen = Screen(Region { name: "feed", needs: ["user", "posts"] })
+  user = screen.start("user", at(0ms))
+  _ = screen.start("posts", at(150ms))
+  screen.finish(user)
   expect draw(edit screen, 200ms) == [:spinner]
 }
 
