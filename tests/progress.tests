@@ -1,4 +1,4 @@
-import steady { Region, Screen, Weight }
+import steady { Outcome, Region, Screen, Weight }
 import ./helpers { at, draw }
 
 // The regions are a page, and an article and a gallery in it. Both need the text.
@@ -125,6 +125,23 @@ test "the load of a region that a failure hides goes on after a retry" {
   expect loading(edit screen, 1h) == [false, true]
   screen.finish(screen.start("user", at(1h)))
   expect percents(edit screen, 1h) == [100, 100]
+}
+
+test "a retry starts from 0 in a region that the failure hid" {
+  chart = Region { name: "chart", needs: ["sales"] }
+  var screen = Screen(Region { name: "page", needs: ["user"], children: [chart] })
+  sales = screen.start("sales", at(0ms))
+  screen.advance(sales, 4, 5)
+  screen.finish(screen.start("user", at(0ms)), :failed)
+  expect draw(edit screen, 0ms) == [:failure, :hidden]
+  screen.finish(sales, each(Outcome.all))
+  were_loading = loading(edit screen, 10ms)
+
+  screen.finish(screen.start("user", at(1h)))
+  screen.advance(screen.start("sales", at(1h)), 1, 10)
+  expect draw(edit screen, 1h + 200ms) == [:content, :spinner]
+  expect percents(edit screen, 1h + 200ms) == [55, 10]
+  expect were_loading == [false, false]
 }
 
 test "a replaced run's progress is ignored" {
