@@ -353,11 +353,13 @@ pub fn Screen.frame(edit self, now: MonotonicTime) -> Frame {
     lemmas.everything_appears(before, @panes, now)
   }
 
-  // And a caller isn't told to stop drawing before that's up.
+  // And a caller isn't told to stop drawing before that's up, or while any region says it's
+  // loading.
   claim if result.next_change is none
       and now < MonotonicTime.distant_future()
       and every job in @jobs { job is :done | :failed(_) } {
-    every pane in @panes { rules.is_settled_or_hidden(pane) }
+    (every pane in @panes { rules.is_settled_or_hidden(pane) })
+      and every view in result.regions { not view.is_loading }
   } by {
     lemmas.everything_appears(before, @panes, now)
   }

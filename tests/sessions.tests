@@ -147,7 +147,7 @@ test "every frame keeps the rules, and everything appears in the end" (seed: u32
   expect views.all(view => view.appearance is :content and view.percent == 100)
 }
 
-test "nothing in sight is left loading, however the jobs end" (seed: u32) {
+test "nothing is left loading, however the jobs end" (seed: u32) {
   var rng = random.new(seed)
   var session = Session(edit rng)
   for job in copy session.jobs { _ = session.start(job) }
@@ -156,8 +156,7 @@ test "nothing in sight is left loading, however the jobs end" (seed: u32) {
   // Most of these reports come too late.
   for issued in copy session.issued { session.finish(issued, rng.below(3) > 0) }
   for view in session.draw_until_quiet().regions {
-    if view.appearance is :hidden { continue }
-    expect view.appearance is :content | :failure and not view.is_loading
+    expect view.appearance is :content | :failure | :hidden and not view.is_loading
   }
 }
 
