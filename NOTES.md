@@ -12,9 +12,6 @@
   frees those behind it. It isn't completion, so progress stays below 100.
 - **When is a load complete?** Taken as when its results are on screen. If a lingering spinner showed
   100 and a job then started again, progress would have to run backward or lie.
-- **Is a region that an outer failure hides "left loading" (rule 7)?** Taken as no, since nothing is
-  drawn for it. But its `is_loading` stays true until it's in sight, so that it can reach 100 after a
-  retry. To know whether the screen is loading, ask the root, and not every region.
 
 ## What must always hold
 1. Work that finishes within the delay never shows a spinner.
@@ -48,6 +45,8 @@
   is first rounded down to a millionth, so a third of three quarters shows as 24.
 - A load ends when its region shows a result, and nothing in sight inside it is waiting. It ends short
   of 100 if one of those results is a failure, even an earlier one.
+- Behind an outer failure, a load ends as soon as none of its jobs is running, and at 100 if they're
+  all done. A run that's never finished keeps it going, so finish one that you cancel as failed.
 - A job of weight 0 has to finish, but doesn't move progress. A report of 0 of 0 is no progress.
 - Times are taken as given. An earlier time than the last isn't refused, and undoes nothing.
 - A deadline beyond the clock's range is given as the clock's last time.

@@ -16,7 +16,7 @@ import ./src/load_rules
 import ./src/model
 import ./src/outline
 import ./src/pane { Pane, Showing }
-import ./src/progress { Meter, stage_of }
+import ./src/progress { Meter, stage_behind_failure, stage_of }
 import ./src/reveals
 import ./src/rules { Scene }
 
@@ -44,9 +44,10 @@ pub data View {
   name: Text,
   appearance: Appearance,
   // A load begins when a job starts in the region or inside it, and ends when they all show their
-  // results. The first begins with the screen.
+  // results. The first begins with the screen. Behind an outer failure, it ends when none of their
+  // jobs is running.
   is_loading: Bool,
-  // The progress of that load. It's 100 only once the load has ended, with no failure.
+  // The progress of that load. It's 100 only once the load has ended, with all its jobs done.
   percent: Percent,
 }
 
@@ -362,32 +363,47 @@ pub fn Screen.frame(edit self, now: MonotonicTime) -> Frame {
       and every view in result.regions { not view.is_loading }
   } by {
     lemmas.everything_appears(before, @panes, now)
+    prove every at, pane in @panes {
+      if pane.showing is :hidden { load_rules.is_behind_failure(@scene(), at) }
+    } by {
+      lemmas.only_failures_hide(@scene(), at)
+    }
   }
 
-  claim every at, node in @layout.nodes {
-    load_rules.progress_is_honest((old @meters)[at], @meters[at], @panes[at..node.end])
-      and load_rules.load_ends_on_time((old @meters)[at], @meters[at], @panes[at..node.end])
-      and load_rules.progress_is_weighted((old @meters)[at], @meters[at], @jobs, @layout.weights)
-  }
+  claim every at, meter in old @meters { @has_caught_up(at, meter) }
 
   reveals.update(edit @panes, @layout.nodes, @jobs, now)
   proof lemmas.frame_is_sound(before, @panes, now)
-  for at, node in @layout.nodes {
-    invariant every i in 0..at {
-      load_rules.progress_is_honest((old @meters)[i], @meters[i], @panes[i..@layout.nodes[i].end])
-        and load_rules.load_ends_on_time(
-          (old @meters)[i],
-          @meters[i],
-          @panes[i..@layout.nodes[i].end],
-        )
-        and load_rules.progress_is_weighted((old @meters)[i], @meters[i], @jobs, @layout.weights)
-    }
-
-    @meters[at].update(stage_of(@panes[at..node.end]), @jobs, @layout.weights)
-  }
-
+  @update_loads()
   regions = List.filled_by(@panes.size, at => @view(at))
   Frame { regions, next_change: @next_change(now), positions: @positions }
+}
+
+// Brings each region's load up to date with its jobs, and with what's now on screen.
+fn Screen.update_loads(edit self) {
+  claim every at, meter in old @meters { @has_caught_up(at, meter) }
+
+  // The position just past the last region that's hidden by one of the failures so far.
+  var failure_end = 0
+  for at, node in @layout.nodes {
+    invariant every i in 0..at { @has_caught_up(i, (old @meters)[i]) }
+    invariant every i in 0..at {
+      if @panes[i].showing is :failure { @layout.nodes[i].end <= failure_end }
+    }
+
+    invariant failure_end == 0 or any i in 0..at {
+      @panes[i].showing is :failure and @layout.nodes[i].end == failure_end
+    }
+
+    stage = if at < failure_end {
+      stage_behind_failure(@layout.nodes[at..node.end], @jobs)
+    } else {
+      stage_of(@panes[at..node.end])
+    }
+
+    @meters[at].update(stage, @jobs, @layout.weights)
+    if @panes[at].showing is :failure { failure_end = max(failure_end, node.end) }
+  }
 }
 
 fn Screen.view(self, at: Int) -> View {
@@ -442,6 +458,13 @@ spec fn Screen.has_joined(self, job: Size, at: Int, before: Meter) -> Bool {
   } else {
     identical(@meters[at], before)
   }
+}
+
+// What a frame does to a region's load.
+spec fn Screen.has_caught_up(self, at: Int, before: Meter) -> Bool {
+  load_rules.progress_is_honest(before, @meters[at], @scene(), at)
+    and load_rules.load_ends_on_time(before, @meters[at], @scene(), at)
+    and load_rules.progress_is_weighted(before, @meters[at], @jobs, @layout.weights)
 }
 
 // No region is at 100, even from an earlier load, while a job in it or inside it isn't done.

@@ -1,6 +1,7 @@
 // Facts about the model that the proofs of the code rely on.
 
 import ./layout { Node, is_tree }
+import ./load_rules
 import ./model { due, is_frame, is_sound }
 import ./pane { Pane }
 import ./rules { Scene, has_turn, is_let_in }
@@ -133,4 +134,21 @@ pub proof fn everything_appears(before: Scene, after: [Pane], now: MonotonicTime
   }
 
   if drawn.has_nothing_to_wait_for(now) { no_deadlock(drawn, after.size, now) }
+}
+
+// Once nothing is waiting, whatever is out of sight is behind a failure.
+pub proof fn only_failures_hide(scene: Scene, at: Int) {
+  require is_sound(scene), 0 <= at < scene.panes.size, scene.panes[at].showing is :hidden
+  require every pane in scene.panes { rules.is_settled_or_hidden(pane) }
+  require every i, node in scene.nodes {
+    if node.parent is none { scene.panes[i].showing is not :hidden }
+  }
+
+  decreases at
+
+  claim load_rules.is_behind_failure(scene, at)
+
+  if scene.nodes[at].parent is some(parent) and scene.panes[parent].showing is :hidden {
+    only_failures_hide(scene, parent)
+  }
 }

@@ -3,9 +3,8 @@
 
 import ./jobs { Job }
 import ./layout { Node, Weight }
-import ./pane { Pane }
 import ./progress { Meter }
-import ./rules
+import ./rules { Scene }
 
 // A report doesn't change a load's progress, or end the load. It can only begin a new one.
 pub spec fn load_goes_on(before: Meter, after: Meter) -> Bool {
@@ -45,11 +44,25 @@ pub spec fn joins_load(
   }
 }
 
+// A region around it, however far out, shows a failure.
+pub spec fn is_behind_failure(scene: Scene, at: Int) -> Bool {
+  any outer in 0..at {
+    at < scene.nodes[outer].end and scene.panes[outer].showing is :failure
+  }
+}
+
 // A load ends when the region shows its result and nothing inside it is waiting, and no sooner.
-pub spec fn load_ends_on_time(before: Meter, after: Meter, panes: [Pane]) -> Bool {
-  is_settled = rules.shows_result(panes[0])
-    and every pane in panes { rules.is_settled_or_hidden(pane) }
-  after.is_loading == (before.is_loading and not is_settled)
+// Behind a failure, it ends when none of their jobs is running.
+pub spec fn load_ends_on_time(before: Meter, after: Meter, scene: Scene, at: Int) -> Bool {
+  end = scene.nodes[at].end
+  is_over = if is_behind_failure(scene, at) {
+    every region in scene.nodes[at..end] { not rules.has_running(region.needs, scene.jobs) }
+  } else {
+    rules.shows_result(scene.panes[at])
+      and every pane in scene.panes[at..end] { rules.is_settled_or_hidden(pane) }
+  }
+
+  after.is_loading == (before.is_loading and not is_over)
 }
 
 pub spec fn millionths_done(job: Job) -> Int {
@@ -90,9 +103,15 @@ pub spec fn progress_is_weighted(
     }
 }
 
-// What a frame does to a region's progress, given its pane and those of the regions inside it.
-pub spec fn progress_is_honest(before: Meter, after: Meter, panes: [Pane]) -> Bool {
-  is_complete = every pane in panes { pane.showing is :content }
+// What a frame does to a region's progress, given the scene that the frame leaves.
+pub spec fn progress_is_honest(before: Meter, after: Meter, scene: Scene, at: Int) -> Bool {
+  end = scene.nodes[at].end
+  is_complete = if is_behind_failure(scene, at) {
+    every region in scene.nodes[at..end] { rules.is_done(region.needs, scene.jobs) }
+  } else {
+    every pane in scene.panes[at..end] { pane.showing is :content }
+  }
+
   after.percent >= before.percent
     and if before.is_loading {
       (after.percent == 100) == is_complete

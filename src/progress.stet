@@ -7,7 +7,7 @@ import ./pane { Pane }
 
 pub type Percent = Int where 0 <= it <= 100
 
-// Where a region's load stands, going by what it and the regions inside it show.
+// Where a region's load stands. It has failed if it ends without being complete.
 pub type Stage = loading | failed | complete
 
 // The progress of one region's latest load.
@@ -77,6 +77,17 @@ fn Meter.estimate(self, jobs: [Job], weights: [Weight]) -> Int {
 pub fn stage_of(panes: [Pane]) -> Stage {
   if panes.all(pane => pane.showing is :content) { return :complete }
   if panes[0].showing is :hidden or panes.any(pane => pane.is_waiting()) {
+    :loading
+  } else {
+    :failed
+  }
+}
+
+// Takes a region that an outer failure hides, and all those inside it. They have no results to wait
+// for until there's a retry, so only their jobs count.
+pub fn stage_behind_failure(regions: [Node], jobs: [Job]) -> Stage {
+  if regions.all(region => region.needs.all(job => jobs[job] is :done)) { return :complete }
+  if regions.any(region => region.needs.any(job => jobs[job] is :running(_, _))) {
     :loading
   } else {
     :failed

@@ -145,9 +145,12 @@ pub spec fn has_ended(needs: [Size], jobs: [Job]) -> Bool {
   is_done(needs, jobs) or has_failed(needs, jobs)
 }
 
-// One of its jobs is running, and none has failed.
+pub spec fn has_running(needs: [Size], jobs: [Job]) -> Bool {
+  any job in needs { jobs[job] is :running(_, _) }
+}
+
 pub spec fn is_busy(needs: [Size], jobs: [Job]) -> Bool {
-  (any job in needs { jobs[job] is :running(_, _) }) and not has_failed(needs, jobs)
+  has_running(needs, jobs) and not has_failed(needs, jobs)
 }
 
 // A result is the one that the jobs have now, and the delay runs exactly while the region is busy.

@@ -116,15 +116,30 @@ test "one child's failure doesn't end the load while another has a spinner" {
   expect loading(edit screen, 700ms) == [false, false, false]
 }
 
-test "the load of a region that a failure hides goes on after a retry" {
+test "a region that a failure hides is complete once its own jobs are done" {
   chart = Region { name: "chart", needs: ["sales"] }
   var screen = Screen(Region { name: "page", needs: ["user"], children: [chart] })
   screen.finish(screen.start("sales", at(0ms)))
   screen.finish(screen.start("user", at(0ms)), :failed)
   expect draw(edit screen, 1h) == [:failure, :hidden]
-  expect loading(edit screen, 1h) == [false, true]
+  expect loading(edit screen, 1h) == [false, false]
+  expect percents(edit screen, 1h) == [50, 100]
   screen.finish(screen.start("user", at(1h)))
   expect percents(edit screen, 1h) == [100, 100]
+}
+
+test "behind a failure, a load lasts only while a job is running" {
+  chart = Region { name: "chart", needs: ["sales", "targets"] }
+  panel = Region { name: "panel", children: [chart] }
+  var screen = Screen(Region { name: "page", needs: ["user"], children: [panel] })
+  sales = screen.start("sales", at(0ms))
+  screen.finish(screen.start("user", at(0ms)), :failed)
+  expect loading(edit screen, 0ms) == [false, true, true]
+  screen.finish(sales)
+  expect loading(edit screen, 10ms) == [false, false, false]
+  expect percents(edit screen, 10ms) == [0, 50, 50]
+  for job in ["user", "targets"] { screen.finish(screen.start(job, at(1h))) }
+  expect percents(edit screen, 1h) == [100, 100, 100]
 }
 
 test "a retry starts from 0 in a region that the failure hid" {

@@ -135,12 +135,17 @@ fn Watcher.check_progress(self, at: Int, views: [View]) {
   if @is_settled(at, views) { expect not view.is_loading }
 }
 
-// A load lasts from a start until the region and all that's in sight inside it show results.
+// A load lasts from a start until the region and all that's in sight inside it show results, or
+// until it's behind a failure with no job running.
 fn Watcher.check_load(self, at: Int, views: [View]) {
   load = @regions[at].load
-  expect views[at].is_loading == not (load.has_ended or @is_settled(at, views))
+  statuses = @needs_within(at).map(job => @jobs[job].status)
+  is_abandoned = @is_behind_failure(at, views) and not statuses.has(:running)
+  expect views[at].is_loading == not (load.has_ended or is_abandoned or @is_settled(at, views))
   if load.has_ended {
     expect views[at].percent == load.percent
+  } else if is_abandoned and statuses.all(status => status is :done) {
+    expect views[at].percent == 100
   } else if @within(at).any(inner => views[inner].appearance is not :content) {
     expect views[at].percent == @weighted_percent(at).clamp(load.percent, 99)
   }
@@ -207,6 +212,11 @@ fn Watcher.could_appear(self, at: Int, now: Duration) -> Bool {
 fn Watcher.is_settled(self, at: Int, views: [View]) -> Bool {
   views[at].appearance is :failure
     or (views[at].appearance is :content and @children(at).all(child => @is_settled(child, views)))
+}
+
+fn Watcher.is_behind_failure(self, at: Int, views: [View]) -> Bool {
+  parent = @regions[at].parent else return false
+  views[parent].appearance is :failure or @is_behind_failure(parent, views)
 }
 
 // Whether all the regions around it show content, and neither it nor they have to wait their turn.
