@@ -3,6 +3,7 @@
 import steady { Order, Region, Screen }
 
 data Unfinished { shape: Text }
+data TooSlow { shape: Text }
 
 fn job_names(count: Size) -> List<Text> { List.filled_by(count, n => "job {n}") }
 
@@ -19,7 +20,8 @@ fn deep(jobs: [Text]) -> Region {
   region
 }
 
-fn load(shape: Str, root: Region, jobs: [Text]) {
+// Returns how long it took.
+fn load(shape: Str, root: Region, jobs: [Text]) -> Duration {
   began = Clock.monotonic()
   var screen = Screen(root)
   runs = jobs.map(job => screen.start(job, began))
@@ -32,15 +34,23 @@ fn load(shape: Str, root: Region, jobs: [Text]) {
     fail Unfinished { shape }
   }
 
-  Console.print("{shape}: {frame_time} for a frame, {Clock.monotonic() - began} in all")
+  taken = Clock.monotonic() - began
+  Console.print("{shape}: {frame_time} for a frame, {taken} in all")
+  taken
 }
 
 fn main() {
   many = job_names(100_000)
+  var sibling_time = 0s
   for order in Order.all {
-    load("100,000 siblings, {order.name}", wide(many, order), many)
+    sibling_time += load("100,000 siblings, {order.name}", wide(many, order), many)
   }
 
-  load("1,000 levels", deep(many[..1000]), many[..1000])
-  load("10,000 jobs in a region", Region { name: "album", needs: many[..10_000] }, many[..10_000])
+  _ = load("1,000 levels", deep(many[..1000]), many[..1000])
+
+  // The limit is far above what's needed, and scales with the machine.
+  shape = "100,000 jobs in a region"
+  if load(shape, Region { name: "album", needs: many }, many) > sibling_time * 10 {
+    fail TooSlow { shape }
+  }
 }
