@@ -9,7 +9,7 @@ pub module
 
 part src/laws
 
-import ./src/jobs { Job, is_busy, share_of }
+import ./src/jobs { Job, share_of }
 import ./src/layout { Layout, Node, is_tree, lists_needs }
 import ./src/lemmas
 import ./src/load_rules
@@ -19,6 +19,7 @@ import ./src/pane { Pane, Showing }
 import ./src/progress { Meter, stage_behind_failure, stage_of }
 import ./src/reveals
 import ./src/rules { Scene }
+import ./src/tally { Tally }
 
 pub type Region = layout.Region
 pub type Order = layout.Order
@@ -82,6 +83,7 @@ pub type Screen {
   // Every frame shares this, so that it can look up a region by its name.
   positions: Frozen<Map<Text, Size>>,
   jobs: List<Job>,
+  tallies: List<Tally>,
   panes: List<Pane>,
   meters: List<Meter>,
   run_count: Int,
@@ -90,6 +92,8 @@ pub type Screen {
   claim every at in 0..@panes.size { rules.is_nested(@panes, @layout.nodes, at) }
   claim lists_needs(@layout.needed_by, @layout.nodes) and @jobs.size == @layout.needed_by.size
   claim every at, node in @layout.nodes { rules.matches_work(@panes[at], node.needs, @jobs) }
+  claim @tallies.size == @layout.nodes.size
+  claim every at, node in @layout.nodes { @tallies[at].matches(node.needs, @jobs) }
   claim every pub method except [start] {  // Only a start sets the delay running.
     every at, pane in @panes {
       pane.busy_since is none or pane.busy_since == (old @panes)[at].busy_since
@@ -147,6 +151,7 @@ pub fn Screen.new(root: Region, weights: Map<Text, Weight> = Map()) -> Screen fa
       at => Meter(flat.nodes[at..flat.nodes[at].end], unstarted),
     ),
     jobs: unstarted,
+    tallies: List.filled(flat.nodes.size, Tally()),
     panes: List.filled(flat.nodes.size, Pane {}),
     run_count: 0,
     layout: flat,
@@ -198,7 +203,16 @@ pub fn Screen.start(edit self, name: Str, now: MonotonicTime) -> Run fails Repor
       }
     }
 
-    if is_busy(@layout.nodes[at].needs, @jobs) { @panes[at].begin_work(now) }
+    invariant @tallies.size == @layout.nodes.size and every i, node in @layout.nodes {
+      @tallies[i].matches(
+        node.needs,
+        if @layout.needed_by[job][..done].has(i) { @jobs } else { old @jobs },
+      )
+    }
+
+    @tallies[at].note(job, @jobs[job])
+    proof tally.knows_if_busy(@tallies[at], @layout.nodes[at].needs, @jobs)
+    if @tallies[at].is_busy() { @panes[at].begin_work(now) }
   }
 
   @join_loads(job)
@@ -278,6 +292,7 @@ pub fn Screen.finish(edit self, run: Run, outcome: Outcome = :done) {
 
   claim identical(@meters, old @meters)
 
+  if not @jobs[run.job].is_running(run.number) { return }
   @jobs[run.job].finish(run.number, outcome)
   for done, at in @layout.needed_by[run.job] {
     // A region is up to date, or else it's still to come and matches the jobs as they were.
@@ -287,7 +302,16 @@ pub fn Screen.finish(edit self, run: Run, outcome: Outcome = :done) {
           and rules.matches_work(@panes[i], node.needs, old @jobs))
     }
 
-    if not is_busy(@layout.nodes[at].needs, @jobs) { @panes[at].end_work() }
+    invariant @tallies.size == @layout.nodes.size and every i, node in @layout.nodes {
+      @tallies[i].matches(
+        node.needs,
+        if @layout.needed_by[run.job][..done].has(i) { @jobs } else { old @jobs },
+      )
+    }
+
+    @tallies[at].note(run.job, @jobs[run.job])
+    proof tally.knows_if_busy(@tallies[at], @layout.nodes[at].needs, @jobs)
+    if not @tallies[at].is_busy() { @panes[at].end_work() }
   }
 }
 

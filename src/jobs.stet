@@ -25,7 +25,7 @@ pub fn Job.share(self) -> Share {
   }
 }
 
-fn Job.is_running(self, run: Int) -> Bool { self is :running(current, _) and current == run }
+pub fn Job.is_running(self, run: Int) -> Bool { self is :running(current, _) and current == run }
 
 pub fn Job.advance(edit self, run: Int, share: Share) {
   if @is_running(run) { self = :running(run, share) }
@@ -44,9 +44,4 @@ pub fn Job.finish(edit self, run: Int, outcome: Outcome) {
 pub fn outcome_of(needs: [Size], jobs: [Job]) -> Outcome? {
   if needs.any(job => jobs[job] is :failed(_)) { return :failed }
   if needs.all(job => jobs[job] is :done) { :done } else { none }
-}
-
-// Whether a region has work under way. A job that hasn't been started isn't any.
-pub fn is_busy(needs: [Size], jobs: [Job]) -> Bool {
-  outcome_of(needs, jobs) is none and needs.any(job => jobs[job] is :running(_, _))
 }
