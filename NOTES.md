@@ -5,13 +5,20 @@
   region always has a job running. Quick jobs that overlap can so add up to a spinner. Quick jobs
   that run one after another get none, however many there are.
 - **Does an ordered region disappear when its predecessor reloads?** Taken as no, since that would
-  be flicker. Only its next result has to wait.
+  be flicker. Only its next result has to wait. But if it reloads too, even quickly, its old content
+  gives way to a placeholder after `keep_old`. It could instead stay until the region's turn.
 - **Is a predecessor settled while a region inside it is loading?** Taken as no. Siblings that appear
   together, though, wait only for each other's own jobs, and not for the regions inside them.
 - **What if a job fails?** The spec doesn't say. A failure is a result, which settles its region and
   frees those behind it. It isn't completion, so progress stays below 100.
 - **When is a load complete?** Taken as when its results are on screen. If a lingering spinner showed
   100 and a job then started again, progress would have to run backward or lie.
+- **Should a screen refuse a `Run` from another screen?** It can't tell today. If a caller replaces its
+  screen and passes on a late answer, the new one can show content that never arrived, or panic. To
+  tell, each screen would need an id, from the caller or from a grant of random numbers.
+- **Is a region loading before its job has been started?** Taken as yes, so a part that only loads on
+  demand keeps the root below 100 and holds up the ordered regions after it. The alternative is to
+  let a caller mark a region as lazy.
 
 ## What must always hold
 1. Work that finishes within the delay never shows a spinner.
