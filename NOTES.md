@@ -4,21 +4,9 @@
 - **Is "work" a job, or all that a region waits for?** Taken as a stretch of time in which the
   region always has a job running. Quick jobs that overlap can so add up to a spinner. Quick jobs
   that run one after another get none, however many there are.
-- **Does an ordered region disappear when its predecessor reloads?** Taken as no, since that would
-  be flicker. Only its next result has to wait. But if it reloads too, even quickly, its old content
-  gives way to a placeholder after `keep_old`. It could instead stay until the region's turn.
-- **Is a predecessor settled while a region inside it is loading?** Taken as no. Siblings that appear
-  together, though, wait only for each other's own jobs, and not for the regions inside them.
-- **What if a job fails?** The spec doesn't say. A failure is a result, which settles its region and
-  frees those behind it. It isn't completion, so progress stays below 100.
-- **When is a load complete?** Taken as when its results are on screen. If a lingering spinner showed
-  100 and a job then started again, progress would have to run backward or lie.
 - **Should a screen refuse a `Run` from another screen?** It can't tell today. If a caller replaces its
   screen and passes on a late answer, the new one can show content that never arrived, or panic. To
   tell, each screen would need an id, from the caller or from a grant of random numbers.
-- **Is a region loading before its job has been started?** Taken as yes, so a part that only loads on
-  demand keeps the root below 100 and holds up the ordered regions after it. The alternative is to
-  let a caller mark a region as lazy.
 
 ## What must always hold
 1. Work that finishes within the delay never shows a spinner.
@@ -37,13 +25,18 @@
   jobs count as one piece of work, start each before finishing the last.
 - A frame at exactly the end of the delay has the spinner, unless the finish was reported first.
 - Only frames put things on screen, so slow work that ends before any frame showed a spinner gets none.
-- A job that's never started keeps its region, and those that wait for it, from appearing.
+- A region is loading before its job has been started, and there's no lazy mark. So a job that's never
+  started keeps its region, and those that wait for it, from appearing, and keeps the root below 100.
+- A predecessor isn't settled while a region in sight inside it is waiting. Siblings that appear
+  together, though, wait only for each other's own jobs, and not for the regions inside them.
+- An ordered region doesn't disappear when its predecessor reloads. Only its next result has to wait.
 - A region that's behind an unsettled predecessor, or inside old content, gets no new spinner or
   result, and nor do the regions inside it. Its delay still runs.
 - A spinner stays past its minimum time while its result is held back, or waits for a job that hasn't
   been started. It doesn't give way to a placeholder.
 - Old content gives way to a placeholder after `keep_old`, even if its new result is only waiting for
   its turn. It stays longer only to let a spinner inside it have its minimum time.
+- A failure is a result, which settles its region and frees those behind it. It isn't completion.
 - One failed job fails its region without waiting for the others. The failure stays until each failed
   job has been started again, and is never kept as old content.
 - A load's progress counts each job once, and leaves out those that were done before it began, unless
