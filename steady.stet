@@ -274,7 +274,7 @@ pub fn Screen.advance(edit self, run: Run, done: Int, total: Int) fails ReportEr
 }
 
 // Ends a run. It does nothing if the run has already ended, or has been replaced.
-pub fn Screen.finish(edit self, run: Run, outcome: Outcome = :done) {
+pub fn Screen.finish(edit self, run: Run, outcome: Outcome = :done, now: MonotonicTime? = none) {
   claim if (old self).is_current(run) {
     @is_over(run)
       and rules.ends_as((old @jobs)[run.job], @jobs[run.job], outcome)

@@ -1,0 +1,125 @@
+// One region that needs several jobs, with the default delay of 200ms.
+
+import steady { Region, Screen, Timing }
+import ./helpers { at, draw }
+
+fn album(needs: [Text], timing: Timing = Timing {}) -> Screen {
+  Screen(Region { name: "album", needs, timing })
+}
+
+fn run_job(edit screen: Screen, job: Str, began: Duration, ended: Duration) {
+  screen.finish(screen.start(job, at(began)), now: at(ended))
+}
+
+// Starts a job, and checks that the spinner comes at this time and no sooner.
+fn expect_spinner_at(edit screen: Screen, job: Str, began: Duration, due: Duration) {
+  _ = screen.start(job, at(began))
+  expect screen.frame(at(began)).next_change == at(due)
+  expect draw(edit screen, due - 1us) == [:placeholder]
+  expect draw(edit screen, due) == [:spinner]
+}
+
+test "a long chain of quick jobs gets a spinner" {
+  var screen = album(List.filled_by(100, n => "f{n}"))
+  var run = screen.start("f0", at(0ms))
+  for n in 1..100 {
+    screen.finish(run, now: at(150ms * n))
+    run = screen.start("f{n}", at(150ms * n))
+    frame = screen.frame(at(150ms * n))
+    if n == 1 {
+      expect frame.regions[0].appearance == :placeholder and frame.next_change == at(200ms)
+      view = screen.frame(at(200ms)).regions[0]
+      expect view.appearance == :spinner and view.percent == 1
+    } else {
+      expect frame.regions[0].appearance == :spinner
+    }
+  }
+
+  screen.finish(run, now: at(15s))
+  view = screen.frame(at(15s)).regions[0]
+  expect view.appearance == :content and view.percent == 100
+}
+
+test "the delay pauses between jobs, or begins again if the finish has no time" {
+  var screen = album(["a", "b"])
+  is_timed = each(true, false)
+  a = screen.start("a", at(0ms))
+  if is_timed { screen.finish(a, now: at(120ms)) } else { screen.finish(a) }
+  for time in [120ms, 500ms] {
+    frame = screen.frame(at(time))
+    expect frame.regions[0].appearance == :placeholder and frame.next_change is none
+  }
+
+  expect_spinner_at(edit screen, "b", 1s, if is_timed { 1080ms } else { 1200ms })
+}
+
+test "jobs that overlap count their time once" {
+  var screen = album(["a", "b", "c"])
+  a = screen.start("a", at(0ms))
+  b = screen.start("b", at(50ms))
+
+  // This one doesn't begin the pause, so it needs no time.
+  if each(true, false) { screen.finish(a, now: at(100ms)) } else { screen.finish(a) }
+  screen.finish(b, now: at(120ms))
+  expect_spinner_at(edit screen, "c", 1s, 1080ms)
+}
+
+test "two quick jobs an hour apart get no spinner" {
+  var screen = album(["a", "b"])
+  is_timed = each(true, false)
+  a = screen.start("a", at(0ms))
+  expect draw(edit screen, 0ms) == [:placeholder]
+  screen.finish(a, now: if is_timed { at(10ms) } else { none })
+  if each(true, false) {
+    for time in [10ms, 200ms, 30m] { expect draw(edit screen, time) == [:placeholder] }
+  }
+
+  b = screen.start("b", at(1h))
+  for time in [1h, 1h + 10ms] { expect draw(edit screen, time) == [:placeholder] }
+  screen.finish(b, now: if is_timed { at(1h + 10ms) } else { none })
+  expect draw(edit screen, 1h + 10ms) == [:content]
+}
+
+test "a reload and a retry each get a whole new delay" {
+  var screen = album(["a", "b"], Timing { keep_old: 0ms })
+  run_job(edit screen, "a", 0ms, 100ms)
+  run_job(edit screen, "b", 100ms, 190ms)
+  expect draw(edit screen, 190ms) == [:content]
+  a = screen.start("a", at(1s))
+  frame = screen.frame(at(1s))
+  expect frame.regions[0].appearance == :placeholder and frame.next_change == at(1200ms)
+  screen.finish(a, :failed, at(1150ms))
+  expect_spinner_at(edit screen, "a", 2s, 2200ms)
+}
+
+test "a failure ends the count, even with a job still to start" {
+  var screen = album(["a", "b", "c", "d"])
+  run_job(edit screen, "a", 0ms, 100ms)
+  screen.finish(screen.start("b", at(100ms)), :failed, at(150ms))
+  run_job(edit screen, "c", 500ms, 650ms)
+  expect_spinner_at(edit screen, "b", 1s, 1200ms)
+}
+
+test "a pause with no time forgets all the work before it" {
+  var screen = album(["a", "b", "c"])
+  run_job(edit screen, "a", 0ms, 100ms)
+  screen.finish(screen.start("b", at(500ms)))
+  expect_spinner_at(edit screen, "c", 1s, 1200ms)
+}
+
+test "a time before the work began or resumed adds nothing" {
+  var screen = album(["a", "b", "c", "d"])
+  run_job(edit screen, "a", 0ms, -50ms)
+  run_job(edit screen, "b", 100ms, 220ms)
+  run_job(edit screen, "c", 500ms, 400ms)
+  expect_spinner_at(edit screen, "d", 1s, 1080ms)
+}
+
+test "work that has used up the delay gets its spinner only once a job is running" {
+  var screen = album(["a", "b"])
+  run_job(edit screen, "a", 0ms, 300ms)
+  frame = screen.frame(at(300ms))
+  expect frame.regions[0].appearance == :placeholder and frame.next_change is none
+  _ = screen.start("b", at(1s))
+  expect draw(edit screen, 1s) == [:spinner]
+}
