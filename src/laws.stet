@@ -25,3 +25,27 @@ fn draw_twice(edit screen: Screen, now: MonotonicTime, other: MonotonicTime) -> 
   prove every at, view in second.regions { view == first.regions[at] }
   proof_only(second.regions == first.regions and identical(screen, between))
 }
+
+// Splitting work into jobs makes no difference. If one job ends as the next first starts, a region
+// that needs both is due its spinner at the same time as it was.
+fn hand_over(edit screen: Screen, run: Run, next: Str, now: MonotonicTime) -> ProofOnly<Bool> {
+  claim if succeeds { result }
+
+  spec before = screen
+
+  screen.finish(run, :done, now)
+  started = screen.start(next, now)
+  proof_only(
+    every at,
+    node in before.layout.nodes {
+      if rules.is_busy(node.needs, before.jobs)
+          and node.needs.has(started.job)
+          and before.jobs[started.job] is :unstarted {
+        every time: MonotonicTime {
+          rules.is_slow(screen.panes[at], node.timing, time)
+            == rules.is_slow(before.panes[at], node.timing, time)
+        }
+      }
+    },
+  )
+}

@@ -1,6 +1,7 @@
 // One region that needs several jobs, with the default delay of 200ms.
 
-import steady { Region, Screen, Timing }
+import random
+import steady { Region, Run, Screen, Timing }
 import ./helpers { at, draw }
 
 fn album(needs: [Text], timing: Timing = Timing {}) -> Screen {
@@ -122,4 +123,42 @@ test "work that has used up the delay gets its spinner only once a job is runnin
   expect frame.regions[0].appearance == :placeholder and frame.next_change is none
   _ = screen.start("b", at(1s))
   expect draw(edit screen, 1s) == [:spinner]
+}
+
+test "work that's reported out of order counts once, and in full" {
+  var screen = album(["a", "b", "c", "d"])
+
+  // They run from 0 to 120 between them, and again from 100 to 150.
+  a = screen.start("a", at(0ms))
+  b = screen.start("b", at(0ms))
+  screen.finish(a, now: at(120ms))
+  screen.finish(b, now: at(60ms))
+  run_job(edit screen, "c", 100ms, 150ms)
+  expect_spinner_at(edit screen, "d", 1s, 1050ms)
+}
+
+// When a job starts and finishes, in ticks of 10ms.
+data Span { first: Int, end: Int }
+
+test "a first load gets its spinner once it has run for the delay, however it's split" (seed: u32) {
+  var rng = random.new(seed)
+  spans = List.filled_by(1 + rng.below(12), _ => {
+    first = rng.below(50)
+    Span { first, end: first + 1 + rng.below(12) }
+  })
+
+  var screen = album(List.filled_by(spans.size, job => "{job}")), runs = Map<Int, Run>()
+  var worked = 0s, is_due = false
+  for tick in 0..(spans.map(span => span.end).max() else 0) {
+    now = 10ms * tick
+    for job, span in spans {
+      if span.first == tick { runs[job] = screen.start("{job}", at(now)) }
+      if span.end == tick { screen.finish(runs[job], now: at(now)) }
+    }
+
+    is_running = spans.any(span => span.first <= tick < span.end)
+    if is_running and worked >= 200ms { is_due = true }
+    expect draw(edit screen, now) == [if is_due { :spinner } else { :placeholder }]
+    if is_running { worked += 10ms }
+  }
 }

@@ -78,10 +78,11 @@ fn Session.advance(edit self, issued: Issued, done: Int, total: Int) {
   if @is_current(issued) { @watcher.advance(issued.job, done, total) }
 }
 
-fn Session.finish(edit self, issued: Issued, is_done: Bool) {
-  @screen.finish(issued.run, if is_done { :done } else { :failed })
+fn Session.finish(edit self, issued: Issued, is_done: Bool, is_timed: Bool = true) {
+  now: Duration? = if is_timed { @now } else { none }
+  @screen.finish(issued.run, if is_done { :done } else { :failed }, now.map(at))
   if @is_current(issued) {
-    @watcher.report(issued.job, if is_done { :done } else { :failed }, @now)
+    @watcher.report(issued.job, if is_done { :done } else { :failed }, now)
   }
 }
 
@@ -131,7 +132,7 @@ fn Session.act(edit self, edit rng: Rng) {
       total = rng.below(11)
       @advance(issued, rng.below(total + 1), total)
     }
-    2..=4 => if recent is some(issued) { @finish(issued, rng.below(6) > 0) }
+    2..=4 => if recent is some(issued) { @finish(issued, rng.below(6) > 0, rng.below(4) > 0) }
     5 | 6 => @now += pauses[rng.below(pauses.size)]
     else => _ = @draw()
   }
@@ -160,7 +161,7 @@ test "nothing is left loading, however the jobs end" (seed: u32) {
   }
 }
 
-test "jobs that run one at a time, each within the delay, never get a spinner" (seed: u32) {
+test "quick jobs that run one at a time get no spinner if their finishes have no time" (seed: u32) {
   var rng = random.new(seed)
   var session = Session(edit rng)
   for _ in 0..20 {
@@ -168,7 +169,7 @@ test "jobs that run one at a time, each within the delay, never get a spinner" (
     session.draw_quick_work(100ms)
     session.now += 99ms
     session.draw_quick_work(100ms)
-    session.finish(issued, rng.below(6) > 0)
+    session.finish(issued, rng.below(6) > 0, is_timed: false)
     session.now += pauses[rng.below(pauses.size)]
     if rng.below(2) == 0 { session.draw_quick_work(100ms) }
   }

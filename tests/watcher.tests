@@ -23,7 +23,9 @@ pub data Watched {
   order: Order,
   timing: Timing,
   last: View? = none,
+  // When its work began or resumed, and how long it had run before that.
   work_began: Duration? = none,
+  earlier_work: Duration = 0s,
   spinner_began: Duration = 0s,
   // When the result that it last showed became outdated.
   outdated_at: Duration? = none,
@@ -32,7 +34,8 @@ pub data Watched {
 
 pub data Watcher { regions: List<Watched>, jobs: List<Reported> }
 
-pub fn Watcher.report(edit self, job: Int, status: Status, now: Duration) {
+// Only a finish can come without its time.
+pub fn Watcher.report(edit self, job: Int, status: Status, now: Duration?) {
   @jobs[job].status = status
   if status is :running { @advance(job, 0, 1) }
   if status is :done { @advance(job, 1, 1) }
@@ -42,6 +45,12 @@ pub fn Watcher.report(edit self, job: Int, status: Status, now: Duration) {
     has_ended = @has_ended(at)
     is_idle = @regions[at].needs.all(other => @jobs[other].status is not :running)
     edit region = @regions[at]
+    if has_ended or (is_idle and now is none) {
+      region.earlier_work = 0s
+    } else if is_idle and now is some(ended) and region.work_began is some(began) {
+      region.earlier_work += ended - began
+    }
+
     region.work_began = if has_ended or is_idle { none } else { region.work_began else now }
     if not has_ended { region.outdated_at = region.outdated_at else now }
   }
@@ -86,18 +95,22 @@ pub fn Watcher.next_deadline(self, now: Duration) -> Duration? {
 
 fn Watched.deadline(self) -> Duration? {
   match (try @last).appearance {
-    :placeholder => (try @work_began) + @timing.delay
+    :placeholder => (try @work_began) + @timing.delay - @earlier_work
     :old_content => (try @outdated_at) + @timing.keep_old
     :spinner => @spinner_began + @timing.min_spinner
     :hidden | :content | :failure => none
   }
 }
 
+fn Watched.is_slow(self, now: Duration) -> Bool {
+  @work_began is some(began) and @earlier_work + (now - began) >= @timing.delay
+}
+
 fn Watcher.check_spinner(self, at: Int, views: [View], now: Duration) {
   region = @regions[at]
   appearance = views[at].appearance
   if appearance is :spinner and region.last?.appearance != :spinner {
-    expect region.work_began is some(began) and now - began >= region.timing.delay
+    expect region.is_slow(now)
     expect @has_turn(at, views)
   }
 
@@ -177,10 +190,7 @@ fn Watcher.check_promptness(self, at: Int, views: [View], now: Duration) {
   }
 
   if not @has_turn(at, views) { return }
-  if region.work_began is some(began) and now - began >= region.timing.delay {
-    expect appearance != :placeholder
-  }
-
+  if region.is_slow(now) { expect appearance != :placeholder }
   if @companions(at).all(other => @could_appear(other, now)) { expect is_result(appearance) }
 }
 
