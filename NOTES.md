@@ -1,15 +1,13 @@
 # Notes
 
 ## Open questions about the spec
-- **Is "work" a job, or all that a region waits for?** Taken as a stretch of time in which the
-  region always has a job running. Quick jobs that overlap can so add up to a spinner. Quick jobs
-  that run one after another get none, however many there are.
 - **Should a screen refuse a `Run` from another screen?** It can't tell today. If a caller replaces its
   screen and passes on a late answer, the new one can show content that never arrived, or panic. To
   tell, each screen would need an id, from the caller or from a grant of random numbers.
 
 ## What must always hold
-1. Work that finishes within the delay never shows a spinner.
+1. A region whose jobs run for less than the delay in all never gets a spinner. A first load that
+   runs for longer gets one in its turn, however it's split into jobs, if I give each finish's time.
 2. A spinner that I've seen stays for its minimum time, even if a region around it reloads.
 3. An ordered region never appears ahead of an unsettled predecessor.
 4. Siblings that should appear together do so in the same frame.
@@ -19,11 +17,12 @@
    jobs have ended nothing is left loading.
 
 ## Other rules
-- A region's delay runs while one of its jobs is running and none has failed. Starting a running job
-  again doesn't reset it.
-- A job that starts while none of the region's others is running gets a new delay. To have a chain of
-  jobs count as one piece of work, start each before finishing the last.
-- A frame at exactly the end of the delay has the spinner, unless the finish was reported first.
+- Starting a running job again doesn't reset its region's delay.
+- Jobs that run while another of the region's has failed don't count toward its delay.
+- Reports may come out of order, and no stretch of time counts twice. A pause begins at the latest
+  time that the region's finishes have given, and a start from before that resumes from there.
+- A frame at exactly the end of the delay has the spinner, unless the finish was reported first. If
+  that finish only paused the delay, the spinner comes with the next start.
 - Only frames put things on screen, so slow work that ends before any frame showed a spinner gets none.
 - A region is loading before its job has been started, and there's no lazy mark. So a job that's never
   started keeps its region, and those that wait for it, from appearing, and keeps the root below 100.

@@ -94,10 +94,8 @@ pub type Screen {
   claim every at, node in @layout.nodes { rules.matches_work(@panes[at], node.needs, @jobs) }
   claim @tallies.size == @layout.nodes.size
   claim every at, node in @layout.nodes { @tallies[at].matches(node.needs, @jobs) }
-  claim every pub method except [start] {  // Only a start sets the delay running.
-    every at, pane in @panes {
-      pane.busy_since is none or pane.busy_since == (old @panes)[at].busy_since
-    }
+  claim every pub method except [start, finish] {  // Only these set or stop the delay.
+    every at, pane in @panes { pane.work == (old @panes)[at].work }
   }
   claim every pub method {
     if (old self).is_100_only_when_done() { @is_100_only_when_done() }
@@ -127,7 +125,7 @@ pub fn Screen.new(root: Region, weights: Map<Text, Weight> = Map()) -> Screen fa
   }
 
   claim if succeeds {
-    every pane in result.panes { pane.showing is :hidden and pane.busy_since is none }
+    every pane in result.panes { pane.showing is :hidden and rules.is_reset(pane.work) }
   }
 
   claim if succeeds {
@@ -174,8 +172,8 @@ pub fn Screen.start(edit self, name: Str, now: MonotonicTime) -> Run fails Repor
   }
 
   claim every at, pane in @panes {
-    pane.busy_since == (old @panes)[at].busy_since
-      or (succeeds and pane.busy_since == now and @layout.nodes[at].needs.has(result.job))
+    pane.work == (old @panes)[at].work
+      or (succeeds and pane.work.as_of >= now and @layout.nodes[at].needs.has(result.job))
   }
 
   claim every at, node in @layout.nodes {
@@ -210,9 +208,10 @@ pub fn Screen.start(edit self, name: Str, now: MonotonicTime) -> Run fails Repor
       )
     }
 
-    @tallies[at].note(job, @jobs[job])
-    proof tally.knows_if_busy(@tallies[at], @layout.nodes[at].needs, @jobs)
-    if @tallies[at].is_busy() { @panes[at].begin_work(now) }
+    needs = @layout.nodes[at].needs
+    @tallies[at].note(job, needs, @jobs)
+    proof tally.knows_activity(@tallies[at], needs, @jobs)
+    if @tallies[at].activity(needs) is :busy { @panes[at].begin_work(now) }
   }
 
   @join_loads(job)
@@ -273,7 +272,8 @@ pub fn Screen.advance(edit self, run: Run, done: Int, total: Int) fails ReportEr
   @jobs[run.job].advance(run.number, share)
 }
 
-// Ends a run. It does nothing if the run has already ended, or has been replaced.
+// Ends a run. It does nothing if the run has already ended, or has been replaced. Give the time, so
+// that jobs which run one after another add up to a spinner.
 pub fn Screen.finish(edit self, run: Run, outcome: Outcome = :done, now: MonotonicTime? = none) {
   claim if (old self).is_current(run) {
     @is_over(run)
@@ -283,11 +283,14 @@ pub fn Screen.finish(edit self, run: Run, outcome: Outcome = :done, now: Monoton
     identical(self, old self)
   }
 
-  // It changes nothing on screen, and the delay goes on running in a region that's still busy.
+  // It changes nothing on screen, and only the regions that need the job count its time.
   claim every at, node in @layout.nodes {
     @panes[at].showing == (old @panes)[at].showing
-      and (@panes[at].busy_since == (old @panes)[at].busy_since
-        or not rules.is_busy(node.needs, @jobs))
+      and if (old self).is_current(run) and node.needs.has(run.job) {
+        rules.counts_finish((old @panes)[at].work, @panes[at].work, node.needs, @jobs, now)
+      } else {
+        @panes[at].work == (old @panes)[at].work
+      }
   }
 
   claim identical(@meters, old @meters)
@@ -295,11 +298,14 @@ pub fn Screen.finish(edit self, run: Run, outcome: Outcome = :done, now: Monoton
   if not @jobs[run.job].is_running(run.number) { return }
   @jobs[run.job].finish(run.number, outcome)
   for done, at in @layout.needed_by[run.job] {
-    // A region is up to date, or else it's still to come and matches the jobs as they were.
+    // The regions so far have counted the job's time, and the rest are as they were.
     invariant every i, node in @layout.nodes {
-      rules.matches_work(@panes[i], node.needs, @jobs)
-        or (@layout.needed_by[run.job][done..].has(i)
-          and rules.matches_work(@panes[i], node.needs, old @jobs))
+      @panes[i].showing == (old @panes)[i].showing
+        and if @layout.needed_by[run.job][..done].has(i) {
+          rules.counts_finish((old @panes)[i].work, @panes[i].work, node.needs, @jobs, now)
+        } else {
+          @panes[i].work == (old @panes)[i].work
+        }
     }
 
     invariant @tallies.size == @layout.nodes.size and every i, node in @layout.nodes {
@@ -309,9 +315,10 @@ pub fn Screen.finish(edit self, run: Run, outcome: Outcome = :done, now: Monoton
       )
     }
 
-    @tallies[at].note(run.job, @jobs[run.job])
-    proof tally.knows_if_busy(@tallies[at], @layout.nodes[at].needs, @jobs)
-    if not @tallies[at].is_busy() { @panes[at].end_work() }
+    needs = @layout.nodes[at].needs
+    @tallies[at].note(run.job, needs, @jobs)
+    proof tally.knows_activity(@tallies[at], needs, @jobs)
+    @panes[at].note_finish(@tallies[at].activity(needs), now)
   }
 }
 

@@ -49,8 +49,8 @@ fn play(edit screen: Screen, edit runs: Map<Text, Run>, event: Event, now: Monot
   match event.report {
     :start => {}
     :advance(percent) => screen.advance(run, percent, 100)
-    :finish => screen.finish(run)
-    :fail_to_load => screen.finish(run, :failed)
+    :finish => screen.finish(run, :done, now)
+    :fail_to_load => screen.finish(run, :failed, now)
   }
 }
 

@@ -5,7 +5,7 @@ import ./outline
 pub type Wait = Duration where it >= 0s
 
 pub data Timing {
-  // How long a region's work may take before it gets a spinner.
+  // How long a region's jobs may run, in all, before it gets a spinner.
   delay: Wait = 200ms,
   // How long a spinner stays, counted from the first frame that has it.
   min_spinner: Wait = 500ms,

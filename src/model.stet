@@ -41,6 +41,6 @@ pub spec fn due(before: Scene, after: [Pane], at: Int, now: MonotonicTime) -> Sh
 // A frame that's drawn now leaves the panes as `after`.
 pub spec fn is_frame(before: Scene, after: [Pane], now: MonotonicTime) -> Bool {
   is_sound(before) and after.size == before.panes.size and every at, pane in after {
-    pane.busy_since == before.panes[at].busy_since and pane.showing == due(before, after, at, now)
+    pane.work == before.panes[at].work and pane.showing == due(before, after, at, now)
   }
 }

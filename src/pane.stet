@@ -2,6 +2,8 @@
 
 import ./jobs { Outcome }
 import ./layout { Timing }
+import ./stopwatch { Stopwatch }
+import ./tally { Activity }
 
 // What a region shows, with the time that it began where a rule depends on that.
 pub type Showing =
@@ -14,8 +16,8 @@ pub type Showing =
 
 pub data Pane {
   showing: Showing = :hidden,
-  // When the region's work began. It's none while none of its jobs is running, or one has failed.
-  busy_since: MonotonicTime? = none,
+  // How much of the delay its work has used.
+  work: Stopwatch = Stopwatch(),
 }
 
 // What a region's own jobs and the regions inside it mean for it, in one frame.
@@ -46,7 +48,7 @@ pub fn Pane.has_young_spinner(self, timing: Timing, now: MonotonicTime) -> Bool 
 
 // Notes that a job has started, and left the region with work to wait for.
 pub fn Pane.begin_work(edit self, now: MonotonicTime) {
-  if @busy_since is none { @busy_since = now }
+  @work.resume(now)
   match @showing {
     :content => @showing = :old_content(now)
     :failure => @showing = :placeholder
@@ -54,7 +56,16 @@ pub fn Pane.begin_work(edit self, now: MonotonicTime) {
   }
 }
 
-pub fn Pane.end_work(edit self) { @busy_since = none }
+// Notes that a job has finished. If a pause begins with no time, there's no telling how long the
+// work ran, so the count begins again.
+pub fn Pane.note_finish(edit self, activity: Activity, now: MonotonicTime?) {
+  if now is some(time) { @work.count_to(time) }
+  match activity {
+    :busy => {}
+    :paused if now is not none => @work.pause()
+    :paused | :ended => @work = Stopwatch()
+  }
+}
 
 // Whether its result could appear now, without cutting any spinner short.
 pub fn Pane.is_ready(self, own: Situation, now: MonotonicTime) -> Bool {
@@ -74,7 +85,7 @@ pub fn Pane.next(self, own: Situation, access: Access, now: MonotonicTime) -> Sh
     :spinner(_) | :content | :failure => @showing
     :old_content(since) if now - since < own.timing.keep_old or own.shelters_spinner => @showing
     :old_content(_) | :placeholder | :hidden => {
-      is_slow = @busy_since is some(since) and now - since >= own.timing.delay
+      is_slow = @work.is_running and now - @work.as_of >= own.timing.delay - @work.total
       if is_slow and access is not :queued { :spinner(now) } else { :placeholder }
     }
   }
@@ -83,7 +94,7 @@ pub fn Pane.next(self, own: Situation, access: Access, now: MonotonicTime) -> Sh
 // Returns the time at which the wait for what it shows runs out. That may be in the past.
 pub fn Pane.deadline(self, timing: Timing) -> MonotonicTime? {
   match @showing {
-    :placeholder => (try @busy_since) + timing.delay
+    :placeholder => @work.time_of(timing.delay)
     :old_content(since) => since + timing.keep_old
     :spinner(since) => since + timing.min_spinner
     :hidden | :content | :failure => none

@@ -41,8 +41,7 @@ pub fn update(edit panes: List<Pane>, nodes: [Node], jobs: [Job], now: Monotonic
     invariant last_waiting == -1 or not rules.is_settled_or_hidden(panes[last_waiting])
     invariant every i in last_waiting + 1..at { rules.is_settled_or_hidden(panes[i]) }
     invariant every i in 0..at {
-      panes[i].busy_since == before.panes[i].busy_since
-        and panes[i].showing == model.due(before, panes, i, now)
+      panes[i].work == before.panes[i].work and panes[i].showing == model.due(before, panes, i, now)
     }
 
     var access = Access.free

@@ -4,6 +4,7 @@
 import ./jobs { Job, Outcome }
 import ./layout { Node, Timing }
 import ./pane { Pane }
+import ./stopwatch { Stopwatch }
 
 pub spec fn shows_children(pane: Pane) -> Bool { pane.showing is :content | :old_content(_) }
 
@@ -25,13 +26,39 @@ pub spec fn spinner_stays(before: Pane, after: Pane, timing: Timing, now: Monoto
 // A spinner's time is counted from its first frame, which comes no sooner than the delay allows.
 pub spec fn spinner_waits(before: Pane, after: Pane, timing: Timing, now: MonotonicTime) -> Bool {
   if after.showing is :spinner(since) and after.showing != before.showing {
-    since == now and before.busy_since is some(began) and now - began >= timing.delay
+    since == now and is_slow(before, timing, now)
   }
 }
 
-// A start sets the delay running, unless it already is, and puts any result out of date.
+// The region has a whole delay ahead of it.
+pub spec fn is_reset(work: Stopwatch) -> Bool {
+  not work.is_running and work.total == 0s and work.as_of == MonotonicTime.distant_past()
+}
+
+// A finish counts the time up to it, and pauses the delay if it leaves no job running. The count is
+// over if the work has ended, or if the pause has no time. `jobs` are as the finish leaves them.
+pub spec fn counts_finish(
+  before: Stopwatch,
+  after: Stopwatch,
+  needs: [Size],
+  jobs: [Job],
+  now: MonotonicTime?,
+) -> Bool {
+  if has_ended(needs, jobs) or (now is none and not has_running(needs, jobs)) {
+    is_reset(after)
+  } else {
+    after.is_running == has_running(needs, jobs)
+      and after.as_of == max(before.as_of, now else before.as_of)
+      and after.total == before.total + (after.as_of - before.as_of)
+  }
+}
+
+// A start sets the delay running from where it stood, and puts any result out of date.
 pub spec fn begins_work(before: Pane, after: Pane, now: MonotonicTime) -> Bool {
-  after.busy_since == (before.busy_since else now)
+  after.work.is_running
+    and after.work.total == before.work.total
+    and after.work.as_of
+      == (if before.work.is_running { before.work.as_of } else { max(before.work.as_of, now) })
     and not shows_result(after)
     and if before.showing is :content { after.showing == :old_content(now) }
 }
@@ -154,10 +181,12 @@ pub spec fn is_busy(needs: [Size], jobs: [Job]) -> Bool {
 }
 
 // A result is the one that the jobs have now, and the delay runs exactly while the region is busy.
+// None of it carries over to a reload or a retry.
 pub spec fn matches_work(pane: Pane, needs: [Size], jobs: [Job]) -> Bool {
   (if pane.showing is :content { is_done(needs, jobs) })
     and (if pane.showing is :failure { has_failed(needs, jobs) })
-    and (pane.busy_since is not none) == is_busy(needs, jobs)
+    and pane.work.is_running == is_busy(needs, jobs)
+    and if has_ended(needs, jobs) { is_reset(pane.work) }
 }
 
 // A spinner somewhere inside it hasn't had its minimum time.
@@ -166,7 +195,7 @@ pub spec fn shelters(panes: [Pane], nodes: [Node], at: Int, now: MonotonicTime) 
 }
 
 pub spec fn is_slow(pane: Pane, timing: Timing, now: MonotonicTime) -> Bool {
-  pane.busy_since is some(began) and now - began >= timing.delay
+  pane.work.is_running and pane.work.total + (now - pane.work.as_of) >= timing.delay
 }
 
 // Whether what the region shows has had its time.

@@ -1,41 +1,80 @@
-// Tracks which of a region's jobs are running or have failed, so that a report about one job
-// doesn't have to look at all the others.
+// Tracks which of a region's jobs are running, have failed or have yet to start, so that a report
+// about one job doesn't have to look at all the others.
 
 import ./jobs { Job }
 import ./rules
 
-pub type Tally { running: Set<Size>, failed: Set<Size> }
+pub type Activity =
+  // A job is running, and none has failed.
+  | busy
+  // None is running or has failed, and one has yet to be started.
+  | paused
+  // They're all done, or one has failed.
+  | ended
 
-pub fn Tally.new() -> Tally { Tally { running: Set(), failed: Set() } }
+pub type Tally {
+  running: Set<Size>,
+  failed: Set<Size>,
+  // The position among the region's needs of the first that hasn't been started, or else their
+  // count. No job goes back to being unstarted, so this only moves forward.
+  first_unstarted: Size,
+}
+
+pub fn Tally.new() -> Tally { Tally { running: Set(), failed: Set(), first_unstarted: 0 } }
 
 // Notes what has become of one of the region's jobs.
-pub fn Tally.note(edit self, position: Size, job: Job) {
+pub fn Tally.note(edit self, job: Size, needs: [Size], jobs: [Job]) {
+  proved require @has_passed_only_started(needs, jobs)
+
+  claim @finds_unstarted(needs, jobs)
   claim every other: Size {
-    if other == position {
-      @running.has(other) == (job is :running(_, _)) and @failed.has(other) == (job is :failed(_))
+    if other == job {
+      @running.has(other) == (jobs[job] is :running(_, _))
+        and @failed.has(other) == (jobs[job] is :failed(_))
     } else {
       @running.has(other) == (old @running).has(other)
         and @failed.has(other) == (old @failed).has(other)
     }
   }
 
-  if job is :running(_, _) { @running.add(position) } else { _ = @running.swap_remove(position) }
-  if job is :failed(_) { @failed.add(position) } else { _ = @failed.swap_remove(position) }
+  if jobs[job] is :running(_, _) { @running.add(job) } else { _ = @running.swap_remove(job) }
+  if jobs[job] is :failed(_) { @failed.add(job) } else { _ = @failed.swap_remove(job) }
+  while needs.get(@first_unstarted) is some(next) and jobs[next] is not :unstarted {
+    invariant @has_passed_only_started(needs, jobs)
+    decreases needs.size - @first_unstarted
+
+    @first_unstarted += 1
+  }
 }
 
-// Whether the region has work under way. A job that hasn't been started isn't any.
-pub fn Tally.is_busy(self) -> Bool { not @running.is_empty() and @failed.is_empty() }
+pub fn Tally.activity(self, needs: [Size]) -> Activity {
+  if not @failed.is_empty() { return :ended }
+  if not @running.is_empty() { return :busy }
+  if @first_unstarted < needs.size { :paused } else { :ended }
+}
+
+spec fn Tally.has_passed_only_started(self, needs: [Size], jobs: [Job]) -> Bool {
+  @first_unstarted <= needs.size and every at in 0..@first_unstarted {
+    needs[at] < jobs.size and jobs[needs[at]] is not :unstarted
+  }
+}
+
+spec fn Tally.finds_unstarted(self, needs: [Size], jobs: [Job]) -> Bool {
+  @has_passed_only_started(needs, jobs)
+    and if needs.get(@first_unstarted) is some(job) { job < jobs.size and jobs[job] is :unstarted }
+}
 
 pub spec fn Tally.matches(self, needs: [Size], jobs: [Job]) -> Bool {
-  every job: Size {
+  @finds_unstarted(needs, jobs) and every job: Size {
     @running.has(job) == (needs.has(job) and job < jobs.size and jobs[job] is :running(_, _))
       and @failed.has(job) == (needs.has(job) and job < jobs.size and jobs[job] is :failed(_))
   }
 }
 
-pub proof fn knows_if_busy(tally: Tally, needs: [Size], jobs: [Job]) {
+pub proof fn knows_activity(tally: Tally, needs: [Size], jobs: [Job]) {
   require tally.matches(needs, jobs)
   require every job in needs { job < jobs.size }
 
-  claim tally.is_busy() == rules.is_busy(needs, jobs)
+  claim (tally.activity(needs) is :busy) == rules.is_busy(needs, jobs)
+  claim (tally.activity(needs) is :ended) == rules.has_ended(needs, jobs)
 }

@@ -41,7 +41,7 @@ fn load(shape: Str, root: Region, jobs: [Text], schedule: Schedule) -> Duration 
 
   var runs = jobs.map(job => {
     run = screen.start(job, began)
-    if schedule is :one_at_a_time { screen.finish(run) }
+    if schedule is :one_at_a_time { screen.finish(run, :done, began) }
     run
   })
 

@@ -90,7 +90,7 @@ test "restarting a job doesn't put off its spinner, and its earlier answer is ig
   expect draw(edit screen, 700ms) == [:content]
 }
 
-test "a job that starts after a gap gets a delay of its own" {
+test "a job that starts after a finish with no time gets a delay of its own" {
   var screen = Screen(Region { name: "feed", needs: ["user", "posts"] })
   screen.finish(screen.start("user", at(0ms)))
   _ = screen.start("posts", at(150ms))
