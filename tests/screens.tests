@@ -1,0 +1,44 @@
+// Reports about runs that another screen started.
+
+import steady { Region, Screen }
+import ./helpers { at }
+
+fn page(needs: [Text]) -> Screen { Screen(Region { name: "page", needs }) }
+
+test "late answers for the screen that I left don't finish the one that replaced it" {
+  var inbox = page(["mail", "folders"]), profile = page(["user"])
+  late = ["mail", "folders"].map(job => inbox.start(job, at(0ms)))
+  user = profile.start("user", at(100ms))
+  for run in late { profile.finish(run, :done, at(150ms)) }
+  frame = profile.frame(at(150ms))
+  expect frame.regions[0].appearance == :placeholder and frame.regions[0].percent == 0
+  expect frame.next_change == at(300ms)
+  profile.finish(user, :done, at(160ms))
+  expect profile.frame(at(160ms)).regions[0].appearance == :content
+}
+
+test "a screen ignores a run of the same job that another started at a different time" {
+  var first = page(["mail"]), second = page(["mail"])
+  late = first.start("mail", at(0ms))
+  _ = second.start("mail", at(100ms))
+  second.advance(late, 1, 2)
+  second.finish(late, :failed, at(150ms))
+  view = second.frame(at(300ms)).regions[0]
+  expect view.appearance == :spinner and view.percent == 0
+}
+
+test "a screen ignores a run of a different job that another started at the same time" {
+  prefix = "/".repeat(each(0, 1000))
+  var first = page(["{prefix}mail"]), second = page(["{prefix}user"])
+  late = first.start("{prefix}mail", at(0ms))
+  _ = second.start("{prefix}user", at(0ms))
+  second.finish(late, :done, at(50ms))
+  expect second.frame(at(50ms)).regions[0].appearance == :placeholder
+}
+
+test "bad progress is refused, even for another screen's run" {
+  var first = page(["mail", "folders"]), second = page([])
+  late = first.start("folders", at(0ms))
+  expect second.advance(late, 3, 2) fails :bad_progress(3, 2)
+  second.advance(late, 1, 2)
+}
