@@ -257,6 +257,7 @@ fn Screen.join_loads(edit self, job: Size) {
 // Reports that a run has done `done` of `total`, in any unit. The total may change between reports.
 // Only `finish` ends the run. It does nothing if the run has ended, or has been replaced.
 pub fn Screen.advance(edit self, run: Run, done: Int, total: Int) fails ReportError {
+  claim never panics
   claim fails == not 0 <= done <= total
   claim if fails or not (old self).is_current(run) {
     identical(self, old self)
@@ -275,6 +276,7 @@ pub fn Screen.advance(edit self, run: Run, done: Int, total: Int) fails ReportEr
 // Ends a run. It does nothing if the run has already ended, or has been replaced. Give the time, so
 // that jobs which run one after another add up to a spinner.
 pub fn Screen.finish(edit self, run: Run, outcome: Outcome = :done, now: MonotonicTime? = none) {
+  claim never panics
   claim if (old self).is_current(run) {
     @is_over(run)
       and rules.ends_as((old @jobs)[run.job], @jobs[run.job], outcome)

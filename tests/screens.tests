@@ -1,6 +1,6 @@
 // Reports about runs that another screen started.
 
-import steady { Region, Screen }
+import steady { Region, Run, Screen }
 import ./helpers { at }
 
 fn page(needs: [Text]) -> Screen { Screen(Region { name: "page", needs }) }
@@ -41,4 +41,16 @@ test "bad progress is refused, even for another screen's run" {
   late = first.start("folders", at(0ms))
   expect second.advance(late, 3, 2) fails :bad_progress(3, 2)
   second.advance(late, 1, 2)
+}
+
+// This wouldn't compile if a Run owned any memory, such as its job's name.
+test "a caller can clear its record of a run before it reports on it" {
+  var screen = page(["mail"])
+  var pending: Run? = screen.start("mail", at(0ms))
+  if pending is some(run) {
+    pending = none
+    screen.finish(run)
+  }
+
+  expect pending is none and screen.frame(at(0ms)).regions[0].appearance == :content
 }

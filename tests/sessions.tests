@@ -15,7 +15,7 @@ const pauses: List<Duration> = [0ms, 1us, 100ms, 100ms, 200ms, 1s]
 // None leaves the job out of the screen's weights.
 const weight_choices: List<Weight?> = [none, none, 0, 2, 3, 50]
 
-data Issued { job: Int, run: Run }
+data Issued { job: Int, began: Duration, run: Run }
 
 type Session {
   screen: Screen,
@@ -62,7 +62,7 @@ fn Session.new(edit rng: Rng) -> Session {
 }
 
 fn Session.start(edit self, job: Int) -> Issued {
-  issued = Issued { job, run: @screen.start("{job}", at(@now)) }
+  issued = Issued { job, began: @now, run: @screen.start("{job}", at(@now)) }
   @issued.push(issued)
   @watcher.report(job, :running, @now)
   issued
@@ -146,6 +146,30 @@ test "every frame keeps the rules, and everything appears in the end" (seed: u32
   for job in copy session.jobs { session.finish(session.start(job), true) }
   views = session.draw_until_quiet().regions
   expect views.all(view => view.appearance is :content and view.percent == 100)
+}
+
+test "reports about another screen's runs change nothing" (seed: u32) {
+  var rng = random.new(seed)
+  var session = Session(edit rng)
+  var other = if rng.below(2) == 0 { copy session } else { Session(edit rng) }
+  for _ in 0..100 {
+    session.act(edit rng)
+    other.now = session.now
+    other.act(edit rng)
+    for late in other.issued {
+      // These may pass for one of the screen's own.
+      if session.issued.any(own => own.job == late.job and own.began == late.began) { continue }
+
+      before = copy session.screen
+      session.screen.advance(late.run, 1, 2)
+      session.screen.finish(
+        late.run,
+        if rng.below(2) == 0 { :done } else { :failed },
+        at(session.now),
+      )
+      expect session.screen == before
+    }
+  }
 }
 
 test "nothing is left loading, however the jobs end" (seed: u32) {
