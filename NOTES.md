@@ -1,9 +1,7 @@
 # Notes
 
 ## Open questions about the spec
-- **Should a screen refuse a `Run` from another screen?** It can't tell today. If a caller replaces its
-  screen and passes on a late answer, the new one can show content that never arrived, or panic. To
-  tell, each screen would need an id, from the caller or from a grant of random numbers.
+None.
 
 ## What must always hold
 1. A region whose jobs run for less than the delay in all never gets a spinner. A first load that
@@ -15,6 +13,8 @@
 6. I'm never shown a result that isn't there, or an outdated one as if it were new.
 7. If I draw after each report and at each time that I'm given, I miss no change, and once all the
    jobs have ended nothing is left loading.
+8. A report about another screen's run never panics. It changes nothing, unless this screen started a
+   job of the same name at the same time.
 
 ## Other rules
 - Starting a running job again doesn't reset its region's delay.
@@ -47,5 +47,6 @@
 - Behind an outer failure, a load ends as soon as none of its jobs is running, and at 100 if they're
   all done. A run that's never finished keeps it going, so finish one that you cancel as failed.
 - A job of weight 0 has to finish, but doesn't move progress. A report of 0 of 0 is no progress.
+- A `Run` is a plain value that owns no memory. Callers' code wouldn't all compile otherwise.
 - Times are taken as given. An earlier time than the last isn't refused, and undoes nothing.
 - A deadline beyond the clock's range is given as the clock's last time.

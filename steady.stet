@@ -14,6 +14,7 @@ import ./src/layout { Layout, Node, is_tree, lists_needs }
 import ./src/lemmas
 import ./src/load_rules
 import ./src/model
+import ./src/origin { Origin }
 import ./src/outline
 import ./src/pane { Pane, Showing }
 import ./src/progress { Meter, stage_behind_failure, stage_of }
@@ -64,8 +65,9 @@ pub type Frame {
 // Returns the region with this name, or none if the screen has no such region.
 pub fn Frame.get(self, name: Str) -> read View? { @regions[try @positions.get(name)] }
 
-// One attempt at a job. Use it only with the screen that it came from.
-pub type Run { job: Size, number: Int }
+// One attempt at a job. Any other screen ignores it, unless that started a job of the same name at
+// the same time.
+pub type Run { job: Size, number: Int, origin: Origin }
 
 pub type ReportError = unknown_job(Text) | bad_progress(Int, Int)
 
@@ -83,6 +85,8 @@ pub type Screen {
   // Every frame shares this, so that it can look up a region by its name.
   positions: Frozen<Map<Text, Size>>,
   jobs: List<Job>,
+  // The origin of each job's latest run. Frames are faster with these kept out of the jobs.
+  origins: List<Origin?>,
   tallies: List<Tally>,
   panes: List<Pane>,
   meters: List<Meter>,
@@ -92,7 +96,7 @@ pub type Screen {
   claim every at in 0..@panes.size { rules.is_nested(@panes, @layout.nodes, at) }
   claim lists_needs(@layout.needed_by, @layout.nodes) and @jobs.size == @layout.needed_by.size
   claim every at, node in @layout.nodes { rules.matches_work(@panes[at], node.needs, @jobs) }
-  claim @tallies.size == @layout.nodes.size
+  claim @tallies.size == @layout.nodes.size and @origins.size == @jobs.size
   claim every at, node in @layout.nodes { @tallies[at].matches(node.needs, @jobs) }
   claim every pub method except [start, finish] {  // Only these set or stop the delay.
     every at, pane in @panes { pane.work == (old @panes)[at].work }
@@ -102,6 +106,11 @@ pub type Screen {
   }
   claim every job in @jobs {
     if job is :running(number, _) { number <= @run_count }
+  }
+  claim every pub method except [start] {  // Only a start makes a run count.
+    every run: Run {
+      if @is_current(run) { (old self).is_current(run) }
+    }
   }
   claim every pub method {  // A run that has ended or been replaced never counts again.
     every run: Run {
@@ -149,6 +158,7 @@ pub fn Screen.new(root: Region, weights: Map<Text, Weight> = Map()) -> Screen fa
       at => Meter(flat.nodes[at..flat.nodes[at].end], unstarted),
     ),
     jobs: unstarted,
+    origins: List.filled(unstarted.size, none),
     tallies: List.filled(flat.nodes.size, Tally()),
     panes: List.filled(flat.nodes.size, Pane {}),
     run_count: 0,
@@ -164,6 +174,17 @@ pub fn Screen.start(edit self, name: Str, now: MonotonicTime) -> Run fails Repor
   claim if succeeds {
     @layout.job_positions.get(name) == result.job
       and @jobs == (old @jobs).with_item_at(result.job, :running(result.number, 0))
+  }
+
+  // The run that it returns has this name and time, and is the only one that it makes count.
+  claim if succeeds { result.origin == Origin(name, now) and @is_current(result) }
+  claim every run: Run {
+    if @is_current(run) and not (old self).is_current(run) { succeeds and run == result }
+  }
+
+  // The other jobs' runs still count.
+  claim every run: Run {
+    if succeeds and run.job != result.job and (old self).is_current(run) { @is_current(run) }
   }
 
   // It replaces the job's earlier run.
@@ -190,7 +211,9 @@ pub fn Screen.start(edit self, name: Str, now: MonotonicTime) -> Run fails Repor
 
   job = @layout.job_positions.get(name) else fail :unknown_job(name)
   @run_count += 1
-  @jobs[job] = :running(@run_count, 0)
+  run = Run { job, number: @run_count, origin: Origin(name, now) }
+  @jobs[job] = :running(run.number, 0)
+  @origins[job] = run.origin
   for done, at in @layout.needed_by[job] {
     // The regions so far have begun work, unless another of their jobs has failed.
     invariant every i, node in @layout.nodes {
@@ -215,7 +238,7 @@ pub fn Screen.start(edit self, name: Str, now: MonotonicTime) -> Run fails Repor
   }
 
   @join_loads(job)
-  Run { job, number: @run_count }
+  run
 }
 
 // Makes a job part of the load of each region that needs it, and of each region around those.
@@ -255,7 +278,8 @@ fn Screen.join_loads(edit self, job: Size) {
 }
 
 // Reports that a run has done `done` of `total`, in any unit. The total may change between reports.
-// Only `finish` ends the run. It does nothing if the run has ended, or has been replaced.
+// Only `finish` ends the run. It does nothing if the run has ended, has been replaced, or is
+// another screen's.
 pub fn Screen.advance(edit self, run: Run, done: Int, total: Int) fails ReportError {
   claim never panics
   claim fails == not 0 <= done <= total
@@ -270,11 +294,11 @@ pub fn Screen.advance(edit self, run: Run, done: Int, total: Int) fails ReportEr
   claim identical(self, Screen { ..old self, jobs: @jobs })
 
   share = share_of(done, total) else fail :bad_progress(done, total)
-  @jobs[run.job].advance(run.number, share)
+  if @is_own(run) { @jobs[run.job].advance(run.number, share) }
 }
 
-// Ends a run. It does nothing if the run has already ended, or has been replaced. Give the time, so
-// that jobs which run one after another add up to a spinner.
+// Ends a run. It does nothing if the run has already ended, has been replaced, or is another
+// screen's. Give the time, so that jobs which run one after another add up to a spinner.
 pub fn Screen.finish(edit self, run: Run, outcome: Outcome = :done, now: MonotonicTime? = none) {
   claim never panics
   claim if (old self).is_current(run) {
@@ -295,9 +319,9 @@ pub fn Screen.finish(edit self, run: Run, outcome: Outcome = :done, now: Monoton
       }
   }
 
-  claim identical(@meters, old @meters)
+  claim identical(@meters, old @meters) and @origins == old @origins
 
-  if not @jobs[run.job].is_running(run.number) { return }
+  if not @is_own(run) or not @jobs[run.job].is_running(run.number) { return }
   @jobs[run.job].finish(run.number, outcome)
   for done, at in @layout.needed_by[run.job] {
     // The regions so far have counted the job's time, and the rest are as they were.
@@ -324,12 +348,17 @@ pub fn Screen.finish(edit self, run: Run, outcome: Outcome = :done, now: Monoton
   }
 }
 
+// Whether a run has the name and time of the latest that this screen started in its job's position.
+fn Screen.is_own(self, run: Run) -> Bool {
+  run.job < @origins.size and @origins[run.job] == run.origin
+}
+
 // Decides what to draw now. The screen takes it that you do draw it, and counts a new spinner's
 // minimum time from this call.
 pub fn Screen.frame(edit self, now: MonotonicTime) -> Frame {
   spec before = (old self).scene()
 
-  claim @jobs == old @jobs
+  claim @jobs == old @jobs and @origins == old @origins
   claim result.regions.size == @panes.size
   claim every at, view in result.regions { @is_shown_by(view, at) }
 
@@ -512,7 +541,11 @@ spec fn Screen.is_100_only_when_done(self) -> Bool {
 }
 
 spec fn Screen.is_current(self, run: Run) -> Bool {
-  run.job < @jobs.size and @jobs[run.job] is :running(number, _) and number == run.number
+  run.job < @jobs.size
+    and @jobs[run.job] is :running(number, _)
+    and number == run.number
+    and run.job < @origins.size
+    and @origins[run.job] == run.origin
 }
 
 // Its number has been given out, so no later run will have it.
