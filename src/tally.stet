@@ -75,6 +75,9 @@ pub proof fn knows_activity(tally: Tally, needs: [Size], jobs: [Job]) {
   require tally.matches(needs, jobs)
   require every job in needs { job < jobs.size }
 
+  // `activity` is ordinary code. Without this, the release of a program that imports us fails.
+  require needs.size <= Size.max_items()
+
   claim (tally.activity(needs) is :busy) == rules.is_busy(needs, jobs)
   claim (tally.activity(needs) is :ended) == rules.has_ended(needs, jobs)
 }
