@@ -93,10 +93,26 @@ test "a job that failed earlier counts in a new load, for as far as it got" {
   expect percents(edit screen, 1s) == [40, 20, 100]
 }
 
-test "each job's share is rounded down before it's weighted" {
-  var screen = page()
-  screen.advance(screen.start("photos", at(0ms)), 1, 3)
-  expect percents(edit screen, 0ms) == [24, 0, 24]
+// The percent of a region whose jobs are all running, given each one's weight, done and total.
+fn percent_of(jobs: [(Weight, Int, Int)]) -> Int {
+  needs = List.filled_by(jobs.size, job => "{job}")
+  weights = Map.of_pairs(List.filled_by(jobs.size, job => (needs[job], jobs[job].0)))
+  var screen = Screen(Region { name: "page", needs }, weights)
+  for job, (_, done, total) in jobs {
+    screen.advance(screen.start(needs[job], at(0ms)), done, total)
+  }
+
+  percents(edit screen, 0ms)[0]
+}
+
+test "a mean that's a whole percent shows as that" {
+  expect percent_of([(1, 1, 3), (1, 2, 3)]) == 50
+  expect percent_of([(3, 1, 3), (1, 0, 0)]) == 25
+}
+
+test "a mean that's a millionth short is rounded down, and one that's nearly whole stays at 99" {
+  expect percent_of([(1, 499_999, 1_000_000)]) == 49
+  expect percent_of([(1, 9_999_999, 10_000_000)]) == 99
 }
 
 test "one child's failure doesn't end the load while another has a spinner" {
