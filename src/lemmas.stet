@@ -1,6 +1,7 @@
-// Facts about the model that the proofs of the code rely on.
+// Facts about the model that the proofs of the code rely on, and about how progress is rounded.
 
-import ./layout { Node, is_tree }
+import ./jobs { Job }
+import ./layout { Node, Weight, is_tree }
 import ./load_rules
 import ./model { due, is_frame, is_sound }
 import ./pane { Pane }
@@ -151,4 +152,59 @@ pub proof fn only_failures_hide(scene: Scene, at: Int) {
   if scene.nodes[at].parent is some(parent) and scene.panes[parent].showing is :hidden {
     only_failures_hide(scene, parent)
   }
+}
+
+// The weighted sum of the jobs' exact progress, where a job has done `parts[job]` of some total.
+spec fn weighted_parts(members: [Size], parts: [Int], weights: [Weight]) -> Int {
+  members.sum(job => (weights.get(job) else 0) * (parts.get(job) else 0))
+}
+
+proof fn shares_add_up(members: [Size], jobs: [Job], weights: [Weight], parts: [Int], total: Int) {
+  require total > 0,
+    every job in members {
+      rules.is_share(
+        load_rules.millionths_done(jobs.get(job) else :unstarted),
+        parts.get(job) else 0,
+        total,
+      )
+    }
+
+  decreases members.size
+
+  spec excess = load_rules.weighted_millionths(members, jobs, weights) * total
+    - weighted_parts(members, parts, weights) * 1_000_000
+
+  claim 0 <= excess <= load_rules.total_weight(members, weights) * (total - 1)
+
+  if members.size == 0 { return }
+  shares_add_up(members[..members.size - 1], jobs, weights, parts, total)
+}
+
+// The mean that a frame sees is never below the exact one, rounded down to a percent, and is less
+// than a millionth above the exact one. Any jobs' fractions can be written over one `total`.
+pub proof fn mean_is_close(
+  members: Set<Size>,
+  jobs: [Job],
+  weights: [Weight],
+  parts: [Int],
+  total: Int,
+) {
+  require total > 0, load_rules.total_weight(members.keys(), weights) > 0
+  require every job in members.keys() {
+    rules.is_share(
+      load_rules.millionths_done(jobs.get(job) else :unstarted),
+      parts.get(job) else 0,
+      total,
+    )
+  }
+
+  // The exact mean is `done` of `whole`.
+  spec done = weighted_parts(members.keys(), parts, weights)
+  spec whole = load_rules.total_weight(members.keys(), weights) * total
+  spec percent = load_rules.weighted_percent(members, jobs, weights)
+
+  claim (percent + 1) * whole > done * 100
+  claim percent * 10_000 * whole - done * 1_000_000 < whole
+
+  shares_add_up(members.keys(), jobs, weights, parts, total)
 }

@@ -147,9 +147,9 @@ pub spec fn had_its_turn(panes: [Pane], nodes: [Node], at: Int) -> Bool {
   }
 }
 
-// A share is `done` of `total` in millionths, rounded down.
+// A share is never below `done` of `total`, and is less than a millionth above it.
 pub spec fn is_share(share: Int, done: Int, total: Int) -> Bool {
-  share == if total == 0 { 0 } else { done * 1_000_000 / total }
+  if total == 0 { share == 0 } else { 0 <= share * total - done * 1_000_000 < total }
 }
 
 // A job that fails keeps the progress that it had made.

@@ -1,5 +1,7 @@
+import random
 import steady { Outcome, Region, Screen, Weight }
 import ./helpers { at, draw }
+import ./watcher { Reported, allowed_percents }
 
 // The regions are a page, and an article and a gallery in it. Both need the text.
 fn page(text: Weight = 1, photos: Weight = 3) -> Screen {
@@ -113,6 +115,25 @@ test "a mean that's a whole percent shows as that" {
 test "a mean that's a millionth short is rounded down, and one that's nearly whole stays at 99" {
   expect percent_of([(1, 499_999, 1_000_000)]) == 49
   expect percent_of([(1, 9_999_999, 10_000_000)]) == 99
+}
+
+test "the bar follows the exact mean, however close that is to a whole percent" (seed: u32) {
+  var rng = random.new(seed)
+  for _ in 0..20 {
+    // The jobs are spread evenly around a whole percent, give or take a few units.
+    percent = rng.below(101)
+    spread = rng.below(min(percent, 100 - percent) + 1)
+    outer_weight = Weight(1 + rng.below(50))
+    jobs = [-spread, 0, spread].map(offset => {
+      total = Int(1 + rng.below(Int(10).pow(1 + rng.below(8))))
+      done = (total * (percent + offset) / 100 + rng.below(5) - 2).clamp(0, total)
+      (if offset == 0 { Weight(rng.below(50)) } else { outer_weight }, done, total)
+    })
+
+    allowed =
+      allowed_percents(jobs.map(((weight, done, total)) => Reported { weight, done, total }))
+    expect allowed.map(each => min(each, 99)).has(percent_of(jobs))
+  }
 }
 
 test "one child's failure doesn't end the load while another has a spinner" {

@@ -6,7 +6,7 @@ import steady { Appearance, Order, Timing, View }
 pub type Status = unstarted | running | done | failed
 
 // A job, and what has been reported of its latest run.
-pub data Reported { weight: Int, status: Status = :unstarted, millionths: Int = 0 }
+pub data Reported { weight: Int, status: Status = :unstarted, done: Int = 0, total: Int = 0 }
 
 // A region's latest load.
 pub data Load {
@@ -57,7 +57,8 @@ pub fn Watcher.report(edit self, job: Int, status: Status, now: Duration?) {
 }
 
 pub fn Watcher.advance(edit self, job: Int, done: Int, total: Int) {
-  @jobs[job].millionths = if total == 0 { 0 } else { 1_000_000 * done / total }
+  @jobs[job].done = done
+  @jobs[job].total = total
 }
 
 fn Watcher.join_load(edit self, at: Int, job: Int) {
@@ -160,20 +161,33 @@ fn Watcher.check_load(self, at: Int, views: [View]) {
   } else if is_abandoned and statuses.all(status => status is :done) {
     expect views[at].percent == 100
   } else if @within(at).any(inner => views[inner].appearance is not :content) {
-    expect views[at].percent == @weighted_percent(at).clamp(load.percent, 99)
+    expect allowed_percents(@members(at))
+      .any(percent => percent.clamp(load.percent, 99) == views[at].percent)
   }
 }
 
-fn Watcher.weighted_percent(self, at: Int) -> Int {
-  needs = @needs_within(at)
-  var millionths = 0, weight = 0
-  for job, reported in @jobs {
-    if not needs.has(job) or @regions[at].load.left_out.has(job) { continue }
-    millionths += reported.weight * reported.millionths
-    weight += reported.weight
+// The jobs that count toward a region's load.
+fn Watcher.members(self, at: Int) -> List<Reported> {
+  Set.of(@needs_within(at))
+    .keys()
+    .filter(job => not @regions[at].load.left_out.has(job))
+    .map(job => @jobs[job])
+}
+
+// The exact weighted mean, rounded down, and the next percent if it's less than a millionth away.
+pub fn allowed_percents(jobs: [Reported]) -> List<Int> {
+  var numerator: i128 = 0, denominator: i128 = 1
+  for job in jobs {
+    if job.total == 0 { continue }
+    numerator = numerator * job.total + denominator * job.weight * job.done
+    denominator *= job.total
   }
 
-  if weight == 0 { 0 } else { millionths / weight / 10_000 }
+  denominator *= jobs.sum(job => job.weight)
+  if denominator == 0 { return [0] }
+  percent = Int(numerator * 100 / denominator)
+  shortfall = denominator * (percent + 1) * 10_000 - numerator * 1_000_000
+  if shortfall < denominator { [percent, percent + 1] } else { [percent] }
 }
 
 // Nothing is held back without a reason.
