@@ -40,8 +40,8 @@ None.
   job has been started again, and is never kept as old content.
 - A load's progress counts each job once, and leaves out those that were done before it began, unless
   they start again. A failed job counts for as far as it got, and one that hasn't started counts as 0.
-- Progress is rounded down, and stays at 99 or less until the results are on screen. Each job's share
-  is first rounded down to a millionth, so a third of three quarters shows as 24.
+- Progress is never below the exact weighted mean, rounded down, except that it stays at 99 or less
+  until the results are on screen. The mean may be rounded up if it's less than a millionth short.
 - A load ends when its region shows a result, and nothing in sight inside it is waiting. It ends short
   of 100 if one of those results is a failure, even an earlier one.
 - Behind an outer failure, a load ends as soon as none of its jobs is running, and at 100 if they're

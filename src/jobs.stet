@@ -2,7 +2,8 @@
 
 pub type Outcome = done | failed
 
-// How much of a job is done, in millionths.
+// How much of a job is done, in millionths. It's rounded up, since the mean is then rounded down,
+// and doing that twice would take an exact 50 to 49.
 pub const whole = 1_000_000
 pub type Share = Int where 0 <= it <= whole
 
@@ -14,7 +15,7 @@ pub type Job = unstarted | running(Int, Share) | done | failed(Share)
 // the size yet, so that counts as no progress.
 pub fn share_of(done: Int, total: Int) -> Share? {
   if not 0 <= done <= total { return none }
-  if total == 0 { 0 } else { Share(Int(i128(done) * whole / total)) }
+  if total == 0 { 0 } else { Share(Int((i128(done) * whole + total - 1) / total)) }
 }
 
 pub fn Job.share(self) -> Share {

@@ -17,5 +17,6 @@ test "work is done when all its jobs are, and has failed when any has" {
 
 expect share_of(1, 4) == 250_000
 expect share_of(0, 0) == 0
-expect share_of(Int.max_value() - 1, Int.max_value()) == 999_999
+expect share_of(1, 3) == 333_334
+expect share_of(Int.max_value() - 1, Int.max_value()) == 1_000_000
 expect share_of(5, 4) is none and share_of(-1, 4) is none and share_of(-1, -1) is none
