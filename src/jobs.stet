@@ -2,8 +2,7 @@
 
 pub type Outcome = done | failed
 
-// How much of a job is done, in millionths. It's rounded up, since the mean is then rounded down,
-// and doing that twice would take an exact 50 to 49.
+// How much of a job is done, in millionths.
 pub const whole = 1_000_000
 pub type Share = Int where 0 <= it <= whole
 
@@ -12,7 +11,8 @@ pub type Share = Int where 0 <= it <= whole
 pub type Job = unstarted | running(Int, Share) | done | failed(Share)
 
 // Returns none unless `done` is from 0 to `total`. Callers often give 0 of 0 while they don't know
-// the size yet, so that counts as no progress.
+// the size yet, so that counts as no progress. It rounds up because the mean is rounded down, and
+// rounding down twice would leave the bar a point low.
 pub fn share_of(done: Int, total: Int) -> Share? {
   if not 0 <= done <= total { return none }
   if total == 0 { 0 } else { Share(Int((i128(done) * whole + total - 1) / total)) }
