@@ -1,0 +1,58 @@
+#!/bin/sh
+# Releases programs that use the package, each in a new project outside this one, and runs them.
+# The package's own proofs and release don't show that this works, since a user's release searches
+# for the proofs that it needs by itself, without proofs/found.
+set -eu
+
+package=$PWD
+scratch=$(mktemp -d)
+trap 'rm -rf "$scratch"' EXIT
+
+fail() {
+  echo "$label: $1" >&2
+  exit 1
+}
+
+quietly() {
+  "$@" >"$scratch/log" 2>&1 || fail "$* failed: $(cat "$scratch/log")"
+}
+
+# release FILE NAME [warm]
+# Releases FILE with the package added as NAME, and stays in the new project. Unless it's `warm`, it
+# starts with an empty cache, like a machine that has never seen the package.
+release() {
+  label="$*"
+  cd "$(mktemp -d "$scratch/project.XXXXXX")"
+  (
+    [ "${3-}" = warm ] || export STET_CACHE="$(mktemp -d "$scratch/cache.XXXXXX")"
+    quietly stet new . tool empty
+    quietly stet add "$package" "$2"
+    sed "s|^import steady |import $2 |" "$package/$1" >src/main.stet
+    quietly stet release
+  )
+}
+
+expect_output() {
+  printed=$(out/main) || fail "the released program failed"
+  [ "$printed" = "$1" ] || fail "it printed '$printed', and not '$1'"
+}
+
+release samples/one_job.stet ui/steady warm
+expect_output "feed 100"
+
+for name in ui/steady acme/steady; do
+  release samples/one_job.stet $name
+  expect_output "feed 100"
+done
+
+release samples/readme.stet ui/steady
+expect_output "page content 62
+feed spinner 25
+comments placeholder 99
+page content 100
+feed content 100
+comments content 100"
+
+demo_output=$(cd "$package" && stet run demo/main.stet)
+release demo/main.stet ui/steady
+expect_output "$demo_output"
