@@ -15,6 +15,8 @@ None.
    jobs have ended nothing is left loading.
 8. A report about another screen's run never panics. It changes nothing, unless this screen started a
    job of the same name at the same time.
+9. If I add the package as README.md says and call it, it doesn't stop me from releasing my program,
+   even on a machine that has never built or proved it.
 
 ## Other rules
 - Starting a running job again doesn't reset its region's delay.

@@ -37,6 +37,20 @@ expect_output() {
   [ "$printed" = "$1" ] || fail "it printed '$printed', and not '$1'"
 }
 
+# A release that proves none of the package's claims can't be stopped by one.
+expect_no_proofs() {
+  grep -q '^claims: .* not proved here, because they all belong to packages' out/main.report ||
+    fail "it had to prove the package's claims. Does a pub function have a 'proved require'?"
+}
+
+# A search goes differently under each name for the package, so a long one that succeeds here may
+# fail for a user. One of a million steps saves about 40 KB, and the shorter ones under 1 KB.
+expect_short_searches() {
+  [ -d proofs/found ] || return 0
+  long=$(find proofs/found -type f -size +4k)
+  [ -z "$long" ] || fail "these took a long search, and need a step or an invariant: $long"
+}
+
 release samples/one_job.stet ui/steady warm
 expect_output "feed 100"
 
@@ -52,7 +66,16 @@ comments placeholder 99
 page content 100
 feed content 100
 comments content 100"
+expect_no_proofs
 
 demo_output=$(cd "$package" && stet run demo/main.stet)
 release demo/main.stet ui/steady
 expect_output "$demo_output"
+expect_no_proofs
+
+# Any claim of a program's own has its release prove the package's again.
+for name in ui/steady acme/steady web/steady; do
+  release samples/own_claims.stet $name
+  expect_output "feed 50"
+  expect_short_searches
+done
