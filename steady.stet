@@ -425,6 +425,13 @@ pub fn Screen.frame(edit self, now: MonotonicTime) -> Frame {
       and every view in result.regions { not view.is_loading }
   } by {
     lemmas.everything_appears(before, @panes, now)
+
+    // The next lemma requires these two facts, which take a long search unless they're stated.
+    prove (every pane in @panes { rules.is_settled_or_hidden(pane) })
+      and every at, node in @layout.nodes {
+        if node.parent is none { @panes[at].showing is not :hidden }
+      }
+
     prove every at, pane in @panes {
       if pane.showing is :hidden { load_rules.is_behind_failure(@scene(), at) }
     } by {

@@ -37,6 +37,9 @@ pub fn update(edit panes: List<Pane>, nodes: [Node], jobs: [Job], now: Monotonic
       (inside[i] is :free) == (panes[i].showing is :content and rules.has_turn(panes, nodes, i))
     }
 
+    // Only siblings hold a region back. The prover can guess this, but only by a long search.
+    invariant every i in 0..at { inside[i] is not :held }
+
     invariant -1 <= last_waiting < at
     invariant last_waiting == -1 or not rules.is_settled_or_hidden(panes[last_waiting])
     invariant every i in last_waiting + 1..at { rules.is_settled_or_hidden(panes[i]) }
