@@ -7,18 +7,17 @@
 
 pub module
 
-part src/laws
+part src/laws, src/reveals
 
-import ./src/jobs { Job, share_of }
+import ./src/jobs { Job, outcome_of, share_of }
 import ./src/layout { Layout, Node, is_tree, lists_needs }
 import ./src/lemmas
 import ./src/load_rules
 import ./src/model
 import ./src/origin { Origin }
 import ./src/outline
-import ./src/pane { Pane, Showing }
+import ./src/pane { Access, Pane, Showing, Situation }
 import ./src/progress { Meter, stage_behind_failure, stage_of }
-import ./src/reveals
 import ./src/rules { Scene }
 import ./src/tally { Tally }
 
@@ -441,7 +440,7 @@ pub fn Screen.frame(edit self, now: MonotonicTime) -> Frame {
 
   claim every at, meter in old @meters { @has_caught_up(at, meter) }
 
-  reveals.update(edit @panes, @layout.nodes, @jobs, now)
+  update_panes(edit @panes, @layout.nodes, @jobs, now)
   proof lemmas.frame_is_sound(before, @panes, now)
   @update_loads()
   regions = List.filled_by(@panes.size, at => @view(at))

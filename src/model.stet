@@ -1,4 +1,4 @@
-// Says exactly what a frame shows, one region at a time. `reveals.update` is proved to agree with
+// Says exactly what a frame shows, one region at a time. `update_panes` is proved to agree with
 // it, and the lemmas derive the rules from it. It calls none of the code that it judges.
 
 import ./layout { is_tree }

@@ -1,14 +1,10 @@
 // Coordinates the regions of a tree, so that each appears in its turn.
 
-import ./jobs { Job, outcome_of }
-import ./layout { Node, Order, is_tree }
-import ./lemmas
-import ./model
-import ./pane { Access, Pane, Showing, Situation }
-import ./rules { Scene }
+part of steady
 
-// Brings every pane up to date for a frame that's drawn now.
-pub fn update(edit panes: List<Pane>, nodes: [Node], jobs: [Job], now: MonotonicTime) {
+// Brings every pane up to date for a frame that's drawn now. It has to stay private, since a
+// `proved require` on a pub function has every user's release prove the package's claims again.
+fn update_panes(edit panes: List<Pane>, nodes: [Node], jobs: [Job], now: MonotonicTime) {
   spec before = Scene { panes: old panes, nodes, jobs }
 
   proved require model.is_sound(before)

@@ -24,9 +24,10 @@ pub fn Tally.new() -> Tally { Tally { running: Set(), failed: Set(), first_unsta
 
 // Notes what has become of one of the region's jobs.
 pub fn Tally.note(edit self, job: Size, needs: [Size], jobs: [Job]) {
-  proved require @has_passed_only_started(needs, jobs)
+  // As a `proved require`, this would have every user's release prove the package's claims again.
+  spec was_sound = (old self).has_passed_only_started(needs, jobs)
 
-  claim @finds_unstarted(needs, jobs)
+  claim if was_sound { @finds_unstarted(needs, jobs) }
   claim every other: Size {
     if other == job {
       @running.has(other) == (jobs[job] is :running(_, _))
@@ -40,7 +41,7 @@ pub fn Tally.note(edit self, job: Size, needs: [Size], jobs: [Job]) {
   if jobs[job] is :running(_, _) { @running.add(job) } else { _ = @running.swap_remove(job) }
   if jobs[job] is :failed(_) { @failed.add(job) } else { _ = @failed.swap_remove(job) }
   while needs.get(@first_unstarted) is some(next) and jobs[next] is not :unstarted {
-    invariant @has_passed_only_started(needs, jobs)
+    invariant if was_sound { @has_passed_only_started(needs, jobs) }
     decreases needs.size - @first_unstarted
 
     @first_unstarted += 1
