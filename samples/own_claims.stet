@@ -1,5 +1,8 @@
 // Makes every call, and has a claim of its own that rests on the package's.
 
+must terminate
+must be proved
+
 import steady { Region, Run, Screen }
 
 fn deliver(edit screen: Screen, run: Run, done: Int, total: Int, now: MonotonicTime) {
