@@ -272,6 +272,9 @@ fn Screen.join_loads(edit self, job: Size) {
 
       @meters[at].join(job, @layout.nodes[at..@layout.nodes[at].end], @jobs)
       next = @layout.nodes[at].parent
+
+      // A user's `must terminate` needs this check, since it can't rely on the claim `is_tree`.
+      if next is some(parent) and parent >= at { panic("a parent is listed before its children") }
     }
   }
 }
