@@ -379,6 +379,7 @@ pub fn Screen.frame(edit self, now: MonotonicTime) -> Frame {
       rules.is_busy(@layout.nodes[at].needs, @jobs)
     }
   } by {
+    // A new spinner means that the delay was running, which it does only while the region is busy.
     lemmas.spinner_keeps_time(before, @panes, at, now)
   }
 

@@ -24,6 +24,8 @@ fn update_panes(edit panes: List<Pane>, nodes: [Node], jobs: [Job], now: Monoton
   var last_waiting = -1
   for at, node in nodes {
     invariant panes.size == nodes.size and inside.size == at
+
+    // The regions from here on are as the frame found them.
     invariant every later in at..nodes.size { panes[later] == before.panes[later] }
     invariant every i in 0..at {
       (inside[i] is not :covered) == rules.shows_children(panes[i])
@@ -36,6 +38,7 @@ fn update_panes(edit panes: List<Pane>, nodes: [Node], jobs: [Job], now: Monoton
     // Only siblings hold a region back. The prover can guess this, but only by a long search.
     invariant every i in 0..at { inside[i] is not :held }
 
+    // No region between `last_waiting` and this one is waiting.
     invariant -1 <= last_waiting < at
     invariant last_waiting == -1 or not rules.is_settled_or_hidden(panes[last_waiting])
     invariant every i in last_waiting + 1..at { rules.is_settled_or_hidden(panes[i]) }
@@ -56,6 +59,7 @@ fn update_panes(edit panes: List<Pane>, nodes: [Node], jobs: [Job], now: Monoton
       lemmas.turn_comes_from_parent(panes, nodes, at)
     }
 
+    // The code and the model agree on whether its result appears.
     prove (access is :free and before.panes[at].is_ready(situations[at], now))
       == (rules.has_turn(panes, nodes, at) and before.group_could_appear(at, now))
 
