@@ -1,7 +1,9 @@
 # Notes
 
 ## Open questions about the spec
-None.
+- Does rule 9 cover a program that says `must not panic`? I took it not to, and its release is refused.
+  Allowing it would take a proof of every index and sum, a limit on the count of runs, and either a
+  limit on a tree's depth or a layout that doesn't recurse.
 
 ## What must always hold
 1. A region whose jobs run for less than the delay in all never gets a spinner. A first load that
