@@ -1,14 +1,14 @@
 # Notes
 
 ## Open questions about the spec
-- Does rule 9 cover a program that says `must not panic`? I took it not to, and its release is refused.
-  Allowing it would take a proof of every index and sum, a limit on the count of runs, and either a
-  limit on a tree's depth or a layout that doesn't recurse.
+None.
 
 ## What must always hold
+These hold through any adds and removals.
 1. A region whose jobs run for less than the delay in all never gets a spinner. A first load that
    runs for longer gets one in its turn, however it's split into jobs, if I give each finish's time.
-2. A spinner that I've seen stays for its minimum time, even if a region around it reloads.
+2. A spinner that I've seen stays for its minimum time, even if a region around it reloads. The only
+   exception is that a removed region's spinner goes with it.
 3. An ordered region never appears ahead of an unsettled predecessor.
 4. Siblings that should appear together do so in the same frame.
 5. Progress never runs backward within a load, and is 100 only when the load is complete.
@@ -18,7 +18,11 @@
 8. A report about another screen's run never panics. It changes nothing, unless this screen started a
    job of the same name at the same time.
 9. If I add the package as README.md says and call it, it doesn't stop me from releasing my program,
-   even on a machine that has never built or proved it.
+   even on a machine that has never built or proved it. A program that says `must not panic` is the
+   exception, as the owner has agreed.
+10. A region that stays keeps what it shows, its delay, its spinner's time and its runs through any add
+    or removal. Only a frame moves it on.
+11. A late answer for a forgotten job never counts for any job.
 
 ## Other rules
 - Starting a running job again doesn't reset its region's delay.
@@ -54,3 +58,16 @@
 - A `Run` is a plain value that owns no memory. Callers' code wouldn't all compile otherwise.
 - Times are taken as given. An earlier time than the last isn't refused, and undoes nothing.
 - A deadline beyond the clock's range is given as the clock's last time.
+- Siblings that already show a result keep it when a region is added, even if they're ordered after it
+  or go together with it. Their next results wait for it as usual.
+- If an added region needs a job that's already running, its delay counts from the add.
+- Each added region's load begins at 0, and so does one in each region around it that has none under
+  way. The added regions' jobs that aren't done join those loads, new or under way.
+- Nothing waits for a removed region. A job leaves a region's load once neither that region nor any
+  inside it needs it. The bar doesn't fall, and the load ends by the usual rules.
+- A removal begins no load, and an ended one keeps its percent. So a list whose failed row is removed
+  stays short of 100 until its next load.
+- An empty list of regions changes nothing, but its parent, its named child and its weights are still
+  checked, and any weight is refused.
+- An add or a removal takes no longer than a few times what making the screen anew would, and a feed
+  that adds and removes rows all day doesn't grow slower or larger.
