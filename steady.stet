@@ -7,10 +7,10 @@
 
 pub module
 
-part src/laws, src/reveals
+part src/adding, src/laws, src/reveals
 
 import ./src/jobs { Job, outcome_of, share_of }
-import ./src/layout { Layout, Node, is_tree, lists_needs }
+import ./src/layout { Gap, Layout, Node, is_tree, lists_needs }
 import ./src/lemmas
 import ./src/load_rules
 import ./src/model
@@ -44,9 +44,9 @@ pub type Appearance =
 pub data View {
   name: Text,
   appearance: Appearance,
-  // A load begins when a job starts in the region or inside it, and ends when they all show their
-  // results. The first begins with the screen. Behind an outer failure, it ends when none of their
-  // jobs is running.
+  // A load begins when a job starts in the region or inside it, or a region is added inside it, and
+  // ends when they all show their results. The first begins with the region. Behind an outer
+  // failure, it ends when none of their jobs is running.
   is_loading: Bool,
   // The progress of that load. It's 100 only once the load has ended, with all its jobs done.
   percent: Percent,
@@ -79,6 +79,27 @@ ReportError is Shown {
   }
 }
 
+// Why an add or a removal was refused.
+pub type ChangeError =
+  | unknown_region(Text)
+  // The named child, and the parent that it isn't a child of.
+  | not_a_child(Text, Text)
+  | duplicate_region(Text)
+  | unused_weight(Text)
+  | different_weight(Text)
+
+ChangeError is Shown {
+  fn text(self) -> Text {
+    match self {
+      :unknown_region(name) => "no region is named {name}"
+      :not_a_child(child, parent) => "the region {parent} has no child named {child}"
+      :duplicate_region(name) => "two regions would be named {name}"
+      :unused_weight(name) => "the job {name} has a weight, but no added region needs it"
+      :different_weight(name) => "the job {name} already has a different weight"
+    }
+  }
+}
+
 pub type Screen {
   layout: Layout,
   // Every frame shares this, so that it can look up a region by its name.
@@ -97,7 +118,7 @@ pub type Screen {
   claim every at, node in @layout.nodes { rules.matches_work(@panes[at], node.needs, @jobs) }
   claim @tallies.size == @layout.nodes.size and @origins.size == @jobs.size
   claim every at, node in @layout.nodes { @tallies[at].matches(node.needs, @jobs) }
-  claim every pub method except [start, finish] {  // Only these set or stop the delay.
+  claim every pub method except [start, finish, add] {  // Only reports set or stop the delay.
     every at, pane in @panes { pane.work == (old @panes)[at].work }
   }
   claim every pub method {
@@ -116,8 +137,8 @@ pub type Screen {
       if (old self).is_over(run) { @is_over(run) }
     }
   }
-  claim every pub method { identical(@layout, old @layout) }
-  claim every pub method except [frame] {
+  claim every pub method except [add] { identical(@layout, old @layout) }
+  claim every pub method except [frame, add] {
     every at, pane in @panes {
       rules.only_expires((old @panes)[at], pane)
         and load_rules.load_goes_on((old @meters)[at], @meters[at])
@@ -163,6 +184,30 @@ pub fn Screen.new(root: Region, weights: Map<Text, Weight> = Map()) -> Screen fa
     run_count: 0,
     layout: flat,
   }
+}
+
+// Adds regions, with all that's inside them, as the last children of `parent`, or else before its
+// child `before`. A job that the screen already has keeps its state and its weight.
+pub fn Screen.add(
+  edit self,
+  parent: Str,
+  regions: [Region],
+  now: MonotonicTime,
+  before: Str? = none,
+  weights: Map<Text, Weight> = Map(),
+) fails ChangeError {
+  outer = @layout.region_positions.get(parent) else fail :unknown_region(parent)
+  first = place_among_children(@layout, outer, before)
+  branch = lay_out_branch(@layout, outer, regions, weights)
+  if regions.is_empty() { return }
+
+  gap = Gap { parent: outer, first, count: branch.nodes.size - 1 }
+  graft(edit @layout, branch, gap)
+  @positions = Frozen.of(@layout.region_positions)
+  @jobs.grow_to(@layout.needed_by.size, :unstarted)
+  @origins.grow_to(@layout.needed_by.size, none)
+  add_panes(edit @panes, edit @tallies, @layout.nodes, @jobs, gap, now)
+  add_loads(edit @meters, @layout.nodes, @jobs, gap)
 }
 
 // Starts a job, or starts it again. If it was running, reports about the earlier run are ignored

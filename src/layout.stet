@@ -67,6 +67,9 @@ pub data Layout {
   weights: List<Weight> = [],
 }
 
+// The positions that added regions take: `count` of them from `first` on, inside `parent`.
+pub data Gap { parent: Size, first: Size, count: Size }
+
 pub fn Layout.new(root: Region, weights: Map<Text, Weight> = Map()) -> Layout fails LayoutError {
   claim if succeeds {
     is_tree(result.nodes) and lists_needs(result.needed_by, result.nodes)
@@ -94,6 +97,21 @@ pub fn Layout.new(root: Region, weights: Map<Text, Weight> = Map()) -> Layout fa
   }
 
   layout
+}
+
+// Replaces the nodes, and lists them again by name and by job.
+pub fn Layout.set_nodes(edit self, take nodes: List<Node>) {
+  for node in @nodes {
+    for job in node.needs { @needed_by[job] = [] }
+  }
+
+  @region_positions = Map()
+  for at, node in nodes {
+    @region_positions[node.name] = at
+    for job in node.needs { @needed_by[job].push(at) }
+  }
+
+  @nodes = nodes
 }
 
 fn Layout.add(edit self, region: Region, parent: Size?, inherited: Timing) fails LayoutError {

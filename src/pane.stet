@@ -38,6 +38,13 @@ pub type Access =
   | held
   | free
 
+// The pane of a region that's added now. If its jobs are already running, its delay begins here.
+pub fn Pane.added(is_in_sight: Bool, activity: Activity, now: MonotonicTime) -> Pane {
+  var pane = Pane { showing: if is_in_sight { :placeholder } else { :hidden } }
+  if activity is :busy { pane.work.resume(now) }
+  pane
+}
+
 // Whether it's on screen without a current result.
 pub fn Pane.is_waiting(self) -> Bool { @showing is :placeholder | :old_content(_) | :spinner(_) }
 

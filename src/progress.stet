@@ -48,6 +48,11 @@ pub fn Meter.join(edit self, job: Size, regions: [Node], jobs: [Job]) {
   if @is_loading { @members.add(job) } else { self = Meter(regions, jobs) }
 }
 
+// Notes that regions have been added inside the region, and need these jobs that aren't done.
+pub fn Meter.join_all(edit self, added: Set<Size>, regions: [Node], jobs: [Job]) {
+  if @is_loading { @members.add_all(added) } else { self = Meter(regions, jobs) }
+}
+
 pub fn Meter.update(edit self, stage: Stage, jobs: [Job], weights: [Weight]) {
   if not @is_loading { return }
   @is_loading = stage is :loading

@@ -22,6 +22,13 @@ pub type Tally {
 
 pub fn Tally.new() -> Tally { Tally { running: Set(), failed: Set(), first_unstarted: 0 } }
 
+// The tally of a region whose jobs may have started already.
+pub fn Tally.of(needs: [Size], jobs: [Job]) -> Tally {
+  var tally = Tally()
+  for job in needs { tally.note(job, needs, jobs) }
+  tally
+}
+
 // Notes what has become of one of the region's jobs.
 pub fn Tally.note(edit self, job: Size, needs: [Size], jobs: [Job]) {
   // As a `proved require`, this would have every user's release prove the package's claims again.

@@ -1,4 +1,4 @@
-import steady { Appearance, Frame, Screen }
+import steady { Appearance, Frame, Order, Region, Screen }
 
 // Tests count their times from an arbitrary origin.
 pub fn at(time: Duration) -> MonotonicTime { MonotonicTime.distant_past() + 24h + time }
@@ -6,4 +6,20 @@ pub fn at(time: Duration) -> MonotonicTime { MonotonicTime.distant_past() + 24h 
 // Draws a frame, and returns each region's appearance.
 pub fn draw(edit screen: Screen, time: Duration) -> List<Appearance> {
   screen.frame(at(time)).regions.map(view => view.appearance)
+}
+
+// Rows that each need one job of their own name.
+pub fn rows(names: [Text]) -> List<Region> { names.map(name => Region { name, needs: [name] }) }
+
+// A list whose row a has had content since the frame at 50ms.
+pub fn loaded_list(order: Order = :any_order) -> Screen {
+  var screen = Screen(Region { name: "list", order, children: rows(["a"]) })
+  screen.finish(screen.start("a", at(0ms)), :done, at(50ms))
+  expect draw(edit screen, 50ms) == [:content, :content]
+  screen
+}
+
+// Each region's name, appearance and percent.
+pub fn summary(frame: Frame) -> Text {
+  frame.regions.map(view => "{view.name} {view.appearance.name} {view.percent}").join(", ")
 }
