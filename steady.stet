@@ -7,7 +7,7 @@
 
 pub module
 
-part src/adding, src/laws, src/reveals
+part src/adding, src/laws, src/removing, src/reveals
 
 import ./src/jobs { Job, outcome_of, share_of }
 import ./src/layout { Gap, Layout, Node, is_tree, lists_needs }
@@ -19,6 +19,7 @@ import ./src/outline
 import ./src/pane { Access, Pane, Showing, Situation }
 import ./src/progress { Meter, stage_behind_failure, stage_of }
 import ./src/rules { Scene }
+import ./src/selection { Selection }
 import ./src/tally { Tally }
 
 pub type Region = layout.Region
@@ -87,6 +88,7 @@ pub type ChangeError =
   | duplicate_region(Text)
   | unused_weight(Text)
   | different_weight(Text)
+  | root_region(Text)
 
 ChangeError is Shown {
   fn text(self) -> Text {
@@ -96,6 +98,7 @@ ChangeError is Shown {
       :duplicate_region(name) => "two regions would be named {name}"
       :unused_weight(name) => "the job {name} has a weight, but no added region needs it"
       :different_weight(name) => "the job {name} already has a different weight"
+      :root_region(name) => "the region {name} is the root, which can't be removed"
     }
   }
 }
@@ -118,7 +121,8 @@ pub type Screen {
   claim every at, node in @layout.nodes { rules.matches_work(@panes[at], node.needs, @jobs) }
   claim @tallies.size == @layout.nodes.size and @origins.size == @jobs.size
   claim every at, node in @layout.nodes { @tallies[at].matches(node.needs, @jobs) }
-  claim every pub method except [start, finish, add] {  // Only reports set or stop the delay.
+  // Only reports set or stop the delay.
+  claim every pub method except [start, finish, add, remove] {
     every at, pane in @panes { pane.work == (old @panes)[at].work }
   }
   claim every pub method {
@@ -137,8 +141,8 @@ pub type Screen {
       if (old self).is_over(run) { @is_over(run) }
     }
   }
-  claim every pub method except [add] { identical(@layout, old @layout) }
-  claim every pub method except [frame, add] {
+  claim every pub method except [add, remove] { identical(@layout, old @layout) }
+  claim every pub method except [frame, add, remove] {
     every at, pane in @panes {
       rules.only_expires((old @panes)[at], pane)
         and load_rules.load_goes_on((old @meters)[at], @meters[at])
@@ -208,6 +212,25 @@ pub fn Screen.add(
   @origins.grow_to(@layout.needed_by.size, none)
   add_panes(edit @panes, edit @tallies, @layout.nodes, @jobs, gap, now)
   add_loads(edit @meters, @layout.nodes, @jobs, gap)
+}
+
+// Removes regions, with all that's inside them, and forgets the jobs that no other region needs.
+// Returns the names of those that were running, sorted, so that you can cancel them.
+pub fn Screen.remove(edit self, names: [Text]) -> List<Text> fails ChangeError {
+  is_kept = kept_regions(@layout, names)
+  if names.is_empty() { return [] }
+
+  kept = Selection(is_kept)
+  @layout.set_nodes(pruned(@layout.nodes, kept))
+  @positions = Frozen.of(@layout.region_positions)
+  @panes = kept.sources.map(at => @panes[at])
+  @tallies = kept.sources.map(at => @tallies[at])
+  @meters = List.filled_by(
+    kept.sources.size,
+    at => @meters[kept.sources[at]].limited_to(@layout.nodes[at..@layout.nodes[at].end]),
+  )
+
+  forget_jobs(edit @layout, edit @jobs)
 }
 
 // Starts a job, or starts it again. If it was running, reports about the earlier run are ignored

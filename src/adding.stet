@@ -62,9 +62,10 @@ fn add_jobs(edit screen: Layout, branch: Layout) -> List<Size> {
 fn add_job(edit screen: Layout, name: Str, weight: Weight) -> Size {
   if screen.job_positions.get(name) is some(job) { return job }
 
-  job = screen.weights.size
-  screen.needed_by.push([])
-  screen.weights.push(weight)
+  job = screen.vacant.pop() else screen.weights.size
+  screen.needed_by.grow_to(job + 1, [])
+  screen.weights.grow_to(job + 1, weight)
+  screen.weights[job] = weight
   screen.job_positions[name] = job
   job
 }

@@ -65,6 +65,9 @@ pub data Layout {
   // For each job, the regions that need it.
   needed_by: List<List<Size>> = [],
   weights: List<Weight> = [],
+  // The positions of forgotten jobs, for new ones to take. A job never moves, since the caller's
+  // runs hold its position.
+  vacant: List<Size> = [],
 }
 
 // The positions that added regions take: `count` of them from `first` on, inside `parent`.

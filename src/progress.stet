@@ -53,6 +53,18 @@ pub fn Meter.join_all(edit self, added: Set<Size>, regions: [Node], jobs: [Job])
   if @is_loading { @members.add_all(added) } else { self = Meter(regions, jobs) }
 }
 
+// Returns the same load, without the jobs that none of these regions needs.
+pub fn Meter.limited_to(self, regions: [Node]) -> Meter {
+  var members = Set<Size>()
+  for region in regions {
+    for job in region.needs {
+      if @members.has(job) { members.add(job) }
+    }
+  }
+
+  Meter { is_loading: @is_loading, percent: @percent, members }
+}
+
 pub fn Meter.update(edit self, stage: Stage, jobs: [Job], weights: [Weight]) {
   if not @is_loading { return }
   @is_loading = stage is :loading

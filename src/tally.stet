@@ -16,7 +16,7 @@ pub type Tally {
   running: Set<Size>,
   failed: Set<Size>,
   // The position among the region's needs of the first that hasn't been started, or else their
-  // count. No job goes back to being unstarted, so this only moves forward.
+  // count. No job that's needed goes back to being unstarted, so this only moves forward.
   first_unstarted: Size,
 }
 

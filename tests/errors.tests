@@ -14,4 +14,6 @@ test "a refused change's message names what was wrong" {
   expect "{ChangeError.unused_weight("ads")}"
     == "the job ads has a weight, but no added region needs it"
   expect "{ChangeError.different_weight("ads")}" == "the job ads already has a different weight"
+  expect "{ChangeError.root_region("page")}"
+    == "the region page is the root, which can't be removed"
 }
