@@ -33,19 +33,27 @@ fn random_timing(edit rng: Rng) -> Timing {
   }
 }
 
+// Returns the first name that's free, so a removed region's is soon used again.
+fn free_name(regions: [Watched]) -> Text {
+  var number = 0
+  while regions.any(region => region.name == "region {number}") { number += 1 }
+  "region {number}"
+}
+
 fn random_region(edit rng: Rng, edit seen: List<Watched>, parent: Int?, depth: Int) -> Region {
   position = seen.size
   needs = List.filled_by(rng.below(3), _ => Int(rng.below(job_count)))
   order = Order.all[rng.below(3)]
   timing: Timing? = if rng.below(2) == 0 { random_timing(edit rng) } else { none }
   inherited = if parent is some(outer) { seen[outer].timing } else { default_timing }
-  seen.push(Watched { parent, needs, order, timing: timing else inherited })
+  name = free_name(seen)
+  seen.push(Watched { name, parent, needs, order, timing: timing else inherited })
   var children = List<Region>()
   for _ in 0..rng.below(5 - depth) {
     children.push(random_region(edit rng, edit seen, position, depth + 1))
   }
 
-  Region { name: "region {position}", needs: needs.map(job => "{job}"), children, order, timing }
+  Region { name, needs: needs.map(job => "{job}"), children, order, timing }
 }
 
 fn Session.new(edit rng: Rng) -> Session {
@@ -86,12 +94,46 @@ fn Session.finish(edit self, issued: Issued, is_done: Bool, is_timed: Bool = tru
   }
 }
 
+// Adds up to two regions anywhere, with as much as a level of others inside them.
+fn Session.add(edit self, edit rng: Rng) {
+  first = @watcher.regions.size
+  parent = Int(rng.below(first))
+  before = if rng.below(2) == 0 { rng.choice(@watcher.children(parent)) } else { none }
+  regions =
+    List.filled_by(rng.below(3), _ => random_region(edit rng, edit @watcher.regions, parent, 3))
+  var weights = Map<Text, Weight>()
+  for job in Set.of(@watcher.regions[first..].flat_map(region => region.needs)) {
+    weight = weight_choices[rng.below(weight_choices.size)] else continue
+    if not @jobs.has(job) { @watcher.jobs[job].weight = weight }
+    weights["{job}"] = @watcher.jobs[job].weight
+  }
+
+  next = before.map(child => @watcher.regions[child].name)
+  @screen.add(@watcher.regions[parent].name, regions, at(@now), next, weights)
+  @watcher.add(first, parent, before, @now)
+  @jobs = @watcher.regions.flat_map(region => region.needs)
+}
+
+// Removes up to three regions, which may repeat or lie inside each other.
+fn Session.remove(edit self, edit rng: Rng) {
+  count = @watcher.regions.size
+  named = List.filled_by(rng.below(4), _ => Int(rng.below(count))).filter(region => region > 0)
+  canceled = @screen.remove(named.map(region => @watcher.regions[region].name))
+  expect canceled == @watcher.remove(named).map(job => "{job}")
+  @jobs = @watcher.regions.flat_map(region => region.needs)
+  for job in 0..job_count {
+    if not @jobs.has(job) {
+      expect @screen.start("{job}", at(@now)) fails :unknown_job(_)
+    }
+  }
+}
+
 fn Session.draw(edit self) -> Frame {
   frame = @screen.frame(at(@now))
   @watcher.see(frame.regions, @now)
   expect frame.regions.size == @watcher.regions.size
   for position, view in frame.regions {
-    expect view.name == "region {position}" and frame.get(view.name) == view
+    expect view.name == @watcher.regions[position].name and frame.get(view.name) == view
   }
 
   // A caller who sleeps until the next change misses nothing.
@@ -148,14 +190,50 @@ test "every frame keeps the rules, and everything appears in the end" (seed: u32
   expect views.all(view => view.appearance is :content and view.percent == 100)
 }
 
+// Acts as usual, and now and then adds or removes regions.
+fn Session.act_or_change(edit self, edit rng: Rng) {
+  match rng.below(12) {
+    0 => @add(edit rng)
+    1 => @remove(edit rng)
+    2 => if rng.choice(@jobs) is some(job) { _ = @start(job) }
+    else => @act(edit rng)
+  }
+}
+
+test "every frame keeps the rules through adds and removals, and none is left loading" (seed: u32) {
+  var rng = random.new(seed)
+  var session = Session(edit rng)
+  for _ in 0..400 { session.act_or_change(edit rng) }
+
+  for job in copy session.jobs { session.finish(session.start(job), true) }
+  views = session.draw_until_quiet().regions
+  expect views.all(view => view.appearance is :content and not view.is_loading)
+}
+
+test "a run that has ended, been replaced or been forgotten changes nothing" (seed: u32) {
+  var rng = random.new(seed)
+  var session = Session(edit rng)
+  for _ in 0..200 {
+    session.act_or_change(edit rng)
+    before = copy session.screen
+    for late in session.issued.filter(issued => not session.is_current(issued)) {
+      session.screen.advance(late.run, 1, 2)
+      session.screen.finish(late.run, :done, at(session.now))
+    }
+
+    expect session.screen == before
+  }
+}
+
 test "reports about another screen's runs change nothing" (seed: u32) {
   var rng = random.new(seed)
   var session = Session(edit rng)
   var other = if rng.below(2) == 0 { copy session } else { Session(edit rng) }
+  does_change = each(false, true)
   for _ in 0..100 {
-    session.act(edit rng)
+    if does_change { session.act_or_change(edit rng) } else { session.act(edit rng) }
     other.now = session.now
-    other.act(edit rng)
+    if does_change { other.act_or_change(edit rng) } else { other.act(edit rng) }
     for late in other.issued {
       // These may pass for one of the screen's own.
       if session.issued.any(own => own.job == late.job and own.began == late.began) { continue }

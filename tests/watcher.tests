@@ -14,10 +14,13 @@ pub data Load {
   percent: Int = 0,
   // The jobs that were done when it began, and haven't been started since.
   left_out: List<Int> = [],
+  // Whether a region inside it was removed after it had ended.
+  has_lost_region: Bool = false,
 }
 
 // A region, and what has been seen of it.
 pub data Watched {
+  name: Text,
   parent: Int?,
   needs: List<Int>,
   order: Order,
@@ -68,6 +71,63 @@ fn Watcher.join_load(edit self, at: Int, job: Int) {
   }
 
   @regions[at].load.left_out.retain(other => other != job)
+}
+
+// Takes in the regions from `first` on, which have just been pushed as `parent`'s last children.
+pub fn Watcher.add(edit self, first: Int, parent: Int, before: Int?, now: Duration) {
+  if first == @regions.size { return }
+  for at in 0..@regions.size {
+    inside = @within(at)
+    done = @needs_within(at).filter(job => @jobs[job].status is :done)
+    if at >= first or (inside.has(parent) and @regions[at].load.has_ended) {
+      @regions[at].load = Load { left_out: done }
+    } else if inside.has(parent) {
+      // A job that's done counts only if it already did.
+      needed = inside.filter(inner => inner < first).flat_map(inner => @regions[inner].needs)
+      @regions[at].load.left_out =
+        done.filter(job => not needed.has(job) or @regions[at].load.left_out.has(job))
+    }
+
+    is_running = @regions[at].needs.any(job => @jobs[job].status is :running)
+    if at >= first and is_running and not @has_ended(at) { @regions[at].work_began = now }
+  }
+
+  var order = @within(0)
+  if before is some(next) {
+    added = order.filter(at => at >= first)
+    order =
+      order.filter(at => at < first).flat_map(at => if at == next { added + [at] } else { [at] })
+  }
+
+  @rearrange(order)
+}
+
+// Returns the running jobs that it forgets.
+pub fn Watcher.remove(edit self, named: [Int]) -> List<Int> {
+  gone = named.flat_map(at => @within(at))
+  for at in 0..@regions.size {
+    if @regions[at].load.has_ended and @within(at).any(inner => gone.has(inner)) {
+      @regions[at].load.has_lost_region = true
+    }
+  }
+
+  @rearrange(@within(0).filter(at => not gone.has(at)))
+  var running = List<Int>()
+  for job in 0..@jobs.size {
+    if @needs_within(0).has(job) { continue }
+    if @jobs[job].status is :running { running.push(job) }
+    @jobs[job] = Reported { weight: 1 }
+  }
+
+  running
+}
+
+// Keeps just these regions, in this order.
+fn Watcher.rearrange(edit self, order: [Int]) {
+  @regions = order.map(at => {
+    region = @regions[at]
+    Watched { ..region, parent: region.parent.map(old_at => Int(order.find(old_at) else never)) }
+  })
 }
 
 pub fn Watcher.see(edit self, views: [View], now: Duration) {
@@ -145,7 +205,10 @@ fn Watcher.check_progress(self, at: Int, views: [View]) {
   }
 
   if view.appearance is :spinner | :old_content { expect view.is_loading }
-  if @within(at).all(inner => views[inner].appearance is :content) { expect view.percent == 100 }
+  if @within(at).all(inner => views[inner].appearance is :content) {
+    expect view.percent == 100 or @regions[at].load.has_lost_region
+  }
+
   if @is_settled(at, views) { expect not view.is_loading }
 }
 
@@ -258,7 +321,7 @@ fn Watcher.companions(self, at: Int) -> List<Int> {
   if @regions[parent].order is :together { @children(parent) } else { [at] }
 }
 
-fn Watcher.children(self, at: Int) -> List<Int> {
+pub fn Watcher.children(self, at: Int) -> List<Int> {
   List.filled_by(@regions.size, other => Int(other)).filter(other => @regions[other].parent == at)
 }
 
