@@ -9,8 +9,12 @@ pub module
 
 part src/adding, src/laws, src/removing, src/reveals
 
+import ./src/change_lemmas
+import ./src/change_rules
 import ./src/jobs { Job, outcome_of, share_of }
-import ./src/layout { Gap, Layout, Node, is_tree, lists_needs }
+import ./src/layout {
+  Gap, Layout, Node, has_distinct_names, is_sound, is_tree, lists_names, lists_needs, tracks_jobs,
+}
 import ./src/lemmas
 import ./src/load_rules
 import ./src/model
@@ -119,6 +123,8 @@ pub type Screen {
   claim every at in 0..@panes.size { rules.is_nested(@panes, @layout.nodes, at) }
   claim lists_needs(@layout.needed_by, @layout.nodes) and @jobs.size == @layout.needed_by.size
   claim every at, node in @layout.nodes { rules.matches_work(@panes[at], node.needs, @jobs) }
+  claim lists_names(@layout.region_positions, @layout.nodes) and tracks_jobs(@layout)
+  claim every job in @layout.vacant { job < @jobs.size and @jobs[job] is :unstarted }
   claim @tallies.size == @layout.nodes.size and @origins.size == @jobs.size
   claim every at, node in @layout.nodes { @tallies[at].matches(node.needs, @jobs) }
   // Only reports set or stop the delay.
@@ -200,13 +206,50 @@ pub fn Screen.add(
   before: Str? = none,
   weights: Map<Text, Weight> = Map(),
 ) fails ChangeError {
+  // The regions in reading order, and the positions that they're asked to take.
+  spec listed = outline.entries_of(regions, change_rules.timing_of(parent, old @layout))
+  spec asked = change_rules.gap_for(parent, before, listed, old @layout)
+
+  claim if fails or regions.is_empty() { identical(self, old self) }
+  claim if succeeds {
+    (old @layout).region_positions.has(parent)
+      and change_rules.is_among_children(asked, old @layout.nodes)
+  }
+
+  claim if succeeds and not regions.is_empty() {
+    change_rules.makes_room(old @layout.nodes, @layout.nodes, asked)
+      and change_rules.hangs_from_parent(@layout.nodes, asked)
+      and change_rules.fills(@layout, asked, listed)
+  }
+
+  // The regions that were there keep what they show, their delays and their spinners' times.
+  claim if succeeds and not regions.is_empty() {
+    change_rules.surrounds(old @panes, @panes, asked)
+      and every at in asked.first..asked.first + asked.count {
+        change_rules.is_new_pane(@panes[at], now)
+      }
+  }
+
+  claim if succeeds and not regions.is_empty() {
+    change_rules.adds_loads(old @meters, @meters, @layout.nodes, @jobs, asked)
+  }
+
+  // The jobs that were there keep their states, weights and runs, and a new one hasn't started.
+  claim change_rules.keeps_jobs(old @layout, @layout, weights) and (old @jobs).is_prefix_of(@jobs)
+  claim every run: Run { @is_current(run) == (old self).is_current(run) }
+  claim every name, job in @layout.job_positions {
+    (old @layout).job_positions.has(name) or @jobs[job] is :unstarted
+  }
+
   outer = @layout.region_positions.get(parent) else fail :unknown_region(parent)
   first = place_among_children(@layout, outer, before)
   branch = lay_out_branch(@layout, outer, regions, weights)
   if regions.is_empty() { return }
 
   gap = Gap { parent: outer, first, count: branch.nodes.size - 1 }
-  graft(edit @layout, branch, gap)
+  prove gap == asked
+  proof change_lemmas.gap_splits_nothing(@layout.nodes, gap)
+  graft(edit @layout, branch, gap, proof_only(listed), proof_only(weights))
   @positions = Frozen.of(@layout.region_positions)
   @jobs.grow_to(@layout.needed_by.size, :unstarted)
   @origins.grow_to(@layout.needed_by.size, none)

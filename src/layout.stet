@@ -86,9 +86,16 @@ pub fn Layout.new(root: Region, weights: Map<Text, Weight> = Map()) -> Layout fa
     outline.numbers_jobs(result.job_positions) and outline.has_weights(result, weights)
   }
 
+  claim if succeeds {
+    lists_names(result.region_positions, result.nodes)
+      and tracks_jobs(result)
+      and result.vacant.is_empty()
+  }
+
   var layout = Layout {}
   layout.add(root, none, Timing {})
-  layout.needed_by = regions_by_job(layout.nodes, layout.job_positions.size)
+  layout.needed_by = List.filled(layout.job_positions.size, List<Size>())
+  list_needs(edit layout.needed_by, layout.nodes)
   layout.weights = List.filled(layout.needed_by.size, Weight(1))
   for name, weight in weights {
     invariant every each, job in layout.job_positions {
@@ -104,22 +111,42 @@ pub fn Layout.new(root: Region, weights: Map<Text, Weight> = Map()) -> Layout fa
 
 // Replaces the nodes, and lists them again by name and by job.
 pub fn Layout.set_nodes(edit self, take nodes: List<Node>) {
-  for node in @nodes {
-    for job in node.needs { @needed_by[job] = [] }
-  }
+  claim @nodes == old nodes and @needed_by.size == old @needed_by.size
+  claim identical(@job_positions, old @job_positions)
+    and @weights == old @weights
+    and @vacant == old @vacant
+  claim if lists_needs(old @needed_by, old @nodes) { lists_needs(@needed_by, @nodes) }
+  claim if has_distinct_names(@nodes) { lists_names(@region_positions, @nodes) }
 
-  @region_positions = Map()
-  for at, node in nodes {
-    @region_positions[node.name] = at
-    for job in node.needs { @needed_by[job].push(at) }
-  }
-
+  unlist_needs(edit @needed_by, @nodes)
+  list_needs(edit @needed_by, nodes)
+  @region_positions = regions_by_name(nodes)
   @nodes = nodes
+}
+
+fn regions_by_name(nodes: [Node]) -> Map<Text, Size> {
+  claim if has_distinct_names(nodes) { lists_names(result, nodes) }
+
+  var positions = Map<Text, Size>()
+  for at, node in nodes {
+    invariant if has_distinct_names(nodes) {
+      every i in 0..at { positions.get(nodes[i].name) == i }
+    }
+
+    invariant every name, i in positions { i < at and nodes[i].name == name }
+
+    positions[node.name] = at
+  }
+
+  positions
 }
 
 fn Layout.add(edit self, region: Region, parent: Size?, inherited: Timing) fails LayoutError {
   proved require outline.numbers_jobs(@job_positions)
 
+  proved require lists_names(@region_positions, @nodes)
+
+  claim if succeeds { lists_names(@region_positions, @nodes) }
   claim outline.numbers_jobs(@job_positions)
   claim outline.keeps_positions(old @job_positions, @job_positions)
   claim if succeeds { has_subtree(@nodes, old @nodes.size, parent) }
@@ -139,6 +166,7 @@ fn Layout.add(edit self, region: Region, parent: Size?, inherited: Timing) fails
   @region_positions[region.name] = at
   @nodes.push(Node { name: region.name, needs, order: region.order, timing, parent, end: at })
   for added, child in region.children {
+    invariant lists_names(@region_positions, @nodes)
     invariant outline.is_laid_out(
       self,
       at + 1,
@@ -167,15 +195,74 @@ fn Layout.job_position(edit self, name: Str) -> Size {
   @job_positions.get_or_insert(name, next)
 }
 
-fn regions_by_job(nodes: [Node], job_count: Size) -> List<List<Size>> {
-  claim lists_needs(result, nodes)
+fn list_needs(edit needed_by: List<List<Size>>, nodes: [Node]) {
+  claim needed_by.size == old needed_by.size
+  claim if every regions in old needed_by { regions.is_empty() } { lists_needs(needed_by, nodes) }
 
-  var needed_by = List.filled(job_count, List<Size>())
   for at, node in nodes {
     for needed in node.needs { needed_by[needed].push(at) }
   }
+}
 
-  needed_by
+// This goes by the nodes, so that it takes no time over the vacant positions.
+fn unlist_needs(edit needed_by: List<List<Size>>, nodes: [Node]) {
+  claim needed_by.size == old needed_by.size
+  claim if lists_needs(old needed_by, nodes) {
+    every regions in needed_by { regions.is_empty() }
+  }
+
+  for at, node in nodes {
+    invariant every job, regions in needed_by {
+      regions.is_empty()
+        or (regions == (old needed_by)[job] and every i in 0..at { not nodes[i].needs.has(job) })
+    }
+
+    spec earlier = needed_by
+    for seen, needed in node.needs {
+      invariant every job, regions in needed_by {
+        if node.needs[..seen].has(job) { regions.is_empty() } else { regions == earlier[job] }
+      }
+
+      needed_by[needed] = []
+    }
+  }
+}
+
+// What's always true of a screen's layout.
+pub spec fn is_sound(layout: Layout) -> Bool {
+  is_tree(layout.nodes)
+    and lists_needs(layout.needed_by, layout.nodes)
+    and lists_names(layout.region_positions, layout.nodes)
+    and tracks_jobs(layout)
+}
+
+// Every region is listed under its name, and nothing else is listed.
+pub spec fn lists_names(positions: Map<Text, Size>, nodes: [Node]) -> Bool {
+  (every at, node in nodes { positions.get(node.name) == at })
+    and every name, at in positions { at < nodes.size and nodes[at].name == name }
+}
+
+pub spec fn has_distinct_names(nodes: [Node]) -> Bool {
+  every at, node in nodes {
+    every earlier in 0..at { nodes[earlier].name != node.name }
+  }
+}
+
+// Each job has a position of its own, and no job has a vacant one.
+pub spec fn tracks_jobs(layout: Layout) -> Bool {
+  opaque
+
+  layout.weights.size == layout.needed_by.size
+    and (every name, job in layout.job_positions {
+      job < layout.needed_by.size
+        and not layout.vacant.has(job)
+        and every other, other_job in layout.job_positions { other == name or other_job != job }
+    })
+    and every at, job in layout.vacant {
+      job < layout.needed_by.size
+        and layout.needed_by[job].is_empty()
+        and every earlier in 0..at { layout.vacant[earlier] != job }
+    }
 }
 
 // Every region is listed under each job that it needs, and under no other.
@@ -190,11 +277,14 @@ pub spec fn lists_needs(needed_by: [List<Size>], nodes: [Node]) -> Bool {
 
 // Each node lies within its parent's range, and a range holds only the node's own descendants.
 pub spec fn is_tree(nodes: [Node]) -> Bool {
-  every at, node in nodes {
-    at < node.end <= nodes.size
-      and encloses(nodes, at)
-      and if node.parent is some(parent) { parent < at and node.end <= nodes[parent].end }
-  }
+  every at in 0..nodes.size { is_placed(nodes, at) }
+}
+
+pub spec fn is_placed(nodes: [Node], at: Int) -> Bool {
+  node = nodes[at]
+  at < node.end <= nodes.size
+    and encloses(nodes, at)
+    and if node.parent is some(parent) { parent < at and node.end <= nodes[parent].end }
 }
 
 // Following the parents of any node in its range leads to it.

@@ -26,6 +26,11 @@ pub spec fn entries(region: Region, inherited: Timing) -> [Entry] {
   ] + inner
 }
 
+// The same for several siblings.
+pub spec fn entries_of(regions: [Region], inherited: Timing) -> [Entry] {
+  regions.flat_map(region => entries(region, inherited))
+}
+
 // The nodes from `top` to the last are those of these entries.
 pub spec fn is_laid_out(layout: Layout, top: Int, listed: [Entry]) -> Bool {
   0 <= top

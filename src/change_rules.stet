@@ -1,0 +1,156 @@
+// The rules of NOTES.md about adding and removing regions. They call none of the code that they
+// judge. `before` and `after` are on either side of one call.
+
+import ./jobs { Job }
+import ./layout { Gap, Layout, Node, Timing, Weight }
+import ./load_rules
+import ./outline { Entry }
+import ./pane { Pane }
+import ./progress { Meter }
+
+// The timing that the region with this name hands down.
+pub spec fn timing_of(name: Str, layout: Layout) -> Timing {
+  layout.nodes.get(layout.region_positions.get(name) else 0)?.timing else Timing {}
+}
+
+// Where these entries should go. If a name is unknown, the add is refused and this doesn't matter.
+pub spec fn gap_for(parent: Str, before: Str?, listed: [Entry], layout: Layout) -> Gap {
+  outer = layout.region_positions.get(parent) else 0
+  first = if before is some(name) {
+    layout.region_positions.get(name)
+  } else {
+    layout.nodes.get(outer)?.end
+  }
+
+  Gap { parent: outer, first: first else 0, count: Size(min(listed.size, Size.max_items())) }
+}
+
+// The gap opens just before one of its parent's children, or after the last.
+pub spec fn is_among_children(gap: Gap, nodes: [Node]) -> Bool {
+  gap.parent < nodes.size
+    and (gap.first == nodes[gap.parent].end
+      or (gap.first < nodes.size and nodes[gap.first].parent == gap.parent))
+}
+
+// The items on either side of the gap are as they were.
+pub spec fn surrounds<T: Exact>(before: [T], after: [T], gap: Gap) -> Bool {
+  gap.first <= before.size
+    and after.size == before.size + gap.count
+    and (every at in 0..gap.first { identical(after[at], before[at]) })
+    and every at in gap.first + gap.count..after.size {
+      identical(after[at], before[at - gap.count])
+    }
+}
+
+pub spec fn is_same_region(before: Node, after: Node) -> Bool {
+  after.name == before.name
+    and after.needs == before.needs
+    and after.order == before.order
+    and after.timing == before.timing
+}
+
+// The regions keep their parents and their order, and only those around the gap grow.
+pub spec fn makes_room(before: [Node], after: [Node], gap: Gap) -> Bool {
+  gap.parent < gap.first <= before.size
+    and after.size == before.size + gap.count
+    and (every at in 0..gap.first {
+      is_same_region(before[at], after[at])
+        and after[at].parent == before[at].parent
+        and after[at].end
+          == before[at].end + (if at <= gap.parent < before[at].end { gap.count } else { 0 })
+    })
+    and every at in gap.first + gap.count..after.size {
+      was = before[at - gap.count]
+      is_same_region(was, after[at])
+        and after[at].end == was.end + gap.count
+        and if was.parent is some(parent) and parent >= gap.first {
+          after[at].parent is some(moved) and moved == parent + gap.count
+        } else {
+          after[at].parent == was.parent
+        }
+    }
+}
+
+// The gap holds these entries.
+pub spec fn fills(layout: Layout, gap: Gap, listed: [Entry]) -> Bool {
+  listed.size == gap.count
+    and gap.first + gap.count <= layout.nodes.size
+    and every at in gap.first..gap.first + gap.count {
+      outline.describes(listed[at - gap.first], layout, at)
+    }
+}
+
+// Each region in the gap is a child of the gap's parent, or of another in the gap.
+pub spec fn hangs_from_parent(nodes: [Node], gap: Gap) -> Bool {
+  gap.first + gap.count <= nodes.size and every at in gap.first..gap.first + gap.count {
+    at < nodes[at].end <= gap.first + gap.count
+      and nodes[at].parent is some(parent)
+      and (parent == gap.parent or gap.first <= parent < at)
+  }
+}
+
+// The jobs that the screen had keep their positions and weights. A new one has the weight that was
+// given, and a position that no job had.
+pub spec fn keeps_jobs(before: Layout, after: Layout, weights: Map<Text, Weight>) -> Bool {
+  outline.keeps_positions(before.job_positions, after.job_positions)
+    and before.weights.size <= after.weights.size
+    and (every job in 0..before.weights.size {
+      before.vacant.has(job) or after.weights[job] == before.weights[job]
+    })
+    and every name, job in after.job_positions {
+      before.job_positions.has(name)
+        or ((job >= before.weights.size or before.vacant.has(job))
+          and after.weights.get(job) == (weights.get(name) else 1))
+    }
+}
+
+// An added region has nothing on screen yet, and has used none of its delay.
+pub spec fn is_new_pane(pane: Pane, now: MonotonicTime) -> Bool {
+  pane.showing is :hidden | :placeholder
+    and pane.work.total == 0s
+    and if pane.work.is_running { pane.work.as_of == now }
+}
+
+// The added regions' jobs that aren't done join the load that's under way, or else a new one
+// begins.
+pub spec fn takes_in(
+  before: Meter,
+  after: Meter,
+  added: [Node],
+  regions: [Node],
+  jobs: [Job],
+) -> Bool {
+  if before.is_loading {
+    after.is_loading and after.percent == before.percent and every job: Size {
+      after.members.has(job)
+        == (before.members.has(job)
+          or (load_rules.is_needed(job, added) and load_rules.is_outstanding(job, jobs)))
+    }
+  } else {
+    load_rules.is_new_load(after, regions, jobs)
+  }
+}
+
+// Each added region's load begins, those around the gap take them in, and no other changes.
+pub spec fn adds_loads(
+  before: [Meter],
+  after: [Meter],
+  nodes: [Node],
+  jobs: [Job],
+  gap: Gap,
+) -> Bool {
+  end = gap.first + gap.count
+  gap.first <= before.size
+    and after.size == nodes.size == before.size + gap.count
+    and (every at in 0..gap.first {
+      if at <= gap.parent < nodes[at].end {
+        takes_in(before[at], after[at], nodes[gap.first..end], nodes[at..nodes[at].end], jobs)
+      } else {
+        identical(after[at], before[at])
+      }
+    })
+    and (every at in gap.first..end {
+      load_rules.is_new_load(after[at], nodes[at..nodes[at].end], jobs)
+    })
+    and every at in end..after.size { identical(after[at], before[at - gap.count]) }
+}
