@@ -127,7 +127,9 @@ pub type Screen {
   claim every job in @layout.vacant { job < @jobs.size and @jobs[job] is :unstarted }
   claim @tallies.size == @layout.nodes.size and @origins.size == @jobs.size
   claim every at, node in @layout.nodes { @tallies[at].matches(node.needs, @jobs) }
-  // Only reports set or stop the delay.
+  // Only reports set or stop a delay. `add` and `remove` move regions to other positions, so
+  // they're left out of the claims that go by position, and have their own about the regions that
+  // stay.
   claim every pub method except [start, finish, add, remove] {
     every at, pane in @panes { pane.work == (old @panes)[at].work }
   }
@@ -260,20 +262,83 @@ pub fn Screen.add(
 // Removes regions, with all that's inside them, and forgets the jobs that no other region needs.
 // Returns the names of those that were running, sorted, so that you can cancel them.
 pub fn Screen.remove(edit self, names: [Text]) -> List<Text> fails ChangeError {
+  claim fails == any name in names {  // It's unknown, or the root.
+    (old @layout).nodes.get((old @layout).region_positions.get(name) else -1)?.parent is none
+  }
+
+  claim if fails or names.is_empty() { identical(self, old self) }
+  claim if succeeds and names.is_empty() { result.is_empty() }
+  claim if succeeds {
+    every at, node in old @layout.nodes {
+      @layout.region_positions.has(node.name)
+        != change_rules.is_removed(old @layout.nodes, names, at)
+    }
+  }
+
+  claim change_rules.keeps_places(old @layout, @layout.nodes)
+
+  // The regions that stay keep what they show, their delays and their spinners' times.
+  claim every at, node in @layout.nodes {
+    (old @layout).region_positions.get(node.name) is some(was) and @panes[at] == (old @panes)[was]
+  }
+
+  claim if succeeds and not names.is_empty() {
+    every at, node in @layout.nodes {
+      (old @layout).region_positions.get(node.name) is some(was)
+        and change_rules.lets_go((old @meters)[was], @meters[at], @within(at))
+    }
+  }
+
+  claim if succeeds and not names.is_empty() {
+    change_rules.forgets_unneeded(old @layout, @layout, old @jobs, @jobs)
+      and change_rules.lists_canceled(result, old @layout, @layout, old @jobs)
+  }
+
+  // A run still counts if its job is remembered, and never counts again if it's forgotten.
+  claim every name, job in old @layout.job_positions {
+    every run: Run {
+      if run.job == job and (old self).is_current(run) {
+        if @layout.job_positions.has(name) { @is_current(run) } else { @is_over(run) }
+      }
+    }
+  }
+
   is_kept = kept_regions(@layout, names)
   if names.is_empty() { return [] }
 
   kept = Selection(is_kept)
-  @layout.set_nodes(pruned(@layout.nodes, kept))
+  nodes = pruned(@layout.nodes, kept, proof_only(is_kept))
+  prove has_distinct_names(nodes)
+  prove every at, node in nodes { @layout.region_positions.get(node.name) == kept.sources[at] }
+  prove change_rules.keeps_places(@layout, nodes)
+  prove every at, node in nodes {
+    was = kept.sources[at]
+    every job: Size {
+      if load_rules.is_needed(job, nodes[at..node.end]) {
+        load_rules.is_needed(job, @layout.nodes[was..@layout.nodes[was].end])
+      }
+    }
+  } by {
+    change_lemmas.needs_only_shrink(@layout.nodes, nodes, kept, is_kept, at)
+  }
+
+  @layout.set_nodes(nodes)
+  prove tracks_jobs(@layout)
   @positions = Frozen.of(@layout.region_positions)
   @panes = kept.sources.map(at => @panes[at])
   @tallies = kept.sources.map(at => @tallies[at])
-  @meters = List.filled_by(
-    kept.sources.size,
-    at => @meters[kept.sources[at]].limited_to(@layout.nodes[at..@layout.nodes[at].end]),
-  )
+  @meters = kept_loads(@meters, @layout.nodes, kept)
+  canceled = forget_jobs(edit @layout, edit @jobs)
+  prove every node in @layout.nodes {
+    every job in node.needs { @jobs[job] == (old @jobs)[job] }
+  }
 
-  forget_jobs(edit @layout, edit @jobs)
+  prove every at, node in @layout.nodes { @tallies[at].matches(node.needs, old @jobs) }
+  prove every at, node in @layout.nodes { @tallies[at].matches(node.needs, @jobs) } by {
+    tally.reads_only_needs(@tallies[at], node.needs, old @jobs, @jobs)
+  }
+
+  canceled
 }
 
 // Starts a job, or starts it again. If it was running, reports about the earlier run are ignored
@@ -534,7 +599,7 @@ pub fn Screen.frame(edit self, now: MonotonicTime) -> Frame {
   // loading.
   claim if result.next_change is none
       and now < MonotonicTime.distant_future()
-      and every job in @jobs { job is :done | :failed(_) } {
+      and rules.have_all_ended(@layout.nodes, @jobs) {
     (every pane in @panes { rules.is_settled_or_hidden(pane) })
       and every view in result.regions { not view.is_loading }
   } by {

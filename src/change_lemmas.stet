@@ -1,8 +1,10 @@
 // Facts that the proofs of adding and removing regions rely on.
 
-import ./change_rules { is_among_children, makes_room }
+import ./change_rules { is_among_children, is_removed, is_same_region, makes_room }
 import ./layout { Gap, Node, is_placed, is_tree }
+import ./load_rules
 import ./outline
+import ./selection { Selection }
 
 // The gap has the shape of the branch below its root.
 pub spec fn has_branch(nodes: [Node], branch: [Node], gap: Gap) -> Bool {
@@ -63,4 +65,80 @@ pub proof fn same_names(
   }
 
   claim outline.stand_for(after, names, in_screen)
+}
+
+pub proof fn removal_comes_from_parent(nodes: [Node], names: [Text], at: Int) {
+  require is_tree(nodes), 0 <= at < nodes.size
+
+  claim is_removed(nodes, names, at)
+    == (names.has(nodes[at].name)
+      or (nodes[at].parent is some(parent) and is_removed(nodes, names, parent)))
+}
+
+// No region is kept without its parent.
+pub spec fn keeps_parents(nodes: [Node], is_kept: [Bool]) -> Bool {
+  is_kept.size == nodes.size and every at, node in nodes {
+    if is_kept[at] and node.parent is some(parent) { is_kept.get(parent) == true }
+  }
+}
+
+// The nodes are those that were selected, with their relatives' new positions.
+pub spec fn is_pruned(before: [Node], after: [Node], kept: Selection) -> Bool {
+  after.size == kept.sources.size and every at, node in after {
+    before.get(kept.sources[at]) is some(was)
+      and is_same_region(was, node)
+      and kept.ranks.get(was.end) == node.end
+      and if was.parent is some(outer) {
+        node.parent is some(parent)
+          and kept.ranks.get(outer) == parent
+          and kept.sources.get(parent) == outer
+      } else {
+        node.parent is none
+      }
+  }
+}
+
+pub proof fn pruning_leaves_a_tree(
+  before: [Node],
+  after: [Node],
+  kept: Selection,
+  is_kept: [Bool],
+) {
+  require is_tree(before), is_kept.size == before.size, kept.selects(is_kept)
+  require is_pruned(before, after, kept)
+
+  claim is_tree(after)
+
+  prove every at, node in after { at < node.end <= after.size }
+  prove every at, node in after {
+    every other, inner in after {
+      if before[kept.sources[other]].end <= before[kept.sources[at]].end { inner.end <= node.end }
+    }
+  } by {
+    if inner.end > node.end {
+      prove kept.sources[node.end] < before[kept.sources[other]].end
+    }
+  }
+}
+
+// What's inside a region after a removal was inside it before.
+pub proof fn needs_only_shrink(
+  before: [Node],
+  after: [Node],
+  kept: Selection,
+  is_kept: [Bool],
+  at: Int,
+) {
+  require is_tree(before), is_kept.size == before.size, kept.selects(is_kept)
+  require is_tree(after), is_pruned(before, after, kept), 0 <= at < after.size
+
+  spec was = kept.sources[at]
+
+  claim every job: Size {
+    if load_rules.is_needed(job, after[at..after[at].end]) {
+      load_rules.is_needed(job, before[was..before[was].end])
+    }
+  }
+
+  prove every inner in at..after[at].end { was <= kept.sources[inner] < before[was].end }
 }

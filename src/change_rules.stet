@@ -154,3 +154,55 @@ pub spec fn adds_loads(
     })
     and every at in end..after.size { identical(after[at], before[at - gap.count]) }
 }
+
+// It's named, or a region around it is.
+pub spec fn is_removed(nodes: [Node], names: [Text], at: Int) -> Bool {
+  any outer in 0..=at { at < nodes[outer].end and names.has(nodes[outer].name) }
+}
+
+pub spec fn parent_name(nodes: [Node], at: Int) -> Text? { nodes.get(try nodes[at].parent)?.name }
+
+// Each region that's left is as it was, under the same parent, and they're in the same order.
+pub spec fn keeps_places(before: Layout, after: [Node]) -> Bool {
+  every at, node in after {
+    before.region_positions.get(node.name) is some(was)
+      and was < before.nodes.size
+      and is_same_region(before.nodes[was], node)
+      and parent_name(after, at) == parent_name(before.nodes, was)
+      and every earlier in 0..at {
+        before.region_positions.get(after[earlier].name) is some(other) and other < was
+      }
+  }
+}
+
+// A removal leaves a load where it stood, with just those of its jobs that these regions need.
+pub spec fn lets_go(before: Meter, after: Meter, regions: [Node]) -> Bool {
+  after.is_loading == before.is_loading and after.percent == before.percent and every job: Size {
+    after.members.has(job) == (before.members.has(job) and load_rules.is_needed(job, regions))
+  }
+}
+
+// A job that's still needed is as it was. Any other loses its name, and isn't running.
+pub spec fn forgets_unneeded(before: Layout, after: Layout, old_jobs: [Job], jobs: [Job]) -> Bool {
+  after.weights == before.weights
+    and jobs.size == old_jobs.size
+    and outline.keeps_positions(after.job_positions, before.job_positions)
+    and every name, job in before.job_positions {
+      job < jobs.size
+        and if load_rules.is_needed(job, after.nodes) {
+          after.job_positions.has(name) and jobs[job] == old_jobs[job]
+        } else {
+          not after.job_positions.has(name) and jobs[job] is :unstarted
+        }
+    }
+}
+
+// The names are those of the forgotten jobs that were running, in order.
+pub spec fn lists_canceled(names: [Text], before: Layout, after: Layout, old_jobs: [Job]) -> Bool {
+  names.is_sorted() and every name: Text {
+    names.has(name)
+      == (before.job_positions.get(name) is some(job)
+        and old_jobs.get(job) is some(:running(_, _))
+        and not after.job_positions.has(name))
+  }
+}

@@ -1,5 +1,6 @@
 // Combines the progress of jobs into a percentage that doesn't run backward.
 
+import ./change_rules
 import ./jobs { Job, Share, whole }
 import ./layout { Node, Weight }
 import ./load_rules
@@ -55,9 +56,17 @@ pub fn Meter.join_all(edit self, added: Set<Size>, regions: [Node], jobs: [Job])
 
 // Returns the same load, without the jobs that none of these regions needs.
 pub fn Meter.limited_to(self, regions: [Node]) -> Meter {
+  claim change_rules.lets_go(self, result, regions)
+
   var members = Set<Size>()
   for region in regions {
-    for job in region.needs {
+    spec earlier = members
+    for seen, job in region.needs {
+      invariant every other: Size {
+        members.has(other)
+          == (earlier.has(other) or (region.needs[..seen].has(other) and @members.has(other)))
+      }
+
       if @members.has(job) { members.add(job) }
     }
   }

@@ -172,6 +172,13 @@ pub spec fn has_ended(needs: [Size], jobs: [Job]) -> Bool {
   is_done(needs, jobs) or has_failed(needs, jobs)
 }
 
+// Every job that a region needs is done or has failed. A forgotten job's position doesn't count.
+pub spec fn have_all_ended(nodes: [Node], jobs: [Job]) -> Bool {
+  every node in nodes {
+    every job in node.needs { jobs[job] is :done | :failed(_) }
+  }
+}
+
 pub spec fn has_running(needs: [Size], jobs: [Job]) -> Bool {
   any job in needs { jobs[job] is :running(_, _) }
 }

@@ -8,11 +8,39 @@ pub type Selection {
 }
 
 pub fn Selection.new(is_kept: [Bool]) -> Selection {
+  claim result.selects(is_kept)
+
   var sources = List<Size>(), ranks: List<Size> = [0]
   for at, stays in is_kept {
+    invariant ranks.size == at + 1 and ranks[at] == sources.size
+    invariant every rank in ranks { rank <= sources.size }
+    invariant every to, from in sources { from < at and is_kept[from] and ranks[from] == to }
+    invariant every from in 0..at {
+      if is_kept[from] { sources.get(ranks[from]) == from }
+    }
+
+    invariant every to, from in sources {
+      every i, rank in ranks { (to < rank) == (from < i) }
+    }
+
     if stays { sources.push(at) }
     ranks.push(sources.size)
   }
 
   Selection { sources, ranks }
+}
+
+// It has just the items that are kept, in their order.
+pub spec fn Selection.selects(self, is_kept: [Bool]) -> Bool {
+  @ranks.size == is_kept.size + 1
+    and (every rank in @ranks { rank <= @sources.size })
+    and (every to, from in @sources {
+      from < is_kept.size and is_kept[from] and @ranks[from] == to
+    })
+    and (every from, stays in is_kept {
+      if stays { @sources.get(@ranks[from]) == from }
+    })
+    and every to, from in @sources {
+      every at, rank in @ranks { (to < rank) == (from < at) }
+    }
 }

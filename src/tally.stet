@@ -102,3 +102,12 @@ pub proof fn knows_activity(tally: Tally, needs: [Size], jobs: [Job]) {
   claim (tally.activity(needs) is :busy) == rules.is_busy(needs, jobs)
   claim (tally.activity(needs) is :ended) == rules.has_ended(needs, jobs)
 }
+
+pub proof fn reads_only_needs(tally: Tally, needs: [Size], before: [Job], after: [Job]) {
+  require tally.matches(needs, before)
+  require every job in needs {
+    job < before.size and job < after.size and after[job] == before[job]
+  }
+
+  claim tally.matches(needs, after)
+}
