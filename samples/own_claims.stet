@@ -21,6 +21,8 @@ fn main() {
   photos = screen.start("photos", now)
   deliver(edit screen, posts, 20, 20, now + 50ms)
   deliver(edit screen, photos, 1, 3, now + 50ms)
+  screen.add("feed", [Region { name: "ad", needs: ["ad"] }], now + 50ms)
+  _ = screen.remove(["ad"])
   frame = screen.frame(now + 50ms)
   if frame.get("feed") is some(view) { Console.print("{view.name} {view.percent}") }
 }

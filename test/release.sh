@@ -68,6 +68,14 @@ feed content 100
 comments content 100"
 expect_no_proofs
 
+release samples/list.stet ui/steady
+expect_output "list spinner 0
+list spinner 33, a hidden 0, b hidden 0
+list content 66, a spinner 0, b placeholder 99
+cancel a
+list content 100, b content 100"
+expect_no_proofs
+
 demo_output=$(cd "$package" && stet run demo/main.stet)
 release demo/main.stet ui/steady
 expect_output "$demo_output"
