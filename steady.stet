@@ -257,6 +257,24 @@ pub fn Screen.add(
   @origins.grow_to(@layout.needed_by.size, none)
   add_panes(edit @panes, edit @tallies, @layout.nodes, @jobs, gap, now)
   add_loads(edit @meters, @layout.nodes, @jobs, gap)
+
+  // A region that's still at 100 has gained no jobs. This takes a long search unless it's stated.
+  prove every at, meter in @meters {
+    was = if at < gap.first { at } else { at - gap.count }
+    if not meter.is_loading {
+      0 <= was < old @meters.size
+        and meter.percent == (old @meters)[was].percent
+        and every job: Size {
+          if load_rules.is_needed(job, @layout.nodes[at..@layout.nodes[at].end]) {
+            load_rules.is_needed(job, (old self).within(was))
+          }
+        }
+    }
+  } by {
+    if not meter.is_loading {
+      change_lemmas.others_need_no_more(old @layout.nodes, @layout.nodes, gap, at)
+    }
+  }
 }
 
 // Removes regions, with all that's inside them, and forgets the jobs that no other region needs.
@@ -677,6 +695,7 @@ fn Screen.next_change(self, now: MonotonicTime) -> MonotonicTime? {
 
   var earliest: MonotonicTime? = none
   for at, node in @layout.nodes {
+    // It's the deadline of one of the regions so far.
     invariant if earliest is some(time) {
       time > now and any i in 0..at { @panes[i].deadline(@layout.nodes[i].timing) == time }
     }

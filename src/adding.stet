@@ -39,15 +39,8 @@ fn lay_out_branch(
     }
   }
 
-  spec listed = outline.entries_of(regions, outer.timing)
-  prove outline.entries(root, Timing {}).size == 1 + listed.size
-  prove outline.entries(root, Timing {})[1..] == listed
-  prove outline.describes(outline.entries(root, Timing {})[0], branch, 0)
-  for at in 1..branch.nodes.size {
-    invariant every i in 1..at { not screen.region_positions.has(branch.nodes[i].name) }
-
-    name = branch.nodes[at].name
-    if screen.region_positions.has(name) { fail :duplicate_region(name) }
+  for node in branch.nodes[1..] {
+    if screen.region_positions.has(node.name) { fail :duplicate_region(node.name) }
   }
 
   for name, weight in weights {
@@ -129,9 +122,6 @@ fn add_jobs(
 
   var positions = List.filled(branch.weights.size, Size(0))
   for name, job in branch.job_positions {
-    invariant positions.size == branch.weights.size and screen.nodes == old screen.nodes
-    invariant tracks_jobs(screen) and lists_needs(screen.needed_by, screen.nodes)
-    invariant change_rules.keeps_jobs(old screen, screen, weights)
     invariant every slot in screen.vacant { (old screen.vacant).has(slot) }
     invariant every each, at in branch.job_positions {
       _rest.has(each) or screen.job_positions.get(each) == positions[at]
@@ -249,14 +239,6 @@ fn add_panes(
   var new_panes = List<Pane>(), new_tallies = List<Tally>()
   for at in gap.first..gap.first + gap.count {
     invariant new_panes.size == new_tallies.size == at - gap.first
-    invariant every i, pane in new_panes {
-      change_rules.is_new_pane(pane, now)
-        and (pane.showing is :placeholder)
-          == (is_open and nodes[gap.first + i].parent == gap.parent)
-        and rules.matches_work(pane, nodes[gap.first + i].needs, jobs)
-    }
-
-    invariant every i, each in new_tallies { each.matches(nodes[gap.first + i].needs, jobs) }
 
     node = nodes[at]
     counted = Tally.of(node.needs, jobs)

@@ -1,7 +1,7 @@
 // Facts that the proofs of adding and removing regions rely on.
 
 import ./change_rules { is_among_children, is_removed, is_same_region, makes_room }
-import ./layout { Gap, Node, is_placed, is_tree }
+import ./layout { Gap, Node, is_tree }
 import ./load_rules
 import ./outline
 import ./selection { Selection }
@@ -39,11 +39,26 @@ pub proof fn graft_is_tree(before: [Node], branch: [Node], after: [Node], gap: G
 
   claim is_tree(after)
 
+  // No region ends up with only part of the gap inside it.
   gap_splits_nothing(before, gap)
-  end = gap.first + gap.count
-  prove every at in 0..gap.first { is_placed(after, at) }
-  prove every at in gap.first..end { is_placed(after, at) }
-  prove every at in end..after.size { is_placed(after, at) }
+}
+
+// A region that isn't around the gap needs no more jobs inside it than it did.
+pub proof fn others_need_no_more(before: [Node], after: [Node], gap: Gap, at: Int) {
+  require is_tree(before), is_among_children(gap, before), makes_room(before, after, gap)
+  require 0 <= at < gap.first or gap.first + gap.count <= at < after.size
+  require not at <= gap.parent < after[at].end
+
+  spec was = if at < gap.first { at } else { at - gap.count }
+
+  claim every job: Size {
+    if load_rules.is_needed(job, after[at..after[at].end]) {
+      load_rules.is_needed(job, before[was..before[was].end])
+    }
+  }
+
+  // It lies wholly on one side of the gap.
+  gap_splits_nothing(before, gap)
 }
 
 // The same jobs, at the positions that they've been given.
@@ -109,7 +124,6 @@ pub proof fn pruning_leaves_a_tree(
 
   claim is_tree(after)
 
-  prove every at, node in after { at < node.end <= after.size }
   prove every at, node in after {
     every other, inner in after {
       if before[kept.sources[other]].end <= before[kept.sources[at]].end { inner.end <= node.end }
@@ -139,6 +153,4 @@ pub proof fn needs_only_shrink(
       load_rules.is_needed(job, before[was..before[was].end])
     }
   }
-
-  prove every inner in at..after[at].end { was <= kept.sources[inner] < before[was].end }
 }

@@ -128,15 +128,7 @@ fn regions_by_name(nodes: [Node]) -> Map<Text, Size> {
   claim if has_distinct_names(nodes) { lists_names(result, nodes) }
 
   var positions = Map<Text, Size>()
-  for at, node in nodes {
-    invariant if has_distinct_names(nodes) {
-      every i in 0..at { positions.get(nodes[i].name) == i }
-    }
-
-    invariant every name, i in positions { i < at and nodes[i].name == name }
-
-    positions[node.name] = at
-  }
+  for at, node in nodes { positions[node.name] = at }
 
   positions
 }
@@ -166,7 +158,6 @@ fn Layout.add(edit self, region: Region, parent: Size?, inherited: Timing) fails
   @region_positions[region.name] = at
   @nodes.push(Node { name: region.name, needs, order: region.order, timing, parent, end: at })
   for added, child in region.children {
-    invariant lists_names(@region_positions, @nodes)
     invariant outline.is_laid_out(
       self,
       at + 1,
@@ -217,14 +208,7 @@ fn unlist_needs(edit needed_by: List<List<Size>>, nodes: [Node]) {
         or (regions == (old needed_by)[job] and every i in 0..at { not nodes[i].needs.has(job) })
     }
 
-    spec earlier = needed_by
-    for seen, needed in node.needs {
-      invariant every job, regions in needed_by {
-        if node.needs[..seen].has(job) { regions.is_empty() } else { regions == earlier[job] }
-      }
-
-      needed_by[needed] = []
-    }
+    for needed in node.needs { needed_by[needed] = [] }
   }
 }
 
@@ -277,14 +261,11 @@ pub spec fn lists_needs(needed_by: [List<Size>], nodes: [Node]) -> Bool {
 
 // Each node lies within its parent's range, and a range holds only the node's own descendants.
 pub spec fn is_tree(nodes: [Node]) -> Bool {
-  every at in 0..nodes.size { is_placed(nodes, at) }
-}
-
-pub spec fn is_placed(nodes: [Node], at: Int) -> Bool {
-  node = nodes[at]
-  at < node.end <= nodes.size
-    and encloses(nodes, at)
-    and if node.parent is some(parent) { parent < at and node.end <= nodes[parent].end }
+  every at, node in nodes {
+    at < node.end <= nodes.size
+      and encloses(nodes, at)
+      and if node.parent is some(parent) { parent < at and node.end <= nodes[parent].end }
+  }
 }
 
 // Following the parents of any node in its range leads to it.

@@ -17,7 +17,6 @@ fn kept_regions(screen: Layout, names: [Text]) -> List<Bool> fails ChangeError {
 
   var is_kept = List.filled(screen.nodes.size, true)
   for seen, name in names {
-    invariant is_kept.size == screen.nodes.size
     invariant every at, stays in is_kept { stays != names[..seen].has(screen.nodes[at].name) }
 
     at = screen.region_positions.get(name) else fail :unknown_region(name)
@@ -26,17 +25,13 @@ fn kept_regions(screen: Layout, names: [Text]) -> List<Bool> fails ChangeError {
   }
 
   for at, node in screen.nodes {
-    invariant is_kept.size == screen.nodes.size
     invariant every i in 0..at {
       is_kept[i] != change_rules.is_removed(screen.nodes, names, i)
     }
 
-    invariant every i in 0..at {
-      if is_kept[i] and screen.nodes[i].parent is some(parent) { is_kept[parent] }
-    }
-
     invariant every i in at..is_kept.size { is_kept[i] != names.has(screen.nodes[i].name) }
 
+    // A parent is listed before its children, so one pass reaches all that's inside a named region.
     proof change_lemmas.removal_comes_from_parent(screen.nodes, names, at)
     if node.parent is some(parent) and not is_kept[parent] { is_kept[at] = false }
   }

@@ -12,13 +12,7 @@ pub fn Selection.new(is_kept: [Bool]) -> Selection {
 
   var sources = List<Size>(), ranks: List<Size> = [0]
   for at, stays in is_kept {
-    invariant ranks.size == at + 1 and ranks[at] == sources.size
-    invariant every rank in ranks { rank <= sources.size }
-    invariant every to, from in sources { from < at and is_kept[from] and ranks[from] == to }
-    invariant every from in 0..at {
-      if is_kept[from] { sources.get(ranks[from]) == from }
-    }
-
+    // An item lands before a position's rank exactly if it came from before that position.
     invariant every to, from in sources {
       every i, rank in ranks { (to < rank) == (from < i) }
     }

@@ -28,13 +28,7 @@ pub fn Tally.of(needs: [Size], jobs: [Job]) -> Tally {
 
   var tally = Tally()
   for seen, job in needs {
-    invariant tally.has_passed_only_started(needs, jobs)
     invariant seen == 0 or tally.finds_unstarted(needs, jobs)
-    invariant every other: Size {
-      is_seen = needs[..seen].has(other) and other < jobs.size
-      tally.running.has(other) == (is_seen and jobs[other] is :running(_, _))
-        and tally.failed.has(other) == (is_seen and jobs[other] is :failed(_))
-    }
 
     tally.note(job, needs, jobs)
   }
