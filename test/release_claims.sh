@@ -1,0 +1,12 @@
+#!/bin/sh
+# Releases a program with claims of its own, as release.sh does for plain ones. Any such claim has
+# the release prove the package's again.
+set -eu
+
+. test/releasing.inc
+
+for name in ui/steady acme/steady web/steady; do
+  release samples/own_claims.stet $name
+  expect_output "feed 50"
+  expect_short_searches
+done
