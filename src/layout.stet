@@ -177,7 +177,13 @@ fn Layout.jobs_named(edit self, names: [Text]) -> List<Size> {
   claim outline.keeps_positions(old @job_positions, @job_positions)
   claim outline.stand_for(result, names, @job_positions)
 
-  Set.of(names).map(name => @job_position(name))
+  distinct = Set.of(names)
+  jobs = distinct.map(name => @job_position(name))
+
+  // This takes a long search unless it's stated.
+  prove jobs.size == distinct.size
+    and every at, name in distinct.keys() { @job_positions.get(name) == jobs[at] }
+  jobs
 }
 
 // Returns a job's position, which is the next one if the job is new.
