@@ -2,8 +2,8 @@
 // placeholders, spinners or results.
 //
 // Describe the screen as a tree of regions, and tell it as jobs start, advance and finish. Call
-// `frame` after each batch of reports, and again at the frame's `next_change`, and draw what it
-// returns.
+// `frame` after each batch of reports, adds and removals, and again at the frame's `next_change`,
+// and draw what it returns.
 
 pub module
 
@@ -60,8 +60,8 @@ pub data View {
 pub type Frame {
   // Each region is followed by those inside it.
   pub readonly regions: List<View>,
-  // Unless something is reported, no frame before this time will differ from this one. If it's
-  // none, no later frame will.
+  // Unless something is reported, added or removed, no frame before this time will differ from this
+  // one. If it's none, no later frame will.
   pub readonly next_change: MonotonicTime?,
   positions: Frozen<Map<Text, Size>>,
 }
@@ -475,7 +475,7 @@ fn Screen.join_loads(edit self, job: Size) {
 
 // Reports that a run has done `done` of `total`, in any unit. The total may change between reports.
 // Only `finish` ends the run. It does nothing if the run has ended, has been replaced, or is
-// another screen's.
+// another screen's or a forgotten job's.
 pub fn Screen.advance(edit self, run: Run, done: Int, total: Int) fails ReportError {
   claim never panics
   claim fails == not 0 <= done <= total
@@ -494,7 +494,8 @@ pub fn Screen.advance(edit self, run: Run, done: Int, total: Int) fails ReportEr
 }
 
 // Ends a run. It does nothing if the run has already ended, has been replaced, or is another
-// screen's. Give the time, so that jobs which run one after another add up to a spinner.
+// screen's or a forgotten job's. Give the time, so that jobs which run one after another add up to
+// a spinner.
 pub fn Screen.finish(edit self, run: Run, outcome: Outcome = :done, now: MonotonicTime? = none) {
   claim never panics
   claim if (old self).is_current(run) {
