@@ -123,6 +123,8 @@ fn add_jobs(
   var positions = List.filled(branch.weights.size, Size(0))
   for name, job in branch.job_positions {
     invariant every slot in screen.vacant { (old screen.vacant).has(slot) }
+
+    // The jobs so far are on the screen, at the positions that have been noted.
     invariant every each, at in branch.job_positions {
       _rest.has(each) or screen.job_positions.get(each) == positions[at]
     }
