@@ -21,17 +21,10 @@ fn nested(levels: [Text], core: [Region]) -> Region {
   region
 }
 
-// Returns the shortest of a few tries, so that a busy machine doesn't fail the test.
-fn fastest<E>(attempt: fn() -> Duration fails E) -> Duration fails E {
-  List.filled_by(5, _ => attempt()).min() else never
-}
-
 fn time_to_make(root: Region) -> Duration {
-  fastest(() => {
-    began = Clock.monotonic()
-    _screen = Screen(root)
-    Clock.monotonic() - began
-  })
+  began = Clock.monotonic()
+  _screen = Screen(root)
+  Clock.monotonic() - began
 }
 
 fn check(label: Str, taken: Duration, anew: Duration) {
@@ -46,22 +39,23 @@ fn compare(label: Str, smaller: Region, larger: Region, jobs: [Text], added: [Te
   regions = rows(added)
   var screen = Screen(smaller)
   for job in jobs { _ = screen.start(job, now) }
-  var removals = List<Duration>()
-  adding = fastest(() => {
+
+  // The three take turns, and the shortest of each counts, so that a busy machine doesn't matter.
+  var adding = 1h, removing = 1h, anew = 1h
+  for _ in 0..5 {
     began = Clock.monotonic()
     screen.add("list", regions, now)
-    taken = Clock.monotonic() - began
+    adding = min(adding, Clock.monotonic() - began)
     for job in added { _ = screen.start(job, now) }
     started = Clock.monotonic()
     canceled = screen.remove(added)
-    removals.push(Clock.monotonic() - started)
+    removing = min(removing, Clock.monotonic() - started)
     if canceled.size != added.size { fail Unfinished { label } }
-    taken
-  })
+    anew = min(anew, time_to_make(larger))
+  }
 
-  anew = time_to_make(larger)
   check("adding {label}", adding, anew)
-  check("removing {label}", removals.min() else never, anew)
+  check("removing {label}", removing, anew)
 }
 
 // Adds a row, loads it, removes the oldest and draws, and returns how long these rounds took.
@@ -81,22 +75,26 @@ fn run_feed(edit screen: Screen, first: Int, count: Int) -> Duration {
   Clock.monotonic() - began
 }
 
+// Runs a thousand rounds, and returns the time of the fastest ten, which a busy machine won't slow.
+fn run_thousand(edit screen: Screen, first: Int) -> Duration {
+  List.filled_by(100, batch => run_feed(edit screen, first + batch * 10, 10)).min() else never
+}
+
 fn check_feed() {
   held = names("row", 100)
   var screen = Screen(list(rows(held)))
   for job in held { screen.finish(screen.start(job, Clock.monotonic())) }
-  times = List.filled_by(100, batch => run_feed(edit screen, batch * 200, 200))
-  early = times[..5].min() else never
-  late = times[95..].min() else never
+  early = run_thousand(edit screen, 0)
+  _ = run_feed(edit screen, 1000, 18_000)
+  late = run_thousand(edit screen, 19_000)
 
   // Nor is it slower for having once been huge.
   burst = names("burst", 100_000)
   screen.add("list", rows(burst), Clock.monotonic())
   _ = screen.remove(burst)
-  after_burst =
-    List.filled_by(5, batch => run_feed(edit screen, 20_000 + batch * 200, 200)).min() else never
+  after_burst = run_thousand(edit screen, 20_000)
   Console.print(
-    "200 rounds of a feed: {early} at first, {late} at last, {after_burst} after a burst"
+    "ten rounds of a feed: {early} at first, {late} at last, {after_burst} after a burst"
   )
   if max(late, after_burst) > early * 3 { fail TooSlow { label: "the feed" } }
 }
