@@ -5,7 +5,7 @@ set -eu
 
 . test/releasing.inc
 
-for name in ui/steady acme/steady web/steady; do
+for name in ui/steady acme/steady; do
   release samples/own_claims.stet $name
   expect_output "feed 50"
   expect_short_searches

@@ -1,4 +1,4 @@
-# What the two release scripts share. They read it from the project's top folder.
+# What the release scripts share. They read it from the project's top folder.
 
 package=$PWD
 scratch=$(mktemp -d)
