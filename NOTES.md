@@ -1,20 +1,23 @@
 # Notes
 
 ## Open questions about the spec
-None.
+- Should a spinner give way when its region has a result, but that's held back by a stopped sibling?
+  Today it stays, as for any result that's held back. So if two regions go together, one has finished
+  and I cancel the other's first load, the finished one spins until I start the other or remove it.
 
 ## What must always hold
-These hold through any adds and removals.
+These hold through any adds, removals and cancels.
 1. A region whose jobs run for less than the delay in all never gets a spinner. A first load that
    runs for longer gets one in its turn, however it's split into jobs, if I give each finish's time.
-2. A spinner that I've seen stays for its minimum time, even if a region around it reloads. The only
-   exception is that a removed region's spinner goes with it.
+   The count begins again once a stopped region has no job running.
+2. A spinner that I've seen stays for its minimum time, even if a region around it reloads or I cancel
+   its run. The only exception is that a removed region's spinner goes with it.
 3. An ordered region never appears ahead of an unsettled predecessor.
 4. Siblings that should appear together do so in the same frame.
 5. Progress never runs backward within a load, and is 100 only when the load is complete.
 6. I'm never shown a result that isn't there, or an outdated one as if it were new.
 7. If I draw after each report and at each time that I'm given, I miss no change, and once all the
-   jobs have ended nothing is left loading.
+   jobs are done or have failed nothing is left loading.
 8. A report about another screen's run never panics. It changes nothing, unless this screen started a
    job of the same name at the same time.
 9. If I add the package as README.md says and call it, it doesn't stop me from releasing my program,
@@ -23,6 +26,7 @@ These hold through any adds and removals.
 10. A region that stays keeps what it shows, its delay, its spinner's time and its runs through any add
     or removal. Only a frame moves it on.
 11. A late answer for a forgotten job never counts for any job.
+12. A late answer for a canceled run never counts, and a cancel changes no other job.
 
 ## Other rules
 - Starting a running job again doesn't reset its region's delay.
@@ -40,7 +44,7 @@ These hold through any adds and removals.
 - A region that's behind an unsettled predecessor, or inside old content, gets no new spinner or
   result, and nor do the regions inside it. Its delay still runs.
 - A spinner stays past its minimum time while its result is held back, or waits for a job that hasn't
-  been started. It doesn't give way to a placeholder.
+  been started. It gives way to a placeholder only in a stopped region, which needn't have its turn.
 - Old content gives way to a placeholder after `keep_old`, even if its new result is only waiting for
   its turn. It stays longer only to let a spinner inside it have its minimum time.
 - A failure is a result, which settles its region and frees those behind it. It isn't completion.
@@ -53,7 +57,7 @@ These hold through any adds and removals.
 - A load ends when its region shows a result, and nothing in sight inside it is waiting. It ends short
   of 100 if one of those results is a failure, even an earlier one.
 - Behind an outer failure, a load ends as soon as none of its jobs is running, and at 100 if they're
-  all done. A run that's never finished keeps it going, so finish one that you cancel as failed.
+  all done. A run that's never finished or canceled keeps it going.
 - A job of weight 0 has to finish, but doesn't move progress. A report of 0 of 0 is no progress.
 - A `Run` is a plain value that owns no memory. Callers' code wouldn't all compile otherwise.
 - Times are taken as given. An earlier time than the last isn't refused, and undoes nothing.
@@ -71,3 +75,9 @@ These hold through any adds and removals.
   checked, and any weight is refused.
 - An add or a removal takes no longer than a few times what making the screen anew would, and a feed
   that adds and removes rows all day doesn't grow slower or larger.
+- A cancel stops only the regions that need its job at that time. It doesn't stop those around them or
+  inside them, or one that's added later.
+- A result that a cancel brings back appears as any other does. It waits for its turn, for the siblings
+  that go with it, and for a spinner's minimum time.
+- A cancel begins no load and lowers no bar. Its job stays in the load, and counts for what it went
+  back to. So a retry that's canceled after a frame at 80 shows its failure at 80.
