@@ -114,6 +114,8 @@ pub type Screen {
   jobs: List<Job>,
   // The origin of each job's latest run. Frames are faster with these kept out of the jobs.
   origins: List<Origin?>,
+  // What each job goes back to if its run is canceled. It means nothing unless the job is running.
+  fallbacks: List<Job>,
   tallies: List<Tally>,
   panes: List<Pane>,
   meters: List<Meter>,
@@ -190,6 +192,7 @@ pub fn Screen.new(root: Region, weights: Map<Text, Weight> = Map()) -> Screen fa
       at => Meter(flat.nodes[at..flat.nodes[at].end], unstarted),
     ),
     jobs: unstarted,
+    fallbacks: unstarted,
     origins: List.filled(unstarted.size, none),
     tallies: List.filled(flat.nodes.size, Tally()),
     panes: List.filled(flat.nodes.size, Pane {}),
@@ -255,6 +258,7 @@ pub fn Screen.add(
   @positions = Frozen.of(@layout.region_positions)
   @jobs.grow_to(@layout.needed_by.size, :unstarted)
   @origins.grow_to(@layout.needed_by.size, none)
+  @fallbacks.grow_to(@layout.needed_by.size, :unstarted)
   add_panes(edit @panes, edit @tallies, @layout.nodes, @jobs, gap, now)
   add_loads(edit @meters, @layout.nodes, @jobs, gap)
 
@@ -278,7 +282,7 @@ pub fn Screen.add(
 }
 
 // Removes regions, with all that's inside them, and forgets the jobs that no other region needs.
-// Returns the names of those that were running, sorted, so that you can cancel them.
+// Returns the names of those that were running, sorted, so that you can abort their work.
 pub fn Screen.remove(edit self, names: [Text]) -> List<Text> fails ChangeError {
   claim fails == any name in names {  // It's unknown, or the root.
     (old @layout).nodes.get((old @layout).region_positions.get(name) else -1)?.parent is none
@@ -405,6 +409,7 @@ pub fn Screen.start(edit self, name: Str, now: MonotonicTime) -> Run fails Repor
   job = @layout.job_positions.get(name) else fail :unknown_job(name)
   @run_count += 1
   run = Run { job, number: @run_count, origin: Origin(name, now) }
+  if @jobs[job] is not :running(_, _) { @fallbacks[job] = @jobs[job] }
   @jobs[job] = :running(run.number, 0)
   @origins[job] = run.origin
   for done, at in @layout.needed_by[job] {
@@ -474,8 +479,8 @@ fn Screen.join_loads(edit self, job: Size) {
 }
 
 // Reports that a run has done `done` of `total`, in any unit. The total may change between reports.
-// Only `finish` ends the run. It does nothing if the run has ended, has been replaced, or is
-// another screen's or a forgotten job's.
+// Only `finish` or `cancel` ends the run. It does nothing if the run has ended, has been replaced,
+// or is another screen's or a forgotten job's.
 pub fn Screen.advance(edit self, run: Run, done: Int, total: Int) fails ReportError {
   claim never panics
   claim fails == not 0 <= done <= total
@@ -542,6 +547,18 @@ pub fn Screen.finish(edit self, run: Run, outcome: Outcome = :done, now: Monoton
     @tallies[at].note(run.job, needs, @jobs)
     proof tally.knows_activity(@tallies[at], needs, @jobs)
     @panes[at].note_finish(@tallies[at].activity(needs), now)
+  }
+}
+
+// Ends a run, and puts its job back as it was before it began running. It does nothing if the run
+// has already ended, has been replaced, or is another screen's or a forgotten job's.
+pub fn Screen.cancel(edit self, run: Run) {
+  if not @is_own(run) or not @jobs[run.job].is_running(run.number) { return }
+  @jobs[run.job] = @fallbacks[run.job]
+  for at in @layout.needed_by[run.job] {
+    needs = @layout.nodes[at].needs
+    @tallies[at].note(run.job, needs, @jobs)
+    @panes[at].note_finish(@tallies[at].activity(needs), none)
   }
 }
 

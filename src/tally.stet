@@ -15,12 +15,16 @@ pub type Activity =
 pub type Tally {
   running: Set<Size>,
   failed: Set<Size>,
-  // The position among the region's needs of the first that hasn't been started, or else their
-  // count. No job that's needed goes back to being unstarted, so this only moves forward.
-  first_unstarted: Size,
+  // The jobs that a cancel has left unstarted again.
+  put_back: Set<Size>,
+  // The position among the region's needs of one that hasn't been started, or else their count. Any
+  // earlier one is in `put_back`, so this only moves forward, and no need is passed twice.
+  next_unstarted: Size,
 }
 
-pub fn Tally.new() -> Tally { Tally { running: Set(), failed: Set(), first_unstarted: 0 } }
+pub fn Tally.new() -> Tally {
+  Tally { running: Set(), failed: Set(), put_back: Set(), next_unstarted: 0 }
+}
 
 // The tally of a region whose jobs may have started already.
 pub fn Tally.of(needs: [Size], jobs: [Job]) -> Tally {
@@ -30,7 +34,7 @@ pub fn Tally.of(needs: [Size], jobs: [Job]) -> Tally {
   for seen, job in needs {
     invariant seen == 0 or tally.finds_unstarted(needs, jobs)
 
-    tally.note(job, needs, jobs)
+    if jobs[job] is not :unstarted { tally.note(job, needs, jobs) }
   }
 
   tally
@@ -54,29 +58,30 @@ pub fn Tally.note(edit self, job: Size, needs: [Size], jobs: [Job]) {
 
   if jobs[job] is :running(_, _) { @running.add(job) } else { _ = @running.swap_remove(job) }
   if jobs[job] is :failed(_) { @failed.add(job) } else { _ = @failed.swap_remove(job) }
-  while needs.get(@first_unstarted) is some(next) and jobs[next] is not :unstarted {
+  if jobs[job] is :unstarted { @put_back.add(job) } else { _ = @put_back.swap_remove(job) }
+  while needs.get(@next_unstarted) is some(next) and jobs[next] is not :unstarted {
     invariant if was_sound { @has_passed_only_started(needs, jobs) }
-    decreases needs.size - @first_unstarted
+    decreases needs.size - @next_unstarted
 
-    @first_unstarted += 1
+    @next_unstarted += 1
   }
 }
 
 pub fn Tally.activity(self, needs: [Size]) -> Activity {
   if not @failed.is_empty() { return :ended }
   if not @running.is_empty() { return :busy }
-  if @first_unstarted < needs.size { :paused } else { :ended }
+  if @next_unstarted < needs.size or not @put_back.is_empty() { :paused } else { :ended }
 }
 
 spec fn Tally.has_passed_only_started(self, needs: [Size], jobs: [Job]) -> Bool {
-  @first_unstarted <= needs.size and every at in 0..@first_unstarted {
+  @next_unstarted <= needs.size and every at in 0..@next_unstarted {
     needs[at] < jobs.size and jobs[needs[at]] is not :unstarted
   }
 }
 
 spec fn Tally.finds_unstarted(self, needs: [Size], jobs: [Job]) -> Bool {
   @has_passed_only_started(needs, jobs)
-    and if needs.get(@first_unstarted) is some(job) { job < jobs.size and jobs[job] is :unstarted }
+    and if needs.get(@next_unstarted) is some(job) { job < jobs.size and jobs[job] is :unstarted }
 }
 
 pub spec fn Tally.matches(self, needs: [Size], jobs: [Job]) -> Bool {
