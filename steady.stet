@@ -558,7 +558,7 @@ pub fn Screen.cancel(edit self, run: Run) {
   for at in @layout.needed_by[run.job] {
     needs = @layout.nodes[at].needs
     @tallies[at].note(run.job, needs, @jobs)
-    @panes[at].note_finish(@tallies[at].activity(needs), none)
+    @panes[at].note_cancel(@tallies[at].activity(needs))
   }
 }
 

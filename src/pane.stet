@@ -18,6 +18,9 @@ pub data Pane {
   showing: Showing = :hidden,
   // How much of the delay its work has used.
   work: Stopwatch = Stopwatch(),
+  // Whether one of its runs has been canceled since a start last gave it work to wait for. A start
+  // that leaves it failed needn't clear this, since it has a result to show until the next one.
+  is_stopped: Bool = false,
 }
 
 // What a region's own jobs and the regions inside it mean for it, in one frame.
@@ -56,6 +59,7 @@ pub fn Pane.has_young_spinner(self, timing: Timing, now: MonotonicTime) -> Bool 
 // Notes that a job has started, and left the region with work to wait for.
 pub fn Pane.begin_work(edit self, now: MonotonicTime) {
   @work.resume(now)
+  @is_stopped = false
   match @showing {
     :content => @showing = :old_content(now)
     :failure => @showing = :placeholder
@@ -64,14 +68,25 @@ pub fn Pane.begin_work(edit self, now: MonotonicTime) {
 }
 
 // Notes that a job has finished. If a pause begins with no time, there's no telling how long the
-// work ran, so the count begins again.
+// work ran, so the count begins again. It does in a stopped region too, as for a retry.
 pub fn Pane.note_finish(edit self, activity: Activity, now: MonotonicTime?) {
   if now is some(time) { @work.count_to(time) }
   match activity {
     :busy => {}
-    :paused if now is not none => @work.pause()
+    :paused if now is not none and not @is_stopped => @work.pause()
     :paused | :ended => @work = Stopwatch()
   }
+}
+
+// Notes that a run of one of its jobs has been canceled.
+pub fn Pane.note_cancel(edit self, activity: Activity) {
+  @is_stopped = true
+  @note_finish(activity, none)
+}
+
+// Whether it's stopped, with no job running and no result to show.
+fn Pane.is_abandoned(self, own: Situation) -> Bool {
+  @is_stopped and not @work.is_running and own.outcome is none
 }
 
 // Whether its result could appear now, without cutting any spinner short.
@@ -89,6 +104,7 @@ pub fn Pane.next(self, own: Situation, access: Access, now: MonotonicTime) -> Sh
   }
 
   match @showing {
+    :spinner(_) if @is_abandoned(own) and not @has_young_spinner(own.timing, now) => :placeholder
     :spinner(_) | :content | :failure => @showing
     :old_content(since) if now - since < own.timing.keep_old or own.shelters_spinner => @showing
     :old_content(_) | :placeholder | :hidden => {

@@ -1,0 +1,111 @@
+// What a region does once a cancel has stopped it, with the default timing.
+
+import steady { Region, Screen }
+import ./helpers { at, draw, rows, summary }
+
+fn page(needs: [Text]) -> Screen { Screen(Region { name: "page", needs }) }
+
+// Draws a frame, and checks its views and its next change.
+fn expect_frame(edit screen: Screen, time: Duration, views: Str, next_change: Duration?) {
+  frame = screen.frame(at(time))
+  expect summary(frame) == views
+  expect frame.next_change == next_change.map(at)
+}
+
+test "a stopped region's spinner gives way, and its next start gets a whole new delay" {
+  var screen = page(["a"])
+  run = screen.start("a", at(0ms))
+  expect draw(edit screen, 200ms) == [:spinner]
+  screen.cancel(run)
+  expect_frame(edit screen, 900ms, "page placeholder 0", none)
+  expect screen.frame(at(900ms)).regions[0].is_loading
+  _ = screen.start("a", at(1000ms))
+  expect_frame(edit screen, 1000ms, "page placeholder 0", 1200ms)
+  expect draw(edit screen, 1200ms) == [:spinner]
+}
+
+test "a stopped region carries on while another of its jobs is running" {
+  children = [Region { name: "x", needs: ["a"] }, Region { name: "y", needs: ["a", "b"] }]
+  var screen = Screen(Region { name: "page", children })
+  a = screen.start("a", at(0ms))
+  b = screen.start("b", at(0ms))
+  screen.cancel(a)
+  expect_frame(edit screen, 200ms, "page content 0, x placeholder 0, y spinner 0", 700ms)
+  screen.finish(b, :done, at(800ms))
+  expect_frame(edit screen, 800ms, "page content 50, x placeholder 0, y placeholder 50", none)
+  _ = screen.start("a", at(1000ms))
+  expect_frame(edit screen, 1000ms, "page content 50, x placeholder 0, y placeholder 50", 1200ms)
+}
+
+test "a spinner carries on if a start comes before a frame has taken it away" {
+  var screen = page(["a"])
+  first = screen.start("a", at(0ms))
+  expect draw(edit screen, 200ms) == [:spinner]
+  screen.cancel(first)
+  second = screen.start("a", at(900ms))
+  expect draw(edit screen, 900ms) == [:spinner]
+  screen.finish(second, :done, at(950ms))
+  expect_frame(edit screen, 950ms, "page content 100", none)
+}
+
+test "a stopped region's spinner has its minimum time, and its bar doesn't fall" {
+  var screen = page(["a"])
+  run = screen.start("a", at(0ms))
+  screen.advance(run, 1, 2)
+  expect draw(edit screen, 200ms) == [:spinner]
+  screen.cancel(run)
+  expect_frame(edit screen, 699ms, "page spinner 50", 700ms)
+  expect_frame(edit screen, 700ms, "page placeholder 50", none)
+}
+
+test "a start of any of its own jobs ends a region's stop, and one inside it doesn't" {
+  var screen = Screen(Region { name: "page", needs: ["a", "b"], children: rows(["inner"]) })
+  a = screen.start("a", at(0ms))
+  expect draw(edit screen, 200ms) == [:spinner, :hidden]
+  screen.cancel(a)
+  job = each("b", "inner")
+  screen.finish(screen.start(job, at(300ms)), :done, at(400ms))
+  expect draw(edit screen, 900ms) == [if job == "b" { :spinner } else { :placeholder }, :hidden]
+}
+
+test "a stopped region gets a whole new delay, even if a job starts just as its last one ends" {
+  var screen = page(["a", "b"])
+  b = screen.start("b", at(0ms))
+  screen.cancel(screen.start("a", at(0ms)))
+  screen.finish(b, :done, at(150ms))
+  _ = screen.start("a", at(150ms))
+  expect_frame(edit screen, 150ms, "page placeholder 50", 350ms)
+}
+
+test "a spinner gives way even if it isn't its region's turn" {
+  var screen = Screen(Region { name: "list", order: :in_order, children: rows(["a", "b"]) })
+  screen.finish(screen.start("a", at(0ms)))
+  b = screen.start("b", at(0ms))
+  expect draw(edit screen, 200ms) == [:content, :content, :spinner]
+  _ = screen.start("a", at(900ms))
+  screen.cancel(b)
+  expect draw(edit screen, 900ms) == [:content, :old_content, :placeholder]
+}
+
+test "a spinner stays while a stopped sibling holds its result back" {
+  var screen = Screen(Region { name: "list", order: :together, children: rows(["a", "b"]) })
+  a = screen.start("a", at(0ms))
+  b = screen.start("b", at(0ms))
+  expect draw(edit screen, 200ms) == [:content, :spinner, :spinner]
+  screen.finish(a, :done, at(300ms))
+  if each(false, true) { screen.cancel(screen.start("a", at(400ms))) }
+  screen.cancel(b)
+  expect_frame(edit screen, 900ms, "list content 50, a spinner 99, b placeholder 0", none)
+}
+
+test "a region stays stopped through an add or a removal, and an added one isn't stopped" {
+  x = Region { name: "x", needs: ["a", "b"] }
+  var screen = Screen(Region { name: "page", children: rows(["c"]) + [x] })
+  b = screen.start("b", at(0ms))
+  screen.cancel(screen.start("a", at(0ms)))
+  screen.add("page", [Region { ..x, name: "y" }], at(0ms), before: "x")
+  _ = screen.remove(["c"])
+  expect draw(edit screen, 200ms) == [:content, :spinner, :spinner]
+  screen.finish(b, :done, at(800ms))
+  expect_frame(edit screen, 800ms, "page content 50, y spinner 50, x placeholder 50", none)
+}
