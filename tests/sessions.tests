@@ -23,6 +23,7 @@ type Session {
   jobs: List<Int>,
   issued: List<Issued> = [],
   now: Duration = 0s,
+  does_cancel: Bool,
 }
 
 fn random_timing(edit rng: Rng) -> Timing {
@@ -56,7 +57,7 @@ fn random_region(edit rng: Rng, edit seen: List<Watched>, parent: Int?, depth: I
   Region { name, needs: needs.map(job => "{job}"), children, order, timing }
 }
 
-fn Session.new(edit rng: Rng) -> Session {
+fn Session.new(edit rng: Rng, does_cancel: Bool = false) -> Session {
   var regions = List<Watched>()
   root = random_region(edit rng, edit regions, none, 0)
   jobs = regions.flat_map(region => region.needs)
@@ -66,7 +67,8 @@ fn Session.new(edit rng: Rng) -> Session {
   }
 
   reported = List.filled_by(job_count, job => Reported { weight: weights.get("{job}") else 1 })
-  Session { screen: Screen(root, weights), jobs, watcher: Watcher { regions, jobs: reported } }
+  watcher = Watcher { regions, jobs: reported }
+  Session { screen: Screen(root, weights), jobs, watcher, does_cancel }
 }
 
 fn Session.start(edit self, job: Int) -> Issued {
@@ -92,6 +94,11 @@ fn Session.finish(edit self, issued: Issued, is_done: Bool, is_timed: Bool = tru
   if @is_current(issued) {
     @watcher.report(issued.job, if is_done { :done } else { :failed }, now)
   }
+}
+
+fn Session.cancel(edit self, issued: Issued) {
+  @screen.cancel(issued.run)
+  if @is_current(issued) { @watcher.cancel(issued.job) }
 }
 
 // Adds up to two regions anywhere, with as much as a level of others inside them.
@@ -168,21 +175,22 @@ fn Session.draw_quick_work(edit self, limit: Duration) {
 
 fn Session.act(edit self, edit rng: Rng) {
   recent = rng.choice(@issued.last_items(4))
-  match rng.below(10) {
-    0 => if rng.choice(@jobs) is some(job) { _ = @start(job) }
+  match rng.below(if @does_cancel { 13 } else { 10 }) {
+    0 | 10 => if rng.choice(@jobs) is some(job) { _ = @start(job) }
     1 => if recent is some(issued) {
       total = rng.below(11)
       @advance(issued, rng.below(total + 1), total)
     }
     2..=4 => if recent is some(issued) { @finish(issued, rng.below(6) > 0, rng.below(4) > 0) }
     5 | 6 => @now += pauses[rng.below(pauses.size)]
+    11 | 12 => if recent is some(issued) { @cancel(issued) }
     else => _ = @draw()
   }
 }
 
 test "every frame keeps the rules, and everything appears in the end" (seed: u32) {
   var rng = random.new(seed)
-  var session = Session(edit rng)
+  var session = Session(edit rng, does_cancel: each(false, true))
   for _ in 0..300 { session.act(edit rng) }
 
   for job in copy session.jobs { session.finish(session.start(job), true) }
@@ -202,7 +210,7 @@ fn Session.act_or_change(edit self, edit rng: Rng) {
 
 test "every frame keeps the rules through adds and removals, and none is left loading" (seed: u32) {
   var rng = random.new(seed)
-  var session = Session(edit rng)
+  var session = Session(edit rng, does_cancel: each(false, true))
   for _ in 0..400 { session.act_or_change(edit rng) }
 
   for job in copy session.jobs { session.finish(session.start(job), true) }
@@ -212,13 +220,14 @@ test "every frame keeps the rules through adds and removals, and none is left lo
 
 test "a run that has ended, been replaced or been forgotten changes nothing" (seed: u32) {
   var rng = random.new(seed)
-  var session = Session(edit rng)
+  var session = Session(edit rng, does_cancel: each(false, true))
   for _ in 0..200 {
     session.act_or_change(edit rng)
     before = copy session.screen
     for late in session.issued.filter(issued => not session.is_current(issued)) {
       session.screen.advance(late.run, 1, 2)
       session.screen.finish(late.run, :done, at(session.now))
+      session.screen.cancel(late.run)
     }
 
     expect session.screen == before
@@ -245,6 +254,7 @@ test "reports about another screen's runs change nothing" (seed: u32) {
         if rng.below(2) == 0 { :done } else { :failed },
         at(session.now),
       )
+      session.screen.cancel(late.run)
       expect session.screen == before
     }
   }

@@ -33,12 +33,20 @@ pub data Watched {
   // When the result that it last showed became outdated.
   outdated_at: Duration? = none,
   load: Load = Load {},
+  // Whether one of its runs has been canceled since any of its jobs last started.
+  is_stopped: Bool = false,
 }
 
-pub data Watcher { regions: List<Watched>, jobs: List<Reported> }
+pub data Watcher {
+  regions: List<Watched>,
+  jobs: List<Reported>,
+  // What each job was before it last began running.
+  before_running: Map<Int, Reported> = Map(),
+}
 
-// Only a finish can come without its time.
+// Only a finish or a cancel can come without its time.
 pub fn Watcher.report(edit self, job: Int, status: Status, now: Duration?) {
+  if status is :running and @jobs[job].status is not :running { @before_running[job] = @jobs[job] }
   @jobs[job].status = status
   if status is :running { @advance(job, 0, 1) }
   if status is :done { @advance(job, 1, 1) }
@@ -48,7 +56,8 @@ pub fn Watcher.report(edit self, job: Int, status: Status, now: Duration?) {
     has_ended = @has_ended(at)
     is_idle = @regions[at].needs.all(other => @jobs[other].status is not :running)
     edit region = @regions[at]
-    if has_ended or (is_idle and now is none) {
+    if status is :running { region.is_stopped = false }
+    if has_ended or (is_idle and (now is none or region.is_stopped)) {
       region.earlier_work = 0s
     } else if is_idle and now is some(ended) and region.work_began is some(began) {
       region.earlier_work += ended - began
@@ -56,6 +65,14 @@ pub fn Watcher.report(edit self, job: Int, status: Status, now: Duration?) {
 
     region.work_began = if has_ended or is_idle { none } else { region.work_began else now }
     if not has_ended { region.outdated_at = region.outdated_at else now }
+  }
+}
+
+pub fn Watcher.cancel(edit self, job: Int) {
+  @jobs[job] = @before_running[job]
+  @report(job, @jobs[job].status, none)
+  for edit region in @regions {
+    if region.needs.has(job) { region.is_stopped = true }
   }
 }
 
@@ -175,7 +192,14 @@ fn Watcher.check_spinner(self, at: Int, views: [View], now: Duration) {
     expect @has_turn(at, views)
   }
 
-  if @has_young_spinner(at, now) { expect appearance == :spinner }
+  is_idle = region.needs.all(job => @jobs[job].status is not :running)
+  if @has_young_spinner(at, now) {
+    expect appearance == :spinner
+  } else if region.is_stopped and is_idle and not @has_ended(at) {
+    expect appearance is :placeholder | :hidden
+  } else if region.last?.appearance == :spinner {
+    expect appearance != :placeholder
+  }
 }
 
 fn Watcher.check_result(self, at: Int, views: [View]) {
