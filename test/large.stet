@@ -7,7 +7,7 @@ data Unfinished { label: Text }
 data TooSlow { label: Text }
 
 // How the jobs are reported.
-type Schedule = all_at_once | last_first | one_at_a_time | after_a_failure
+type Schedule = all_at_once | last_first | one_at_a_time | after_a_failure | with_cancels
 
 fn job_names(count: Size) -> List<Text> { List.filled_by(count, n => "job {n}") }
 
@@ -44,6 +44,16 @@ fn load(shape: Str, root: Region, jobs: [Text], schedule: Schedule) -> Duration 
     if schedule is :one_at_a_time { screen.finish(run, :done, began) }
     run
   })
+
+  if schedule is :with_cancels {
+    // They're all canceled together, and then each while all the others are running.
+    for run in runs { screen.cancel(run) }
+    runs = jobs.map(job => screen.start(job, began))
+    for at, job in jobs {
+      screen.cancel(runs[at])
+      runs[at] = screen.start(job, began)
+    }
+  }
 
   drawn = Clock.monotonic()
   _ = screen.frame(began + 200ms)
