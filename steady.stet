@@ -128,13 +128,18 @@ pub type Screen {
   claim lists_names(@layout.region_positions, @layout.nodes) and tracks_jobs(@layout)
   claim every job in @layout.vacant { job < @jobs.size and @jobs[job] is :unstarted }
   claim @tallies.size == @layout.nodes.size and @origins.size == @jobs.size
+  claim @fallbacks.size == @jobs.size and every job in @fallbacks { job is not :running(_, _) }
   claim every at, node in @layout.nodes { @tallies[at].matches(node.needs, @jobs) }
   // Only reports set or stop a delay. `add` and `remove` move regions to other positions, so
   // they're left out of the claims that go by position, and have their own about the regions that
   // stay.
-  claim every pub method except [start, finish, add, remove] {
+  claim every pub method except [start, finish, cancel, add, remove] {
     every at, pane in @panes { pane.work == (old @panes)[at].work }
   }
+  claim every pub method except [start, cancel, add, remove] {
+    every at, pane in @panes { pane.is_stopped == (old @panes)[at].is_stopped }
+  }
+  claim every pub method except [start] { (old @fallbacks).is_prefix_of(@fallbacks) }
   claim every pub method {
     if (old self).is_100_only_when_done() { @is_100_only_when_done() }
   }
@@ -168,7 +173,9 @@ pub fn Screen.new(root: Region, weights: Map<Text, Weight> = Map()) -> Screen fa
   }
 
   claim if succeeds {
-    every pane in result.panes { pane.showing is :hidden and rules.is_reset(pane.work) }
+    every pane in result.panes {
+      pane.showing is :hidden and rules.is_reset(pane.work) and not pane.is_stopped
+    }
   }
 
   claim if succeeds {
@@ -373,6 +380,14 @@ pub fn Screen.start(edit self, name: Str, now: MonotonicTime) -> Run fails Repor
       and @jobs == (old @jobs).with_item_at(result.job, :running(result.number, 0))
   }
 
+  // A cancel will go back to before this run, or to before the first of those that it replaces.
+  claim @fallbacks
+    == if succeeds and (old @jobs)[result.job] is not :running(_, _) {
+      (old @fallbacks).with_item_at(result.job, (old @jobs)[result.job])
+    } else {
+      old @fallbacks
+    }
+
   // The run that it returns has this name and time, and is the only one that it makes count.
   claim if succeeds { result.origin == Origin(name, now) and @is_current(result) }
   claim every run: Run {
@@ -515,7 +530,7 @@ pub fn Screen.finish(edit self, run: Run, outcome: Outcome = :done, now: Monoton
   claim every at, node in @layout.nodes {
     @panes[at].showing == (old @panes)[at].showing
       and if (old self).is_current(run) and node.needs.has(run.job) {
-        rules.counts_finish((old @panes)[at].work, @panes[at].work, node.needs, @jobs, now)
+        rules.counts_finish((old @panes)[at], @panes[at].work, node.needs, @jobs, now)
       } else {
         @panes[at].work == (old @panes)[at].work
       }
@@ -529,8 +544,9 @@ pub fn Screen.finish(edit self, run: Run, outcome: Outcome = :done, now: Monoton
     // The regions so far have counted the job's time, and the rest are as they were.
     invariant every i, node in @layout.nodes {
       @panes[i].showing == (old @panes)[i].showing
+        and @panes[i].is_stopped == (old @panes)[i].is_stopped
         and if @layout.needed_by[run.job][..done].has(i) {
-          rules.counts_finish((old @panes)[i].work, @panes[i].work, node.needs, @jobs, now)
+          rules.counts_finish((old @panes)[i], @panes[i].work, node.needs, @jobs, now)
         } else {
           @panes[i].work == (old @panes)[i].work
         }
@@ -553,11 +569,45 @@ pub fn Screen.finish(edit self, run: Run, outcome: Outcome = :done, now: Monoton
 // Ends a run, and puts its job back as it was before it began running. It does nothing if the run
 // has already ended, has been replaced, or is another screen's or a forgotten job's.
 pub fn Screen.cancel(edit self, run: Run) {
+  claim never panics
+  claim if (old self).is_current(run) {
+    @is_over(run) and @jobs == (old @jobs).with_item_at(run.job, @fallbacks[run.job])
+  } else {
+    identical(self, old self)
+  }
+
+  claim every at, node in @layout.nodes {
+    if (old self).is_current(run) and node.needs.has(run.job) {
+      rules.stops((old @panes)[at], @panes[at], node.needs, @jobs)
+    } else {
+      @panes[at] == (old @panes)[at]
+    }
+  }
+
+  claim identical(self, Screen { ..old self, jobs: @jobs, tallies: @tallies, panes: @panes })
+
   if not @is_own(run) or not @jobs[run.job].is_running(run.number) { return }
   @jobs[run.job] = @fallbacks[run.job]
-  for at in @layout.needed_by[run.job] {
+  for done, at in @layout.needed_by[run.job] {
+    // The regions so far are stopped, and the rest are as they were.
+    invariant every i, node in @layout.nodes {
+      if @layout.needed_by[run.job][..done].has(i) {
+        rules.stops((old @panes)[i], @panes[i], node.needs, @jobs)
+      } else {
+        @panes[i] == (old @panes)[i]
+      }
+    }
+
+    invariant @tallies.size == @layout.nodes.size and every i, node in @layout.nodes {
+      @tallies[i].matches(
+        node.needs,
+        if @layout.needed_by[run.job][..done].has(i) { @jobs } else { old @jobs },
+      )
+    }
+
     needs = @layout.nodes[at].needs
     @tallies[at].note(run.job, needs, @jobs)
+    proof tally.knows_activity(@tallies[at], needs, @jobs)
     @panes[at].note_cancel(@tallies[at].activity(needs))
   }
 }
@@ -610,8 +660,12 @@ pub fn Screen.frame(edit self, now: MonotonicTime) -> Frame {
   }
 
   claim every at, node in @layout.nodes {
-    rules.moves_forward((old @panes)[at], @panes[at], node.timing, now)
-      and @scene().is_up_to_date(at, now)
+    @scene().is_up_to_date(at, now)
+      and if before.gives_way(at, now) {
+        @panes[at].showing is :placeholder | :hidden
+      } else {
+        rules.moves_forward((old @panes)[at], @panes[at], node.timing, now)
+      }
   } by {
     lemmas.frame_is_prompt(before, @panes, at, now)
   }

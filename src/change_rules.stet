@@ -104,9 +104,10 @@ pub spec fn keeps_jobs(before: Layout, after: Layout, weights: Map<Text, Weight>
     }
 }
 
-// An added region has nothing on screen yet, and has used none of its delay.
+// An added region has nothing on screen yet, isn't stopped, and has used none of its delay.
 pub spec fn is_new_pane(pane: Pane, now: MonotonicTime) -> Bool {
   pane.showing is :hidden | :placeholder
+    and not pane.is_stopped
     and pane.work.total == 0s
     and if pane.work.is_running { pane.work.as_of == now }
 }

@@ -27,7 +27,7 @@ fn draw_twice(edit screen: Screen, now: MonotonicTime, other: MonotonicTime) -> 
 }
 
 // Splitting work into jobs makes no difference. If one job ends as the next first starts, a region
-// that needs both is due its spinner at the same time as it was.
+// that needs both is due its spinner at the same time as it was, unless a cancel has stopped it.
 fn hand_over(edit screen: Screen, run: Run, next: Str, now: MonotonicTime) -> ProofOnly<Bool> {
   claim if succeeds { result }
 
@@ -39,6 +39,7 @@ fn hand_over(edit screen: Screen, run: Run, next: Str, now: MonotonicTime) -> Pr
     every at,
     node in before.layout.nodes {
       if rules.is_busy(node.needs, before.jobs)
+          and not before.panes[at].is_stopped
           and node.needs.has(started.job)
           and before.jobs[started.job] is :unstarted {
         every time: MonotonicTime {

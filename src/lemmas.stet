@@ -72,7 +72,12 @@ pub proof fn order_reaches_inside(before: Scene, after: [Pane], at: Int, now: Mo
 pub proof fn frame_is_prompt(before: Scene, after: [Pane], at: Int, now: MonotonicTime) {
   require is_frame(before, after, now), 0 <= at < after.size
 
-  claim rules.moves_forward(before.panes[at], after[at], before.nodes[at].timing, now)
+  claim if before.gives_way(at, now) {
+    after[at].showing is :placeholder | :hidden
+  } else {
+    rules.moves_forward(before.panes[at], after[at], before.nodes[at].timing, now)
+  }
+
   claim Scene { ..before, panes: after }.is_up_to_date(at, now)
 
   // The young spinners are all still there, so whatever they held back is still held back.

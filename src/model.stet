@@ -29,6 +29,8 @@ pub spec fn due(before: Scene, after: [Pane], at: Int, now: MonotonicTime) -> Sh
     :hidden
   } else if has_turn and before.group_could_appear(at, now) {
     if rules.has_failed(node.needs, before.jobs) { :failure } else { :content }
+  } else if before.gives_way(at, now) {
+    :placeholder
   } else if pane.showing is :spinner(_) | :content | :failure or before.keeps_old(at, now) {
     pane.showing
   } else if has_turn and rules.is_slow(pane, node.timing, now) {
@@ -41,6 +43,8 @@ pub spec fn due(before: Scene, after: [Pane], at: Int, now: MonotonicTime) -> Sh
 // A frame that's drawn now leaves the panes as `after`.
 pub spec fn is_frame(before: Scene, after: [Pane], now: MonotonicTime) -> Bool {
   is_sound(before) and after.size == before.panes.size and every at, pane in after {
-    pane.work == before.panes[at].work and pane.showing == due(before, after, at, now)
+    pane.work == before.panes[at].work
+      and pane.is_stopped == before.panes[at].is_stopped
+      and pane.showing == due(before, after, at, now)
   }
 }

@@ -43,7 +43,9 @@ fn update_panes(edit panes: List<Pane>, nodes: [Node], jobs: [Job], now: Monoton
     invariant last_waiting == -1 or not rules.is_settled_or_hidden(panes[last_waiting])
     invariant every i in last_waiting + 1..at { rules.is_settled_or_hidden(panes[i]) }
     invariant every i in 0..at {
-      panes[i].work == before.panes[i].work and panes[i].showing == model.due(before, panes, i, now)
+      panes[i].work == before.panes[i].work
+        and panes[i].is_stopped == before.panes[i].is_stopped
+        and panes[i].showing == model.due(before, panes, i, now)
     }
 
     var access = Access.free

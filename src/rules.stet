@@ -36,26 +36,37 @@ pub spec fn is_reset(work: Stopwatch) -> Bool {
 }
 
 // A finish counts the time up to it, and pauses the delay if it leaves no job running. The count is
-// over if the work has ended, or if the pause has no time. `jobs` are as the finish leaves them.
+// over if the work has ended, or if the pause has no time or is in a stopped region. `jobs` are as
+// the finish leaves them.
 pub spec fn counts_finish(
-  before: Stopwatch,
+  before: Pane,
   after: Stopwatch,
   needs: [Size],
   jobs: [Job],
   now: MonotonicTime?,
 ) -> Bool {
-  if has_ended(needs, jobs) or (now is none and not has_running(needs, jobs)) {
+  if has_ended(needs, jobs)
+      or ((now is none or before.is_stopped) and not has_running(needs, jobs)) {
     is_reset(after)
   } else {
     after.is_running == has_running(needs, jobs)
-      and after.as_of == max(before.as_of, now else before.as_of)
-      and after.total == before.total + (after.as_of - before.as_of)
+      and after.as_of == max(before.work.as_of, now else before.work.as_of)
+      and after.total == before.work.total + (after.as_of - before.work.as_of)
   }
 }
 
-// A start sets the delay running from where it stood, and puts any result out of date.
+// A cancel stops a region, and changes nothing on screen. The delay carries on while another job
+// keeps the region busy, and otherwise the count is over. `jobs` are as the cancel leaves them.
+pub spec fn stops(before: Pane, after: Pane, needs: [Size], jobs: [Job]) -> Bool {
+  after.is_stopped
+    and after.showing == before.showing
+    and if is_busy(needs, jobs) { after.work == before.work } else { is_reset(after.work) }
+}
+
+// A start sets the delay running from where it stood, puts any result out of date and ends a stop.
 pub spec fn begins_work(before: Pane, after: Pane, now: MonotonicTime) -> Bool {
   after.work.is_running
+    and not after.is_stopped
     and after.work.total == before.work.total
     and after.work.as_of
       == (if before.work.is_running { before.work.as_of } else { max(before.work.as_of, now) })
@@ -64,7 +75,7 @@ pub spec fn begins_work(before: Pane, after: Pane, now: MonotonicTime) -> Bool {
 }
 
 // While a region is in sight, a frame only moves it toward its result, and gives old content its
-// time.
+// time. A spinner that gives way is the exception.
 pub spec fn moves_forward(before: Pane, after: Pane, timing: Timing, now: MonotonicTime) -> Bool {
   after.showing == before.showing
     or after.showing is :hidden
@@ -242,12 +253,23 @@ pub spec fn Scene.keeps_old(self, at: Int, now: MonotonicTime) -> Bool {
     and (now - since < @nodes[at].timing.keep_old or shelters(@panes, @nodes, at, now))
 }
 
-// Nothing about the region is overdue: old content has gone once it has had its time, and when it's
-// the region's turn, it has any result or spinner that it could have.
+// It's stopped, with no job running and no result to show, and its spinner has had its time.
+pub spec fn Scene.gives_way(self, at: Int, now: MonotonicTime) -> Bool {
+  @panes[at].is_stopped
+    and not has_running(@nodes[at].needs, @jobs)
+    and not has_ended(@nodes[at].needs, @jobs)
+    and @panes[at].showing is :spinner(_)
+    and not must_keep_spinning(@panes[at], @nodes[at].timing, now)
+}
+
+// Nothing about the region is overdue: old content has gone once it has had its time, and so has a
+// spinner that should give way. When it's the region's turn, it has any result or spinner that it
+// could have.
 pub spec fn Scene.is_up_to_date(self, at: Int, now: MonotonicTime) -> Bool {
   pane = @panes[at]
   (if @nodes[at].parent is none { pane.showing is not :hidden })
     and (if pane.showing is :old_content(_) { @keeps_old(at, now) })
+    and not @gives_way(at, now)
     and if has_turn(@panes, @nodes, at) {
       (if @group_could_appear(at, now) { shows_result(pane) })
         and if is_slow(pane, @nodes[at].timing, now) { pane.showing is not :placeholder }

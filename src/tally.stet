@@ -32,6 +32,7 @@ pub fn Tally.of(needs: [Size], jobs: [Job]) -> Tally {
 
   var tally = Tally()
   for seen, job in needs {
+    invariant tally.put_back.is_empty() and tally.has_missed_none(needs, jobs, none)
     invariant seen == 0 or tally.finds_unstarted(needs, jobs)
 
     if jobs[job] is not :unstarted { tally.note(job, needs, jobs) }
@@ -43,16 +44,18 @@ pub fn Tally.of(needs: [Size], jobs: [Job]) -> Tally {
 // Notes what has become of one of the region's jobs.
 pub fn Tally.note(edit self, job: Size, needs: [Size], jobs: [Job]) {
   // As a `proved require`, this would have every user's release prove the package's claims again.
-  spec was_sound = (old self).has_passed_only_started(needs, jobs)
+  spec was_sound = (old self).has_missed_none(needs, jobs, job)
 
   claim if was_sound { @finds_unstarted(needs, jobs) }
   claim every other: Size {
     if other == job {
       @running.has(other) == (jobs[job] is :running(_, _))
         and @failed.has(other) == (jobs[job] is :failed(_))
+        and @put_back.has(other) == (jobs[job] is :unstarted)
     } else {
       @running.has(other) == (old @running).has(other)
         and @failed.has(other) == (old @failed).has(other)
+        and @put_back.has(other) == (old @put_back).has(other)
     }
   }
 
@@ -60,7 +63,7 @@ pub fn Tally.note(edit self, job: Size, needs: [Size], jobs: [Job]) {
   if jobs[job] is :failed(_) { @failed.add(job) } else { _ = @failed.swap_remove(job) }
   if jobs[job] is :unstarted { @put_back.add(job) } else { _ = @put_back.swap_remove(job) }
   while needs.get(@next_unstarted) is some(next) and jobs[next] is not :unstarted {
-    invariant if was_sound { @has_passed_only_started(needs, jobs) }
+    invariant if was_sound { @has_missed_none(needs, jobs, none) }
     decreases needs.size - @next_unstarted
 
     @next_unstarted += 1
@@ -73,14 +76,16 @@ pub fn Tally.activity(self, needs: [Size]) -> Activity {
   if @next_unstarted < needs.size or not @put_back.is_empty() { :paused } else { :ended }
 }
 
-spec fn Tally.has_passed_only_started(self, needs: [Size], jobs: [Job]) -> Bool {
+// Each need that it has passed has been started or put back, or is about to be noted.
+spec fn Tally.has_missed_none(self, needs: [Size], jobs: [Job], noting: Size?) -> Bool {
   @next_unstarted <= needs.size and every at in 0..@next_unstarted {
-    needs[at] < jobs.size and jobs[needs[at]] is not :unstarted
+    needs[at] < jobs.size
+      and (jobs[needs[at]] is not :unstarted or @put_back.has(needs[at]) or noting == needs[at])
   }
 }
 
 spec fn Tally.finds_unstarted(self, needs: [Size], jobs: [Job]) -> Bool {
-  @has_passed_only_started(needs, jobs)
+  @has_missed_none(needs, jobs, none)
     and if needs.get(@next_unstarted) is some(job) { job < jobs.size and jobs[job] is :unstarted }
 }
 
@@ -88,6 +93,9 @@ pub spec fn Tally.matches(self, needs: [Size], jobs: [Job]) -> Bool {
   @finds_unstarted(needs, jobs) and every job: Size {
     @running.has(job) == (needs.has(job) and job < jobs.size and jobs[job] is :running(_, _))
       and @failed.has(job) == (needs.has(job) and job < jobs.size and jobs[job] is :failed(_))
+      and if @put_back.has(job) {
+        needs.has(job) and job < jobs.size and jobs[job] is :unstarted
+      }
   }
 }
 
