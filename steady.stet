@@ -708,6 +708,16 @@ pub fn Screen.frame(edit self, now: MonotonicTime) -> Frame {
     }
   }
 
+  // Nor is a caller left with a spinner in a stopped region that has nothing to spin for.
+  claim every at, node in @layout.nodes {
+    if result.next_change is none
+        and now < MonotonicTime.distant_future()
+        and @panes[at].is_stopped
+        and @panes[at].showing is :spinner(_) {
+      rules.has_running(node.needs, @jobs) or rules.has_ended(node.needs, @jobs)
+    }
+  }
+
   claim every at, meter in old @meters { @has_caught_up(at, meter) }
 
   update_panes(edit @panes, @layout.nodes, @jobs, now)

@@ -50,3 +50,26 @@ fn hand_over(edit screen: Screen, run: Run, next: Str, now: MonotonicTime) -> Pr
     },
   )
 }
+
+// Pressing Stop loses nothing. However far a job got, and even if it was started again, a cancel
+// leaves every job as it was before, and the answers that then come late make no difference.
+fn press_stop(
+  edit screen: Screen,
+  name: Str,
+  done: Int,
+  total: Int,
+  late: Outcome,
+  now: MonotonicTime,
+) -> ProofOnly<Bool> {
+  claim if succeeds { result }
+
+  spec before = screen.jobs
+
+  first = screen.start(name, now)
+  screen.advance(first, done, total)
+  second = screen.start(name, now)
+  screen.cancel(second)
+  screen.finish(first, late, now)
+  screen.finish(second, late, now)
+  proof_only(before[first.job] is :running(_, _) or screen.jobs == before)
+}
