@@ -1,4 +1,4 @@
-// Makes every call, and has a claim of its own that rests on the package's.
+// Makes every call, and has claims of its own that rest on the package's.
 
 must terminate
 must be proved
@@ -13,6 +13,12 @@ fn deliver(edit screen: Screen, run: Run, done: Int, total: Int, now: MonotonicT
   if done == total { screen.finish(run, :done, now) }
 }
 
+fn stop(edit screen: Screen, run: Run) {
+  claim never panics
+
+  screen.cancel(run)
+}
+
 fn main() {
   feed = Region { name: "feed", needs: ["posts", "photos"] }
   var screen = Screen(feed, weights: Map.of_pairs([("photos", 3)]))
@@ -21,6 +27,7 @@ fn main() {
   photos = screen.start("photos", now)
   deliver(edit screen, posts, 20, 20, now + 50ms)
   deliver(edit screen, photos, 1, 3, now + 50ms)
+  stop(edit screen, screen.start("posts", now + 50ms))
   screen.add("feed", [Region { name: "ad", needs: ["ad"] }], now + 50ms)
   _ = screen.remove(["ad"])
   frame = screen.frame(now + 50ms)

@@ -31,6 +31,12 @@ cancel a
 list content 100, b content 100"
 expect_no_proofs
 
+release samples/stop.stet ui/steady
+expect_output "feed content 100
+feed old_content 0
+feed content 100"
+expect_no_proofs
+
 demo_output=$(cd "$package" && stet run demo/main.stet)
 release demo/main.stet ui/steady
 expect_output "$demo_output"
