@@ -42,6 +42,8 @@ fn update_panes(edit panes: List<Pane>, nodes: [Node], jobs: [Job], now: Monoton
     invariant -1 <= last_waiting < at
     invariant last_waiting == -1 or not rules.is_settled_or_hidden(panes[last_waiting])
     invariant every i in last_waiting + 1..at { rules.is_settled_or_hidden(panes[i]) }
+
+    // The regions so far show what the model says, and are otherwise as they were.
     invariant every i in 0..at {
       panes[i].work == before.panes[i].work
         and panes[i].is_stopped == before.panes[i].is_stopped
