@@ -56,3 +56,58 @@ README.md or NOTES.md allows each of these, but they could hurt a user. I saw ea
    and then removed, everything has content, and the list stays at 50 until its next load.
 7. **Finishes with no time can keep a long load from getting a spinner.** Three jobs of 150 each, one
    after another, still have a placeholder at 450. The owner asked for this limit, and README.md gives it.
+
+## 2027-01-08, a second review, at 3f9e4bc
+
+Times and numbers are as above, and each finish is given its time.
+
+### What I tried
+- By hand: reports out of order, refreshes and retries of several jobs, polling, an outer refresh
+  around ordered and together regions, and a copied screen. These gave all the cases below.
+- A web page that keeps its screen and runs in vars, redraws at `next_change`, and has Load, Stop and
+  Add buttons. It was right in the simulated browser, with double clicks and 300 levels of nesting, and
+  it released. The package's 122 tests pass as JavaScript too.
+- Releases from empty caches of an HTTP server, a raw server, a daemon, a terminal program and a package
+  that wraps this one. Also a program that uses that package, and its JavaScript and Python libraries.
+  All passed, though the Python one only once its exports left out `View` and `LayoutError`.
+- 500,000 rows that were started, canceled, failed and retried. An add or a removal took no longer than
+  a new screen (0.5s). With those rows removed, a feed was about as quick as on a fresh screen.
+
+### Bugs
+**1. Work of 70ms in all gets a spinner, if a start is reported before an earlier finish.**
+It takes a caller that reports out of order, such as one that collects timed results in a queue.
+- *Input.* The page needs a and b. a starts at 0, and a frame is drawn. One batch then reports that b
+  started at 190, and after it that a finished at 50. Frames are drawn at 190 and 200. b finishes at
+  210, and a frame is drawn.
+- *Right answer.* A placeholder at 200, and content at 210, as when those two reports are swapped.
+  NOTES.md says that "reports may come out of order", and its rule 1 that "a region whose jobs run for
+  less than the delay in all never gets a spinner". README.md says that the delay "pauses while none
+  is running", and is counted "from the times that you give".
+- *What it did.* It has **spinner 50 at 200**, and no content until 700. Two 10ms jobs an hour apart
+  get a spinner too, if they're reported in that order with no frame between them.
+- *The other way round.* One batch reports that b started at 150, and after it that a started at 0.
+  a finishes at 300, and b at 340. By rule 1, this first load of 340 gets a spinner, due at 200. The
+  frames at 200 and 300 have a placeholder, and it never gets one. README.md's "a time before the work
+  began or resumed adds nothing" may be meant to allow this half, but it doesn't cover the first.
+
+### For the owner to decide
+README.md or NOTES.md allows each of these, but they could hurt a user. I saw each one. The worst is first.
+
+1. **A refresh of fifteen seconds gets no spinner.** A region that needs 100 files has content. From
+   1000 they're fetched again one at a time, 150 each, with each finish and the next start in one batch.
+   It has a still placeholder from 1300 to the end, and is at 50 after one file and 90 after nine. If a
+   frame is drawn between each finish and start, it instead shows `content` 99 times with only some
+   files refreshed. The ticket on long chains mended this for a first load alone.
+2. **Regions that go together and poll at different times never show a result.** x and y have content.
+   From 1000, each reloads every second and takes 600, with y 500 behind x. Both have spinner 99 from
+   2100 until the polling stops a minute later, though every run succeeds and each report gets a frame.
+3. **A long poll never shows its answers.** Each second, a finishes and starts again, and then a frame
+   is drawn. After 60 good answers the page still has spinner 0, and has never had content. README.md
+   says to draw after each batch of reports, and doesn't warn that this needs a frame between the two.
+4. **An outer refresh can take away good content that wasn't reloaded.** The page needs p, and its
+   children go together. The page and y have content. x is added and started, then canceled, and y keeps
+   its content. p reloads from 1000 to 1400, with a spinner at 1300. From 1800, y has **placeholder 100
+   and isn't loading**, with no next change. In an ordered list, y is the same while a predecessor reloads.
+5. **Retrying one of two failed jobs shows no sign of work.** The page needs a and b, which both fail
+   at 50. a starts again at 1000, and reports 1 of 2. At 1500 the page has failure 0 and isn't loading,
+   so a caller that retries them one at a time has a Retry button that seems dead.
