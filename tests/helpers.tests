@@ -23,3 +23,10 @@ pub fn loaded_list(order: Order = :any_order) -> Screen {
 pub fn summary(frame: Frame) -> Text {
   frame.regions.map(view => "{view.name} {view.appearance.name} {view.percent}").join(", ")
 }
+
+// Draws a frame, and checks its views and its next change.
+pub fn expect_frame(edit screen: Screen, time: Duration, views: Str, next_change: Duration?) {
+  frame = screen.frame(at(time))
+  expect summary(frame) == views
+  expect frame.next_change == next_change.map(at)
+}

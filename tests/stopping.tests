@@ -1,16 +1,9 @@
 // What a region does once a cancel has stopped it, with the default timing.
 
-import steady { Region, Screen }
-import ./helpers { at, draw, rows, summary }
+import steady { Outcome, Region, Screen }
+import ./helpers { at, draw, expect_frame, rows }
 
 fn page(needs: [Text]) -> Screen { Screen(Region { name: "page", needs }) }
-
-// Draws a frame, and checks its views and its next change.
-fn expect_frame(edit screen: Screen, time: Duration, views: Str, next_change: Duration?) {
-  frame = screen.frame(at(time))
-  expect summary(frame) == views
-  expect frame.next_change == next_change.map(at)
-}
 
 test "a stopped region's spinner gives way, and its next start gets a whole new delay" {
   var screen = page(["a"])
@@ -87,15 +80,49 @@ test "a spinner gives way even if it isn't its region's turn" {
   expect draw(edit screen, 900ms) == [:content, :old_content, :placeholder]
 }
 
-test "a spinner stays while a stopped sibling holds its result back" {
-  var screen = Screen(Region { name: "list", order: :together, children: rows(["a", "b"]) })
+test "a spinner gives way if a stopped sibling holds its result back" {
+  children = [Region { name: "x", needs: ["a"] }, Region { name: "y", needs: ["b"] }]
+  var screen = Screen(Region { name: "page", order: :together, children })
   a = screen.start("a", at(0ms))
   b = screen.start("b", at(0ms))
   expect draw(edit screen, 200ms) == [:content, :spinner, :spinner]
   screen.finish(a, :done, at(300ms))
-  if each(false, true) { screen.cancel(screen.start("a", at(400ms))) }
+  if each(false, true) { screen.cancel(screen.start("a", at(300ms))) }
   screen.cancel(b)
-  expect_frame(edit screen, 900ms, "list content 50, a spinner 99, b placeholder 0", none)
+  expect_frame(edit screen, 300ms, "page content 50, x spinner 99, y spinner 0", 700ms)
+  expect_frame(edit screen, 700ms, "page content 50, x placeholder 99, y placeholder 0", none)
+  expect screen.frame(at(700ms)).regions.all(view => view.is_loading)
+  again = screen.start("b", at(1000ms))
+  expect draw(edit screen, 1200ms) == [:content, :placeholder, :spinner]
+  screen.finish(again, :done, at(1800ms))
+  expect_frame(edit screen, 1800ms, "page content 100, x content 100, y content 100", none)
+}
+
+test "a spinner gives way if a stopped predecessor holds its result back" {
+  y = Region { name: "y", needs: ["b"] }
+  var screen = Screen(Region { name: "page", order: :in_order, children: [y] })
+  b = screen.start("b", at(0ms))
+  expect draw(edit screen, 200ms) == [:content, :spinner]
+  screen.add("page", [Region { name: "x", needs: ["a"] }], at(300ms), before: "y")
+  a = screen.start("a", at(300ms))
+  screen.finish(b, :done, at(400ms))
+  expect_frame(edit screen, 800ms, "page content 50, x spinner 0, y spinner 99", 1300ms)
+  screen.cancel(a)
+  expect_frame(edit screen, 900ms, "page content 50, x spinner 0, y placeholder 99", 1300ms)
+}
+
+test "a stop inside an outer region's predecessor holds a result back, if it's in sight" {
+  later = Region { name: "later", children: rows(["b"]) }
+  var screen = Screen(Region { name: "page", order: :in_order, children: [later] })
+  b = screen.start("b", at(0ms))
+  expect draw(edit screen, 200ms) == [:content, :content, :spinner]
+  is_in_sight = each(true, false)
+  needs: List<Text> = if is_in_sight { [] } else { ["unstarted"] }
+  earlier = Region { name: "earlier", needs, children: rows(["a"]) }
+  screen.add("page", [earlier], at(300ms), before: "later")
+  screen.cancel(screen.start("a", at(300ms)))
+  screen.finish(b, each(Outcome.all), at(400ms))
+  expect draw(edit screen, 700ms)[4] == if is_in_sight { :placeholder } else { :spinner }
 }
 
 test "a region stays stopped through an add or a removal, and an added one isn't stopped" {
