@@ -273,6 +273,26 @@ test "nothing is left loading, however the jobs end" (seed: u32) {
   }
 }
 
+test "nothing spins for good once every run has finished or been canceled" (seed: u32) {
+  var rng = random.new(seed)
+  var session = Session(edit rng, does_cancel: true)
+  for _ in 0..rng.below(30) { session.act_or_change(edit rng) }
+
+  runs = Set.of(session.jobs).keys().map(job => session.start(job))
+  _ = session.draw_until_quiet()
+  for issued in runs {
+    if rng.below(3) == 0 {
+      session.cancel(issued)
+    } else {
+      session.finish(issued, rng.below(6) > 0)
+    }
+
+    if rng.below(2) == 0 { _ = session.draw() }
+  }
+
+  expect session.draw_until_quiet().regions.all(view => view.appearance != :spinner)
+}
+
 test "quick jobs that run one at a time get no spinner if their finishes have no time" (seed: u32) {
   var rng = random.new(seed)
   var session = Session(edit rng)

@@ -192,10 +192,11 @@ fn Watcher.check_spinner(self, at: Int, views: [View], now: Duration) {
     expect @has_turn(at, views)
   }
 
-  is_idle = region.needs.all(job => @jobs[job].status is not :running)
   if @has_young_spinner(at, now) {
     expect appearance == :spinner
-  } else if region.is_stopped and is_idle and not @has_ended(at) {
+  } else if @is_stalled(at) {
+    expect appearance is :placeholder | :hidden
+  } else if region.last?.appearance == :spinner and @is_held_by_stop(at, views) {
     expect appearance is :placeholder | :hidden
   } else if region.last?.appearance == :spinner {
     expect appearance != :placeholder
@@ -303,6 +304,27 @@ fn Watcher.has_failed(self, at: Int) -> Bool {
 
 fn Watcher.has_ended(self, at: Int) -> Bool {
   @has_failed(at) or @regions[at].needs.all(job => @jobs[job].status is :done)
+}
+
+// It's stopped, with no job running and no result.
+fn Watcher.is_stalled(self, at: Int) -> Bool {
+  @regions[at].is_stopped
+    and @regions[at].needs.all(job => @jobs[job].status is not :running)
+    and not @has_ended(at)
+}
+
+// It has a result, which waits for a stalled region in sight.
+fn Watcher.is_held_by_stop(self, at: Int, views: [View]) -> Bool {
+  @has_ended(at)
+    and (@companions(at) + @ahead_of(at))
+      .any(other => views[other].appearance is not :hidden and @is_stalled(other))
+}
+
+// The ordered predecessors of a region and of those around it, and all that's inside them.
+fn Watcher.ahead_of(self, at: Int) -> List<Int> {
+  parent = @regions[at].parent else return []
+  earlier = @children(parent).filter(other => other < at and @regions[parent].order is :in_order)
+  earlier.flat_map(other => @within(other)) + @ahead_of(parent)
 }
 
 fn Watcher.has_young_spinner(self, at: Int, now: Duration) -> Bool {
