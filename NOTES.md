@@ -1,9 +1,7 @@
 # Notes
 
 ## Open questions about the spec
-- Should a spinner give way when its region has a result, but that's held back by a stopped sibling?
-  Today it stays, as for any result that's held back. So if two regions go together, one has finished
-  and I cancel the other's first load, the finished one spins until I start the other or remove it.
+None.
 
 ## What must always hold
 These hold through any adds, removals and cancels.
@@ -44,7 +42,8 @@ These hold through any adds, removals and cancels.
 - A region that's behind an unsettled predecessor, or inside old content, gets no new spinner or
   result, and nor do the regions inside it. Its delay still runs.
 - A spinner stays past its minimum time while its result is held back, or waits for a job that hasn't
-  been started. It gives way to a placeholder only in a stopped region, which needn't have its turn.
+  been started. It gives way to a placeholder only in a stopped region, or if a stop holds its result
+  back. Neither needs its turn, and the placeholder stays when that stop ends.
 - Old content gives way to a placeholder after `keep_old`, even if its new result is only waiting for
   its turn. It stays longer only to let a spinner inside it have its minimum time.
 - A failure is a result, which settles its region and frees those behind it. It isn't completion.

@@ -661,7 +661,7 @@ pub fn Screen.frame(edit self, now: MonotonicTime) -> Frame {
 
   claim every at, node in @layout.nodes {
     @scene().is_up_to_date(at, now)
-      and if before.gives_way(at, now) {
+      and if before.gives_way(@panes, at, now) {
         @panes[at].showing is :placeholder | :hidden
       } else {
         rules.moves_forward((old @panes)[at], @panes[at], node.timing, now)

@@ -72,7 +72,7 @@ pub proof fn order_reaches_inside(before: Scene, after: [Pane], at: Int, now: Mo
 pub proof fn frame_is_prompt(before: Scene, after: [Pane], at: Int, now: MonotonicTime) {
   require is_frame(before, after, now), 0 <= at < after.size
 
-  claim if before.gives_way(at, now) {
+  claim if before.gives_way(after, at, now) {
     after[at].showing is :placeholder | :hidden
   } else {
     rules.moves_forward(before.panes[at], after[at], before.nodes[at].timing, now)

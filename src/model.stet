@@ -29,7 +29,7 @@ pub spec fn due(before: Scene, after: [Pane], at: Int, now: MonotonicTime) -> Sh
     :hidden
   } else if has_turn and before.group_could_appear(at, now) {
     if rules.has_failed(node.needs, before.jobs) { :failure } else { :content }
-  } else if before.gives_way(at, now) {
+  } else if before.gives_way(after, at, now) {
     :placeholder
   } else if pane.showing is :spinner(_) | :content | :failure or before.keeps_old(at, now) {
     pane.showing

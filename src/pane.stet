@@ -85,7 +85,7 @@ pub fn Pane.note_cancel(edit self, activity: Activity) {
 }
 
 // Whether it's stopped, with no job running and no result to show.
-fn Pane.is_abandoned(self, own: Situation) -> Bool {
+pub fn Pane.is_abandoned(self, own: Situation) -> Bool {
   @is_stopped and not @work.is_running and own.outcome is none
 }
 
@@ -96,15 +96,23 @@ pub fn Pane.is_ready(self, own: Situation, now: MonotonicTime) -> Bool {
     and not (outcome is :failed and own.shelters_spinner)
 }
 
-// Returns what the region shows in a frame that's drawn now.
-pub fn Pane.next(self, own: Situation, access: Access, now: MonotonicTime) -> Showing {
+// Returns what the region shows in a frame that's drawn now. `waits_for_stop` says whether any
+// result of its own would have to wait for an abandoned region.
+pub fn Pane.next(
+  self,
+  own: Situation,
+  access: Access,
+  waits_for_stop: Bool,
+  now: MonotonicTime,
+) -> Showing {
   if access is :covered { return :hidden }
   if access is :free and @is_ready(own, now) {
     return if own.outcome == :done { :content } else { :failure }
   }
 
+  is_stuck = @is_abandoned(own) or (waits_for_stop and own.outcome is not none)
   match @showing {
-    :spinner(_) if @is_abandoned(own) and not @has_young_spinner(own.timing, now) => :placeholder
+    :spinner(_) if is_stuck and not @has_young_spinner(own.timing, now) => :placeholder
     :spinner(_) | :content | :failure => @showing
     :old_content(since) if now - since < own.timing.keep_old or own.shelters_spinner => @showing
     :old_content(_) | :placeholder | :hidden => {

@@ -12,7 +12,8 @@ fn update_panes(edit panes: List<Pane>, nodes: [Node], jobs: [Job], now: Monoton
   claim model.is_frame(before, panes, now)
 
   situations = situations_of(panes, nodes, jobs, now)
-  has_unready_child = parents_of_unready(panes, nodes, situations, now)
+  has_unready_child = parents_of(nodes, at => not panes[at].is_ready(situations[at], now))
+  has_abandoned_child = parents_of(nodes, at => panes[at].is_abandoned(situations[at]))
   prove every at in 0..nodes.size {
     before.panes[at].is_ready(situations[at], now) == before.could_appear(at, now)
   }
@@ -20,8 +21,11 @@ fn update_panes(edit panes: List<Pane>, nodes: [Node], jobs: [Job], now: Monoton
   // What each region that has been updated allows its children.
   var inside = List<Access>()
 
-  // The latest of those regions that's still waiting for its result.
-  var last_waiting = -1
+  // Whether each of those regions, or one around it, is ordered after an abandoned one in sight.
+  var behind_stop = List<Bool>()
+
+  // The latest of them that's still waiting for its result, and the latest that waits abandoned.
+  var last_waiting = -1, last_abandoned = -1
   for at, node in nodes {
     invariant panes.size == nodes.size and inside.size == at
 
@@ -50,13 +54,15 @@ fn update_panes(edit panes: List<Pane>, nodes: [Node], jobs: [Job], now: Monoton
         and panes[i].showing == model.due(before, panes, i, now)
     }
 
-    var access = Access.free
+    var access = Access.free, is_behind_stop = false, is_beside_stop = false
     if node.parent is some(parent) {
       // The regions between a parent and its child are the child's predecessors, and all that's
       // inside them.
       is_behind = last_waiting > parent
-      access =
-        access_among(nodes[parent].order, inside[parent], is_behind, has_unready_child[parent])
+      order = nodes[parent].order
+      access = access_among(order, inside[parent], is_behind, has_unready_child[parent])
+      is_behind_stop = behind_stop[parent] or (order is :in_order and last_abandoned > parent)
+      is_beside_stop = order is :together and has_abandoned_child[parent]
     }
 
     prove (access is :free | :held) == rules.has_turn(panes, nodes, at) by {
@@ -68,11 +74,16 @@ fn update_panes(edit panes: List<Pane>, nodes: [Node], jobs: [Job], now: Monoton
       == (rules.has_turn(panes, nodes, at) and before.group_could_appear(at, now))
 
     spec earlier = panes
-    panes[at].showing = panes[at].next(situations[at], access, now)
+    panes[at].showing =
+      panes[at].next(situations[at], access, is_behind_stop or is_beside_stop, now)
     prove panes[at].showing == model.due(before, earlier, at, now)
     proof lemmas.due_looks_back(before, earlier, panes, at, now)
     inside.push(access_inside(panes[at].showing, access))
-    if panes[at].is_waiting() { last_waiting = at }
+    behind_stop.push(is_behind_stop)
+    if panes[at].is_waiting() {
+      last_waiting = at
+      if panes[at].is_abandoned(situations[at]) { last_abandoned = at }
+    }
   }
 }
 
@@ -111,26 +122,19 @@ fn situations_of(panes: [Pane], nodes: [Node], jobs: [Job], now: MonotonicTime) 
   situations
 }
 
-// Says for each region whether it has a child whose result couldn't appear now.
-fn parents_of_unready(
-  panes: [Pane],
-  nodes: [Node],
-  situations: [Situation],
-  now: MonotonicTime,
-) -> List<Bool> {
-  proved require is_tree(nodes) and panes.size == situations.size == nodes.size
+// Says for each region whether it has a child at a position that passes the test.
+fn parents_of(nodes: [Node], passes: pure fn(Int) -> Bool) -> List<Bool> {
+  proved require is_tree(nodes)
 
   claim result.size == nodes.size
   claim every parent in 0..nodes.size {
-    result[parent] == any at, node in nodes {
-      node.parent == parent and not panes[at].is_ready(situations[at], now)
-    }
+    result[parent] == any at, node in nodes { node.parent == parent and passes(at) }
   }
 
   var marks = List.filled(nodes.size, false)
   for at, node in nodes {
     parent = node.parent else continue
-    if not panes[at].is_ready(situations[at], now) { marks[parent] = true }
+    if passes(at) { marks[parent] = true }
   }
 
   marks

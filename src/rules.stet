@@ -253,13 +253,43 @@ pub spec fn Scene.keeps_old(self, at: Int, now: MonotonicTime) -> Bool {
     and (now - since < @nodes[at].timing.keep_old or shelters(@panes, @nodes, at, now))
 }
 
-// It's stopped, with no job running and no result to show, and its spinner has had its time.
-pub spec fn Scene.gives_way(self, at: Int, now: MonotonicTime) -> Bool {
+// It's stopped, with no job running and no result to show.
+pub spec fn Scene.is_abandoned(self, at: Int) -> Bool {
+  opaque
+
   @panes[at].is_stopped
     and not has_running(@nodes[at].needs, @jobs)
     and not has_ended(@nodes[at].needs, @jobs)
-    and @panes[at].showing is :spinner(_)
+}
+
+// An abandoned region goes together with it.
+pub spec fn Scene.is_beside_stop(self, at: Int) -> Bool {
+  @nodes[at].parent is some(parent)
+    and @nodes[parent].order is :together
+    and any other, node in @nodes { node.parent == parent and @is_abandoned(other) }
+}
+
+// An abandoned region that's in sight in `shown` is in or inside one of its ordered predecessors.
+pub spec fn Scene.follows_stop(self, shown: [Pane], at: Int) -> Bool {
+  @nodes[at].parent is some(parent)
+    and @nodes[parent].order is :in_order
+    and any other in parent + 1..at { shown[other].showing is not :hidden and @is_abandoned(other) }
+}
+
+// It follows a stop, or a region around it does, however far out.
+pub spec fn Scene.is_behind_stop(self, shown: [Pane], at: Int) -> Bool {
+  opaque
+
+  any outer in 0..=at { at < @nodes[outer].end and @follows_stop(shown, outer) }
+}
+
+// Its spinner has had its time, and it's abandoned, or has a result that a stop holds back.
+pub spec fn Scene.gives_way(self, shown: [Pane], at: Int, now: MonotonicTime) -> Bool {
+  @panes[at].showing is :spinner(_)
     and not must_keep_spinning(@panes[at], @nodes[at].timing, now)
+    and (@is_abandoned(at)
+      or (has_ended(@nodes[at].needs, @jobs)
+        and (@is_beside_stop(at) or @is_behind_stop(shown, at))))
 }
 
 // Nothing about the region is overdue: old content has gone once it has had its time, and so has a
@@ -269,7 +299,7 @@ pub spec fn Scene.is_up_to_date(self, at: Int, now: MonotonicTime) -> Bool {
   pane = @panes[at]
   (if @nodes[at].parent is none { pane.showing is not :hidden })
     and (if pane.showing is :old_content(_) { @keeps_old(at, now) })
-    and not @gives_way(at, now)
+    and not @gives_way(@panes, at, now)
     and if has_turn(@panes, @nodes, at) {
       (if @group_could_appear(at, now) { shows_result(pane) })
         and if is_slow(pane, @nodes[at].timing, now) { pane.showing is not :placeholder }

@@ -316,8 +316,9 @@ fn Watcher.is_stalled(self, at: Int) -> Bool {
 // It has a result, which waits for a stalled region in sight.
 fn Watcher.is_held_by_stop(self, at: Int, views: [View]) -> Bool {
   @has_ended(at)
-    and (@companions(at) + @ahead_of(at))
-      .any(other => views[other].appearance is not :hidden and @is_stalled(other))
+    and (@companions(at) + @ahead_of(at)).any(
+      other => views[other].appearance is not :hidden and @is_stalled(other)
+    )
 }
 
 // The ordered predecessors of a region and of those around it, and all that's inside them.
