@@ -2,7 +2,7 @@
 
 import random
 import steady { Region, Run, Screen, Timing }
-import ./helpers { at, draw }
+import ./helpers { at, draw, expect_frame }
 
 fn album(needs: [Text], timing: Timing = Timing {}) -> Screen {
   Screen(Region { name: "album", needs, timing })
@@ -91,6 +91,53 @@ test "a reload and a retry each get a whole new delay" {
   expect frame.regions[0].appearance == :placeholder and frame.next_change == at(1200ms)
   screen.finish(a, :failed, at(1150ms))
   expect_spinner_at(edit screen, "a", 2s, 2200ms)
+}
+
+// An album that has had content since the frame at 50ms.
+fn loaded_album(needs: [Text], timing: Timing = Timing {}) -> Screen {
+  var screen = album(needs, timing)
+  for job in needs { run_job(edit screen, job, 0ms, 50ms) }
+  expect draw(edit screen, 50ms) == [:content]
+  screen
+}
+
+test "a refresh of one job after another gets a spinner" {
+  var screen = loaded_album(["a", "b", "c"])
+  a = screen.start("a", at(1000ms))
+  expect_frame(edit screen, 1000ms, "album old_content 0", 1300ms)
+  screen.finish(a, now: at(1150ms))
+  b = screen.start("b", at(1150ms))
+  expect_frame(edit screen, 1150ms, "album old_content 50", 1300ms)
+  screen.finish(b, now: at(1300ms))
+  c = screen.start("c", at(1300ms))
+  expect_frame(edit screen, 1300ms, "album spinner 66", 1800ms)
+  screen.finish(c, now: at(1450ms))
+  expect_frame(edit screen, 1450ms, "album spinner 99", 1800ms)
+  expect_frame(edit screen, 1800ms, "album content 100", none)
+}
+
+test "with a frame after each finish, each job is a refresh of its own" {
+  var screen = loaded_album(["a", "b", "c"])
+  for n, job in ["a", "b", "c"] {
+    began = 1s + 150ms * n
+    run = screen.start(job, at(began))
+    expect_frame(edit screen, began, "album old_content 0", began + 300ms)
+    screen.finish(run, now: at(began + 150ms))
+    expect_frame(edit screen, began + 150ms, "album content 100", none)
+  }
+}
+
+type Interruption = nothing | frame | untimed_finish | failure | stop
+
+test "a refresh's delay carries on only from a timed finish, with no frame, failure or stop" {
+  var screen = loaded_album(["a", "b"], Timing { keep_old: 0ms })
+  between = each(Interruption.all)
+  a = screen.start("a", at(1000ms))
+  if between is :stop { screen.cancel(screen.start("b", at(1000ms))) }
+  ended: MonotonicTime? = if between is :untimed_finish { none } else { at(1150ms) }
+  screen.finish(a, if between is :failure { :failed } else { :done }, ended)
+  if between is :frame { _ = screen.frame(at(1150ms)) }
+  expect_spinner_at(edit screen, "a", 2s, if between is :nothing { 2050ms } else { 2200ms })
 }
 
 test "a failure ends the count, even with a job still to start" {
