@@ -26,8 +26,9 @@ fn draw_twice(edit screen: Screen, now: MonotonicTime, other: MonotonicTime) -> 
   proof_only(second.regions == first.regions and identical(screen, between))
 }
 
-// Splitting work into jobs makes no difference. If one job ends as the next first starts, a region
-// that needs both is due its spinner at the same time as it was, unless a cancel has stopped it.
+// Splitting work into jobs makes no difference, in a first load or a reload. If one job ends as the
+// next starts, a region that needs both is due its spinner at the same time as it was, unless a
+// cancel has stopped it.
 fn hand_over(edit screen: Screen, run: Run, next: Str, now: MonotonicTime) -> ProofOnly<Bool> {
   claim if succeeds { result }
 
@@ -40,8 +41,7 @@ fn hand_over(edit screen: Screen, run: Run, next: Str, now: MonotonicTime) -> Pr
     node in before.layout.nodes {
       if rules.is_busy(node.needs, before.jobs)
           and not before.panes[at].is_stopped
-          and node.needs.has(started.job)
-          and before.jobs[started.job] is :unstarted {
+          and node.needs.has(started.job) {
         every time: MonotonicTime {
           rules.is_slow(screen.panes[at], node.timing, time)
             == rules.is_slow(before.panes[at], node.timing, time)

@@ -54,10 +54,11 @@ pub fn Watcher.report(edit self, job: Int, status: Status, now: Duration?) {
     if status is :running and @needs_within(at).has(job) { @join_load(at, job) }
     if not @regions[at].needs.has(job) { continue }
     has_ended = @has_ended(at)
+    has_failed = @has_failed(at)
     is_idle = @regions[at].needs.all(other => @jobs[other].status is not :running)
     edit region = @regions[at]
     if status is :running { region.is_stopped = false }
-    if has_ended or (is_idle and (now is none or region.is_stopped)) {
+    if has_failed or (is_idle and (now is none or region.is_stopped)) {
       region.earlier_work = 0s
     } else if is_idle and now is some(ended) and region.work_began is some(began) {
       region.earlier_work += ended - began
@@ -157,6 +158,7 @@ pub fn Watcher.see(edit self, views: [View], now: Duration) {
   }
 
   for at, view in views {
+    if @has_ended(at) { @regions[at].earlier_work = 0s }
     edit region = @regions[at]
     if region.last?.appearance != :spinner { region.spinner_began = now }
     if is_result(view.appearance) { region.outdated_at = none }
