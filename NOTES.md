@@ -5,9 +5,9 @@ None.
 
 ## What must always hold
 These hold through any adds, removals and cancels.
-1. A region whose jobs run for less than the delay in all never gets a spinner. A first load that
-   runs for longer gets one in its turn, however it's split into jobs, if I give each finish's time.
-   The count begins again once a stopped region has no job running.
+1. A region whose jobs run for less than the delay in all never gets a spinner. A load that runs for
+   longer gets one in its turn, however it's split into jobs, if I give each finish's time. The count
+   begins again once a frame finds all its jobs done, or a stopped region has no job running.
 2. A spinner that I've seen stays for its minimum time, even if a region around it reloads or I cancel
    its run. The only exception is that a removed region's spinner goes with it.
 3. An ordered region never appears ahead of an unsettled predecessor.
@@ -28,6 +28,7 @@ These hold through any adds, removals and cancels.
 
 ## Other rules
 - Starting a running job again doesn't reset its region's delay.
+- Any frame ends the count of a region whose jobs are all done, even one that can't show its content.
 - Jobs that run while another of the region's has failed don't count toward its delay.
 - Reports may come out of order, and no stretch of time counts twice. A pause begins at the latest
   time that the region's finishes have given, and a start from before that resumes from there.

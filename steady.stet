@@ -130,10 +130,10 @@ pub type Screen {
   claim @tallies.size == @layout.nodes.size and @origins.size == @jobs.size
   claim @fallbacks.size == @jobs.size and every job in @fallbacks { job is not :running(_, _) }
   claim every at, node in @layout.nodes { @tallies[at].matches(node.needs, @jobs) }
-  // Only reports set or stop a delay. `add` and `remove` move regions to other positions, so
-  // they're left out of the claims that go by position, and have their own about the regions that
-  // stay.
-  claim every pub method except [start, finish, cancel, add, remove] {
+  // Only reports set or stop a delay, and a frame ends a finished region's count. `add` and
+  // `remove` move regions to other positions, so they're left out of the claims that go by
+  // position, and have their own about the regions that stay.
+  claim every pub method except [start, finish, cancel, frame, add, remove] {
     every at, pane in @panes { pane.work == (old @panes)[at].work }
   }
   claim every pub method except [start, cancel, add, remove] {
@@ -444,10 +444,9 @@ pub fn Screen.start(edit self, name: Str, now: MonotonicTime) -> Run fails Repor
       )
     }
 
-    needs = @layout.nodes[at].needs
-    @tallies[at].note(job, needs, @jobs)
-    proof tally.knows_activity(@tallies[at], needs, @jobs)
-    if @tallies[at].activity(needs) is :busy { @panes[at].begin_work(now) }
+    @tallies[at].note(job, @jobs[job])
+    proof tally.knows_activity(@tallies[at], @layout.nodes[at].needs, @jobs)
+    if @tallies[at].activity() is :busy { @panes[at].begin_work(now) }
   }
 
   @join_loads(job)
@@ -559,10 +558,9 @@ pub fn Screen.finish(edit self, run: Run, outcome: Outcome = :done, now: Monoton
       )
     }
 
-    needs = @layout.nodes[at].needs
-    @tallies[at].note(run.job, needs, @jobs)
-    proof tally.knows_activity(@tallies[at], needs, @jobs)
-    @panes[at].note_finish(@tallies[at].activity(needs), now)
+    @tallies[at].note(run.job, @jobs[run.job])
+    proof tally.knows_activity(@tallies[at], @layout.nodes[at].needs, @jobs)
+    @panes[at].note_finish(@tallies[at].activity(), now)
   }
 }
 
@@ -605,10 +603,9 @@ pub fn Screen.cancel(edit self, run: Run) {
       )
     }
 
-    needs = @layout.nodes[at].needs
-    @tallies[at].note(run.job, needs, @jobs)
-    proof tally.knows_activity(@tallies[at], needs, @jobs)
-    @panes[at].note_cancel(@tallies[at].activity(needs))
+    @tallies[at].note(run.job, @jobs[run.job])
+    proof tally.knows_activity(@tallies[at], @layout.nodes[at].needs, @jobs)
+    @panes[at].note_cancel(@tallies[at].activity())
   }
 }
 

@@ -246,7 +246,7 @@ fn add_panes(
     counted = Tally.of(node.needs, jobs)
     proof tally.knows_activity(counted, node.needs, jobs)
     is_in_sight = is_open and node.parent == gap.parent
-    new_panes.push(Pane.added(is_in_sight, counted.activity(node.needs), now))
+    new_panes.push(Pane.added(is_in_sight, counted.activity(), now))
     new_tallies.push(counted)
   }
 

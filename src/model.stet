@@ -43,8 +43,6 @@ pub spec fn due(before: Scene, after: [Pane], at: Int, now: MonotonicTime) -> Sh
 // A frame that's drawn now leaves the panes as `after`.
 pub spec fn is_frame(before: Scene, after: [Pane], now: MonotonicTime) -> Bool {
   is_sound(before) and after.size == before.panes.size and every at, pane in after {
-    pane.work == before.panes[at].work
-      and pane.is_stopped == before.panes[at].is_stopped
-      and pane.showing == due(before, after, at, now)
+    before.notes_frame(pane, at) and pane.showing == due(before, after, at, now)
   }
 }

@@ -73,8 +73,8 @@ pub fn Pane.note_finish(edit self, activity: Activity, now: MonotonicTime?) {
   if now is some(time) { @work.count_to(time) }
   match activity {
     :busy => {}
-    :paused if now is not none and not @is_stopped => @work.pause()
-    :paused | :ended => @work = Stopwatch()
+    :idle if now is not none and not @is_stopped => @work.pause()
+    :idle | :failed => @work = Stopwatch()
   }
 }
 
@@ -82,6 +82,12 @@ pub fn Pane.note_finish(edit self, activity: Activity, now: MonotonicTime?) {
 pub fn Pane.note_cancel(edit self, activity: Activity) {
   @is_stopped = true
   @note_finish(activity, none)
+}
+
+// Notes what a frame shows. Once a frame has found its work ended, a reload gets a whole new delay.
+pub fn Pane.note_frame(edit self, showing: Showing, own: Situation) {
+  @showing = showing
+  if own.outcome is not none { @work = Stopwatch() }
 }
 
 // Whether it's stopped, with no job running and no result to show.

@@ -47,11 +47,9 @@ fn update_panes(edit panes: List<Pane>, nodes: [Node], jobs: [Job], now: Monoton
     invariant last_waiting == -1 or not rules.is_settled_or_hidden(panes[last_waiting])
     invariant every i in last_waiting + 1..at { rules.is_settled_or_hidden(panes[i]) }
 
-    // The regions so far show what the model says, and are otherwise as they were.
+    // The regions so far show what the model says, and have noted the frame.
     invariant every i in 0..at {
-      panes[i].work == before.panes[i].work
-        and panes[i].is_stopped == before.panes[i].is_stopped
-        and panes[i].showing == model.due(before, panes, i, now)
+      before.notes_frame(panes[i], i) and panes[i].showing == model.due(before, panes, i, now)
     }
 
     var access = Access.free, is_behind_stop = false, is_beside_stop = false
@@ -74,8 +72,8 @@ fn update_panes(edit panes: List<Pane>, nodes: [Node], jobs: [Job], now: Monoton
       == (rules.has_turn(panes, nodes, at) and before.group_could_appear(at, now))
 
     spec earlier = panes
-    panes[at].showing =
-      panes[at].next(situations[at], access, is_behind_stop or is_beside_stop, now)
+    showing = panes[at].next(situations[at], access, is_behind_stop or is_beside_stop, now)
+    panes[at].note_frame(showing, situations[at])
     prove panes[at].showing == model.due(before, earlier, at, now)
     proof lemmas.due_looks_back(before, earlier, panes, at, now)
     inside.push(access_inside(panes[at].showing, access))

@@ -36,7 +36,7 @@ pub spec fn is_reset(work: Stopwatch) -> Bool {
 }
 
 // A finish counts the time up to it, and pauses the delay if it leaves no job running. The count is
-// over if the work has ended, or if the pause has no time or is in a stopped region. `jobs` are as
+// over if a job has failed, or if the pause has no time or is in a stopped region. `jobs` are as
 // the finish leaves them.
 pub spec fn counts_finish(
   before: Pane,
@@ -45,7 +45,7 @@ pub spec fn counts_finish(
   jobs: [Job],
   now: MonotonicTime?,
 ) -> Bool {
-  if has_ended(needs, jobs)
+  if has_failed(needs, jobs)
       or ((now is none or before.is_stopped) and not has_running(needs, jobs)) {
     is_reset(after)
   } else {
@@ -199,12 +199,12 @@ pub spec fn is_busy(needs: [Size], jobs: [Job]) -> Bool {
 }
 
 // A result is the one that the jobs have now, and the delay runs exactly while the region is busy.
-// None of it carries over to a reload or a retry.
+// None of it carries over to a retry.
 pub spec fn matches_work(pane: Pane, needs: [Size], jobs: [Job]) -> Bool {
   (if pane.showing is :content { is_done(needs, jobs) })
     and (if pane.showing is :failure { has_failed(needs, jobs) })
     and pane.work.is_running == is_busy(needs, jobs)
-    and if has_ended(needs, jobs) { is_reset(pane.work) }
+    and if has_failed(needs, jobs) { is_reset(pane.work) }
 }
 
 // A spinner somewhere inside it hasn't had its minimum time.
@@ -228,6 +228,16 @@ pub spec fn wait_is_over(pane: Pane, timing: Timing, now: MonotonicTime) -> Bool
 
 // A screen between two calls.
 pub spec data Scene { panes: List<Pane>, nodes: List<Node>, jobs: List<Job> }
+
+// A frame ends the count of a region whose work has ended, and leaves any other's delay alone.
+pub spec fn Scene.notes_frame(self, after: Pane, at: Int) -> Bool {
+  after.is_stopped == @panes[at].is_stopped
+    and if has_ended(@nodes[at].needs, @jobs) {
+      is_reset(after.work)
+    } else {
+      after.work == @panes[at].work
+    }
+}
 
 // Its work has ended, and showing the result would cut no spinner short.
 pub spec fn Scene.could_appear(self, at: Int, now: MonotonicTime) -> Bool {
@@ -300,6 +310,7 @@ pub spec fn Scene.is_up_to_date(self, at: Int, now: MonotonicTime) -> Bool {
   (if @nodes[at].parent is none { pane.showing is not :hidden })
     and (if pane.showing is :old_content(_) { @keeps_old(at, now) })
     and not @gives_way(@panes, at, now)
+    and @notes_frame(pane, at)
     and if has_turn(@panes, @nodes, at) {
       (if @group_could_appear(at, now) { shows_result(pane) })
         and if is_slow(pane, @nodes[at].timing, now) { pane.showing is not :placeholder }
