@@ -1,7 +1,7 @@
 // What a region does once a cancel has stopped it, with the default timing.
 
 import steady { Outcome, Region, Screen }
-import ./helpers { at, draw, expect_frame, rows }
+import ./helpers { at, draw, expect_frame, rows, summary }
 
 fn page(needs: [Text]) -> Screen { Screen(Region { name: "page", needs }) }
 
@@ -135,4 +135,54 @@ test "a region stays stopped through an add or a removal, and an added one isn't
   expect draw(edit screen, 200ms) == [:content, :spinner, :spinner]
   screen.finish(b, :done, at(800ms))
   expect_frame(edit screen, 800ms, "page content 50, y spinner 50, x placeholder 50", none)
+}
+
+test "a new attempt begins at 0, if a frame has shown the region stopped and without a spinner" {
+  var screen = Screen(Region { name: "page", children: [Region { name: "x", needs: ["a"] }] })
+  first = screen.start("a", at(0ms))
+  screen.advance(first, 9, 10)
+  expect_frame(edit screen, 200ms, "page content 90, x spinner 90", 700ms)
+  screen.cancel(first)
+  was_seen = each(true, false)
+  if was_seen {
+    expect_frame(edit screen, 900ms, "page content 90, x placeholder 90", none)
+  }
+
+  second = screen.start("a", at(5000ms))
+  kept = "page content 90, x spinner 90"
+  expect summary(screen.frame(at(5000ms)))
+    == if was_seen { "page content 0, x placeholder 0" } else { kept }
+  screen.advance(second, 1, 10)
+  expect summary(screen.frame(at(5200ms)))
+    == if was_seen { "page content 10, x spinner 10" } else { kept }
+}
+
+test "a new attempt leaves the bar of an outer region that has a spinner" {
+  var screen = Screen(Region { name: "page", needs: ["p"], children: rows(["a"]) })
+  p = screen.start("p", at(0ms))
+  a = screen.start("a", at(0ms))
+  screen.advance(a, 9, 10)
+  expect_frame(edit screen, 200ms, "page spinner 45, a hidden 90", 700ms)
+  for run in [p, a] { screen.cancel(run) }
+  expect_frame(edit screen, 300ms, "page spinner 45, a hidden 90", 700ms)
+  _ = screen.start("a", at(400ms))
+  expect_frame(edit screen, 400ms, "page spinner 45, a hidden 0", 700ms)
+}
+
+test "a new attempt leaves the bar of an outer region in which another job is running" {
+  var screen = Screen(Region { name: "page", children: rows(["a", "b", "c"]) })
+  runs = ["a", "b", "c"].map(job => screen.start(job, at(0ms)))
+  for run in runs { screen.advance(run, 9, 10) }
+  _ = screen.frame(at(0ms))
+  for run in runs { screen.cancel(run) }
+  _ = screen.frame(at(10ms))
+  a = screen.start("a", at(1s))
+  b = screen.start("b", at(1s))
+  screen.finish(a, :done, at(1s))
+
+  // With nothing else running, c's start begins the page's load once more, without a and b.
+  is_b_done = each(false, true)
+  if is_b_done { screen.finish(b, :done, at(1s)) }
+  _ = screen.start("c", at(1s))
+  expect screen.frame(at(1s)).regions[0].percent == if is_b_done { 0 } else { 33 }
 }
