@@ -293,6 +293,30 @@ test "nothing spins for good once every run has finished or been canceled" (seed
   expect session.draw_until_quiet().regions.all(view => view.appearance != :spinner)
 }
 
+test "every frame keeps the rules when all the work is stopped and tried again" (seed: u32) {
+  var rng = random.new(seed)
+  var session = Session(edit rng, does_cancel: true)
+  for _ in 0..10 {
+    for job in copy session.jobs { session.advance(session.start(job), rng.below(11), 10) }
+    _ = session.draw()
+    for issued in copy session.issued { session.cancel(issued) }
+    if rng.below(2) == 0 { _ = session.draw_until_quiet() } else { _ = session.draw() }
+
+    // Several attempts may begin and end before the next frame.
+    for _ in 0..rng.below(8) {
+      issued = session.start(rng.choice(session.jobs) else return)
+      match rng.below(5) {
+        0 | 1 => session.finish(issued, rng.below(6) > 0)
+        2 => session.cancel(issued)
+        3 => session.act_or_change(edit rng)
+        else => {}
+      }
+    }
+
+    _ = session.draw()
+  }
+}
+
 test "quick jobs that run one at a time get no spinner if their finishes have no time" (seed: u32) {
   var rng = random.new(seed)
   var session = Session(edit rng)

@@ -33,8 +33,10 @@ pub data Watched {
   // When the result that it last showed became outdated.
   outdated_at: Duration? = none,
   load: Load = Load {},
-  // Whether one of its runs has been canceled since any of its jobs last started.
+  // Whether one of its runs has been canceled since a start last left it with no failed job.
   is_stopped: Bool = false,
+  // Whether the last frame showed it stopped, and without a spinner.
+  was_seen_stopped: Bool = false,
 }
 
 pub data Watcher {
@@ -50,6 +52,7 @@ pub fn Watcher.report(edit self, job: Int, status: Status, now: Duration?) {
   @jobs[job].status = status
   if status is :running { @advance(job, 0, 1) }
   if status is :done { @advance(job, 1, 1) }
+  if status is :running { @begin_attempt(job) }
   for at in 0..@regions.size {
     if status is :running and @needs_within(at).has(job) { @join_load(at, job) }
     if not @regions[at].needs.has(job) { continue }
@@ -57,7 +60,7 @@ pub fn Watcher.report(edit self, job: Int, status: Status, now: Duration?) {
     has_failed = @has_failed(at)
     is_idle = @regions[at].needs.all(other => @jobs[other].status is not :running)
     edit region = @regions[at]
-    if status is :running { region.is_stopped = false }
+    if status is :running and not has_failed { region.is_stopped = false }
     if has_failed or (is_idle and (now is none or region.is_stopped)) {
       region.earlier_work = 0s
     } else if is_idle and now is some(ended) and region.work_began is some(began) {
@@ -82,12 +85,26 @@ pub fn Watcher.advance(edit self, job: Int, done: Int, total: Int) {
   @jobs[job].total = total
 }
 
-fn Watcher.join_load(edit self, at: Int, job: Int) {
-  if @regions[at].load.has_ended {
-    left_out = @needs_within(at).filter(other => @jobs[other].status is :done)
-    @regions[at].load = Load { left_out }
-  }
+// Begins new loads, if this job's start ends a stop that the last frame showed.
+fn Watcher.begin_attempt(edit self, job: Int) {
+  for at in 0..@regions.size {
+    ends_stop = @within(at).any(inner => {
+      region = @regions[inner]
+      region.was_seen_stopped and region.is_stopped and region.needs.has(job) and not @has_failed(inner)
+    })
 
+    is_alone = @needs_within(at).all(other => other == job or @jobs[other].status is not :running)
+    if ends_stop and is_alone and @regions[at].last?.appearance != :spinner { @begin_load(at) }
+  }
+}
+
+fn Watcher.begin_load(edit self, at: Int) {
+  left_out = @needs_within(at).filter(job => @jobs[job].status is :done)
+  @regions[at].load = Load { left_out }
+}
+
+fn Watcher.join_load(edit self, at: Int, job: Int) {
+  if @regions[at].load.has_ended { @begin_load(at) }
   @regions[at].load.left_out.retain(other => other != job)
 }
 
@@ -164,6 +181,7 @@ pub fn Watcher.see(edit self, views: [View], now: Duration) {
     if is_result(view.appearance) { region.outdated_at = none }
     region.load.has_ended = not view.is_loading
     region.load.percent = view.percent
+    region.was_seen_stopped = region.is_stopped and view.appearance != :spinner
     region.last = view
   }
 }
@@ -226,7 +244,7 @@ fn Watcher.check_result(self, at: Int, views: [View]) {
 
 fn Watcher.check_progress(self, at: Int, views: [View]) {
   view = views[at]
-  if @regions[at].last is some(last) and last.is_loading { expect view.percent >= last.percent }
+  expect view.percent >= @regions[at].load.percent
   if view.percent == 100 {
     expect not view.is_loading and @needs_within(at).all(job => @jobs[job].status is :done)
   }
