@@ -79,5 +79,9 @@ These hold through any adds, removals and cancels.
   inside them, or one that's added later.
 - A result that a cancel brings back appears as any other does. It waits for its turn, for the siblings
   that go with it, and for a spinner's minimum time.
+- A hidden region that's stopped counts as shown without a spinner, so its new attempt begins at 0.
+- Each start is judged by itself. If a batch restarts and finishes one stopped row and then restarts
+  another, the list's load begins twice, and leaves out the first row.
+- Restarting the one job that's still running in a stopped region is a new attempt too.
 - A cancel begins no load and lowers no bar. Its job stays in the load, and counts for what it went
   back to. So a retry that's canceled after a frame at 80 shows its failure at 80.

@@ -7,7 +7,7 @@
 
 pub module
 
-part src/adding, src/laws, src/removing, src/reveals
+part src/adding, src/attempts, src/laws, src/removing, src/reveals
 
 import ./src/change_lemmas
 import ./src/change_rules
@@ -24,6 +24,7 @@ import ./src/pane { Access, Pane, Showing, Situation }
 import ./src/progress { Meter, stage_behind_failure, stage_of }
 import ./src/rules { Scene }
 import ./src/selection { Selection }
+import ./src/survey { Survey }
 import ./src/tally { Tally }
 
 pub type Region = layout.Region
@@ -51,7 +52,7 @@ pub data View {
   appearance: Appearance,
   // A load begins when a job starts in the region or inside it, or a region is added inside it, and
   // ends when they all show their results. The first begins with the region. Behind an outer
-  // failure, it ends when none of their jobs is running.
+  // failure, it ends when none of their jobs is running. A new attempt after Stop may replace it.
   is_loading: Bool,
   // The progress of that load. It's 100 only once the load has ended, with all its jobs done.
   percent: Percent,
@@ -119,6 +120,9 @@ pub type Screen {
   tallies: List<Tally>,
   panes: List<Pane>,
   meters: List<Meter>,
+  // By the region's position, for those that a new attempt has reached since the last frame, add or
+  // removal.
+  surveys: Map<Size, Survey>,
   run_count: Int,
 }
   claim is_tree(@layout.nodes) and @panes.size == @meters.size == @layout.nodes.size
@@ -130,6 +134,10 @@ pub type Screen {
   claim @tallies.size == @layout.nodes.size and @origins.size == @jobs.size
   claim @fallbacks.size == @jobs.size and every job in @fallbacks { job is not :running(_, _) }
   claim every at, node in @layout.nodes { @tallies[at].matches(node.needs, @jobs) }
+  claim every at, survey in @surveys {
+    at < @meters.size
+      and survey.matches(@meters[at], @layout.nodes[at..@layout.nodes[at].end], @jobs)
+  }
   // Only reports set or stop a delay, and a frame ends a finished region's count. `add` and
   // `remove` move regions to other positions, so they're left out of the claims that go by
   // position, and have their own about the regions that stay.
@@ -138,6 +146,9 @@ pub type Screen {
   }
   claim every pub method except [start, cancel, add, remove] {
     every at, pane in @panes { pane.is_stopped == (old @panes)[at].is_stopped }
+  }
+  claim every pub method except [frame, add, remove] {
+    every at, pane in @panes { pane.was_seen_stopped == (old @panes)[at].was_seen_stopped }
   }
   claim every pub method except [start] { (old @fallbacks).is_prefix_of(@fallbacks) }
   claim every pub method {
@@ -158,11 +169,9 @@ pub type Screen {
   }
   claim every pub method except [add, remove] { identical(@layout, old @layout) }
   claim every pub method except [frame, add, remove] {
-    every at, pane in @panes {
-      rules.only_expires((old @panes)[at], pane)
-        and load_rules.load_goes_on((old @meters)[at], @meters[at])
-    }
+    every at, pane in @panes { rules.only_expires((old @panes)[at], pane) }
   }
+  claim every pub method except [start, frame, add, remove] { identical(@meters, old @meters) }
 
 // A job that isn't in `weights` has a weight of 1.
 pub fn Screen.new(root: Region, weights: Map<Text, Weight> = Map()) -> Screen fails LayoutError {
@@ -174,7 +183,10 @@ pub fn Screen.new(root: Region, weights: Map<Text, Weight> = Map()) -> Screen fa
 
   claim if succeeds {
     every pane in result.panes {
-      pane.showing is :hidden and rules.is_reset(pane.work) and not pane.is_stopped
+      pane.showing is :hidden
+        and rules.is_reset(pane.work)
+        and not pane.is_stopped
+        and not pane.was_seen_stopped
     }
   }
 
@@ -203,6 +215,7 @@ pub fn Screen.new(root: Region, weights: Map<Text, Weight> = Map()) -> Screen fa
     origins: List.filled(unstarted.size, none),
     tallies: List.filled(flat.nodes.size, Tally()),
     panes: List.filled(flat.nodes.size, Pane {}),
+    surveys: Map(),
     run_count: 0,
     layout: flat,
   }
@@ -258,6 +271,7 @@ pub fn Screen.add(
   branch = lay_out_branch(@layout, outer, regions, weights)
   if regions.is_empty() { return }
 
+  @surveys = Map()
   gap = Gap { parent: outer, first, count: branch.nodes.size - 1 }
   prove gap == asked
   proof change_lemmas.gap_splits_nothing(@layout.nodes, gap)
@@ -335,6 +349,7 @@ pub fn Screen.remove(edit self, names: [Text]) -> List<Text> fails ChangeError {
   is_kept = kept_regions(@layout, names)
   if names.is_empty() { return [] }
 
+  @surveys = Map()
   kept = Selection(is_kept)
   nodes = pruned(@layout.nodes, kept, proof_only(is_kept))
   prove has_distinct_names(nodes)
@@ -418,7 +433,13 @@ pub fn Screen.start(edit self, name: Str, now: MonotonicTime) -> Run fails Repor
   }
 
   claim if succeeds {
-    every at, meter in old @meters { @has_joined(result.job, at, meter) }
+    every at, meter in old @meters {
+      if @ends_seen_stop(result.job, at, old @panes) and @is_free_to_restart(result.job, at) {
+        load_rules.is_new_load(@meters[at], @within(at), @jobs)
+      } else {
+        @has_joined(result.job, at, meter)
+      }
+    }
   }
 
   job = @layout.job_positions.get(name) else fail :unknown_job(name)
@@ -427,6 +448,9 @@ pub fn Screen.start(edit self, name: Str, now: MonotonicTime) -> Run fails Repor
   if @jobs[job] is not :running(_, _) { @fallbacks[job] = @jobs[job] }
   @jobs[job] = :running(run.number, 0)
   @origins[job] = run.origin
+
+  // The regions whose stop this ends, of those that the last frame showed stopped with no spinner.
+  var resumed = List<Size>()
   for done, at in @layout.needed_by[job] {
     // The regions so far have begun work, unless another of their jobs has failed.
     invariant every i, node in @layout.nodes {
@@ -446,10 +470,15 @@ pub fn Screen.start(edit self, name: Str, now: MonotonicTime) -> Run fails Repor
 
     @tallies[at].note(job, @jobs[job])
     proof tally.knows_activity(@tallies[at], @layout.nodes[at].needs, @jobs)
-    if @tallies[at].activity() is :busy { @panes[at].begin_work(now) }
+    if @tallies[at].activity() is :busy {
+      if @panes[at].is_stopped and @panes[at].was_seen_stopped { resumed.push(at) }
+      @panes[at].begin_work(now)
+    }
   }
 
+  note_in_surveys(edit @surveys, job, @layout)
   @join_loads(job)
+  @begin_attempt(job, resumed)
   run
 }
 
@@ -457,7 +486,6 @@ pub fn Screen.start(edit self, name: Str, now: MonotonicTime) -> Run fails Repor
 fn Screen.join_loads(edit self, job: Size) {
   proved require job < @jobs.size and @jobs[job] is :running(_, _)
 
-  claim every at, meter in @meters { load_rules.load_goes_on((old @meters)[at], meter) }
   claim every at, meter in old @meters { @has_joined(job, at, meter) }
 
   for done, region in @layout.needed_by[job] {
@@ -484,12 +512,18 @@ fn Screen.join_loads(edit self, job: Size) {
       decreases next else -1
 
       @meters[at].join(job, @layout.nodes[at..@layout.nodes[at].end], @jobs)
-      next = @layout.nodes[at].parent
-
-      // A user's `must terminate` needs this check, since it can't rely on the claim `is_tree`.
-      if next is some(parent) and parent >= at { panic("a parent is listed before its children") }
+      next = outer_region(@layout.nodes, at)
     }
   }
+}
+
+// Returns the position of a region's parent, or none for the root.
+fn outer_region(nodes: [Node], at: Size) -> Size? {
+  parent = try nodes[at].parent
+
+  // A user's `must terminate` needs this check, since it can't rely on the claim `is_tree`.
+  if parent >= at { panic("a parent is listed before its children") }
+  parent
 }
 
 // Reports that a run has done `done` of `total`, in any unit. The total may change between reports.
@@ -535,7 +569,7 @@ pub fn Screen.finish(edit self, run: Run, outcome: Outcome = :done, now: Monoton
       }
   }
 
-  claim identical(@meters, old @meters) and @origins == old @origins
+  claim @origins == old @origins
 
   if not @is_own(run) or not @jobs[run.job].is_running(run.number) { return }
   @jobs[run.job].finish(run.number, outcome)
@@ -544,6 +578,7 @@ pub fn Screen.finish(edit self, run: Run, outcome: Outcome = :done, now: Monoton
     invariant every i, node in @layout.nodes {
       @panes[i].showing == (old @panes)[i].showing
         and @panes[i].is_stopped == (old @panes)[i].is_stopped
+        and @panes[i].was_seen_stopped == (old @panes)[i].was_seen_stopped
         and if @layout.needed_by[run.job][..done].has(i) {
           rules.counts_finish((old @panes)[i], @panes[i].work, node.needs, @jobs, now)
         } else {
@@ -717,6 +752,7 @@ pub fn Screen.frame(edit self, now: MonotonicTime) -> Frame {
 
   claim every at, meter in old @meters { @has_caught_up(at, meter) }
 
+  @surveys = Map()
   update_panes(edit @panes, @layout.nodes, @jobs, now)
   proof lemmas.frame_is_sound(before, @panes, now)
   @update_loads()
@@ -804,6 +840,19 @@ spec fn Screen.has_joined(self, job: Size, at: Int, before: Meter) -> Bool {
   } else {
     identical(@meters[at], before)
   }
+}
+
+// A job's start ends a stop in the region or inside it, where the last frame showed a stop without
+// a spinner. `before` are the panes as the start found them.
+spec fn Screen.ends_seen_stop(self, job: Size, at: Int, before: [Pane]) -> Bool {
+  any inner in at..@layout.nodes[at].end {
+    rules.resumes(before[inner], job, @layout.nodes[inner].needs, @jobs)
+  }
+}
+
+// The region has no spinner, and no other job is running in it or inside it.
+spec fn Screen.is_free_to_restart(self, job: Size, at: Int) -> Bool {
+  @panes[at].showing is not :spinner(_) and load_rules.runs_alone(job, @within(at), @jobs)
 }
 
 // What a frame does to a region's load.

@@ -108,6 +108,7 @@ pub spec fn keeps_jobs(before: Layout, after: Layout, weights: Map<Text, Weight>
 pub spec fn is_new_pane(pane: Pane, now: MonotonicTime) -> Bool {
   pane.showing is :hidden | :placeholder
     and not pane.is_stopped
+    and not pane.was_seen_stopped
     and pane.work.total == 0s
     and if pane.work.is_running { pane.work.as_of == now }
 }

@@ -6,18 +6,23 @@ import ./layout { Node, Weight }
 import ./progress { Meter }
 import ./rules { Scene }
 
-// A report doesn't change a load's progress, or end the load. It can only begin a new one.
-pub spec fn load_goes_on(before: Meter, after: Meter) -> Bool {
-  (after.is_loading == before.is_loading and after.percent == before.percent)
-    or (not before.is_loading and after.is_loading)
-}
-
 pub spec fn is_needed(job: Size, regions: [Node]) -> Bool {
   any region in regions { region.needs.has(job) }
 }
 
 pub spec fn is_outstanding(job: Size, jobs: [Job]) -> Bool {
   job < jobs.size and jobs[job] is not :done
+}
+
+pub spec fn is_running(job: Size, jobs: [Job]) -> Bool {
+  job < jobs.size and jobs[job] is :running(_, _)
+}
+
+// No other job that these regions need is running.
+pub spec fn runs_alone(job: Size, regions: [Node], jobs: [Job]) -> Bool {
+  every other: Size {
+    other == job or not (is_needed(other, regions) and is_running(other, jobs))
+  }
 }
 
 // A load begins at 0, and counts the jobs that these regions need and that aren't done.

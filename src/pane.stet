@@ -18,9 +18,10 @@ pub data Pane {
   showing: Showing = :hidden,
   // How much of the delay its work has used.
   work: Stopwatch = Stopwatch(),
-  // Whether one of its runs has been canceled since a start last gave it work to wait for. A start
-  // that leaves it failed needn't clear this, since it has a result to show until the next one.
+  // Whether one of its runs has been canceled since a start last gave it work to wait for.
   is_stopped: Bool = false,
+  // Whether it was stopped in the last frame, and had no spinner.
+  was_seen_stopped: Bool = false,
 }
 
 // What a region's own jobs and the regions inside it mean for it, in one frame.
@@ -87,6 +88,7 @@ pub fn Pane.note_cancel(edit self, activity: Activity) {
 // Notes what a frame shows. Once a frame has found its work ended, a reload gets a whole new delay.
 pub fn Pane.note_frame(edit self, showing: Showing, own: Situation) {
   @showing = showing
+  @was_seen_stopped = @is_stopped and showing is not :spinner(_)
   if own.outcome is not none { @work = Stopwatch() }
 }
 

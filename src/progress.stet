@@ -49,6 +49,25 @@ pub fn Meter.join(edit self, job: Size, regions: [Node], jobs: [Job]) {
   if @is_loading { @members.add(job) } else { self = Meter(regions, jobs) }
 }
 
+// Begins a new load, given the only jobs that can have changed since this one began.
+pub fn Meter.begin_again(edit self, changed: Set<Size>, jobs: [Job]) {
+  claim @is_loading and @percent == 0 and every job: Size {
+    @members.has(job)
+      == if changed.has(job) {
+        load_rules.is_outstanding(job, jobs)
+      } else {
+        (old @members).has(job)
+      }
+  }
+
+  for job in changed {
+    if jobs[job] is :done { _ = @members.swap_remove(job) } else { @members.add(job) }
+  }
+
+  @percent = 0
+  @is_loading = true
+}
+
 // Notes that regions have been added inside the region, and need these jobs that aren't done.
 pub fn Meter.join_all(edit self, added: Set<Size>, regions: [Node], jobs: [Job]) {
   if @is_loading { @members.add_all(added) } else { self = Meter(regions, jobs) }

@@ -59,6 +59,7 @@ pub spec fn counts_finish(
 // keeps the region busy, and otherwise the count is over. `jobs` are as the cancel leaves them.
 pub spec fn stops(before: Pane, after: Pane, needs: [Size], jobs: [Job]) -> Bool {
   after.is_stopped
+    and after.was_seen_stopped == before.was_seen_stopped
     and after.showing == before.showing
     and if is_busy(needs, jobs) { after.work == before.work } else { is_reset(after.work) }
 }
@@ -67,11 +68,18 @@ pub spec fn stops(before: Pane, after: Pane, needs: [Size], jobs: [Job]) -> Bool
 pub spec fn begins_work(before: Pane, after: Pane, now: MonotonicTime) -> Bool {
   after.work.is_running
     and not after.is_stopped
+    and after.was_seen_stopped == before.was_seen_stopped
     and after.work.total == before.work.total
     and after.work.as_of
       == (if before.work.is_running { before.work.as_of } else { max(before.work.as_of, now) })
     and not shows_result(after)
     and if before.showing is :content { after.showing == :old_content(now) }
+}
+
+// A job's start ends the region's stop, and the last frame showed it stopped and without a spinner.
+// `jobs` are as the start leaves them.
+pub spec fn resumes(before: Pane, job: Size, needs: [Size], jobs: [Job]) -> Bool {
+  before.is_stopped and before.was_seen_stopped and needs.has(job) and not has_failed(needs, jobs)
 }
 
 // While a region is in sight, a frame only moves it toward its result, and gives old content its
@@ -229,9 +237,11 @@ pub spec fn wait_is_over(pane: Pane, timing: Timing, now: MonotonicTime) -> Bool
 // A screen between two calls.
 pub spec data Scene { panes: List<Pane>, nodes: List<Node>, jobs: List<Job> }
 
-// A frame ends the count of a region whose work has ended, and leaves any other's delay alone.
+// A frame notes whether it shows a stop. It ends the count of a region whose work has ended, and
+// leaves any other's delay alone.
 pub spec fn Scene.notes_frame(self, after: Pane, at: Int) -> Bool {
   after.is_stopped == @panes[at].is_stopped
+    and after.was_seen_stopped == (after.is_stopped and after.showing is not :spinner(_))
     and if has_ended(@nodes[at].needs, @jobs) {
       is_reset(after.work)
     } else {

@@ -7,7 +7,14 @@ data Unfinished { label: Text }
 data TooSlow { label: Text }
 
 // How the jobs are reported.
-type Schedule = all_at_once | last_first | one_at_a_time | after_a_failure | with_cancels
+type Schedule =
+  | all_at_once
+  | last_first
+  | one_at_a_time
+  | after_a_failure
+  | with_cancels
+  | after_stop
+  | after_stop_in_turn
 
 fn job_names(count: Size) -> List<Text> { List.filled_by(count, n => "job {n}") }
 
@@ -52,6 +59,16 @@ fn load(shape: Str, root: Region, jobs: [Text], schedule: Schedule) -> Duration 
     for at, job in jobs {
       screen.cancel(runs[at])
       runs[at] = screen.start(job, began)
+    }
+  }
+
+  if schedule is :after_stop | :after_stop_in_turn {
+    // A frame shows them all stopped, so each start is a new attempt.
+    for run in runs { screen.cancel(run) }
+    _ = screen.frame(began)
+    for at, job in reverse jobs {
+      runs[at] = screen.start(job, began)
+      if schedule is :after_stop_in_turn { screen.finish(runs[at], :done, began) }
     }
   }
 

@@ -27,7 +27,7 @@ test "a stopped region carries on while another of its jobs is running" {
   screen.finish(b, :done, at(800ms))
   expect_frame(edit screen, 800ms, "page content 50, x placeholder 0, y placeholder 50", none)
   _ = screen.start("a", at(1000ms))
-  expect_frame(edit screen, 1000ms, "page content 50, x placeholder 0, y placeholder 50", 1200ms)
+  expect_frame(edit screen, 1000ms, "page content 0, x placeholder 0, y placeholder 0", 1200ms)
 }
 
 test "a spinner carries on if a start comes before a frame has taken it away" {

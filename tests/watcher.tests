@@ -90,7 +90,10 @@ fn Watcher.begin_attempt(edit self, job: Int) {
   for at in 0..@regions.size {
     ends_stop = @within(at).any(inner => {
       region = @regions[inner]
-      region.was_seen_stopped and region.is_stopped and region.needs.has(job) and not @has_failed(inner)
+      region.was_seen_stopped
+        and region.is_stopped
+        and region.needs.has(job)
+        and not @has_failed(inner)
     })
 
     is_alone = @needs_within(at).all(other => other == job or @jobs[other].status is not :running)

@@ -1,0 +1,121 @@
+// Remembers what a search of a region and those inside it found. A batch of starts after Stop may
+// begin the same region's load again and again, and would be slow if each had to search.
+
+import ./jobs { Job }
+import ./layout { Node }
+import ./load_rules { is_needed, is_outstanding }
+import ./progress { Meter }
+
+pub type Survey {
+  // The regions' jobs that may still be running.
+  running: Set<Size>,
+  // Those that have run since the survey last began the load, or none if it hasn't yet.
+  started: Set<Size>?,
+}
+
+// Takes a region and all those inside it.
+pub fn Survey.new(regions: [Node], jobs: [Job]) -> Survey {
+  claim result.finds_running(regions, jobs) and result.started is none
+
+  var running = Set<Size>()
+  for region in regions {
+    spec earlier = running
+    for seen, job in region.needs {
+      invariant every other: Size {
+        running.has(other)
+          == (earlier.has(other)
+            or (region.needs[..seen].has(other) and load_rules.is_running(other, jobs)))
+      }
+
+      if jobs[job] is :running(_, _) { running.add(job) }
+    }
+  }
+
+  Survey { running, started: none }
+}
+
+// Notes that one of the regions' jobs has started.
+pub fn Survey.note_start(edit self, job: Size) {
+  @running.add(job)
+  if edit @started is some(started) { started.add(job) }
+}
+
+// Begins a new load for a job that has just started, unless another is running in the regions.
+pub fn Survey.begin_load_if_alone(
+  edit self,
+  edit meter: Meter,
+  job: Size,
+  regions: [Node],
+  jobs: [Job],
+) {
+  // As a `proved require`, this would have every user's release prove the package's claims again.
+  spec was_sound = (old self).matches(old meter, regions, jobs) and is_needed(job, regions)
+
+  claim if was_sound { @matches(meter, regions, jobs) }
+  claim if was_sound {
+    if load_rules.runs_alone(job, regions, jobs) {
+      load_rules.is_new_load(meter, regions, jobs)
+    } else {
+      identical(meter, old meter)
+    }
+  }
+
+  if @has_other_running(job, jobs) { return }
+  if @started is some(started) {
+    meter.begin_again(started, jobs)
+  } else {
+    meter = Meter(regions, jobs)
+  }
+
+  @started = Set.of([job])
+}
+
+// It drops the jobs that it finds have ended, so none is looked at twice.
+fn Survey.has_other_running(edit self, job: Size, jobs: [Job]) -> Bool {
+  claim result == any other in old @running { other != job and load_rules.is_running(other, jobs) }
+  claim every other: Size {
+    if other == job or load_rules.is_running(other, jobs) {
+      @running.has(other) == (other == job or (old @running).has(other))
+    } else {
+      (old @running).has(other) or not @running.has(other)
+    }
+  }
+
+  _ = @running.swap_remove(job)
+  while not @running.is_empty() {
+    decreases @running.size
+
+    last = @running.key_at(@running.size - 1)
+    if jobs[last] is :running(_, _) { break }
+    _ = @running.swap_remove(last)
+  }
+
+  has_other = not @running.is_empty()
+  @running.add(job)
+  has_other
+}
+
+spec fn Survey.finds_running(self, regions: [Node], jobs: [Job]) -> Bool {
+  every job: Size {
+    if is_needed(job, regions) {
+      @running.has(job) or not load_rules.is_running(job, jobs)
+    } else {
+      not @running.has(job)
+    }
+  }
+}
+
+// Only the jobs that have started can make a new load differ from the one under way.
+pub spec fn Survey.matches(self, meter: Meter, regions: [Node], jobs: [Job]) -> Bool {
+  @finds_running(regions, jobs)
+    and if @started is some(started) {
+      meter.is_loading and every job: Size {
+        if started.has(job) {
+          is_needed(job, regions)
+        } else {
+          meter.members.has(job) == (is_needed(job, regions) and is_outstanding(job, jobs))
+            and not (is_needed(job, regions) and load_rules.is_running(job, jobs))
+        }
+      }
+    }
+}
