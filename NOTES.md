@@ -1,13 +1,17 @@
 # Notes
 
 ## Open questions about the spec
-None.
+- Should a replaced run's finish end its time? If a job starts at 0 and again at 190, and I then report
+  that the first run finished at 50, the job counts as running throughout. Today a report about a
+  replaced run changes nothing, which is proved, and that was kept over the rule on idle time.
 
 ## What must always hold
 These hold through any adds, removals and cancels.
 1. A region whose jobs run for less than the delay in all never gets a spinner. A load that runs for
    longer gets one in its turn, however it's split into jobs, if I give each finish's time. The count
    begins again once a frame finds all its jobs done, or a stopped region has no job running.
+   Idle time never counts, in whatever order I report. Only the orders that README.md names can make
+   a spinner late.
 2. A spinner that I've seen stays for its minimum time, even if a region around it reloads or I cancel
    its run. The only exception is that a removed region's spinner goes with it.
 3. An ordered region never appears ahead of an unsettled predecessor.
@@ -30,8 +34,9 @@ These hold through any adds, removals and cancels.
 - Starting a running job again doesn't reset its region's delay.
 - Any frame ends the count of a region whose jobs are all done, even one that can't show its content.
 - Jobs that run while another of the region's has failed don't count toward its delay.
+  A retry counts from the time of the start that ends the failure, even if an earlier start follows.
 - Reports may come out of order, and no stretch of time counts twice. A pause begins at the latest
-  time that the region's finishes have given, and a start from before that resumes from there.
+  time that the region's runs have covered, and a start from before that resumes from there.
 - A frame at exactly the end of the delay has the spinner, unless the finish was reported first. If
   that finish only paused the delay, the spinner comes with the next start.
 - Only frames put things on screen, so slow work that ends before any frame showed a spinner gets none.
@@ -64,7 +69,8 @@ These hold through any adds, removals and cancels.
 - A deadline beyond the clock's range is given as the clock's last time.
 - Siblings that already show a result keep it when a region is added, even if they're ordered after it
   or go together with it. Their next results wait for it as usual.
-- If an added region needs a job that's already running, its delay counts from the add.
+- If an added region needs a job that's already running, its delay counts from the add. So it does if
+  a start from before the add is reported after it.
 - Each added region's load begins at 0, and so does one in each region around it that has none under
   way. The added regions' jobs that aren't done join those loads, new or under way.
 - Nothing waits for a removed region. A job leaves a region's load once neither that region nor any

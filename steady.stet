@@ -134,9 +134,14 @@ pub type Screen {
   claim @tallies.size == @layout.nodes.size and @origins.size == @jobs.size
   claim @fallbacks.size == @jobs.size and every job in @fallbacks { job is not :running(_, _) }
   claim every at, node in @layout.nodes { @tallies[at].matches(node.needs, @jobs) }
+  claim every at, pane in @panes { rules.runs_from_earliest(pane.work, @tallies[at].running) }
   claim every at, survey in @surveys {
     at < @meters.size
       and survey.matches(@meters[at], @layout.nodes[at..@layout.nodes[at].end], @jobs)
+  }
+  // Only a start sets the time from which a job has been running.
+  claim every pub method except [start, add, remove] {
+    every at, counted in @tallies { counted.keeps_starts((old @tallies)[at]) }
   }
   // Only reports set or stop a delay, and a frame ends a finished region's count. `add` and
   // `remove` move regions to other positions, so they're left out of the claims that go by
@@ -250,8 +255,9 @@ pub fn Screen.add(
   // The regions that were there keep what they show, their delays and their spinners' times.
   claim if succeeds and not regions.is_empty() {
     change_rules.surrounds(old @panes, @panes, asked)
+      and change_rules.surrounds(old @tallies, @tallies, asked)
       and every at in asked.first..asked.first + asked.count {
-        change_rules.is_new_pane(@panes[at], now)
+        change_rules.is_new_pane(@panes[at], now) and @tallies[at].is_added_at(now)
       }
   }
 
@@ -322,7 +328,9 @@ pub fn Screen.remove(edit self, names: [Text]) -> List<Text> fails ChangeError {
 
   // The regions that stay keep what they show, their delays and their spinners' times.
   claim every at, node in @layout.nodes {
-    (old @layout).region_positions.get(node.name) is some(was) and @panes[at] == (old @panes)[was]
+    (old @layout).region_positions.get(node.name) is some(was)
+      and @panes[at] == (old @panes)[was]
+      and identical(@tallies[at], (old @tallies)[was])
   }
 
   claim if succeeds and not names.is_empty() {
@@ -419,14 +427,18 @@ pub fn Screen.start(edit self, name: Str, now: MonotonicTime) -> Run fails Repor
     if succeeds and run.job == result.job and (old self).is_current(run) { @is_over(run) }
   }
 
-  claim every at, pane in @panes {
-    pane.work == (old @panes)[at].work
-      or (succeeds and pane.work.as_of >= now and @layout.nodes[at].needs.has(result.job))
+  // The regions that need the job take it to be running from now, unless it already was.
+  claim every at, node in @layout.nodes {
+    if succeeds and node.needs.has(result.job) {
+      @tallies[at].has_started((old @tallies)[at], result.job, now)
+    } else {
+      identical(@tallies[at], (old @tallies)[at])
+    }
   }
 
   claim every at, node in @layout.nodes {
     if succeeds and node.needs.has(result.job) and not rules.has_failed(node.needs, @jobs) {
-      rules.begins_work((old @panes)[at], @panes[at], now)
+      rules.begins_work((old @panes)[at], @panes[at], (old @jobs)[result.job] is :failed(_), now)
     } else {
       @panes[at] == (old @panes)[at]
     }
@@ -445,6 +457,7 @@ pub fn Screen.start(edit self, name: Str, now: MonotonicTime) -> Run fails Repor
   job = @layout.job_positions.get(name) else fail :unknown_job(name)
   @run_count += 1
   run = Run { job, number: @run_count, origin: Origin(name, now) }
+  is_retry = @jobs[job] is :failed(_)
   if @jobs[job] is not :running(_, _) { @fallbacks[job] = @jobs[job] }
   @jobs[job] = :running(run.number, 0)
   @origins[job] = run.origin
@@ -455,24 +468,27 @@ pub fn Screen.start(edit self, name: Str, now: MonotonicTime) -> Run fails Repor
     // The regions so far have begun work, unless another of their jobs has failed.
     invariant every i, node in @layout.nodes {
       if @layout.needed_by[job][..done].has(i) and not rules.has_failed(node.needs, @jobs) {
-        rules.begins_work((old @panes)[i], @panes[i], now)
+        rules.begins_work((old @panes)[i], @panes[i], is_retry, now)
+          and rules.runs_from_earliest(@panes[i].work, @tallies[i].running)
       } else {
         @panes[i] == (old @panes)[i]
       }
     }
 
     invariant @tallies.size == @layout.nodes.size and every i, node in @layout.nodes {
-      @tallies[i].matches(
-        node.needs,
-        if @layout.needed_by[job][..done].has(i) { @jobs } else { old @jobs },
-      )
+      if @layout.needed_by[job][..done].has(i) {
+        @tallies[i].matches(node.needs, @jobs)
+          and @tallies[i].has_started((old @tallies)[i], job, now)
+      } else {
+        identical(@tallies[i], (old @tallies)[i])
+      }
     }
 
-    @tallies[at].note(job, @jobs[job])
+    @tallies[at].note_start(job, now)
     proof tally.knows_activity(@tallies[at], @layout.nodes[at].needs, @jobs)
-    if @tallies[at].activity() is :busy {
+    if @tallies[at].activity() is :busy(since) {
       if @panes[at].is_stopped and @panes[at].was_seen_stopped { resumed.push(at) }
-      @panes[at].begin_work(now)
+      @panes[at].begin_work(since, is_retry, now)
     }
   }
 
@@ -563,7 +579,7 @@ pub fn Screen.finish(edit self, run: Run, outcome: Outcome = :done, now: Monoton
   claim every at, node in @layout.nodes {
     @panes[at].showing == (old @panes)[at].showing
       and if (old self).is_current(run) and node.needs.has(run.job) {
-        rules.counts_finish((old @panes)[at], @panes[at].work, node.needs, @jobs, now)
+        (old self).counts_finish(at, @panes[at], @tallies[at], run.job, @jobs, now)
       } else {
         @panes[at].work == (old @panes)[at].work
       }
@@ -580,22 +596,26 @@ pub fn Screen.finish(edit self, run: Run, outcome: Outcome = :done, now: Monoton
         and @panes[i].is_stopped == (old @panes)[i].is_stopped
         and @panes[i].was_seen_stopped == (old @panes)[i].was_seen_stopped
         and if @layout.needed_by[run.job][..done].has(i) {
-          rules.counts_finish((old @panes)[i], @panes[i].work, node.needs, @jobs, now)
+          (old self).counts_finish(i, @panes[i], @tallies[i], run.job, @jobs, now)
         } else {
           @panes[i].work == (old @panes)[i].work
         }
     }
 
     invariant @tallies.size == @layout.nodes.size and every i, node in @layout.nodes {
-      @tallies[i].matches(
-        node.needs,
-        if @layout.needed_by[run.job][..done].has(i) { @jobs } else { old @jobs },
-      )
+      if @layout.needed_by[run.job][..done].has(i) {
+        @tallies[i].matches(node.needs, @jobs) and @tallies[i].keeps_starts((old @tallies)[i])
+      } else {
+        identical(@tallies[i], (old @tallies)[i])
+      }
     }
 
-    @tallies[at].note(run.job, @jobs[run.job])
+    invariant every i, pane in @panes { rules.runs_from_earliest(pane.work, @tallies[i].running) }
+
+    began = @tallies[at].start_of(run.job)
+    @tallies[at].note_end(run.job, @jobs[run.job])
     proof tally.knows_activity(@tallies[at], @layout.nodes[at].needs, @jobs)
-    @panes[at].note_finish(@tallies[at].activity(), now)
+    @panes[at].note_finish(@tallies[at].activity(), began, now)
   }
 }
 
@@ -632,15 +652,19 @@ pub fn Screen.cancel(edit self, run: Run) {
     }
 
     invariant @tallies.size == @layout.nodes.size and every i, node in @layout.nodes {
-      @tallies[i].matches(
-        node.needs,
-        if @layout.needed_by[run.job][..done].has(i) { @jobs } else { old @jobs },
-      )
+      if @layout.needed_by[run.job][..done].has(i) {
+        @tallies[i].matches(node.needs, @jobs) and @tallies[i].keeps_starts((old @tallies)[i])
+      } else {
+        identical(@tallies[i], (old @tallies)[i])
+      }
     }
 
-    @tallies[at].note(run.job, @jobs[run.job])
+    invariant every i, pane in @panes { rules.runs_from_earliest(pane.work, @tallies[i].running) }
+
+    began = @tallies[at].start_of(run.job)
+    @tallies[at].note_end(run.job, @jobs[run.job])
     proof tally.knows_activity(@tallies[at], @layout.nodes[at].needs, @jobs)
-    @panes[at].note_cancel(@tallies[at].activity())
+    @panes[at].note_cancel(@tallies[at].activity(), began)
   }
 }
 
@@ -840,6 +864,28 @@ spec fn Screen.has_joined(self, job: Size, at: Int, before: Meter) -> Bool {
   } else {
     identical(@meters[at], before)
   }
+}
+
+// What a finish does to the pane and the tally of a region that needs its job.
+spec fn Screen.counts_finish(
+  self,
+  at: Int,
+  pane: Pane,
+  tally: Tally,
+  job: Size,
+  jobs: [Job],
+  now: MonotonicTime?,
+) -> Bool {
+  @tallies[at].running.times.get(job) is some(began)
+    and rules.counts_finish(
+      @panes[at],
+      pane.work,
+      @layout.nodes[at].needs,
+      jobs,
+      began,
+      tally.running.earliest,
+      now,
+    )
 }
 
 // A job's start ends a stop in the region or inside it, where the last frame showed a stop without

@@ -235,6 +235,8 @@ fn add_panes(
         == (nodes[at].parent == gap.parent and rules.shows_children(panes[gap.parent]))
       and rules.matches_work(panes[at], nodes[at].needs, jobs)
       and tallies[at].matches(nodes[at].needs, jobs)
+      and tallies[at].is_added_at(now)
+      and rules.runs_from_earliest(panes[at].work, tallies[at].running)
   }
 
   is_open = panes[gap.parent].showing is :content | :old_content(_)
@@ -243,10 +245,10 @@ fn add_panes(
     invariant new_panes.size == new_tallies.size == at - gap.first
 
     node = nodes[at]
-    counted = Tally.of(node.needs, jobs)
+    counted = Tally.of(node.needs, jobs, now)
     proof tally.knows_activity(counted, node.needs, jobs)
     is_in_sight = is_open and node.parent == gap.parent
-    new_panes.push(Pane.added(is_in_sight, counted.activity(), now))
+    new_panes.push(Pane.added(is_in_sight, counted.activity()))
     new_tallies.push(counted)
   }
 

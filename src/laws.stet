@@ -28,7 +28,7 @@ fn draw_twice(edit screen: Screen, now: MonotonicTime, other: MonotonicTime) -> 
 
 // Splitting work into jobs makes no difference, in a first load or a reload. If one job ends as the
 // next starts, a region that needs both is due its spinner at the same time as it was, unless a
-// cancel has stopped it.
+// cancel has stopped it or that time is out of order.
 fn hand_over(edit screen: Screen, run: Run, next: Str, now: MonotonicTime) -> ProofOnly<Bool> {
   claim if succeeds { result }
 
@@ -41,6 +41,8 @@ fn hand_over(edit screen: Screen, run: Run, next: Str, now: MonotonicTime) -> Pr
     node in before.layout.nodes {
       if rules.is_busy(node.needs, before.jobs)
           and not before.panes[at].is_stopped
+          and now >= before.panes[at].work.as_of
+          and now >= before.panes[at].work.spare.to
           and node.needs.has(started.job) {
         every time: MonotonicTime {
           rules.is_slow(screen.panes[at], node.timing, time)

@@ -2,7 +2,7 @@
 
 import ./jobs { Outcome }
 import ./layout { Timing }
-import ./stopwatch { Stopwatch }
+import ./stopwatch { Span, Stopwatch }
 import ./tally { Activity }
 
 // What a region shows, with the time that it began where a rule depends on that.
@@ -42,10 +42,10 @@ pub type Access =
   | held
   | free
 
-// The pane of a region that's added now. If its jobs are already running, its delay begins here.
-pub fn Pane.added(is_in_sight: Bool, activity: Activity, now: MonotonicTime) -> Pane {
+// The pane of an added region, whose jobs may already be running.
+pub fn Pane.added(is_in_sight: Bool, activity: Activity) -> Pane {
   var pane = Pane { showing: if is_in_sight { :placeholder } else { :hidden } }
-  if activity is :busy { pane.work.resume(now) }
+  if activity is :busy(since) { pane.work.run_from(since) }
   pane
 }
 
@@ -57,9 +57,11 @@ pub fn Pane.has_young_spinner(self, timing: Timing, now: MonotonicTime) -> Bool 
   @showing is :spinner(since) and now - since < timing.min_spinner
 }
 
-// Notes that a job has started, and left the region with work to wait for.
-pub fn Pane.begin_work(edit self, now: MonotonicTime) {
-  @work.resume(now)
+// Notes that a job has started, and left the region with work to wait for since the given time.
+// What ran before a retry ran while the region had failed, and doesn't count.
+pub fn Pane.begin_work(edit self, since: MonotonicTime, is_retry: Bool, now: MonotonicTime) {
+  if is_retry { @work = Stopwatch.after(now) }
+  @work.run_from(since)
   @is_stopped = false
   match @showing {
     :content => @showing = :old_content(now)
@@ -69,20 +71,20 @@ pub fn Pane.begin_work(edit self, now: MonotonicTime) {
 }
 
 // Notes that a job has finished. If a pause begins with no time, there's no telling how long the
-// work ran, so the count begins again. It does in a stopped region too, as for a retry.
-pub fn Pane.note_finish(edit self, activity: Activity, now: MonotonicTime?) {
-  if now is some(time) { @work.count_to(time) }
+// work ran, so the count begins again. It does in a stopped region too, as for a retry. Any other
+// finish with no time is taken to be in order, so the job lasted until the next had started.
+pub fn Pane.note_finish(edit self, activity: Activity, began: MonotonicTime, now: MonotonicTime?) {
   match activity {
-    :busy => {}
-    :idle if now is not none and not @is_stopped => @work.pause()
+    :busy(since) => @work.count(Span { from: began, to: now else since }, since)
+    :idle if now is some(to) and not @is_stopped => @work.count(Span { from: began, to }, none)
     :idle | :failed => @work = Stopwatch()
   }
 }
 
 // Notes that a run of one of its jobs has been canceled.
-pub fn Pane.note_cancel(edit self, activity: Activity) {
+pub fn Pane.note_cancel(edit self, activity: Activity, began: MonotonicTime) {
   @is_stopped = true
-  @note_finish(activity, none)
+  @note_finish(activity, began, none)
 }
 
 // Notes what a frame shows. Once a frame has found its work ended, a reload gets a whole new delay.

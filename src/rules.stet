@@ -4,7 +4,8 @@
 import ./jobs { Job, Outcome }
 import ./layout { Node, Timing }
 import ./pane { Pane }
-import ./stopwatch { Stopwatch }
+import ./starts { Starts }
+import ./stopwatch { Span, Stopwatch }
 
 pub spec fn shows_children(pane: Pane) -> Bool { pane.showing is :content | :old_content(_) }
 
@@ -32,27 +33,86 @@ pub spec fn spinner_waits(before: Pane, after: Pane, timing: Timing, now: Monoto
 
 // The region has a whole delay ahead of it.
 pub spec fn is_reset(work: Stopwatch) -> Bool {
-  not work.is_running and work.total == 0s and work.as_of == MonotonicTime.distant_past()
+  not work.is_running
+    and work.total == 0s
+    and work.counted_to == MonotonicTime.distant_past()
+    and work.as_of == work.counted_to
 }
 
-// A finish counts the time up to it, and pauses the delay if it leaves no job running. The count is
-// over if a job has failed, or if the pause has no time or is in a stopped region. `jobs` are as
-// the finish leaves them.
+// A delay that's running runs from the earliest start among the region's running jobs, unless that
+// time has been counted already.
+pub spec fn runs_from_earliest(work: Stopwatch, running: Starts) -> Bool {
+  if work.is_running {
+    running.earliest is some(since) and work.as_of == max(work.counted_to, since)
+  }
+}
+
+spec fn covers(span: Span, time: MonotonicTime) -> Bool { span.from <= time < span.to }
+
+// How much of the time from `from` to `to` the stopwatch has newly passed.
+spec fn newly_passed(
+  before: Stopwatch,
+  after: Stopwatch,
+  from: MonotonicTime,
+  to: MonotonicTime,
+) -> Int {
+  max((min(to, after.counted_to) - max(from, before.counted_to)).micros(), 0)
+}
+
+// Idle time never counts, and no time counts twice. The total gains just the time that it newly
+// passes and that this run or the spare stretch covers, and only such time becomes spare.
+pub spec fn counts_only_work(before: Stopwatch, after: Stopwatch, run: Span) -> Bool {
+  spare = before.spare
+  after.counted_to >= before.counted_to
+    and (after.total - before.total).micros()
+      == newly_passed(before, after, run.from, run.to)
+        + newly_passed(before, after, spare.from, spare.to)
+        - newly_passed(before, after, max(run.from, spare.from), min(run.to, spare.to))
+    and every time: MonotonicTime {
+      if covers(after.spare, time) { covers(run, time) or covers(spare, time) }
+    }
+}
+
+// The count loses nothing, if the run ends no earlier than any of the times that it rests on.
+// `since` is the earliest start among the jobs that are still running.
+pub spec fn counts_all_work(
+  before: Stopwatch,
+  after: Stopwatch,
+  run: Span,
+  since: MonotonicTime?,
+) -> Bool {
+  if run.to >= before.as_of and run.to >= before.spare.to and run.to >= (since else run.to) {
+    after.total - before.total == after.as_of - before.as_of
+      and if since is none { after.as_of == run.to }
+  }
+}
+
+// A finish counts its run, and pauses the delay if it leaves no job running. The count is over if a
+// job has failed, or if the pause has no time or is in a stopped region. Any other run with no time
+// for its end leaves the spinner due when it was. `jobs` and `since` are as the finish leaves them.
 pub spec fn counts_finish(
   before: Pane,
   after: Stopwatch,
   needs: [Size],
   jobs: [Job],
+  began: MonotonicTime,
+  since: MonotonicTime?,
   now: MonotonicTime?,
 ) -> Bool {
   if has_failed(needs, jobs)
       or ((now is none or before.is_stopped) and not has_running(needs, jobs)) {
     is_reset(after)
   } else {
-    after.is_running == has_running(needs, jobs)
-      and after.as_of == max(before.work.as_of, now else before.work.as_of)
-      and after.total == before.work.total + (after.as_of - before.work.as_of)
+    run = Span { from: began, to: now else since else began }
+    counts_only_work(before.work, after, run)
+      and counts_all_work(before.work, after, run, since)
+      and if now is none { is_due_alike(before.work, after) }
   }
+}
+
+// A spinner is due at the same time by either.
+pub spec fn is_due_alike(before: Stopwatch, after: Stopwatch) -> Bool {
+  after.is_running == before.is_running and after.total - before.total == after.as_of - before.as_of
 }
 
 // A cancel stops a region, and changes nothing on screen. The delay carries on while another job
@@ -61,17 +121,22 @@ pub spec fn stops(before: Pane, after: Pane, needs: [Size], jobs: [Job]) -> Bool
   after.is_stopped
     and after.was_seen_stopped == before.was_seen_stopped
     and after.showing == before.showing
-    and if is_busy(needs, jobs) { after.work == before.work } else { is_reset(after.work) }
+    and if is_busy(needs, jobs) {
+      is_due_alike(before.work, after.work)
+    } else {
+      is_reset(after.work)
+    }
 }
 
-// A start sets the delay running from where it stood, puts any result out of date and ends a stop.
-pub spec fn begins_work(before: Pane, after: Pane, now: MonotonicTime) -> Bool {
+// A start sets the delay running from where it stood, or a retry from its own time. It puts any
+// result out of date and ends a stop.
+pub spec fn begins_work(before: Pane, after: Pane, is_retry: Bool, now: MonotonicTime) -> Bool {
   after.work.is_running
     and not after.is_stopped
     and after.was_seen_stopped == before.was_seen_stopped
     and after.work.total == before.work.total
-    and after.work.as_of
-      == (if before.work.is_running { before.work.as_of } else { max(before.work.as_of, now) })
+    and after.work.spare == before.work.spare
+    and after.work.counted_to == (if is_retry { now } else { before.work.counted_to })
     and not shows_result(after)
     and if before.showing is :content { after.showing == :old_content(now) }
 }

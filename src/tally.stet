@@ -3,57 +3,103 @@
 
 import ./jobs { Job }
 import ./rules
+import ./starts { Starts }
 
 pub type Activity =
-  // A job is running, and none has failed.
-  | busy
+  // A job is running, and none has failed. It holds the earliest start among those that are
+  // running.
+  | busy(MonotonicTime)
   // None is running or has failed.
   | idle
   | failed
 
-pub type Tally { running: Set<Size>, failed: Set<Size> }
+pub type Tally {
+  pub readonly running: Starts,
+  failed: Set<Size>,
+  // No job counts as having started before the region was added.
+  pub readonly added_at: MonotonicTime,
+}
 
-pub fn Tally.new() -> Tally { Tally { running: Set(), failed: Set() } }
+pub fn Tally.new(added_at: MonotonicTime = MonotonicTime.distant_past()) -> Tally {
+  Tally { running: Starts(), failed: Set(), added_at }
+}
 
-// The tally of a region whose jobs may have started already.
-pub fn Tally.of(needs: [Size], jobs: [Job]) -> Tally {
-  claim result.matches(needs, jobs)
+// The tally of a region that's added now, whose jobs may have started already.
+pub fn Tally.of(needs: [Size], jobs: [Job], now: MonotonicTime) -> Tally {
+  claim result.matches(needs, jobs) and result.is_added_at(now)
 
-  var tally = Tally()
+  var tally = Tally(now)
   for seen, job in needs {
-    invariant tally.matches(needs[..seen], jobs)
+    invariant tally.matches(needs[..seen], jobs) and tally.is_added_at(now)
 
-    tally.note(job, jobs[job])
+    if jobs[job] is :running(_, _) {
+      tally.note_start(job, now)
+    } else {
+      tally.note_end(job, jobs[job])
+    }
   }
 
   tally
 }
 
-// Notes what has become of one of the region's jobs.
-pub fn Tally.note(edit self, job: Size, state: Job) {
+pub fn Tally.note_start(edit self, job: Size, now: MonotonicTime) {
+  claim @has_started(old self, job, now)
   claim every other: Size {
-    if other == job {
-      @running.has(other) == (state is :running(_, _))
-        and @failed.has(other) == (state is :failed(_))
-    } else {
-      @running.has(other) == (old @running).has(other)
-        and @failed.has(other) == (old @failed).has(other)
-    }
+    @failed.has(other) == (other != job and (old @failed).has(other))
   }
 
-  if state is :running(_, _) { @running.add(job) } else { _ = @running.swap_remove(job) }
-  if state is :failed(_) { @failed.add(job) } else { _ = @failed.swap_remove(job) }
+  @running.add(job, max(now, @added_at))
+  _ = @failed.swap_remove(job)
+}
+
+// Notes what has become of a job that's no longer running.
+pub fn Tally.note_end(edit self, job: Size, state: Job) {
+  claim not @running.times.has(job) and @keeps_others(old self, job)
+  claim every other: Size {
+    @failed.has(other) == ((other == job and state is :failed(_)) or (old @failed).has(other))
+  }
+
+  @running.remove(job)
+  if state is :failed(_) { @failed.add(job) }
+}
+
+// When one of the region's running jobs started.
+pub fn Tally.start_of(self, job: Size) -> MonotonicTime {
+  @running.times.get(job) else panic("the job is running")
 }
 
 pub fn Tally.activity(self) -> Activity {
   if not @failed.is_empty() { return :failed }
-  if @running.is_empty() { :idle } else { :busy }
+  if @running.earliest is some(since) { :busy(since) } else { :idle }
 }
 
 pub spec fn Tally.matches(self, needs: [Size], jobs: [Job]) -> Bool {
   every job: Size {
-    @running.has(job) == (needs.has(job) and job < jobs.size and jobs[job] is :running(_, _))
+    @running.times.has(job) == (needs.has(job) and job < jobs.size and jobs[job] is :running(_, _))
       and @failed.has(job) == (needs.has(job) and job < jobs.size and jobs[job] is :failed(_))
+  }
+}
+
+pub spec fn Tally.is_added_at(self, now: MonotonicTime) -> Bool {
+  @added_at == now and every _, time in @running.times { time == now }
+}
+
+// A job runs from the earliest of its starts since it last ended, though not from before the add.
+pub spec fn Tally.has_started(self, before: Tally, job: Size, now: MonotonicTime) -> Bool {
+  time = max(now, before.added_at)
+  @running.times.get(job) == min(time, before.running.times.get(job) else time)
+    and @keeps_others(before, job)
+}
+
+// The jobs that are still running have the times that they had.
+pub spec fn Tally.keeps_starts(self, before: Tally) -> Bool {
+  @added_at == before.added_at
+    and every job, time in @running.times { before.running.times.get(job) == time }
+}
+
+spec fn Tally.keeps_others(self, before: Tally, job: Size) -> Bool {
+  @added_at == before.added_at and every other: Size {
+    other == job or @running.times.get(other) == before.running.times.get(other)
   }
 }
 
@@ -61,7 +107,7 @@ pub proof fn knows_activity(tally: Tally, needs: [Size], jobs: [Job]) {
   require tally.matches(needs, jobs)
   require every job in needs { job < jobs.size }
 
-  claim (tally.activity() is :busy) == rules.is_busy(needs, jobs)
+  claim (tally.activity() is :busy(_)) == rules.is_busy(needs, jobs)
   claim (tally.activity() is :failed) == rules.has_failed(needs, jobs)
 }
 

@@ -13,6 +13,7 @@ type Schedule =
   | one_at_a_time
   | after_a_failure
   | with_cancels
+  | finishes_late
   | after_stop
   | after_stop_in_turn
 
@@ -44,6 +45,13 @@ fn load(shape: Str, root: Region, jobs: [Text], schedule: Schedule) -> Duration 
   var screen = Screen(root)
   if schedule is :after_a_failure {
     screen.finish(screen.start(jobs[jobs.size - 1], began), :failed)
+  }
+
+  if schedule is :finishes_late {
+    // No two of these overlap, and every start is reported before the first finish.
+    earlier = began - 1s
+    late = List.filled_by(jobs.size, at => screen.start(jobs[at], earlier + 2us * at))
+    for at, run in late { screen.finish(run, :done, earlier + 2us * at + 1us) }
   }
 
   var runs = jobs.map(job => {
