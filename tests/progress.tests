@@ -1,6 +1,6 @@
 import random
 import steady { Outcome, Region, Screen, Weight }
-import ./helpers { at, draw }
+import ./helpers { at, draw, expect_frame }
 import ./watcher { Reported, allowed_percents }
 
 // The regions are a page, and an article and a gallery in it. Both need the text.
@@ -194,6 +194,37 @@ test "a retry starts from 0 in a region that the failure hid" {
   expect draw(edit screen, 1h + 200ms) == [:content, :spinner]
   expect percents(edit screen, 1h + 200ms) == [55, 10]
   expect were_loading == [false, false]
+}
+
+test "a region that waits after an outer failure is retried is loading" {
+  x = Region { name: "x", needs: ["b"] }
+  var screen = Screen(Region { name: "page", needs: ["a"], children: [x] })
+  a = screen.start("a", at(0ms))
+  b = screen.start("b", at(0ms))
+  screen.finish(a, :failed, at(50ms))
+  screen.cancel(b)
+  expect_frame(edit screen, 50ms, "page failure 0, x hidden 0", none)
+  expect loading(edit screen, 50ms) == [false, false]
+  screen.finish(screen.start("a", at(1000ms)), :done, at(1050ms))
+  expect_frame(edit screen, 1050ms, "page content 50, x placeholder 0", none)
+  expect loading(edit screen, 1050ms) == [true, true]
+  screen.finish(screen.start("b", at(2000ms)), :done, at(2050ms))
+  expect_frame(edit screen, 2050ms, "page content 100, x content 100", none)
+}
+
+test "a region that waits its turn after an outer refresh is loading, from 0" {
+  children = [Region { name: "x", needs: ["a"] }, Region { name: "y", needs: ["b"] }]
+  var screen = Screen(Region { name: "page", needs: ["p"], order: :in_order, children })
+  for job in ["p", "a", "b"] { screen.finish(screen.start(job, at(0ms)), :done, at(50ms)) }
+  expect draw(edit screen, 50ms) == [:content, :content, :content]
+  p = screen.start("p", at(1000ms))
+  a = screen.start("a", at(1000ms))
+  expect_frame(edit screen, 1300ms, "page spinner 0, x hidden 0, y hidden 100", 1800ms)
+  screen.finish(p, :done, at(1400ms))
+  expect_frame(edit screen, 1800ms, "page content 50, x spinner 0, y placeholder 0", 2300ms)
+  expect loading(edit screen, 1800ms) == [true, true, true]
+  screen.finish(a, :done, at(2500ms))
+  expect_frame(edit screen, 2500ms, "page content 100, x content 100, y content 100", none)
 }
 
 test "a replaced run's progress is ignored" {
