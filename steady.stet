@@ -774,6 +774,13 @@ pub fn Screen.frame(edit self, now: MonotonicTime) -> Frame {
     }
   }
 
+  // A region that's shown waiting is loading and below 100, and so is each one around it.
+  claim every at, view in result.regions {
+    every inner in result.regions[at..@layout.nodes[at].end] {
+      if inner.appearance is :placeholder | :old_content | :spinner { view.is_loading and view.percent < 100 }
+    }
+  }
+
   claim every at, meter in old @meters { @has_caught_up(at, meter) }
 
   @surveys = Map()

@@ -170,6 +170,7 @@ fn Watcher.rearrange(edit self, order: [Int]) {
 
 pub fn Watcher.see(edit self, views: [View], now: Duration) {
   for at in 0..views.size {
+    if @regions[at].load.has_ended and @shows_waiting(at, views) { @begin_load(at) }
     @check_spinner(at, views, now)
     @check_result(at, views)
     @check_progress(at, views)
@@ -252,7 +253,7 @@ fn Watcher.check_progress(self, at: Int, views: [View]) {
     expect not view.is_loading and @needs_within(at).all(job => @jobs[job].status is :done)
   }
 
-  if view.appearance is :spinner | :old_content { expect view.is_loading }
+  if @shows_waiting(at, views) { expect view.is_loading and view.percent < 100 }
   if @within(at).all(inner => views[inner].appearance is :content) {
     expect view.percent == 100 or @regions[at].load.has_lost_region
   }
@@ -320,6 +321,11 @@ fn Watcher.check_promptness(self, at: Int, views: [View], now: Duration) {
 }
 
 fn is_result(appearance: Appearance) -> Bool { appearance is :content | :failure }
+
+// It or a region inside it has a placeholder, old content or a spinner.
+fn Watcher.shows_waiting(self, at: Int, views: [View]) -> Bool {
+  @within(at).any(inner => views[inner].appearance is :placeholder | :old_content | :spinner)
+}
 
 fn Watcher.has_failed(self, at: Int) -> Bool {
   @regions[at].needs.any(job => @jobs[job].status is :failed)
