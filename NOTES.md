@@ -16,7 +16,8 @@ These hold through any adds, removals and cancels.
    its run. The only exception is that a removed region's spinner goes with it.
 3. An ordered region never appears ahead of an unsettled predecessor.
 4. Siblings that should appear together do so in the same frame.
-5. Progress never runs backward within a load, and is 100 only when the load is complete.
+5. Progress never runs backward within a load, and is 100 only when the load is complete. A region
+   that's shown waiting is loading and below 100, and so is each one around it.
 6. I'm never shown a result that isn't there, or an outdated one as if it were new.
 7. If I draw after each report and at each time that I'm given, I miss no change, and once all the
    jobs are done or have failed nothing is left loading.

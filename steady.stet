@@ -50,9 +50,10 @@ pub type Appearance =
 pub data View {
   name: Text,
   appearance: Appearance,
-  // A load begins when a job starts in the region or inside it, or a region is added inside it, and
-  // ends when they all show their results. The first begins with the region. Behind an outer
-  // failure, it ends when none of their jobs is running. A new attempt after Stop may replace it.
+  // A load begins when a job starts in the region or inside it, a region is added inside it, or one
+  // of them is shown waiting. It ends when they all show their results. The first begins with the
+  // region. Behind an outer failure, it ends when none of their jobs is running. A new attempt
+  // after Stop may replace it.
   is_loading: Bool,
   // The progress of that load. It's 100 only once the load has ended, with all its jobs done.
   percent: Percent,
@@ -777,7 +778,9 @@ pub fn Screen.frame(edit self, now: MonotonicTime) -> Frame {
   // A region that's shown waiting is loading and below 100, and so is each one around it.
   claim every at, view in result.regions {
     every inner in result.regions[at..@layout.nodes[at].end] {
-      if inner.appearance is :placeholder | :old_content | :spinner { view.is_loading and view.percent < 100 }
+      if inner.appearance is :placeholder | :old_content | :spinner {
+        view.is_loading and view.percent < 100
+      }
     }
   }
 
@@ -811,6 +814,12 @@ fn Screen.update_loads(edit self) {
       stage_behind_failure(@layout.nodes[at..node.end], @jobs)
     } else {
       stage_of(@panes[at..node.end])
+    }
+
+    // A region can come back into sight waiting, though no job in it has started since its last
+    // load.
+    if stage is :loading and not @meters[at].is_loading and @panes[at].showing is not :hidden {
+      @meters[at] = Meter(@layout.nodes[at..node.end], @jobs)
     }
 
     @meters[at].update(stage, @jobs, @layout.weights)
@@ -910,9 +919,13 @@ spec fn Screen.is_free_to_restart(self, job: Size, at: Int) -> Bool {
 
 // What a frame does to a region's load.
 spec fn Screen.has_caught_up(self, at: Int, before: Meter) -> Bool {
-  load_rules.progress_is_honest(before, @meters[at], @scene(), at)
-    and load_rules.load_ends_on_time(before, @meters[at], @scene(), at)
-    and load_rules.progress_is_weighted(before, @meters[at], @jobs, @layout.weights)
+  if not before.is_loading and load_rules.shows_waiting(@scene(), at) {
+    load_rules.begins_in_frame(@meters[at], @within(at), @jobs, @layout.weights)
+  } else {
+    load_rules.progress_is_honest(before, @meters[at], @scene(), at)
+      and load_rules.load_ends_on_time(before, @meters[at], @scene(), at)
+      and load_rules.progress_is_weighted(before, @meters[at], @jobs, @layout.weights)
+  }
 }
 
 // No region is at 100, even from an earlier load, while a job in it or inside it isn't done.

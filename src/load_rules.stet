@@ -27,7 +27,11 @@ pub spec fn runs_alone(job: Size, regions: [Node], jobs: [Job]) -> Bool {
 
 // A load begins at 0, and counts the jobs that these regions need and that aren't done.
 pub spec fn is_new_load(meter: Meter, regions: [Node], jobs: [Job]) -> Bool {
-  meter.is_loading and meter.percent == 0 and every job: Size {
+  meter.is_loading and meter.percent == 0 and counts_outstanding(meter, regions, jobs)
+}
+
+spec fn counts_outstanding(meter: Meter, regions: [Node], jobs: [Job]) -> Bool {
+  every job: Size {
     meter.members.has(job) == (is_needed(job, regions) and is_outstanding(job, jobs))
   }
 }
@@ -106,6 +110,18 @@ pub spec fn progress_is_weighted(
     and if before.is_loading and after.percent != 100 {
       after.percent == max(before.percent, min(weighted_percent(before.members, jobs, weights), 99))
     }
+}
+
+// The region or one inside it has a placeholder, old content or a spinner.
+pub spec fn shows_waiting(scene: Scene, at: Int) -> Bool {
+  any pane in scene.panes[at..scene.nodes[at].end] { not rules.is_settled_or_hidden(pane) }
+}
+
+// A load that a frame begins counts the jobs that any new one does, and has their mean at once.
+pub spec fn begins_in_frame(meter: Meter, regions: [Node], jobs: [Job], weights: [Weight]) -> Bool {
+  meter.is_loading
+    and counts_outstanding(meter, regions, jobs)
+    and meter.percent == max(0, min(weighted_percent(meter.members, jobs, weights), 99))
 }
 
 // What a frame does to a region's progress, given the scene that the frame leaves.
