@@ -476,6 +476,12 @@ pub fn Screen.start(edit self, name: Str, now: MonotonicTime) -> Run fails Repor
       }
     }
 
+    invariant every i: Size {
+      resumed.has(i)
+        == (@layout.needed_by[job][..done].has(i)
+          and rules.resumes((old @panes)[i], job, @layout.nodes[i].needs, @jobs))
+    }
+
     invariant @tallies.size == @layout.nodes.size and every i, node in @layout.nodes {
       if @layout.needed_by[job][..done].has(i) {
         @tallies[i].matches(node.needs, @jobs)
@@ -491,6 +497,10 @@ pub fn Screen.start(edit self, name: Str, now: MonotonicTime) -> Run fails Repor
       if @panes[at].is_stopped and @panes[at].was_seen_stopped { resumed.push(at) }
       @panes[at].begin_work(since, is_retry, now)
     }
+  }
+
+  prove every at, node in @layout.nodes {
+    @ends_seen_stop(job, at, old @panes) == any inner in resumed { at <= inner < node.end }
   }
 
   note_in_surveys(edit @surveys, job, @layout)
@@ -592,7 +602,7 @@ pub fn Screen.finish(edit self, run: Run, outcome: Outcome = :done, now: Monoton
   @jobs[run.job].finish(run.number, outcome)
   for done, at in @layout.needed_by[run.job] {
     // The regions so far have counted the job's time, and the rest are as they were.
-    invariant every i, node in @layout.nodes {
+    invariant every i in 0..@layout.nodes.size {
       @panes[i].showing == (old @panes)[i].showing
         and @panes[i].is_stopped == (old @panes)[i].is_stopped
         and @panes[i].was_seen_stopped == (old @panes)[i].was_seen_stopped
@@ -613,10 +623,13 @@ pub fn Screen.finish(edit self, run: Run, outcome: Outcome = :done, now: Monoton
 
     invariant every i, pane in @panes { rules.runs_from_earliest(pane.work, @tallies[i].running) }
 
-    began = @tallies[at].start_of(run.job)
+    began = @tallies[at].running.times.get(run.job) else continue  // A run counts only once.
     @tallies[at].note_end(run.job, @jobs[run.job])
     proof tally.knows_activity(@tallies[at], @layout.nodes[at].needs, @jobs)
     @panes[at].note_finish(@tallies[at].activity(), began, now)
+
+    // This takes a long search unless it's stated.
+    prove (old self).counts_finish(at, @panes[at], @tallies[at], run.job, @jobs, now)
   }
 }
 
@@ -633,6 +646,7 @@ pub fn Screen.cancel(edit self, run: Run) {
   claim every at, node in @layout.nodes {
     if (old self).is_current(run) and node.needs.has(run.job) {
       rules.stops((old @panes)[at], @panes[at], node.needs, @jobs)
+        and (old self).counts_finish(at, @panes[at], @tallies[at], run.job, @jobs, none)
     } else {
       @panes[at] == (old @panes)[at]
     }
@@ -647,6 +661,7 @@ pub fn Screen.cancel(edit self, run: Run) {
     invariant every i, node in @layout.nodes {
       if @layout.needed_by[run.job][..done].has(i) {
         rules.stops((old @panes)[i], @panes[i], node.needs, @jobs)
+          and (old self).counts_finish(i, @panes[i], @tallies[i], run.job, @jobs, none)
       } else {
         @panes[i] == (old @panes)[i]
       }
@@ -662,10 +677,14 @@ pub fn Screen.cancel(edit self, run: Run) {
 
     invariant every i, pane in @panes { rules.runs_from_earliest(pane.work, @tallies[i].running) }
 
-    began = @tallies[at].start_of(run.job)
+    began = @tallies[at].running.times.get(run.job) else continue  // A run counts only once.
     @tallies[at].note_end(run.job, @jobs[run.job])
     proof tally.knows_activity(@tallies[at], @layout.nodes[at].needs, @jobs)
     @panes[at].note_cancel(@tallies[at].activity(), began)
+
+    // This takes a long search unless it's stated.
+    prove (old self).counts_finish(at, @panes[at], @tallies[at], run.job, @jobs, none)
+      and rules.stops((old @panes)[at], @panes[at], @layout.nodes[at].needs, @jobs)
   }
 }
 
@@ -679,7 +698,7 @@ fn Screen.is_own(self, run: Run) -> Bool {
 pub fn Screen.frame(edit self, now: MonotonicTime) -> Frame {
   spec before = (old self).scene()
 
-  claim @jobs == old @jobs and @origins == old @origins
+  claim @jobs == old @jobs and @origins == old @origins and identical(@surveys, Map())
   claim result.regions.size == @panes.size
   claim every at, view in result.regions { @is_shown_by(view, at) }
 
@@ -763,6 +782,10 @@ pub fn Screen.frame(edit self, now: MonotonicTime) -> Frame {
     } by {
       lemmas.only_failures_hide(@scene(), at)
     }
+
+    // So the frame begins no load. This too takes a long search unless it's stated.
+    prove every at in 0..@panes.size { not load_rules.shows_waiting(@scene(), at) }
+    prove every at, meter in @meters { not meter.is_loading }
   }
 
   // Nor is a caller left with a spinner in a stopped region that has nothing to spin for.
@@ -777,8 +800,8 @@ pub fn Screen.frame(edit self, now: MonotonicTime) -> Frame {
 
   // A region that's shown waiting is loading and below 100, and so is each one around it.
   claim every at, view in result.regions {
-    every inner in result.regions[at..@layout.nodes[at].end] {
-      if inner.appearance is :placeholder | :old_content | :spinner {
+    every inner in at..@layout.nodes[at].end {
+      if result.regions[inner].appearance is :placeholder | :old_content | :spinner {
         view.is_loading and view.percent < 100
       }
     }
@@ -786,7 +809,6 @@ pub fn Screen.frame(edit self, now: MonotonicTime) -> Frame {
 
   claim every at, meter in old @meters { @has_caught_up(at, meter) }
 
-  @surveys = Map()
   update_panes(edit @panes, @layout.nodes, @jobs, now)
   proof lemmas.frame_is_sound(before, @panes, now)
   @update_loads()
@@ -796,12 +818,34 @@ pub fn Screen.frame(edit self, now: MonotonicTime) -> Frame {
 
 // Brings each region's load up to date with its jobs, and with what's now on screen.
 fn Screen.update_loads(edit self) {
+  claim identical(@surveys, Map())
+  claim every at, meter in @meters {
+    if load_rules.shows_waiting(@scene(), at) { meter.is_loading }
+  }
+
+  claim if (old self).is_100_only_when_done() { @is_100_only_when_done() }
   claim every at, meter in old @meters { @has_caught_up(at, meter) }
+
+  @surveys = Map()
+
+  prove every at, pane in @panes {
+    every outer in 0..at {
+      if at < @layout.nodes[outer].end and not rules.shows_children(@panes[outer]) {
+        pane.showing is :hidden
+      }
+    }
+  } by {
+    lemmas.covers_all_inside(@scene(), at)
+  }
 
   // The position just past the last region that's hidden by one of the failures so far.
   var failure_end = 0
   for at, node in @layout.nodes {
     invariant every i in 0..at { @has_caught_up(i, (old @meters)[i]) }
+    invariant every i in 0..at {
+      if load_rules.shows_waiting(@scene(), i) { @meters[i].is_loading }
+    }
+
     invariant every i in 0..at {
       if @panes[i].showing is :failure { @layout.nodes[i].end <= failure_end }
     }
@@ -816,6 +860,10 @@ fn Screen.update_loads(edit self) {
       stage_of(@panes[at..node.end])
     }
 
+    spec was = @meters[at]
+    prove (stage is :loading and @panes[at].showing is not :hidden)
+      == load_rules.shows_waiting(@scene(), at)
+
     // A region can come back into sight waiting, though no job in it has started since its last
     // load.
     if stage is :loading and not @meters[at].is_loading and @panes[at].showing is not :hidden {
@@ -823,6 +871,7 @@ fn Screen.update_loads(edit self) {
     }
 
     @meters[at].update(stage, @jobs, @layout.weights)
+    prove @has_caught_up(at, was)
     if @panes[at].showing is :failure { failure_end = max(failure_end, node.end) }
   }
 }
@@ -882,7 +931,7 @@ spec fn Screen.has_joined(self, job: Size, at: Int, before: Meter) -> Bool {
   }
 }
 
-// What a finish does to the pane and the tally of a region that needs its job.
+// What a finish or a cancel does to the pane and the tally of a region that needs its job.
 spec fn Screen.counts_finish(
   self,
   at: Int,
@@ -907,6 +956,8 @@ spec fn Screen.counts_finish(
 // A job's start ends a stop in the region or inside it, where the last frame showed a stop without
 // a spinner. `before` are the panes as the start found them.
 spec fn Screen.ends_seen_stop(self, job: Size, at: Int, before: [Pane]) -> Bool {
+  opaque
+
   any inner in at..@layout.nodes[at].end {
     rules.resumes(before[inner], job, @layout.nodes[inner].needs, @jobs)
   }

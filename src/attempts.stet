@@ -40,8 +40,33 @@ fn note_in_surveys(edit surveys: Map<Size, Survey>, job: Size, screen: Layout) {
   proved require is_tree(screen.nodes) and lists_needs(screen.needed_by, screen.nodes)
   proved require job < screen.needed_by.size
 
+  claim every at, survey in surveys {
+    (old surveys).get(at) is some(was)
+      and if at < screen.nodes.size {
+        if load_rules.is_needed(job, screen.nodes[at..screen.nodes[at].end]) {
+          survey.has_noted(was, job)
+        } else {
+          identical(survey, was)
+        }
+      }
+  }
+
   if surveys.is_empty() { return }
-  for at in with_outer_regions(screen.needed_by[job], screen.nodes) {
+  reached = with_outer_regions(screen.needed_by[job], screen.nodes)
+  prove every at, node in screen.nodes {
+    reached.has(at) == load_rules.is_needed(job, screen.nodes[at..node.end])
+  }
+
+  for at in reached {
+    invariant every i, survey in surveys {
+      (old surveys).get(i) is some(was)
+        and if reached.has(i) and not _rest.has(i) {
+          survey.has_noted(was, job)
+        } else {
+          identical(survey, was)
+        }
+    }
+
     if edit surveys.get(at) is some(survey) { survey.note_start(job) }
   }
 }
@@ -60,7 +85,17 @@ fn Screen.begin_attempt(edit self, job: Size, resumed: [Size]) {
     }
   }
 
-  for at in with_outer_regions(resumed, @layout.nodes) {
+  reached = with_outer_regions(resumed, @layout.nodes)
+  prove every at in reached { load_rules.is_needed(job, @within(at)) }
+  for at in reached {
+    invariant every i, meter in @meters {
+      if reached.has(i) and not _rest.has(i) and @is_free_to_restart(job, i) {
+        load_rules.is_new_load(meter, @within(i), @jobs)
+      } else {
+        identical(meter, (old @meters)[i])
+      }
+    }
+
     if @panes[at].showing is :spinner(_) { continue }
     regions = @layout.nodes[at..@layout.nodes[at].end]
     edit survey = @surveys.get_or_insert_by(at, () => Survey(regions, @jobs))

@@ -18,6 +18,10 @@ fn draw_twice(edit screen: Screen, now: MonotonicTime, other: MonotonicTime) -> 
   prove screen.panes == between.panes
 
   // The meters have already caught up with those panes.
+  prove every at, meter in between.meters {
+    if load_rules.shows_waiting(between.scene(), at) { meter.is_loading }
+  }
+
   prove every at, meter in screen.meters { identical(meter, between.meters[at]) }
   prove identical(screen, between)
 
@@ -35,14 +39,39 @@ fn hand_over(edit screen: Screen, run: Run, next: Str, now: MonotonicTime) -> Pr
   spec before = screen
 
   screen.finish(run, :done, now)
+  spec between = screen
+  prove every at, node in before.layout.nodes {
+    was = before.panes[at].work
+    work = between.panes[at].work
+    if rules.is_busy(node.needs, before.jobs)
+        and not before.panes[at].is_stopped
+        and before.is_in_order(at, now) {
+      if work.is_running {
+        rules.is_due_alike(was, work)
+          and between.tallies[at].running.earliest is some(since)
+          and since <= now
+      } else {
+        work.total - was.total == now - was.as_of and work.counted_to <= now
+      }
+    }
+  }
+
   started = screen.start(next, now)
+  prove every at, node in before.layout.nodes {
+    if rules.is_busy(node.needs, before.jobs)
+        and not before.panes[at].is_stopped
+        and before.is_in_order(at, now)
+        and node.needs.has(started.job) {
+      rules.is_due_alike(before.panes[at].work, screen.panes[at].work)
+    }
+  }
+
   proof_only(
     every at,
     node in before.layout.nodes {
       if rules.is_busy(node.needs, before.jobs)
           and not before.panes[at].is_stopped
-          and now >= before.panes[at].work.as_of
-          and now >= before.panes[at].work.spare.to
+          and before.is_in_order(at, now)
           and node.needs.has(started.job) {
         every time: MonotonicTime {
           rules.is_slow(screen.panes[at], node.timing, time)
@@ -51,6 +80,14 @@ fn hand_over(edit screen: Screen, run: Run, next: Str, now: MonotonicTime) -> Pr
       }
     },
   )
+}
+
+// This time is no earlier than any that the region's delay rests on.
+spec fn Screen.is_in_order(self, at: Int, now: MonotonicTime) -> Bool {
+  now >= @panes[at].work.counted_to
+    and now >= @panes[at].work.spare.to
+    and now >= @tallies[at].added_at
+    and every _, began in @tallies[at].running.times { now >= began }
 }
 
 // Pressing Stop loses nothing. However far a job got, and even if it was started again, a cancel

@@ -15,12 +15,21 @@ pub proof fn turn_comes_from_parent(panes: [Pane], nodes: [Node], at: Int) {
       and if nodes[at].parent is some(parent) { has_turn(panes, nodes, parent) })
 }
 
+pub proof fn stop_comes_from_parent(scene: Scene, shown: [Pane], at: Int) {
+  require is_sound(scene), 0 <= at < shown.size, shown.size == scene.panes.size
+
+  claim scene.is_behind_stop(shown, at)
+    == (scene.follows_stop(shown, at)
+      or (scene.nodes[at].parent is some(parent) and scene.is_behind_stop(shown, parent)))
+}
+
 // What's due in a region depends only on what the regions that are listed before it have become.
 pub proof fn due_looks_back(before: Scene, a: [Pane], b: [Pane], at: Int, now: MonotonicTime) {
   require is_sound(before), 0 <= at < a.size, a.size == b.size == before.panes.size
   require every i in 0..at { a[i] == b[i] }
 
   claim every i in 0..=at { has_turn(a, before.nodes, i) == has_turn(b, before.nodes, i) }
+  claim every i in 0..=at { before.is_behind_stop(a, i) == before.is_behind_stop(b, i) }
   claim every i in 0..=at { due(before, a, i, now) == due(before, b, i, now) }
 }
 
@@ -157,6 +166,20 @@ pub proof fn only_failures_hide(scene: Scene, at: Int) {
   if scene.nodes[at].parent is some(parent) and scene.panes[parent].showing is :hidden {
     only_failures_hide(scene, parent)
   }
+}
+
+// Whatever is inside a region that doesn't show its children is hidden.
+pub proof fn covers_all_inside(scene: Scene, at: Int) {
+  require is_sound(scene), 0 <= at < scene.panes.size
+  decreases at
+
+  claim every outer in 0..at {
+    if at < scene.nodes[outer].end and not rules.shows_children(scene.panes[outer]) {
+      scene.panes[at].showing is :hidden
+    }
+  }
+
+  if scene.nodes[at].parent is some(parent) { covers_all_inside(scene, parent) }
 }
 
 // The weighted sum of the jobs' exact progress, where a job has done `parts[job]` of some total.

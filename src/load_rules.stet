@@ -114,7 +114,9 @@ pub spec fn progress_is_weighted(
 
 // The region or one inside it has a placeholder, old content or a spinner.
 pub spec fn shows_waiting(scene: Scene, at: Int) -> Bool {
-  any pane in scene.panes[at..scene.nodes[at].end] { not rules.is_settled_or_hidden(pane) }
+  opaque
+
+  any inner in at..scene.nodes[at].end { not rules.is_settled_or_hidden(scene.panes[inner]) }
 }
 
 // A load that a frame begins counts the jobs that any new one does, and has their mean at once.

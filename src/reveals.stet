@@ -18,6 +18,10 @@ fn update_panes(edit panes: List<Pane>, nodes: [Node], jobs: [Job], now: Monoton
     before.panes[at].is_ready(situations[at], now) == before.could_appear(at, now)
   }
 
+  prove every at in 0..nodes.size {
+    before.panes[at].is_abandoned(situations[at]) == before.is_abandoned(at)
+  }
+
   // What each region that has been updated allows its children.
   var inside = List<Access>()
 
@@ -52,6 +56,14 @@ fn update_panes(edit panes: List<Pane>, nodes: [Node], jobs: [Job], now: Monoton
       before.notes_frame(panes[i], i) and panes[i].showing == model.due(before, panes, i, now)
     }
 
+    invariant behind_stop.size == at
+      and every i in 0..at { behind_stop[i] == before.is_behind_stop(panes, i) }
+
+    // No region between `last_abandoned` and this one is abandoned and in sight.
+    invariant -1 <= last_abandoned < at
+    invariant last_abandoned == -1 or before.shows_stop(panes, last_abandoned)
+    invariant every i in last_abandoned + 1..at { not before.shows_stop(panes, i) }
+
     var access = Access.free, is_behind_stop = false, is_beside_stop = false
     if node.parent is some(parent) {
       // The regions between a parent and its child are the child's predecessors, and all that's
@@ -70,6 +82,12 @@ fn update_panes(edit panes: List<Pane>, nodes: [Node], jobs: [Job], now: Monoton
     // The code and the model agree on whether its result appears.
     prove (access is :free and before.panes[at].is_ready(situations[at], now))
       == (rules.has_turn(panes, nodes, at) and before.group_could_appear(at, now))
+
+    prove is_behind_stop == before.is_behind_stop(panes, at) by {
+      lemmas.stop_comes_from_parent(before, panes, at)
+    }
+
+    prove is_beside_stop == before.is_beside_stop(at)
 
     spec earlier = panes
     showing = panes[at].next(situations[at], access, is_behind_stop or is_beside_stop, now)

@@ -42,9 +42,13 @@ pub spec fn is_reset(work: Stopwatch) -> Bool {
 // A delay that's running runs from the earliest start among the region's running jobs, unless that
 // time has been counted already.
 pub spec fn runs_from_earliest(work: Stopwatch, running: Starts) -> Bool {
-  if work.is_running {
-    running.earliest is some(since) and work.as_of == max(work.counted_to, since)
-  }
+  if work.is_running { running.earliest is some(since) and runs_from(work, since) }
+}
+
+pub spec fn runs_from(work: Stopwatch, since: MonotonicTime) -> Bool {
+  work.is_running
+    and work.as_of == max(work.counted_to, since)
+    and (work.spare.to <= work.spare.from or work.as_of < work.spare.from)
 }
 
 spec fn covers(span: Span, time: MonotonicTime) -> Bool { span.from <= time < span.to }
@@ -62,6 +66,8 @@ spec fn newly_passed(
 // Idle time never counts, and no time counts twice. The total gains just the time that it newly
 // passes and that this run or the spare stretch covers, and only such time becomes spare.
 pub spec fn counts_only_work(before: Stopwatch, after: Stopwatch, run: Span) -> Bool {
+  opaque
+
   spare = before.spare
   after.counted_to >= before.counted_to
     and (after.total - before.total).micros()
@@ -81,9 +87,14 @@ pub spec fn counts_all_work(
   run: Span,
   since: MonotonicTime?,
 ) -> Bool {
+  opaque
+
   if run.to >= before.as_of and run.to >= before.spare.to and run.to >= (since else run.to) {
-    after.total - before.total == after.as_of - before.as_of
-      and if since is none { after.as_of == run.to }
+    if since is none {
+      after.total - before.total == run.to - before.as_of and after.counted_to <= run.to
+    } else {
+      is_due_alike(before, after)
+    }
   }
 }
 
@@ -104,7 +115,8 @@ pub spec fn counts_finish(
     is_reset(after)
   } else {
     run = Span { from: began, to: now else since else began }
-    counts_only_work(before.work, after, run)
+    after.is_running == has_running(needs, jobs)
+      and counts_only_work(before.work, after, run)
       and counts_all_work(before.work, after, run, since)
       and if now is none { is_due_alike(before.work, after) }
   }
@@ -354,11 +366,16 @@ pub spec fn Scene.is_beside_stop(self, at: Int) -> Bool {
     and any other, node in @nodes { node.parent == parent and @is_abandoned(other) }
 }
 
+// It's abandoned, and in sight in `shown`.
+pub spec fn Scene.shows_stop(self, shown: [Pane], at: Int) -> Bool {
+  shown[at].showing is not :hidden and @is_abandoned(at)
+}
+
 // An abandoned region that's in sight in `shown` is in or inside one of its ordered predecessors.
 pub spec fn Scene.follows_stop(self, shown: [Pane], at: Int) -> Bool {
   @nodes[at].parent is some(parent)
     and @nodes[parent].order is :in_order
-    and any other in parent + 1..at { shown[other].showing is not :hidden and @is_abandoned(other) }
+    and any other in parent + 1..at { @shows_stop(shown, other) }
 }
 
 // It follows a stop, or a region around it does, however far out.

@@ -3,6 +3,8 @@
 // A running job may yet turn out to have finished, so its time goes into the total only when it
 // ends. Until then the stopwatch runs from the earliest start among the jobs that are running.
 
+import ./rules
+
 // A stretch of time. It's empty unless `from` comes before `to`.
 pub data Span { from: MonotonicTime, to: MonotonicTime }
 
@@ -42,9 +44,18 @@ pub fn Stopwatch.run_from(edit self, since: MonotonicTime) {
 // Counts a run that has ended. `since` is the earliest start among the jobs that are still running,
 // and the stopwatch pauses if there are none.
 pub fn Stopwatch.count(edit self, run: Span, since: MonotonicTime?) {
+  claim rules.counts_only_work(old self, self, run)
+  claim if since is some(first) { rules.runs_from(self, first) } else { not @is_running }
+  claim if rules.runs_from(old self, min(run.from, since else run.from)) {
+    rules.counts_all_work(old self, self, run, since)
+      and if since == run.to { rules.is_due_alike(old self, self) }
+  }
+
   spare = replace(edit @spare, no_span)
   for span in if spare.from < run.from { [spare, run] } else { [run, spare] } {
     if span.to <= max(span.from, @counted_to) { continue }
+
+    // A span is put by if a job that's running may yet fill the gap before it.
     if span.from <= max(@counted_to, since else span.from) {
       @total += span.to - max(span.from, @counted_to)
       @counted_to = span.to

@@ -36,6 +36,8 @@ pub fn Survey.new(regions: [Node], jobs: [Job]) -> Survey {
 
 // Notes that one of the regions' jobs has started.
 pub fn Survey.note_start(edit self, job: Size) {
+  claim @has_noted(old self, job)
+
   @running.add(job)
   if edit @started is some(started) { started.add(job) }
 }
@@ -83,6 +85,14 @@ fn Survey.has_other_running(edit self, job: Size, jobs: [Job]) -> Bool {
 
   _ = @running.swap_remove(job)
   while not @running.is_empty() {
+    invariant every other: Size {
+      if @running.has(other) {
+        other != job and (old @running).has(other)
+      } else {
+        other == job or not ((old @running).has(other) and load_rules.is_running(other, jobs))
+      }
+    }
+
     decreases @running.size
 
     last = @running.key_at(@running.size - 1)
@@ -93,6 +103,18 @@ fn Survey.has_other_running(edit self, job: Size, jobs: [Job]) -> Bool {
   has_other = not @running.is_empty()
   @running.add(job)
   has_other
+}
+
+pub spec fn Survey.has_noted(self, before: Survey, job: Size) -> Bool {
+  (every other: Size {
+    @running.has(other) == (other == job or before.running.has(other))
+  })
+    and if before.started is some(was) {
+      @started is some(started)
+        and every other: Size { started.has(other) == (other == job or was.has(other)) }
+    } else {
+      @started is none
+    }
 }
 
 spec fn Survey.finds_running(self, regions: [Node], jobs: [Job]) -> Bool {
@@ -107,6 +129,8 @@ spec fn Survey.finds_running(self, regions: [Node], jobs: [Job]) -> Bool {
 
 // Only the jobs that have started can make a new load differ from the one under way.
 pub spec fn Survey.matches(self, meter: Meter, regions: [Node], jobs: [Job]) -> Bool {
+  opaque
+
   @finds_running(regions, jobs)
     and if @started is some(started) {
       meter.is_loading and every job: Size {

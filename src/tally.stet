@@ -52,20 +52,19 @@ pub fn Tally.note_start(edit self, job: Size, now: MonotonicTime) {
   _ = @failed.swap_remove(job)
 }
 
-// Notes what has become of a job that's no longer running.
+// Notes what has become of a job that isn't running.
 pub fn Tally.note_end(edit self, job: Size, state: Job) {
   claim not @running.times.has(job) and @keeps_others(old self, job)
+  claim if (old @running).times.get(job) is some(began) {
+    (old @running).earliest == min(began, @running.earliest else began)
+  }
+
   claim every other: Size {
     @failed.has(other) == ((other == job and state is :failed(_)) or (old @failed).has(other))
   }
 
   @running.remove(job)
   if state is :failed(_) { @failed.add(job) }
-}
-
-// When one of the region's running jobs started.
-pub fn Tally.start_of(self, job: Size) -> MonotonicTime {
-  @running.times.get(job) else panic("the job is running")
 }
 
 pub fn Tally.activity(self) -> Activity {
@@ -88,6 +87,7 @@ pub spec fn Tally.is_added_at(self, now: MonotonicTime) -> Bool {
 pub spec fn Tally.has_started(self, before: Tally, job: Size, now: MonotonicTime) -> Bool {
   time = max(now, before.added_at)
   @running.times.get(job) == min(time, before.running.times.get(job) else time)
+    and @running.earliest == min(time, before.running.earliest else time)
     and @keeps_others(before, job)
 }
 
