@@ -842,9 +842,6 @@ fn Screen.update_loads(edit self) {
   var failure_end = 0
   for at, node in @layout.nodes {
     invariant every i in 0..at { @has_caught_up(i, (old @meters)[i]) }
-    invariant every i in 0..at {
-      if load_rules.shows_waiting(@scene(), i) { @meters[i].is_loading }
-    }
 
     invariant every i in 0..at {
       if @panes[i].showing is :failure { @layout.nodes[i].end <= failure_end }

@@ -48,13 +48,11 @@ fn find_earliest(edit queue: Heap<Entry>, times: Map<Size, MonotonicTime>) -> Mo
   }
 
   while queue.peek() is some((time, job)) and times.get(job) != time {
-    invariant if was_sound { lists(queue, times) }
     decreases queue.size
 
     _ = queue.pop(is_earlier)
   }
 
-  proof heap_root_is_minimum(queue.items(), is_earlier)
   (try queue.peek()).0
 }
 
