@@ -12,8 +12,7 @@ fn update_panes(edit panes: List<Pane>, nodes: [Node], jobs: [Job], now: Monoton
   claim model.is_frame(before, panes, now)
 
   situations = situations_of(panes, nodes, jobs, now)
-  has_unready_child = parents_of(nodes, at => not panes[at].is_ready(situations[at], now))
-  has_abandoned_child = parents_of(nodes, at => panes[at].is_abandoned(situations[at]))
+  groups = groups_of(panes, nodes, situations, now)
   prove every at in 0..nodes.size {
     before.panes[at].is_ready(situations[at], now) == before.could_appear(at, now)
   }
@@ -70,9 +69,9 @@ fn update_panes(edit panes: List<Pane>, nodes: [Node], jobs: [Job], now: Monoton
       // inside them.
       is_behind = last_waiting > parent
       order = nodes[parent].order
-      access = access_among(order, inside[parent], is_behind, has_unready_child[parent])
+      access = access_among(order, inside[parent], is_behind, groups[parent].has_unready)
       is_behind_stop = behind_stop[parent] or (order is :in_order and last_abandoned > parent)
-      is_beside_stop = order is :together and has_abandoned_child[parent]
+      is_beside_stop = order is :together and groups[parent].has_abandoned
     }
 
     prove (access is :free | :held) == rules.has_turn(panes, nodes, at) by {
@@ -138,22 +137,40 @@ fn situations_of(panes: [Pane], nodes: [Node], jobs: [Job], now: MonotonicTime) 
   situations
 }
 
-// Says for each region whether it has a child at a position that passes the test.
-fn parents_of(nodes: [Node], passes: pure fn(Int) -> Bool) -> List<Bool> {
-  proved require is_tree(nodes)
+// How a region's children are doing, which matters if they go together.
+data Group { has_unready: Bool = false, has_abandoned: Bool = false }
+
+// Says for each region whether it has a child whose result couldn't appear now, or that's
+// abandoned.
+fn groups_of(
+  panes: [Pane],
+  nodes: [Node],
+  situations: [Situation],
+  now: MonotonicTime,
+) -> List<Group> {
+  proved require is_tree(nodes) and panes.size == situations.size == nodes.size
 
   claim result.size == nodes.size
   claim every parent in 0..nodes.size {
-    result[parent] == any at, node in nodes { node.parent == parent and passes(at) }
+    result[parent].has_unready == any at, node in nodes {
+      node.parent == parent and not panes[at].is_ready(situations[at], now)
+    }
   }
 
-  var marks = List.filled(nodes.size, false)
+  claim every parent in 0..nodes.size {
+    result[parent].has_abandoned == any at, node in nodes {
+      node.parent == parent and panes[at].is_abandoned(situations[at])
+    }
+  }
+
+  var groups = List.filled(nodes.size, Group {})
   for at, node in nodes {
     parent = node.parent else continue
-    if passes(at) { marks[parent] = true }
+    if not panes[at].is_ready(situations[at], now) { groups[parent].has_unready = true }
+    if panes[at].is_abandoned(situations[at]) { groups[parent].has_abandoned = true }
   }
 
-  marks
+  groups
 }
 
 // What a child is allowed, given what its parent allows and how its siblings are doing.
