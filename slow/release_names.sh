@@ -5,7 +5,7 @@ set -eu
 
 . test/releasing.inc
 
-for name in web/steady me/steady tools/steady q/steady; do
+for name in acme/steady web/steady me/steady tools/steady q/steady; do
   release samples/own_claims.stet $name
   expect_output "feed 50"
   expect_short_searches

@@ -5,8 +5,6 @@ set -eu
 
 . test/releasing.inc
 
-for name in ui/steady acme/steady; do
-  release samples/own_claims.stet $name
-  expect_output "feed 50"
-  expect_short_searches
-done
+release samples/own_claims.stet ui/steady
+expect_output "feed 50"
+expect_short_searches
