@@ -10,8 +10,8 @@ These hold through any adds, removals and cancels.
 1. A region whose jobs run for less than the delay in all never gets a spinner. A load that runs for
    longer gets one in its turn, however it's split into jobs, if I give each finish's time. The count
    begins again once a frame finds all its jobs done, or a stopped region has no job running.
-   Idle time never counts, in whatever order I report. Only the orders that README.md names can make
-   a spinner late.
+   Idle time never counts, in whatever order I report. A tangled order can make a spinner late,
+   within the limit that README.md gives.
 2. A spinner that I've seen stays for its minimum time, even if a region around it reloads or I cancel
    its run. The only exception is that a removed region's spinner goes with it.
 3. An ordered region never appears ahead of an unsettled predecessor.
@@ -66,7 +66,7 @@ These hold through any adds, removals and cancels.
   all done. A run that's never finished or canceled keeps it going.
 - A job of weight 0 has to finish, but doesn't move progress. A report of 0 of 0 is no progress.
 - A `Run` is a plain value that owns no memory. Callers' code wouldn't all compile otherwise.
-- Times are taken as given. An earlier time than the last isn't refused, and undoes nothing.
+- Times are taken as given. An earlier time than the last isn't refused, and undoes nothing on screen.
 - A deadline beyond the clock's range is given as the clock's last time.
 - Siblings that already show a result keep it when a region is added, even if they're ordered after it
   or go together with it. Their next results wait for it as usual.
