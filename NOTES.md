@@ -1,16 +1,12 @@
 # Notes
 
-## Open questions about the spec
-- Should a replaced run's finish end its time? If a job starts at 0 and again at 190, and I then report
-  that the first run finished at 50, the job counts as running throughout. Today a report about a
-  replaced run changes nothing, which is proved, and that was kept over the rule on idle time.
-
 ## What must always hold
 These hold through any adds, removals and cancels.
 1. A region whose jobs run for less than the delay in all never gets a spinner. A load that runs for
    longer gets one in its turn, however it's split into jobs, if I give each finish's time. The count
    begins again once a frame finds all its jobs done, or a stopped region has no job running.
-   Idle time never counts, in whatever order I report. A tangled order can make a spinner late,
+   Idle time never counts, in whatever order I report, with one exception: a replaced run's finish
+   changes nothing, so its job counts as running throughout. A tangled order can make a spinner late,
    within the limit that README.md gives.
 2. A spinner that I've seen stays for its minimum time, even if a region around it reloads or I cancel
    its run. The only exception is that a removed region's spinner goes with it.
