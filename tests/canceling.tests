@@ -1,17 +1,7 @@
 // Canceling a run, with the default timing.
 
 import steady { Order, Outcome, Region, Screen }
-import ./helpers { at, draw, rows, summary }
-
-fn page(needs: [Text]) -> Screen { Screen(Region { name: "page", needs }) }
-
-// A page that needs a, and has had content since the frame at 50ms.
-fn loaded_page() -> Screen {
-  var screen = page(["a"])
-  screen.finish(screen.start("a", at(0ms)), :done, at(50ms))
-  expect draw(edit screen, 50ms) == [:content]
-  screen
-}
+import ./helpers { at, draw, loaded_page, page, rows, summary }
 
 // A page whose job a failed at 50ms, a quarter of the way through.
 fn failed_page() -> Screen {
@@ -24,7 +14,7 @@ fn failed_page() -> Screen {
 }
 
 test "a canceled refresh shows its content once more, and its late answer is ignored" {
-  var screen = loaded_page()
+  var screen = loaded_page(["a"])
   run = screen.start("a", at(1000ms))
   expect draw(edit screen, 1000ms) == [:old_content]
   screen.cancel(run)
@@ -45,7 +35,7 @@ test "a canceled retry shows its failure, as far as it had got" {
 }
 
 test "a cancel goes back to before the runs that were replaced, which can't be canceled" {
-  var screen = loaded_page()
+  var screen = loaded_page(["a"])
   first = screen.start("a", at(1000ms))
   second = screen.start("a", at(1100ms))
   screen.cancel(first)
@@ -97,7 +87,7 @@ test "a cancel doesn't lower the bar" {
 
 test "a result that a cancel brings back waits for the spinner's minimum time" {
   was_done = each(true, false)
-  var screen = if was_done { loaded_page() } else { failed_page() }
+  var screen = if was_done { loaded_page(["a"]) } else { failed_page() }
   run = screen.start("a", at(1000ms))
   expect draw(edit screen, 1300ms) == [:spinner]
   screen.cancel(run)

@@ -1,16 +1,8 @@
 // One region that needs several jobs, with the default delay of 200ms.
 
 import random
-import steady { Region, Run, Screen, Timing }
-import ./helpers { at, draw, expect_frame }
-
-fn album(needs: [Text], timing: Timing = Timing {}) -> Screen {
-  Screen(Region { name: "album", needs, timing })
-}
-
-fn run_job(edit screen: Screen, job: Str, began: Duration, ended: Duration) {
-  screen.finish(screen.start(job, at(began)), now: at(ended))
-}
+import steady { Run, Screen, Timing }
+import ./helpers { at, draw, expect_frame, loaded_page, page, run_job }
 
 // Starts a job, and checks that the spinner comes at this time and no sooner.
 fn expect_spinner_at(edit screen: Screen, job: Str, began: Duration, due: Duration) {
@@ -21,7 +13,7 @@ fn expect_spinner_at(edit screen: Screen, job: Str, began: Duration, due: Durati
 }
 
 test "a long chain of quick jobs gets a spinner" {
-  var screen = album(List.filled_by(100, n => "f{n}"))
+  var screen = page(List.filled_by(100, n => "f{n}"))
   var run = screen.start("f0", at(0ms))
   for n in 1..100 {
     screen.finish(run, now: at(150ms * n))
@@ -42,7 +34,7 @@ test "a long chain of quick jobs gets a spinner" {
 }
 
 test "the delay pauses between jobs, or begins again if the finish has no time" {
-  var screen = album(["a", "b"])
+  var screen = page(["a", "b"])
   is_timed = each(true, false)
   a = screen.start("a", at(0ms))
   if is_timed { screen.finish(a, now: at(120ms)) } else { screen.finish(a) }
@@ -55,7 +47,7 @@ test "the delay pauses between jobs, or begins again if the finish has no time" 
 }
 
 test "jobs that overlap count their time once" {
-  var screen = album(["a", "b", "c"])
+  var screen = page(["a", "b", "c"])
   a = screen.start("a", at(0ms))
   b = screen.start("b", at(50ms))
 
@@ -66,7 +58,7 @@ test "jobs that overlap count their time once" {
 }
 
 test "two quick jobs an hour apart get no spinner" {
-  var screen = album(["a", "b"])
+  var screen = page(["a", "b"])
   is_timed = each(true, false)
   a = screen.start("a", at(0ms))
   expect draw(edit screen, 0ms) == [:placeholder]
@@ -82,7 +74,7 @@ test "two quick jobs an hour apart get no spinner" {
 }
 
 test "a reload and a retry each get a whole new delay" {
-  var screen = album(["a", "b"], Timing { keep_old: 0ms })
+  var screen = page(["a", "b"], Timing { keep_old: 0ms })
   run_job(edit screen, "a", 0ms, 100ms)
   run_job(edit screen, "b", 100ms, 190ms)
   expect draw(edit screen, 190ms) == [:content]
@@ -93,44 +85,36 @@ test "a reload and a retry each get a whole new delay" {
   expect_spinner_at(edit screen, "a", 2s, 2200ms)
 }
 
-// An album that has had content since the frame at 50ms.
-fn loaded_album(needs: [Text], timing: Timing = Timing {}) -> Screen {
-  var screen = album(needs, timing)
-  for job in needs { run_job(edit screen, job, 0ms, 50ms) }
-  expect draw(edit screen, 50ms) == [:content]
-  screen
-}
-
 test "a refresh of one job after another gets a spinner" {
-  var screen = loaded_album(["a", "b", "c"])
+  var screen = loaded_page(["a", "b", "c"])
   a = screen.start("a", at(1000ms))
-  expect_frame(edit screen, 1000ms, "album old_content 0", 1300ms)
+  expect_frame(edit screen, 1000ms, "page old_content 0", 1300ms)
   screen.finish(a, now: at(1150ms))
   b = screen.start("b", at(1150ms))
-  expect_frame(edit screen, 1150ms, "album old_content 50", 1300ms)
+  expect_frame(edit screen, 1150ms, "page old_content 50", 1300ms)
   screen.finish(b, now: at(1300ms))
   c = screen.start("c", at(1300ms))
-  expect_frame(edit screen, 1300ms, "album spinner 66", 1800ms)
+  expect_frame(edit screen, 1300ms, "page spinner 66", 1800ms)
   screen.finish(c, now: at(1450ms))
-  expect_frame(edit screen, 1450ms, "album spinner 99", 1800ms)
-  expect_frame(edit screen, 1800ms, "album content 100", none)
+  expect_frame(edit screen, 1450ms, "page spinner 99", 1800ms)
+  expect_frame(edit screen, 1800ms, "page content 100", none)
 }
 
 test "with a frame after each finish, each job is a refresh of its own" {
-  var screen = loaded_album(["a", "b", "c"])
+  var screen = loaded_page(["a", "b", "c"])
   for n, job in ["a", "b", "c"] {
     began = 1s + 150ms * n
     run = screen.start(job, at(began))
-    expect_frame(edit screen, began, "album old_content 0", began + 300ms)
+    expect_frame(edit screen, began, "page old_content 0", began + 300ms)
     screen.finish(run, now: at(began + 150ms))
-    expect_frame(edit screen, began + 150ms, "album content 100", none)
+    expect_frame(edit screen, began + 150ms, "page content 100", none)
   }
 }
 
 type Interruption = nothing | frame | untimed_finish | failure | stop
 
 test "a refresh's delay carries on only from a timed finish, with no frame, failure or stop" {
-  var screen = loaded_album(["a", "b"], Timing { keep_old: 0ms })
+  var screen = loaded_page(["a", "b"], Timing { keep_old: 0ms })
   between = each(Interruption.all)
   a = screen.start("a", at(1000ms))
   if between is :stop { screen.cancel(screen.start("b", at(1000ms))) }
@@ -141,7 +125,7 @@ test "a refresh's delay carries on only from a timed finish, with no frame, fail
 }
 
 test "a failure ends the count, even with a job still to start" {
-  var screen = album(["a", "b", "c", "d"])
+  var screen = page(["a", "b", "c", "d"])
   run_job(edit screen, "a", 0ms, 100ms)
   screen.finish(screen.start("b", at(100ms)), :failed, at(150ms))
   run_job(edit screen, "c", 500ms, 650ms)
@@ -149,14 +133,14 @@ test "a failure ends the count, even with a job still to start" {
 }
 
 test "a pause with no time forgets all the work before it" {
-  var screen = album(["a", "b", "c"])
+  var screen = page(["a", "b", "c"])
   run_job(edit screen, "a", 0ms, 100ms)
   screen.finish(screen.start("b", at(500ms)))
   expect_spinner_at(edit screen, "c", 1s, 1200ms)
 }
 
 test "a time before the work began or resumed adds nothing" {
-  var screen = album(["a", "b", "c", "d"])
+  var screen = page(["a", "b", "c", "d"])
   run_job(edit screen, "a", 0ms, -50ms)
   run_job(edit screen, "b", 100ms, 220ms)
   run_job(edit screen, "c", 500ms, 400ms)
@@ -164,7 +148,7 @@ test "a time before the work began or resumed adds nothing" {
 }
 
 test "work that has used up the delay gets its spinner only once a job is running" {
-  var screen = album(["a", "b"])
+  var screen = page(["a", "b"])
   run_job(edit screen, "a", 0ms, 300ms)
   frame = screen.frame(at(300ms))
   expect frame.regions[0].appearance == :placeholder and frame.next_change is none
@@ -173,7 +157,7 @@ test "work that has used up the delay gets its spinner only once a job is runnin
 }
 
 test "work that's reported out of order counts once, and in full" {
-  var screen = album(["a", "b", "c", "d"])
+  var screen = page(["a", "b", "c", "d"])
 
   // They run from 0 to 120 between them, and again from 100 to 150.
   a = screen.start("a", at(0ms))
@@ -194,7 +178,7 @@ test "a first load gets its spinner once it has run for the delay, however it's 
     Span { first, end: first + 1 + rng.below(12) }
   })
 
-  var screen = album(List.filled_by(spans.size, job => "{job}")), runs = Map<Int, Run>()
+  var screen = page(List.filled_by(spans.size, job => "{job}")), runs = Map<Int, Run>()
   var worked = 0s, is_due = false
   for tick in 0..(spans.map(span => span.end).max() else 0) {
     now = 10ms * tick

@@ -2,9 +2,7 @@
 
 import random { Rng }
 import steady { Region, Run, Screen }
-import ./helpers { at, draw, expect_frame }
-
-fn page(needs: [Text]) -> Screen { Screen(Region { name: "page", needs }) }
+import ./helpers { at, draw, expect_frame, page }
 
 test "idle time doesn't count if a start is reported before an earlier finish" {
   var screen = page(["a", "b"])

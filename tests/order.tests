@@ -1,16 +1,15 @@
 import steady { Appearance, Order, Region, Screen }
-import ./helpers { at, draw }
+import ./helpers { at, draw, rows }
 
 // Three siblings, each with a job of its own name.
 fn row(order: Order) -> Screen {
-  children = ["a", "b", "c"].map(name => Region { name, needs: [name] })
-  Screen(Region { name: "row", order, children })
+  Screen(Region { name: "row", order, children: rows(["a", "b", "c"]) })
 }
 
 // Two siblings, with a third region inside the first.
 fn nested_pair(order: Order) -> Screen {
-  a = Region { name: "a", children: [Region { name: "inner", needs: ["inner"] }] }
-  Screen(Region { name: "row", order, children: [a, Region { name: "b", needs: ["b"] }] })
+  a = Region { name: "a", children: rows(["inner"]) }
+  Screen(Region { name: "row", order, children: [a] + rows(["b"]) })
 }
 
 fn load(edit screen: Screen, jobs: [Str], time: Duration) {
@@ -95,10 +94,8 @@ test "siblings that appear together don't wait for the regions inside each other
 }
 
 test "an order holds back the regions deep inside a later sibling that's already showing" {
-  inner = ["quick", "slow"].map(name => Region { name, needs: [name] })
-  b = Region { name: "b", children: [Region { name: "panel", children: inner }] }
-  a = Region { name: "a", needs: ["a"] }
-  var screen = Screen(Region { name: "row", order: :in_order, children: [a, b] })
+  b = Region { name: "b", children: [Region { name: "panel", children: rows(["quick", "slow"]) }] }
+  var screen = Screen(Region { name: "row", order: :in_order, children: rows(["a"]) + [b] })
   load(edit screen, ["a"], 0ms)
   _ = screen.frame(at(0ms))
   reload = screen.start("a", at(1s))

@@ -1,10 +1,10 @@
 import random
 import steady { Outcome, Region, Screen, Weight }
-import ./helpers { at, draw, expect_frame }
+import ./helpers { at, draw, expect_frame, rows }
 import ./watcher { Reported, allowed_percents }
 
 // The regions are a page, and an article and a gallery in it. Both need the text.
-fn page(text: Weight = 1, photos: Weight = 3) -> Screen {
+fn story(text: Weight = 1, photos: Weight = 3) -> Screen {
   children: List<Region> = [
     Region { name: "article", needs: ["text"] },
     Region { name: "gallery", needs: ["text", "photos"] },
@@ -13,8 +13,8 @@ fn page(text: Weight = 1, photos: Weight = 3) -> Screen {
   Screen(Region { name: "page", children }, Map.of_pairs([("text", text), ("photos", photos)]))
 }
 
-fn loaded_page() -> Screen {
-  var screen = page()
+fn loaded_story() -> Screen {
+  var screen = story()
   for job in ["text", "photos"] { screen.finish(screen.start(job, at(-1s))) }
   _ = screen.frame(at(-1s))
   screen
@@ -29,7 +29,7 @@ fn loading(edit screen: Screen, time: Duration) -> List<Bool> {
 }
 
 test "progress is weighted, and a job that regions share counts once" {
-  var screen = page()
+  var screen = story()
   screen.advance(screen.start("text", at(0ms)), 4, 5)
   expect percents(edit screen, 0ms) == [20, 80, 20]
   screen.advance(screen.start("photos", at(0ms)), 500, 1000)
@@ -37,7 +37,7 @@ test "progress is weighted, and a job that regions share counts once" {
 }
 
 test "progress waits for a job that has slipped back or started again" {
-  var screen = page()
+  var screen = story()
   var text = screen.start("text", at(0ms))
   screen.advance(text, 4, 5)
   expect percents(edit screen, 0ms) == [20, 80, 20]
@@ -48,7 +48,7 @@ test "progress waits for a job that has slipped back or started again" {
 }
 
 test "progress is 100 only once the results are on screen" {
-  var screen = page()
+  var screen = story()
   runs = ["text", "photos"].map(job => screen.start(job, at(0ms)))
   for run in runs { screen.advance(run, 1, 1) }
   expect percents(edit screen, 200ms) == [99, 99, 99]
@@ -58,7 +58,7 @@ test "progress is 100 only once the results are on screen" {
 }
 
 test "a reload counts only its own jobs, from 0" {
-  var screen = loaded_page()
+  var screen = loaded_story()
   photos = screen.start("photos", at(0ms))
   expect percents(edit screen, 0ms) == [0, 100, 0]
   screen.advance(photos, 1, 2)
@@ -70,7 +70,7 @@ test "a reload counts only its own jobs, from 0" {
 }
 
 test "a failure ends the load short of 100, and a retry is a new load" {
-  var screen = page()
+  var screen = story()
   screen.finish(screen.start("text", at(0ms)))
   photos = screen.start("photos", at(0ms))
   screen.advance(photos, 1, 2)
@@ -82,8 +82,7 @@ test "a failure ends the load short of 100, and a retry is a new load" {
 }
 
 test "a job that failed earlier counts in a new load, for as far as it got" {
-  children = ["a", "b"].map(name => Region { name, needs: [name] })
-  var screen = Screen(Region { name: "row", children }, Map.of_pairs([("a", 3)]))
+  var screen = Screen(Region { name: "row", children: rows(["a", "b"]) }, Map.of_pairs([("a", 3)]))
   a = screen.start("a", at(0ms))
   screen.advance(a, 1, 5)
   screen.finish(a, :failed)
@@ -137,8 +136,7 @@ test "the bar follows the exact mean, however close that is to a whole percent" 
 }
 
 test "one child's failure doesn't end the load while another has a spinner" {
-  children = ["a", "b"].map(name => Region { name, needs: [name] })
-  var screen = Screen(Region { name: "row", children })
+  var screen = Screen(Region { name: "row", children: rows(["a", "b"]) })
   screen.advance(screen.start("b", at(0ms)), 4, 5)
   screen.finish(screen.start("a", at(0ms)), :failed)
   expect draw(edit screen, 200ms) == [:content, :failure, :spinner]
@@ -228,7 +226,7 @@ test "a region that waits its turn after an outer refresh is loading, from 0" {
 }
 
 test "a replaced run's progress is ignored" {
-  var screen = page()
+  var screen = story()
   first = screen.start("text", at(0ms))
   _ = screen.start("text", at(0ms))
   screen.advance(first, 9, 10)
@@ -236,13 +234,13 @@ test "a replaced run's progress is ignored" {
 }
 
 test "weights can be 0, or as large as an Int" {
-  var screen = page(text: 0, photos: Int.max_value())
+  var screen = story(text: 0, photos: Int.max_value())
   for job in ["text", "photos"] { screen.advance(screen.start(job, at(0ms)), 1, 2) }
   expect percents(edit screen, 0ms) == [50, 0, 50]
 }
 
 test "impossible progress is refused" {
-  var screen = page()
+  var screen = story()
   text = screen.start("text", at(0ms))
   expect screen.advance(text, 6, 5) fails :bad_progress(6, 5)
 }

@@ -1,9 +1,7 @@
 // Reports about runs that another screen started.
 
-import steady { Region, Run, Screen }
-import ./helpers { at }
-
-fn page(needs: [Text]) -> Screen { Screen(Region { name: "page", needs }) }
+import steady { Run }
+import ./helpers { at, page }
 
 test "late answers for the screen that I left don't finish the one that replaced it" {
   var inbox = page(["mail", "folders"]), profile = page(["user"])

@@ -1,9 +1,7 @@
 // What a region does once a cancel has stopped it, with the default timing.
 
 import steady { Outcome, Region, Screen }
-import ./helpers { at, draw, expect_frame, rows, summary }
-
-fn page(needs: [Text]) -> Screen { Screen(Region { name: "page", needs }) }
+import ./helpers { at, draw, expect_frame, page, rows, summary }
 
 test "a stopped region's spinner gives way, and its next start gets a whole new delay" {
   var screen = page(["a"])

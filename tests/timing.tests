@@ -1,29 +1,18 @@
 // One region, with the default timing: a delay of 200ms, spinners of at least 500ms, and old
 // content for 300ms.
 
-import steady { Outcome, Region, Screen, Timing }
-import ./helpers { at, draw }
-
-fn feed(timing: Timing = Timing {}) -> Screen {
-  Screen(Region { name: "feed", needs: ["posts"], timing })
-}
-
-fn loaded_feed(timing: Timing = Timing {}) -> Screen {
-  var screen = feed(timing)
-  screen.finish(screen.start("posts", at(-1s)))
-  _ = screen.frame(at(-1s))
-  screen
-}
+import steady { Outcome, Timing }
+import ./helpers { at, draw, loaded_page, page }
 
 test "a region waits as a placeholder until its work starts" {
-  var screen = feed()
+  var screen = page(["posts"])
   frame = screen.frame(at(1h))
-  expect frame.get("feed")?.appearance == :placeholder and frame.next_change is none
+  expect frame.get("page")?.appearance == :placeholder and frame.next_change is none
   expect frame.get("posts") is none
 }
 
 test "quick work never shows a spinner" {
-  var screen = feed()
+  var screen = page(["posts"])
   posts = screen.start("posts", at(0ms))
   expect screen.frame(at(0ms)).next_change == at(200ms)
   expect draw(edit screen, 199ms) == [:placeholder]
@@ -33,7 +22,7 @@ test "quick work never shows a spinner" {
 }
 
 test "a spinner stays for its minimum time, however the work ends" {
-  var screen = feed()
+  var screen = page(["posts"])
   outcome = each(Outcome.all)
   posts = screen.start("posts", at(0ms))
   expect draw(edit screen, 200ms) == [:spinner]
@@ -44,7 +33,7 @@ test "a spinner stays for its minimum time, however the work ends" {
 }
 
 test "a late frame doesn't shorten a spinner" {
-  var screen = feed()
+  var screen = page(["posts"])
   posts = screen.start("posts", at(0ms))
   expect draw(edit screen, 650ms) == [:spinner]
   screen.finish(posts)
@@ -53,35 +42,35 @@ test "a late frame doesn't shorten a spinner" {
 }
 
 test "slow work that ends before anyone draws needs no spinner" {
-  var screen = feed()
+  var screen = page(["posts"])
   screen.finish(screen.start("posts", at(0ms)))
   expect draw(edit screen, 5s) == [:content]
 }
 
 test "a reload keeps the old content briefly" {
-  var screen = loaded_feed()
-  _ = screen.start("posts", at(0ms))
-  expect screen.frame(at(0ms)).next_change == at(300ms)
-  expect draw(edit screen, 299ms) == [:old_content]
-  expect draw(edit screen, 300ms) == [:spinner]
+  var screen = loaded_page(["posts"])
+  _ = screen.start("posts", at(1000ms))
+  expect screen.frame(at(1000ms)).next_change == at(1300ms)
+  expect draw(edit screen, 1299ms) == [:old_content]
+  expect draw(edit screen, 1300ms) == [:spinner]
 }
 
 test "a placeholder fills the gap if the old content goes before the delay is up" {
-  var screen = loaded_feed(Timing { keep_old: 50ms })
-  _ = screen.start("posts", at(0ms))
-  expect draw(edit screen, 50ms) == [:placeholder]
-  expect draw(edit screen, 200ms) == [:spinner]
+  var screen = loaded_page(["posts"], Timing { keep_old: 50ms })
+  _ = screen.start("posts", at(1000ms))
+  expect draw(edit screen, 1050ms) == [:placeholder]
+  expect draw(edit screen, 1200ms) == [:spinner]
 }
 
 test "each load has a delay of its own, even with no frame between them" {
-  var screen = feed()
+  var screen = page(["posts"])
   screen.finish(screen.start("posts", at(0ms)))
   _ = screen.start("posts", at(1s))
   expect draw(edit screen, 1199ms) == [:placeholder]
 }
 
 test "restarting a job doesn't put off its spinner, and its earlier answer is ignored" {
-  var screen = feed()
+  var screen = page(["posts"])
   first = screen.start("posts", at(0ms))
   second = screen.start("posts", at(150ms))
   screen.finish(first, each(Outcome.all))
@@ -91,7 +80,7 @@ test "restarting a job doesn't put off its spinner, and its earlier answer is ig
 }
 
 test "a job that starts after a finish with no time gets a delay of its own" {
-  var screen = Screen(Region { name: "feed", needs: ["user", "posts"] })
+  var screen = page(["user", "posts"])
   screen.finish(screen.start("user", at(0ms)))
   _ = screen.start("posts", at(150ms))
   expect draw(edit screen, 349ms) == [:placeholder]
@@ -99,7 +88,7 @@ test "a job that starts after a finish with no time gets a delay of its own" {
 }
 
 test "jobs that overlap share one delay" {
-  var screen = Screen(Region { name: "feed", needs: ["user", "posts"] })
+  var screen = page(["user", "posts"])
   user = screen.start("user", at(0ms))
   _ = screen.start("posts", at(150ms))
   screen.finish(user)
@@ -107,7 +96,7 @@ test "jobs that overlap share one delay" {
 }
 
 test "quick jobs get no spinner, however long the second is in starting" {
-  var screen = Screen(Region { name: "feed", needs: ["user", "posts"] })
+  var screen = page(["user", "posts"])
   user = screen.start("user", at(0ms))
   expect draw(edit screen, 0ms) == [:placeholder]
   screen.finish(user)
@@ -120,7 +109,7 @@ test "quick jobs get no spinner, however long the second is in starting" {
 }
 
 test "a failure stays until the job that failed is tried again" {
-  var screen = Screen(Region { name: "feed", needs: ["user", "posts"] })
+  var screen = page(["user", "posts"])
   screen.finish(screen.start("user", at(0ms)), :failed)
   expect draw(edit screen, 0ms) == [:failure]
   _ = screen.start("posts", at(1s))
@@ -130,7 +119,7 @@ test "a failure stays until the job that failed is tried again" {
 }
 
 test "a deadline beyond the clock's range is given as its last time" {
-  var screen = feed(Timing { min_spinner: Duration.from_ms(Int.max_value()) })
+  var screen = page(["posts"], Timing { min_spinner: Duration.from_ms(Int.max_value()) })
   posts = screen.start("posts", at(0ms))
   expect draw(edit screen, 200ms) == [:spinner]
   screen.finish(posts)
@@ -139,6 +128,6 @@ test "a deadline beyond the clock's range is given as its last time" {
 }
 
 test "a job that no region needs is refused" {
-  var screen = feed()
+  var screen = page(["posts"])
   expect screen.start("post", at(0ms)) fails :unknown_job("post")
 }
