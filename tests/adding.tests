@@ -1,7 +1,7 @@
 // Regions that are added to a live screen.
 
 import steady { Region, Screen, Timing, Weight }
-import ./helpers { at, draw, loaded_list, rows, summary }
+import ./helpers { at, draw, expect_frame, loaded_list, rows, summary }
 
 test "a list keeps its spinner and its progress when it gains its rows" {
   var screen = Screen(Region { name: "list", order: :in_order, needs: ["index"] })
@@ -11,9 +11,7 @@ test "a list keeps its spinner and its progress when it gains its rows" {
   screen.add("list", rows(["a", "b"]), at(300ms))
   a = screen.start("a", at(300ms))
   b = screen.start("b", at(300ms))
-  frame = screen.frame(at(300ms))
-  expect summary(frame) == "list spinner 33, a hidden 0, b hidden 0"
-  expect frame.next_change == at(700ms)
+  expect_frame(edit screen, 300ms, "list spinner 33, a hidden 0, b hidden 0", 700ms)
   screen.finish(b, :done, at(400ms))
   expect summary(screen.frame(at(700ms))) == "list content 66, a spinner 0, b placeholder 99"
   screen.finish(a, :done, at(800ms))

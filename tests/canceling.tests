@@ -1,7 +1,7 @@
 // Canceling a run, with the default timing.
 
 import steady { Order, Outcome, Region, Screen }
-import ./helpers { at, draw, loaded_page, page, rows, summary }
+import ./helpers { at, draw, expect_frame, loaded_page, page, rows, summary }
 
 // A page whose job a failed at 50ms, a quarter of the way through.
 fn failed_page() -> Screen {
@@ -18,9 +18,9 @@ test "a canceled refresh shows its content once more, and its late answer is ign
   run = screen.start("a", at(1000ms))
   expect draw(edit screen, 1000ms) == [:old_content]
   screen.cancel(run)
+  expect_frame(edit screen, 1020ms, "page content 100", none)
   frame = screen.frame(at(1020ms))
-  expect summary(frame) == "page content 100"
-  expect not frame.regions[0].is_loading and frame.next_change is none
+  expect not frame.regions[0].is_loading
   screen.finish(run, :failed, at(1030ms))
   expect screen.frame(at(1030ms)).regions == frame.regions
 }
@@ -39,8 +39,7 @@ test "a cancel goes back to before the runs that were replaced, which can't be c
   first = screen.start("a", at(1000ms))
   second = screen.start("a", at(1100ms))
   screen.cancel(first)
-  frame = screen.frame(at(1150ms))
-  expect summary(frame) == "page old_content 0" and frame.next_change == at(1300ms)
+  expect_frame(edit screen, 1150ms, "page old_content 0", 1300ms)
   screen.cancel(second)
   expect summary(screen.frame(at(1200ms))) == "page content 100"
 }
@@ -55,11 +54,9 @@ test "a job that was forgotten has no earlier result to go back to" {
   screen.add("page", [x], at(1000ms))
   later = screen.start("a", at(1000ms))
   screen.cancel(earlier)
-  var frame = screen.frame(at(1050ms))
-  expect summary(frame) == "page content 0, x placeholder 0" and frame.next_change == at(1200ms)
+  expect_frame(edit screen, 1050ms, "page content 0, x placeholder 0", 1200ms)
   screen.cancel(later)
-  frame = screen.frame(at(1100ms))
-  expect summary(frame) == "page content 0, x placeholder 0" and frame.next_change is none
+  expect_frame(edit screen, 1100ms, "page content 0, x placeholder 0", none)
 }
 
 test "canceling changes nothing if the run has ended, or is another screen's" {

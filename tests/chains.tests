@@ -18,19 +18,16 @@ test "a long chain of quick jobs gets a spinner" {
   for n in 1..100 {
     screen.finish(run, now: at(150ms * n))
     run = screen.start("f{n}", at(150ms * n))
-    frame = screen.frame(at(150ms * n))
     if n == 1 {
-      expect frame.regions[0].appearance == :placeholder and frame.next_change == at(200ms)
-      view = screen.frame(at(200ms)).regions[0]
-      expect view.appearance == :spinner and view.percent == 1
+      expect_frame(edit screen, 150ms, "page placeholder 1", 200ms)
+      expect_frame(edit screen, 200ms, "page spinner 1", 700ms)
     } else {
-      expect frame.regions[0].appearance == :spinner
+      expect draw(edit screen, 150ms * n) == [:spinner]
     }
   }
 
   screen.finish(run, now: at(15s))
-  view = screen.frame(at(15s)).regions[0]
-  expect view.appearance == :content and view.percent == 100
+  expect_frame(edit screen, 15s, "page content 100", none)
 }
 
 test "the delay pauses between jobs, or begins again if the finish has no time" {
@@ -38,11 +35,7 @@ test "the delay pauses between jobs, or begins again if the finish has no time" 
   is_timed = each(true, false)
   a = screen.start("a", at(0ms))
   if is_timed { screen.finish(a, now: at(120ms)) } else { screen.finish(a) }
-  for time in [120ms, 500ms] {
-    frame = screen.frame(at(time))
-    expect frame.regions[0].appearance == :placeholder and frame.next_change is none
-  }
-
+  for time in [120ms, 500ms] { expect_frame(edit screen, time, "page placeholder 50", none) }
   expect_spinner_at(edit screen, "b", 1s, if is_timed { 1080ms } else { 1200ms })
 }
 
@@ -79,8 +72,7 @@ test "a reload and a retry each get a whole new delay" {
   run_job(edit screen, "b", 100ms, 190ms)
   expect draw(edit screen, 190ms) == [:content]
   a = screen.start("a", at(1s))
-  frame = screen.frame(at(1s))
-  expect frame.regions[0].appearance == :placeholder and frame.next_change == at(1200ms)
+  expect_frame(edit screen, 1s, "page placeholder 0", 1200ms)
   screen.finish(a, :failed, at(1150ms))
   expect_spinner_at(edit screen, "a", 2s, 2200ms)
 }
@@ -150,8 +142,7 @@ test "a time before the work began or resumed adds nothing" {
 test "work that has used up the delay gets its spinner only once a job is running" {
   var screen = page(["a", "b"])
   run_job(edit screen, "a", 0ms, 300ms)
-  frame = screen.frame(at(300ms))
-  expect frame.regions[0].appearance == :placeholder and frame.next_change is none
+  expect_frame(edit screen, 300ms, "page placeholder 50", none)
   _ = screen.start("b", at(1s))
   expect draw(edit screen, 1s) == [:spinner]
 }

@@ -1,5 +1,5 @@
 import steady { Region, Screen, Timing }
-import ./helpers { at, draw }
+import ./helpers { at, draw, expect_frame }
 
 // The regions are a page, a panel in it that has no jobs, and a chart in that.
 fn dashboard() -> Screen {
@@ -51,8 +51,7 @@ test "an outer reload or failure waits for an inner spinner's minimum time" {
   user = screen.start("user", at(210ms))
   is_failing = each(false, true)
   if is_failing { screen.finish(user, :failed) }
-  expect draw(edit screen, 699ms) == [:old_content, :content, :spinner]
-  expect screen.frame(at(699ms)).next_change == at(700ms)
+  expect_frame(edit screen, 699ms, "page old_content 50, panel content 0, chart spinner 0", 700ms)
   expect draw(edit screen, 700ms)
     == [if is_failing { :failure } else { :spinner }, :hidden, :hidden]
 }

@@ -1,7 +1,7 @@
 // Regions that are removed from a live screen.
 
 import steady { Region, Screen }
-import ./helpers { at, draw, loaded_list, rows, summary }
+import ./helpers { at, draw, expect_frame, loaded_list, rows, summary }
 
 test "the bar holds still when a row is added, and the load ends when it's removed" {
   var screen = Screen(Region { name: "list", children: rows(["a"]) })
@@ -15,9 +15,8 @@ test "the bar holds still when a row is added, and the load ends when it's remov
   screen.advance(b, 5, 6)
   expect screen.frame(at(150ms)).regions[0].percent == 87
   expect screen.remove(["b"]) == ["b"]
-  frame = screen.frame(at(150ms))
-  expect summary(frame) == "list content 100, a content 100"
-  expect frame.get("b") is none and frame.next_change is none
+  expect_frame(edit screen, 150ms, "list content 100, a content 100", none)
+  expect screen.frame(at(150ms)).get("b") is none
   expect screen.start("b", at(150ms)) fails :unknown_job("b")
 }
 
@@ -26,13 +25,11 @@ test "a shared job's run outlives the row that it was started for" {
   user = screen.start("user", at(0ms))
   expect draw(edit screen, 200ms) == [:content, :spinner]
   screen.add("list", [Region { name: "b", needs: ["user"] }], at(400ms))
-  expect draw(edit screen, 400ms) == [:content, :spinner, :placeholder]
-  expect screen.frame(at(400ms)).next_change == at(600ms)
+  expect_frame(edit screen, 400ms, "list content 0, a spinner 0, b placeholder 0", 600ms)
   expect draw(edit screen, 600ms) == [:content, :spinner, :spinner]
   expect screen.remove(["a"]).is_empty()
   screen.finish(user, :done, at(650ms))
-  frame = screen.frame(at(650ms))
-  expect summary(frame) == "list content 99, b spinner 99" and frame.next_change == at(1100ms)
+  expect_frame(edit screen, 650ms, "list content 99, b spinner 99", 1100ms)
   expect summary(screen.frame(at(1100ms))) == "list content 100, b content 100"
 }
 
@@ -46,9 +43,7 @@ test "nothing waits for a removed row, and its late answer doesn't finish the ne
   screen.add("list", rows(["a"]), at(300ms))
   _ = screen.start("a", at(300ms))
   screen.finish(late, :done, at(350ms))
-  frame = screen.frame(at(350ms))
-  expect summary(frame) == "list content 0, b content 100, a placeholder 0"
-  expect frame.next_change == at(500ms)
+  expect_frame(edit screen, 350ms, "list content 0, b content 100, a placeholder 0", 500ms)
 }
 
 test "a forgotten job's run is ignored, even if its successor starts at the same time" {

@@ -1,18 +1,16 @@
 // Reports about runs that another screen started.
 
 import steady { Run }
-import ./helpers { at, page }
+import ./helpers { at, draw, expect_frame, page }
 
 test "late answers for the screen that I left don't finish the one that replaced it" {
   var inbox = page(["mail", "folders"]), profile = page(["user"])
   late = ["mail", "folders"].map(job => inbox.start(job, at(0ms)))
   user = profile.start("user", at(100ms))
   for run in late { profile.finish(run, :done, at(150ms)) }
-  frame = profile.frame(at(150ms))
-  expect frame.regions[0].appearance == :placeholder and frame.regions[0].percent == 0
-  expect frame.next_change == at(300ms)
+  expect_frame(edit profile, 150ms, "page placeholder 0", 300ms)
   profile.finish(user, :done, at(160ms))
-  expect profile.frame(at(160ms)).regions[0].appearance == :content
+  expect draw(edit profile, 160ms) == [:content]
 }
 
 test "a screen ignores a run of the same job that another started at a different time" {
@@ -21,8 +19,7 @@ test "a screen ignores a run of the same job that another started at a different
   _ = second.start("mail", at(100ms))
   second.advance(late, 1, 2)
   second.finish(late, :failed, at(150ms))
-  view = second.frame(at(300ms)).regions[0]
-  expect view.appearance == :spinner and view.percent == 0
+  expect_frame(edit second, 300ms, "page spinner 0", 800ms)
 }
 
 test "a screen ignores a run of a different job that another started at the same time" {
@@ -31,7 +28,7 @@ test "a screen ignores a run of a different job that another started at the same
   late = first.start("{prefix}mail", at(0ms))
   _ = second.start("{prefix}user", at(0ms))
   second.finish(late, :done, at(50ms))
-  expect second.frame(at(50ms)).regions[0].appearance == :placeholder
+  expect draw(edit second, 50ms) == [:placeholder]
 }
 
 test "bad progress is refused, even for another screen's run" {
@@ -50,5 +47,5 @@ test "a caller can clear its record of a run before it reports on it" {
     screen.finish(run)
   }
 
-  expect pending is none and screen.frame(at(0ms)).regions[0].appearance == :content
+  expect pending is none and draw(edit screen, 0ms) == [:content]
 }

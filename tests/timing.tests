@@ -2,23 +2,22 @@
 // content for 300ms.
 
 import steady { Outcome, Timing }
-import ./helpers { at, draw, loaded_page, page }
+import ./helpers { at, draw, expect_frame, loaded_page, page }
 
 test "a region waits as a placeholder until its work starts" {
   var screen = page(["posts"])
+  expect_frame(edit screen, 1h, "page placeholder 0", none)
   frame = screen.frame(at(1h))
-  expect frame.get("page")?.appearance == :placeholder and frame.next_change is none
-  expect frame.get("posts") is none
+  expect frame.get("page") == frame.regions[0] and frame.get("posts") is none
 }
 
 test "quick work never shows a spinner" {
   var screen = page(["posts"])
   posts = screen.start("posts", at(0ms))
-  expect screen.frame(at(0ms)).next_change == at(200ms)
+  expect_frame(edit screen, 0ms, "page placeholder 0", 200ms)
   expect draw(edit screen, 199ms) == [:placeholder]
   screen.finish(posts)
-  expect draw(edit screen, 200ms) == [:content]
-  expect screen.frame(at(200ms)).next_change is none
+  expect_frame(edit screen, 200ms, "page content 100", none)
 }
 
 test "a spinner stays for its minimum time, however the work ends" {
@@ -27,7 +26,7 @@ test "a spinner stays for its minimum time, however the work ends" {
   posts = screen.start("posts", at(0ms))
   expect draw(edit screen, 200ms) == [:spinner]
   screen.finish(posts, outcome)
-  expect screen.frame(at(210ms)).next_change == at(700ms)
+  expect_frame(edit screen, 210ms, "page spinner {if outcome is :done { 99 } else { 0 }}", 700ms)
   expect draw(edit screen, 699ms) == [:spinner]
   expect draw(edit screen, 700ms) == [if outcome is :done { :content } else { :failure }]
 }
@@ -50,7 +49,7 @@ test "slow work that ends before anyone draws needs no spinner" {
 test "a reload keeps the old content briefly" {
   var screen = loaded_page(["posts"])
   _ = screen.start("posts", at(1000ms))
-  expect screen.frame(at(1000ms)).next_change == at(1300ms)
+  expect_frame(edit screen, 1000ms, "page old_content 0", 1300ms)
   expect draw(edit screen, 1299ms) == [:old_content]
   expect draw(edit screen, 1300ms) == [:spinner]
 }
