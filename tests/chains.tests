@@ -1,4 +1,4 @@
-// One region that needs several jobs, with the default delay of 200ms.
+// How the runs of one region's jobs add up to its delay, which is the default of 200ms.
 
 import random
 import steady { Run, Screen, Timing }
@@ -39,15 +39,20 @@ test "the delay pauses between jobs, or begins again if the finish has no time" 
   expect_spinner_at(edit screen, "b", 1s, if is_timed { 1080ms } else { 1200ms })
 }
 
-test "jobs that overlap count their time once" {
+test "jobs that overlap share one delay, and count their time once" {
   var screen = page(["a", "b", "c"])
   a = screen.start("a", at(0ms))
   b = screen.start("b", at(50ms))
 
   // This one doesn't begin the pause, so it needs no time.
   if each(true, false) { screen.finish(a, now: at(100ms)) } else { screen.finish(a) }
-  screen.finish(b, now: at(120ms))
-  expect_spinner_at(edit screen, "c", 1s, 1080ms)
+  is_b_quick = each(true, false)
+  if is_b_quick {
+    screen.finish(b, now: at(120ms))
+    expect_spinner_at(edit screen, "c", 1s, 1080ms)
+  } else {
+    expect_frame(edit screen, 200ms, "page spinner 33", 700ms)
+  }
 }
 
 test "two quick jobs an hour apart get no spinner" {
@@ -56,8 +61,8 @@ test "two quick jobs an hour apart get no spinner" {
   a = screen.start("a", at(0ms))
   expect draw(edit screen, 0ms) == [:placeholder]
   screen.finish(a, now: if is_timed { at(10ms) } else { none })
-  if each(true, false) {
-    for time in [10ms, 200ms, 30m] { expect draw(edit screen, time) == [:placeholder] }
+  for time in [10ms, 200ms, 30m].first_items(each(0..=3)) {
+    expect draw(edit screen, time) == [:placeholder]
   }
 
   b = screen.start("b", at(1h))
@@ -75,6 +80,13 @@ test "a reload and a retry each get a whole new delay" {
   expect_frame(edit screen, 1s, "page placeholder 0", 1200ms)
   screen.finish(a, :failed, at(1150ms))
   expect_spinner_at(edit screen, "a", 2s, 2200ms)
+}
+
+test "with no frame between them, a job's next run gets a new delay only if the finish has no time" {
+  var screen = page(["a"])
+  is_timed = each(true, false)
+  screen.finish(screen.start("a", at(0ms)), now: if is_timed { at(50ms) } else { none })
+  expect_spinner_at(edit screen, "a", 1s, if is_timed { 1150ms } else { 1200ms })
 }
 
 test "a refresh of one job after another gets a spinner" {
@@ -126,9 +138,10 @@ test "a failure ends the count, even with a job still to start" {
 
 test "a pause with no time forgets all the work before it" {
   var screen = page(["a", "b", "c"])
-  run_job(edit screen, "a", 0ms, 100ms)
+  if each(true, false) { run_job(edit screen, "a", 0ms, 100ms) }
   screen.finish(screen.start("b", at(500ms)))
-  expect_spinner_at(edit screen, "c", 1s, 1200ms)
+  began = each(650ms, 1s)
+  expect_spinner_at(edit screen, "c", began, began + 200ms)
 }
 
 test "a time before the work began or resumed adds nothing" {

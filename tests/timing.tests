@@ -1,5 +1,5 @@
 // One region, with the default timing: a delay of 200ms, spinners of at least 500ms, and old
-// content for 300ms.
+// content for 300ms. chains.tests has the rules for how several runs add up to the delay.
 
 import steady { Outcome, Timing }
 import ./helpers { at, draw, expect_frame, loaded_page, page }
@@ -61,13 +61,6 @@ test "a placeholder fills the gap if the old content goes before the delay is up
   expect draw(edit screen, 1200ms) == [:spinner]
 }
 
-test "each load has a delay of its own, even with no frame between them" {
-  var screen = page(["posts"])
-  screen.finish(screen.start("posts", at(0ms)))
-  _ = screen.start("posts", at(1s))
-  expect draw(edit screen, 1199ms) == [:placeholder]
-}
-
 test "restarting a job doesn't put off its spinner, and its earlier answer is ignored" {
   var screen = page(["posts"])
   first = screen.start("posts", at(0ms))
@@ -76,35 +69,6 @@ test "restarting a job doesn't put off its spinner, and its earlier answer is ig
   expect draw(edit screen, 200ms) == [:spinner]
   screen.finish(second)
   expect draw(edit screen, 700ms) == [:content]
-}
-
-test "a job that starts after a finish with no time gets a delay of its own" {
-  var screen = page(["user", "posts"])
-  screen.finish(screen.start("user", at(0ms)))
-  _ = screen.start("posts", at(150ms))
-  expect draw(edit screen, 349ms) == [:placeholder]
-  expect draw(edit screen, 350ms) == [:spinner]
-}
-
-test "jobs that overlap share one delay" {
-  var screen = page(["user", "posts"])
-  user = screen.start("user", at(0ms))
-  _ = screen.start("posts", at(150ms))
-  screen.finish(user)
-  expect draw(edit screen, 200ms) == [:spinner]
-}
-
-test "quick jobs get no spinner, however long the second is in starting" {
-  var screen = page(["user", "posts"])
-  user = screen.start("user", at(0ms))
-  expect draw(edit screen, 0ms) == [:placeholder]
-  screen.finish(user)
-  expect draw(edit screen, 10ms) == [:placeholder]
-  if each(false, true) { expect draw(edit screen, 200ms) == [:placeholder] }
-  posts = screen.start("posts", at(5s))
-  expect draw(edit screen, 5s) == [:placeholder]
-  screen.finish(posts)
-  expect draw(edit screen, 5010ms) == [:content]
 }
 
 test "a failure stays until the job that failed is tried again" {
