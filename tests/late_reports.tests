@@ -1,7 +1,7 @@
 // Reports that come out of order, with the default delay of 200ms.
 
 import random { Rng }
-import steady { Region, Run, Screen }
+import steady { Outcome, Region, Run, Screen, Timing }
 import ./helpers { at, draw, expect_frame, page }
 
 test "idle time doesn't count if a start is reported before an earlier finish" {
@@ -40,6 +40,14 @@ test "a spinner that's shown stays, though a late finish says that it wasn't due
   for time in [210ms, 700ms] { expect draw(edit screen, time) == [:spinner] }
 }
 
+test "a replaced run's finish changes nothing, so its job counts as running throughout" {
+  var screen = page(["a"])
+  first = screen.start("a", at(0ms))
+  _ = screen.start("a", at(190ms))
+  screen.finish(first, :done, at(50ms))
+  expect_frame(edit screen, 200ms, "page spinner 0", 700ms)
+}
+
 test "an added region counts from its add, whenever its jobs started" {
   var screen = Screen(Region { name: "page", children: [Region { name: "x", needs: ["a"] }] })
   if each(true, false) { _ = screen.start("a", at(0ms)) }
@@ -47,6 +55,15 @@ test "an added region counts from its add, whenever its jobs started" {
   _ = screen.start("b", at(50ms))
   expect draw(edit screen, 299ms)[2] == :placeholder
   expect draw(edit screen, 300ms)[2] == :spinner
+}
+
+test "an added region never counts from before its add, even once its count has begun again" {
+  var screen = Screen(Region { name: "page" })
+  screen.add("page", [Region { name: "x", needs: ["a"], timing: Timing { keep_old: 0ms } }], at(1s))
+  screen.finish(screen.start("a", at(1s)), each(Outcome.all), each(none, at(1010ms)))
+  _ = screen.frame(at(1010ms))
+  _ = screen.start("a", at(900ms))
+  expect_frame(edit screen, 1010ms, "page content 0, x placeholder 0", 1200ms)
 }
 
 test "a start from before a retry counts from the retry" {

@@ -1,7 +1,7 @@
 // What a region does once a cancel has stopped it, with the default timing.
 
 import steady { Outcome, Region, Screen }
-import ./helpers { at, draw, expect_frame, page, rows, summary }
+import ./helpers { at, draw, expect_frame, page, rows, run_job, summary }
 
 test "a stopped region's spinner gives way, and its next start gets a whole new delay" {
   var screen = page(["a"])
@@ -13,6 +13,16 @@ test "a stopped region's spinner gives way, and its next start gets a whole new 
   _ = screen.start("a", at(1000ms))
   expect_frame(edit screen, 1000ms, "page placeholder 0", 1200ms)
   expect draw(edit screen, 1200ms) == [:spinner]
+}
+
+test "a spinner that waits for an unstarted job stays, until that job is started and canceled" {
+  var screen = page(["a", "b"])
+  a = screen.start("a", at(0ms))
+  expect_frame(edit screen, 200ms, "page spinner 0", 700ms)
+  screen.finish(a, :done, at(300ms))
+  expect_frame(edit screen, 900ms, "page spinner 50", none)
+  screen.cancel(screen.start("b", at(1000ms)))
+  expect_frame(edit screen, 1000ms, "page placeholder 50", none)
 }
 
 test "a stopped region carries on while another of its jobs is running" {
@@ -123,6 +133,20 @@ test "a stop inside an outer region's predecessor holds a result back, if it's i
   expect draw(edit screen, 700ms)[4] == if is_in_sight { :placeholder } else { :spinner }
 }
 
+test "content that a cancel brings back waits behind a stopped sibling, until that's removed" {
+  y = Region { name: "y", needs: ["b"] }
+  var screen = Screen(Region { name: "page", order: :in_order, children: [y] })
+  run_job(edit screen, "b", 0ms, 50ms)
+  expect draw(edit screen, 50ms) == [:content, :content]
+  screen.add("page", [Region { name: "x", needs: ["a"] }], at(1000ms), before: "y")
+  runs = ["a", "b"].map(job => screen.start(job, at(1000ms)))
+  for run in runs { screen.cancel(run) }
+  expect_frame(edit screen, 1020ms, "page content 50, x placeholder 0, y old_content 99", 1300ms)
+  expect_frame(edit screen, 1300ms, "page content 50, x placeholder 0, y placeholder 99", none)
+  expect screen.remove(["x"]).is_empty()
+  expect_frame(edit screen, 1400ms, "page content 100, y content 100", none)
+}
+
 test "a region stays stopped through an add or a removal, and an added one isn't stopped" {
   x = Region { name: "x", needs: ["a", "b"] }
   var screen = Screen(Region { name: "page", children: rows(["c"]) + [x] })
@@ -183,4 +207,30 @@ test "a new attempt leaves the bar of an outer region in which another job is ru
   if is_b_done { screen.finish(b, :done, at(1s)) }
   _ = screen.start("c", at(1s))
   expect screen.frame(at(1s)).regions[0].percent == if is_b_done { 0 } else { 33 }
+}
+
+test "restarting the one job that's still running in a stopped region is a new attempt" {
+  var screen = page(["a", "b"])
+  a = screen.start("a", at(0ms))
+  screen.advance(screen.start("b", at(0ms)), 1, 2)
+  screen.cancel(a)
+  expect_frame(edit screen, 100ms, "page placeholder 25", 200ms)
+  _ = screen.start("b", at(150ms))
+  expect_frame(edit screen, 150ms, "page placeholder 0", 200ms)
+}
+
+test "a second Stop before the next frame makes a second new attempt" {
+  var screen = page(["a", "b"])
+  screen.cancel(screen.start("a", at(0ms)))
+  expect_frame(edit screen, 100ms, "page placeholder 0", none)
+  run_job(edit screen, "a", 1000ms, 1050ms)
+  b = screen.start("b", at(1050ms))
+  is_stopped_again = each(false, true)
+  if is_stopped_again {
+    screen.cancel(b)
+    _ = screen.start("b", at(1050ms))
+    expect_frame(edit screen, 1050ms, "page placeholder 0", 1250ms)
+  } else {
+    expect_frame(edit screen, 1050ms, "page placeholder 50", 1200ms)
+  }
 }

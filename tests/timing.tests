@@ -71,6 +71,17 @@ test "restarting a job doesn't put off its spinner, and its earlier answer is ig
   expect draw(edit screen, 700ms) == [:content]
 }
 
+test "a poll's answer doesn't show if its next start comes before a frame" {
+  var screen = page(["a"])
+  first = screen.start("a", at(0ms))
+  expect_frame(edit screen, 200ms, "page spinner 0", 700ms)
+  screen.finish(first, :done, at(1000ms))
+  second = screen.start("a", at(1000ms))
+  expect_frame(edit screen, 1000ms, "page spinner 0", none)
+  screen.finish(second, :done, at(2000ms))
+  expect_frame(edit screen, 2000ms, "page content 100", none)
+}
+
 test "a failure stays until the job that failed is tried again" {
   var screen = page(["user", "posts"])
   screen.finish(screen.start("user", at(0ms)), :failed)
@@ -79,6 +90,19 @@ test "a failure stays until the job that failed is tried again" {
   expect draw(edit screen, 2s) == [:failure]
   _ = screen.start("user", at(2s))
   expect draw(edit screen, 2199ms) == [:placeholder]
+}
+
+test "retrying one of two failed jobs shows no sign of work" {
+  var screen = page(["a", "b"])
+  runs = ["a", "b"].map(job => screen.start(job, at(0ms)))
+  for run in runs { screen.finish(run, :failed, at(50ms)) }
+  expect_frame(edit screen, 50ms, "page failure 0", none)
+  screen.advance(screen.start("a", at(1000ms)), 1, 2)
+  expect_frame(edit screen, 1500ms, "page failure 25", none)
+  expect not screen.frame(at(1500ms)).regions[0].is_loading
+  _ = screen.start("b", at(2000ms))
+  expect_frame(edit screen, 2000ms, "page placeholder 25", 2200ms)
+  expect screen.frame(at(2000ms)).regions[0].is_loading
 }
 
 test "a deadline beyond the clock's range is given as its last time" {
