@@ -343,7 +343,7 @@ pub fn Screen.remove(edit self, names: [Text]) -> List<Text> fails ChangeError {
 
   claim if succeeds and not names.is_empty() {
     change_rules.forgets_unneeded(old @layout, @layout, old @jobs, @jobs)
-      and change_rules.lists_canceled(result, old @layout, @layout, old @jobs)
+      and change_rules.lists_forgotten_running(result, old @layout, @layout, old @jobs)
   }
 
   // A run still counts if its job is remembered, and never counts again if it's forgotten.
@@ -381,7 +381,7 @@ pub fn Screen.remove(edit self, names: [Text]) -> List<Text> fails ChangeError {
   @panes = kept.sources.map(at => @panes[at])
   @tallies = kept.sources.map(at => @tallies[at])
   @meters = kept_loads(@meters, @layout.nodes, kept)
-  canceled = forget_jobs(edit @layout, edit @jobs)
+  forgotten = forget_jobs(edit @layout, edit @jobs)
   prove every node in @layout.nodes {
     every job in node.needs { @jobs[job] == (old @jobs)[job] }
   }
@@ -391,7 +391,7 @@ pub fn Screen.remove(edit self, names: [Text]) -> List<Text> fails ChangeError {
     tally.reads_only_needs(@tallies[at], node.needs, old @jobs, @jobs)
   }
 
-  canceled
+  forgotten
 }
 
 // Starts a job, or starts it again. If it was running, reports about the earlier run are ignored

@@ -24,6 +24,6 @@ fn main() {
   screen.finish(b, :done, now + 400ms)
   print_views(screen.frame(now + 700ms))
 
-  for job in screen.remove(["a"]) { Console.print("cancel {job}") }
+  for job in screen.remove(["a"]) { Console.print("abort {job}") }
   print_views(screen.frame(now + 750ms))
 }

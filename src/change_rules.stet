@@ -200,7 +200,12 @@ pub spec fn forgets_unneeded(before: Layout, after: Layout, old_jobs: [Job], job
 }
 
 // The names are those of the forgotten jobs that were running, in order.
-pub spec fn lists_canceled(names: [Text], before: Layout, after: Layout, old_jobs: [Job]) -> Bool {
+pub spec fn lists_forgotten_running(
+  names: [Text],
+  before: Layout,
+  after: Layout,
+  old_jobs: [Job],
+) -> Bool {
   names.is_sorted() and every name: Text {
     names.has(name)
       == (before.job_positions.get(name) is some(job)

@@ -95,7 +95,7 @@ pub fn Pane.note_frame(edit self, showing: Showing, own: Situation) {
 }
 
 // Whether it's stopped, with no job running and no result to show.
-pub fn Pane.is_abandoned(self, own: Situation) -> Bool {
+pub fn Pane.is_stalled(self, own: Situation) -> Bool {
   @is_stopped and not @work.is_running and own.outcome is none
 }
 
@@ -107,7 +107,7 @@ pub fn Pane.is_ready(self, own: Situation, now: MonotonicTime) -> Bool {
 }
 
 // Returns what the region shows in a frame that's drawn now. `waits_for_stop` says whether any
-// result of its own would have to wait for an abandoned region.
+// result of its own would have to wait for a stalled region.
 pub fn Pane.next(
   self,
   own: Situation,
@@ -120,7 +120,7 @@ pub fn Pane.next(
     return if own.outcome == :done { :content } else { :failure }
   }
 
-  is_stuck = @is_abandoned(own) or (waits_for_stop and own.outcome is not none)
+  is_stuck = @is_stalled(own) or (waits_for_stop and own.outcome is not none)
   match @showing {
     :spinner(_) if is_stuck and not @has_young_spinner(own.timing, now) => :placeholder
     :spinner(_) | :content | :failure => @showing

@@ -82,7 +82,7 @@ fn forget_jobs(edit screen: Layout, edit jobs: List<Job>) -> List<Text> {
   })
 
   claim change_rules.forgets_unneeded(old screen, screen, old jobs, jobs)
-  claim change_rules.lists_canceled(result, old screen, screen, old jobs)
+  claim change_rules.lists_forgotten_running(result, old screen, screen, old jobs)
   claim every job, state in jobs {
     state == (old jobs)[job] or (state is :unstarted and screen.needed_by[job].is_empty())
   }

@@ -18,17 +18,17 @@ fn update_panes(edit panes: List<Pane>, nodes: [Node], jobs: [Job], now: Monoton
   }
 
   prove every at in 0..nodes.size {
-    before.panes[at].is_abandoned(situations[at]) == before.is_abandoned(at)
+    before.panes[at].is_stalled(situations[at]) == before.is_stalled(at)
   }
 
   // What each region that has been updated allows its children.
   var inside = List<Access>()
 
-  // Whether each of those regions, or one around it, is ordered after an abandoned one in sight.
+  // Whether each of those regions, or one around it, is ordered after a stalled one in sight.
   var behind_stop = List<Bool>()
 
-  // The latest of them that's still waiting for its result, and the latest that waits abandoned.
-  var last_waiting = -1, last_abandoned = -1
+  // The latest of them that's still waiting for its result, and the latest that waits stalled.
+  var last_waiting = -1, last_stalled = -1
   for at, node in nodes {
     invariant panes.size == nodes.size and inside.size == at
 
@@ -58,10 +58,10 @@ fn update_panes(edit panes: List<Pane>, nodes: [Node], jobs: [Job], now: Monoton
     invariant behind_stop.size == at
       and every i in 0..at { behind_stop[i] == before.is_behind_stop(panes, i) }
 
-    // No region between `last_abandoned` and this one is abandoned and in sight.
-    invariant -1 <= last_abandoned < at
-    invariant last_abandoned == -1 or before.shows_stop(panes, last_abandoned)
-    invariant every i in last_abandoned + 1..at { not before.shows_stop(panes, i) }
+    // No region between `last_stalled` and this one is stalled and in sight.
+    invariant -1 <= last_stalled < at
+    invariant last_stalled == -1 or before.shows_stop(panes, last_stalled)
+    invariant every i in last_stalled + 1..at { not before.shows_stop(panes, i) }
 
     var access = Access.free, is_behind_stop = false, is_beside_stop = false
     if node.parent is some(parent) {
@@ -70,8 +70,8 @@ fn update_panes(edit panes: List<Pane>, nodes: [Node], jobs: [Job], now: Monoton
       is_behind = last_waiting > parent
       order = nodes[parent].order
       access = access_among(order, inside[parent], is_behind, groups[parent].has_unready)
-      is_behind_stop = behind_stop[parent] or (order is :in_order and last_abandoned > parent)
-      is_beside_stop = order is :together and groups[parent].has_abandoned
+      is_behind_stop = behind_stop[parent] or (order is :in_order and last_stalled > parent)
+      is_beside_stop = order is :together and groups[parent].has_stalled
     }
 
     prove (access is :free | :held) == rules.has_turn(panes, nodes, at) by {
@@ -97,7 +97,7 @@ fn update_panes(edit panes: List<Pane>, nodes: [Node], jobs: [Job], now: Monoton
     behind_stop.push(is_behind_stop)
     if panes[at].is_waiting() {
       last_waiting = at
-      if panes[at].is_abandoned(situations[at]) { last_abandoned = at }
+      if panes[at].is_stalled(situations[at]) { last_stalled = at }
     }
   }
 }
@@ -138,10 +138,10 @@ fn situations_of(panes: [Pane], nodes: [Node], jobs: [Job], now: MonotonicTime) 
 }
 
 // How a region's children are doing, which matters if they go together.
-data Group { has_unready: Bool = false, has_abandoned: Bool = false }
+data Group { has_unready: Bool = false, has_stalled: Bool = false }
 
 // Says for each region whether it has a child whose result couldn't appear now, or that's
-// abandoned.
+// stalled.
 fn groups_of(
   panes: [Pane],
   nodes: [Node],
@@ -158,8 +158,8 @@ fn groups_of(
   }
 
   claim every parent in 0..nodes.size {
-    result[parent].has_abandoned == any at, node in nodes {
-      node.parent == parent and panes[at].is_abandoned(situations[at])
+    result[parent].has_stalled == any at, node in nodes {
+      node.parent == parent and panes[at].is_stalled(situations[at])
     }
   }
 
@@ -167,7 +167,7 @@ fn groups_of(
   for at, node in nodes {
     parent = node.parent else continue
     if not panes[at].is_ready(situations[at], now) { groups[parent].has_unready = true }
-    if panes[at].is_abandoned(situations[at]) { groups[parent].has_abandoned = true }
+    if panes[at].is_stalled(situations[at]) { groups[parent].has_stalled = true }
   }
 
   groups

@@ -351,7 +351,7 @@ pub spec fn Scene.keeps_old(self, at: Int, now: MonotonicTime) -> Bool {
 }
 
 // It's stopped, with no job running and no result to show.
-pub spec fn Scene.is_abandoned(self, at: Int) -> Bool {
+pub spec fn Scene.is_stalled(self, at: Int) -> Bool {
   opaque
 
   @panes[at].is_stopped
@@ -359,19 +359,19 @@ pub spec fn Scene.is_abandoned(self, at: Int) -> Bool {
     and not has_ended(@nodes[at].needs, @jobs)
 }
 
-// An abandoned region goes together with it.
+// A stalled region goes together with it.
 pub spec fn Scene.is_beside_stop(self, at: Int) -> Bool {
   @nodes[at].parent is some(parent)
     and @nodes[parent].order is :together
-    and any other, node in @nodes { node.parent == parent and @is_abandoned(other) }
+    and any other, node in @nodes { node.parent == parent and @is_stalled(other) }
 }
 
-// It's abandoned, and in sight in `shown`.
+// It's stalled, and in sight in `shown`.
 pub spec fn Scene.shows_stop(self, shown: [Pane], at: Int) -> Bool {
-  shown[at].showing is not :hidden and @is_abandoned(at)
+  shown[at].showing is not :hidden and @is_stalled(at)
 }
 
-// An abandoned region that's in sight in `shown` is in or inside one of its ordered predecessors.
+// A stalled region that's in sight in `shown` is in or inside one of its ordered predecessors.
 pub spec fn Scene.follows_stop(self, shown: [Pane], at: Int) -> Bool {
   @nodes[at].parent is some(parent)
     and @nodes[parent].order is :in_order
@@ -385,11 +385,11 @@ pub spec fn Scene.is_behind_stop(self, shown: [Pane], at: Int) -> Bool {
   any outer in 0..=at { at < @nodes[outer].end and @follows_stop(shown, outer) }
 }
 
-// Its spinner has had its time, and it's abandoned, or has a result that a stop holds back.
+// Its spinner has had its time, and it's stalled, or has a result that a stop holds back.
 pub spec fn Scene.gives_way(self, shown: [Pane], at: Int, now: MonotonicTime) -> Bool {
   @panes[at].showing is :spinner(_)
     and not must_keep_spinning(@panes[at], @nodes[at].timing, now)
-    and (@is_abandoned(at)
+    and (@is_stalled(at)
       or (has_ended(@nodes[at].needs, @jobs)
         and (@is_beside_stop(at) or @is_behind_stop(shown, at))))
 }

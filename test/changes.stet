@@ -48,9 +48,9 @@ fn compare(label: Str, smaller: Region, larger: Region, jobs: [Text], added: [Te
     adding = min(adding, Clock.monotonic() - began)
     for job in added { _ = screen.start(job, now) }
     started = Clock.monotonic()
-    canceled = screen.remove(added)
+    forgotten = screen.remove(added)
     removing = min(removing, Clock.monotonic() - started)
-    if canceled.size != added.size { fail Unfinished { label } }
+    if forgotten.size != added.size { fail Unfinished { label } }
     anew = min(anew, time_to_make(larger))
   }
 

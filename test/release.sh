@@ -27,7 +27,7 @@ release samples/list.stet ui/steady
 expect_output "list spinner 0
 list spinner 33, a hidden 0, b hidden 0
 list content 66, a spinner 0, b placeholder 99
-cancel a
+abort a
 list content 100, b content 100"
 expect_no_proofs
 

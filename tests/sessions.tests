@@ -125,8 +125,8 @@ fn Session.add(edit self, edit rng: Rng) {
 fn Session.remove(edit self, edit rng: Rng) {
   count = @watcher.regions.size
   named = List.filled_by(rng.below(4), _ => Int(rng.below(count))).filter(region => region > 0)
-  canceled = @screen.remove(named.map(region => @watcher.regions[region].name))
-  expect canceled == @watcher.remove(named).map(job => "{job}")
+  forgotten = @screen.remove(named.map(region => @watcher.regions[region].name))
+  expect forgotten == @watcher.remove(named).map(job => "{job}")
   @jobs = @watcher.regions.flat_map(region => region.needs)
   for job in 0..job_count {
     if not @jobs.has(job) {

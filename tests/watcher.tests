@@ -266,11 +266,12 @@ fn Watcher.check_progress(self, at: Int, views: [View]) {
 fn Watcher.check_load(self, at: Int, views: [View]) {
   load = @regions[at].load
   statuses = @needs_within(at).map(job => @jobs[job].status)
-  is_abandoned = @is_behind_failure(at, views) and not statuses.has(:running)
-  expect views[at].is_loading == not (load.has_ended or is_abandoned or @is_settled(at, views))
+  is_idle_behind_failure = @is_behind_failure(at, views) and not statuses.has(:running)
+  expect views[at].is_loading
+    == not (load.has_ended or is_idle_behind_failure or @is_settled(at, views))
   if load.has_ended {
     expect views[at].percent == load.percent
-  } else if is_abandoned and statuses.all(status => status is :done) {
+  } else if is_idle_behind_failure and statuses.all(status => status is :done) {
     expect views[at].percent == 100
   } else if @within(at).any(inner => views[inner].appearance is not :content) {
     expect allowed_percents(@members(at))
