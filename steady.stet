@@ -7,7 +7,7 @@
 
 pub module
 
-part src/adding, src/attempts, src/laws, src/removing, src/reveals
+part src/adding, src/laws, src/loads, src/removing, src/reveals, src/screen_rules, src/views
 
 import ./src/change_lemmas
 import ./src/change_rules
@@ -509,50 +509,6 @@ pub fn Screen.start(edit self, name: Str, now: MonotonicTime) -> Run fails Repor
   run
 }
 
-// Makes a job part of the load of each region that needs it, and of each region around those.
-fn Screen.join_loads(edit self, job: Size) {
-  proved require job < @jobs.size and @jobs[job] is :running(_, _)
-
-  claim every at, meter in old @meters { @has_joined(job, at, meter) }
-
-  for done, region in @layout.needed_by[job] {
-    invariant every i, node in @layout.nodes {
-      if any inner in @layout.needed_by[job][..done] { i <= inner < node.end } {
-        load_rules.joins_load((old @meters)[i], @meters[i], job, @within(i), @jobs)
-      } else {
-        identical(@meters[i], (old @meters)[i])
-      }
-    }
-
-    spec earlier = @meters
-    var next: Size? = region
-    while next is some(at) {
-      invariant if next is some(outer) { outer <= region < @layout.nodes[outer].end }
-      invariant every i, node in @layout.nodes {
-        if (next else -1) < i <= region < node.end {
-          load_rules.joins_load(earlier[i], @meters[i], job, @within(i), @jobs)
-        } else {
-          identical(@meters[i], earlier[i])
-        }
-      }
-
-      decreases next else -1
-
-      @meters[at].join(job, @layout.nodes[at..@layout.nodes[at].end], @jobs)
-      next = outer_region(@layout.nodes, at)
-    }
-  }
-}
-
-// Returns the position of a region's parent, or none for the root.
-fn outer_region(nodes: [Node], at: Size) -> Size? {
-  parent = try nodes[at].parent
-
-  // A user's `must terminate` needs this check, since it can't rely on the claim `is_tree`.
-  if parent >= at { panic("a parent is listed before its children") }
-  parent
-}
-
 // Reports that a run has done `done` of `total`, in any unit. The total may change between reports.
 // Only `finish` or `cancel` ends the run. It does nothing if the run has ended, has been replaced,
 // or is another screen's or a forgotten job's.
@@ -814,203 +770,4 @@ pub fn Screen.frame(edit self, now: MonotonicTime) -> Frame {
   @update_loads()
   regions = List.filled_by(@panes.size, at => @view(at))
   Frame { regions, next_change: @next_change(now), positions: @positions }
-}
-
-// Brings each region's load up to date with its jobs, and with what's now on screen.
-fn Screen.update_loads(edit self) {
-  claim identical(@surveys, Map())
-  claim every at, meter in @meters {
-    if load_rules.shows_waiting(@scene(), at) { meter.is_loading }
-  }
-
-  claim if (old self).is_100_only_when_done() { @is_100_only_when_done() }
-  claim every at, meter in old @meters { @has_caught_up(at, meter) }
-
-  @surveys = Map()
-
-  prove every at, pane in @panes {
-    every outer in 0..at {
-      if at < @layout.nodes[outer].end and not rules.shows_children(@panes[outer]) {
-        pane.showing is :hidden
-      }
-    }
-  } by {
-    lemmas.covers_all_inside(@scene(), at)
-  }
-
-  // The position just past the last region that's hidden by one of the failures so far.
-  var failure_end = 0
-  for at, node in @layout.nodes {
-    invariant every i in 0..at { @has_caught_up(i, (old @meters)[i]) }
-
-    invariant every i in 0..at {
-      if @panes[i].showing is :failure { @layout.nodes[i].end <= failure_end }
-    }
-
-    invariant failure_end == 0 or any i in 0..at {
-      @panes[i].showing is :failure and @layout.nodes[i].end == failure_end
-    }
-
-    stage = if at < failure_end {
-      stage_behind_failure(@layout.nodes[at..node.end], @jobs)
-    } else {
-      stage_of(@panes[at..node.end])
-    }
-
-    spec was = @meters[at]
-    prove (stage is :loading and @panes[at].showing is not :hidden)
-      == load_rules.shows_waiting(@scene(), at)
-
-    // A region can come back into sight waiting, though no job in it has started since its last
-    // load.
-    if stage is :loading and not @meters[at].is_loading and @panes[at].showing is not :hidden {
-      @meters[at] = Meter(@layout.nodes[at..node.end], @jobs)
-    }
-
-    @meters[at].update(stage, @jobs, @layout.weights)
-    prove @has_caught_up(at, was)
-    if @panes[at].showing is :failure { failure_end = max(failure_end, node.end) }
-  }
-}
-
-fn Screen.view(self, at: Int) -> View {
-  View {
-    name: @layout.nodes[at].name,
-    appearance: appearance_of(@panes[at].showing),
-    is_loading: @meters[at].is_loading,
-    percent: @meters[at].percent,
-  }
-}
-
-table appearance_of(showing: Showing) -> Appearance {
-  :hidden         => :hidden
-  :placeholder    => :placeholder
-  :old_content(_) => :old_content
-  :spinner(_)     => :spinner
-  :content        => :content
-  :failure        => :failure
-}
-
-fn Screen.next_change(self, now: MonotonicTime) -> MonotonicTime? {
-  claim @scene().is_next_deadline(result, now)
-
-  var earliest: MonotonicTime? = none
-  for at, node in @layout.nodes {
-    // It's the deadline of one of the regions so far.
-    invariant if earliest is some(time) {
-      time > now and any i in 0..at { @panes[i].deadline(@layout.nodes[i].timing) == time }
-    }
-
-    invariant every i in 0..at {
-      if @panes[i].deadline(@layout.nodes[i].timing) is some(time) and time > now {
-        not rules.comes_before(time, earliest)
-      }
-    }
-
-    deadline = @panes[at].deadline(node.timing) else continue
-    if deadline > now { earliest = min(deadline, earliest else deadline) }
-  }
-
-  earliest
-}
-
-spec fn Screen.scene(self) -> Scene { Scene { panes: @panes, nodes: @layout.nodes, jobs: @jobs } }
-
-// A region, and all those inside it.
-spec fn Screen.within(self, at: Int) -> [Node] { @layout.nodes[at..@layout.nodes[at].end] }
-
-// A job's start reaches a region's load exactly if the region or one inside it needs the job.
-spec fn Screen.has_joined(self, job: Size, at: Int, before: Meter) -> Bool {
-  if load_rules.is_needed(job, @within(at)) {
-    load_rules.joins_load(before, @meters[at], job, @within(at), @jobs)
-  } else {
-    identical(@meters[at], before)
-  }
-}
-
-// What a finish or a cancel does to the pane and the tally of a region that needs its job.
-spec fn Screen.counts_finish(
-  self,
-  at: Int,
-  pane: Pane,
-  tally: Tally,
-  job: Size,
-  jobs: [Job],
-  now: MonotonicTime?,
-) -> Bool {
-  @tallies[at].running.times.get(job) is some(began)
-    and rules.counts_finish(
-      @panes[at],
-      pane.work,
-      @layout.nodes[at].needs,
-      jobs,
-      began,
-      tally.running.earliest,
-      now,
-    )
-}
-
-// A job's start ends a stop in the region or inside it, where the last frame showed a stop without
-// a spinner. `before` are the panes as the start found them.
-spec fn Screen.ends_seen_stop(self, job: Size, at: Int, before: [Pane]) -> Bool {
-  opaque
-
-  any inner in at..@layout.nodes[at].end {
-    rules.resumes(before[inner], job, @layout.nodes[inner].needs, @jobs)
-  }
-}
-
-// The region has no spinner, and no other job is running in it or inside it.
-spec fn Screen.is_free_to_restart(self, job: Size, at: Int) -> Bool {
-  @panes[at].showing is not :spinner(_) and load_rules.runs_alone(job, @within(at), @jobs)
-}
-
-// What a frame does to a region's load.
-spec fn Screen.has_caught_up(self, at: Int, before: Meter) -> Bool {
-  if not before.is_loading and load_rules.shows_waiting(@scene(), at) {
-    load_rules.begins_in_frame(@meters[at], @within(at), @jobs, @layout.weights)
-  } else {
-    load_rules.progress_is_honest(before, @meters[at], @scene(), at)
-      and load_rules.load_ends_on_time(before, @meters[at], @scene(), at)
-      and load_rules.progress_is_weighted(before, @meters[at], @jobs, @layout.weights)
-  }
-}
-
-// No region is at 100, even from an earlier load, while a job in it or inside it isn't done.
-spec fn Screen.is_100_only_when_done(self) -> Bool {
-  every at, meter in @meters {
-    every job: Size {
-      if load_rules.is_needed(job, @within(at)) and load_rules.is_outstanding(job, @jobs) {
-        meter.percent < 100
-      }
-    }
-  }
-}
-
-spec fn Screen.is_current(self, run: Run) -> Bool {
-  run.job < @jobs.size
-    and @jobs[run.job] is :running(number, _)
-    and number == run.number
-    and run.job < @origins.size
-    and @origins[run.job] == run.origin
-}
-
-// Its number has been given out, so no later run will have it.
-spec fn Screen.is_over(self, run: Run) -> Bool { run.number <= @run_count and not @is_current(run) }
-
-// A frame says what the screen decided, so the claims about panes and meters hold of what the
-// caller draws.
-spec fn Screen.is_shown_by(self, view: View, at: Int) -> Bool {
-  showing = @panes[at].showing
-  view.name == @layout.nodes[at].name
-    and view.is_loading == @meters[at].is_loading
-    and view.percent == @meters[at].percent
-    and match view.appearance {
-      :hidden => showing is :hidden
-      :placeholder => showing is :placeholder
-      :old_content => showing is :old_content(_)
-      :spinner => showing is :spinner(_)
-      :content => showing is :content
-      :failure => showing is :failure
-    }
 }

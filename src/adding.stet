@@ -255,32 +255,3 @@ fn add_panes(
   panes.replace_range(gap.first, gap.first, new_panes)
   tallies.replace_range(gap.first, gap.first, new_tallies)
 }
-
-// Begins each added region's load, and makes their jobs part of the loads around them.
-fn add_loads(edit meters: List<Meter>, nodes: [Node], jobs: [Job], gap: Gap) {
-  proved require gap.parent < gap.first <= meters.size and nodes.size == meters.size + gap.count
-  proved require is_tree(nodes)
-
-  claim change_rules.adds_loads(old meters, meters, nodes, jobs, gap)
-
-  added = nodes[gap.first..gap.first + gap.count]
-  joining = Meter(added, jobs).members
-  for at in 0..gap.parent + 1 {
-    invariant meters.size == old meters.size and every i, was in old meters {
-      if i < at and gap.parent < nodes[i].end {
-        change_rules.takes_in(was, meters[i], added, nodes[i..nodes[i].end], jobs)
-      } else {
-        identical(meters[i], was)
-      }
-    }
-
-    if gap.parent < nodes[at].end { meters[at].join_all(joining, nodes[at..nodes[at].end], jobs) }
-  }
-
-  new_meters = List.filled_by(gap.count, n => {
-    at = gap.first + n
-    Meter(nodes[at..nodes[at].end], jobs)
-  })
-
-  meters.replace_range(gap.first, gap.first, new_meters)
-}

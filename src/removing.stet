@@ -55,19 +55,6 @@ fn pruned(nodes: [Node], kept: Selection, is_kept: ProofOnly<List<Bool>>) -> Lis
   })
 }
 
-// The loads of the regions that are left, which `nodes` lists.
-fn kept_loads(meters: [Meter], nodes: [Node], kept: Selection) -> List<Meter> {
-  proved require is_tree(nodes) and nodes.size == kept.sources.size
-  proved require every was in kept.sources { was < meters.size }
-
-  claim result.size == nodes.size
-  claim every at, node in nodes {
-    change_rules.lets_go(meters[kept.sources[at]], result[at], nodes[at..node.end])
-  }
-
-  List.filled_by(nodes.size, at => meters[kept.sources[at]].limited_to(nodes[at..nodes[at].end]))
-}
-
 // Forgets the jobs that no region needs, and returns the sorted names of those that were running.
 // Their runs never count again, since a job that takes the same position gets new run numbers.
 fn forget_jobs(edit screen: Layout, edit jobs: List<Job>) -> List<Text> {
