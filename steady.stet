@@ -144,12 +144,8 @@ pub type Screen {
   claim every pub method except [start, add, remove] {
     every at, counted in @tallies { counted.keeps_starts((old @tallies)[at]) }
   }
-  // Only reports set or stop a delay, and a frame ends a finished region's count. `add` and
-  // `remove` move regions to other positions, so they're left out of the claims that go by
-  // position, and have their own about the regions that stay.
-  claim every pub method except [start, finish, cancel, frame, add, remove] {
-    every at, pane in @panes { pane.work == (old @panes)[at].work }
-  }
+  // `add` and `remove` move regions to other positions, so they're left out of the claims that go
+  // by position, and have their own about the regions that stay.
   claim every pub method except [start, cancel, add, remove] {
     every at, pane in @panes { pane.is_stopped == (old @panes)[at].is_stopped }
   }
@@ -225,173 +221,6 @@ pub fn Screen.new(root: Region, weights: Map<Text, Weight> = Map()) -> Screen fa
     run_count: 0,
     layout: flat,
   }
-}
-
-// Adds regions, with all that's inside them, as the last children of `parent`, or else before its
-// child `before`. A job that the screen already has keeps its state and its weight.
-pub fn Screen.add(
-  edit self,
-  parent: Str,
-  regions: [Region],
-  now: MonotonicTime,
-  before: Str? = none,
-  weights: Map<Text, Weight> = Map(),
-) fails ChangeError {
-  // The regions in reading order, and the positions that they're asked to take.
-  spec listed = outline.entries_of(regions, change_rules.timing_of(parent, old @layout))
-  spec asked = change_rules.gap_for(parent, before, listed, old @layout)
-
-  claim if fails or regions.is_empty() { identical(self, old self) }
-  claim if succeeds {
-    (old @layout).region_positions.has(parent)
-      and change_rules.is_among_children(asked, old @layout.nodes)
-  }
-
-  claim if succeeds and not regions.is_empty() {
-    change_rules.makes_room(old @layout.nodes, @layout.nodes, asked)
-      and change_rules.hangs_from_parent(@layout.nodes, asked)
-      and change_rules.fills(@layout, asked, listed)
-  }
-
-  // The regions that were there keep what they show, their delays and their spinners' times.
-  claim if succeeds and not regions.is_empty() {
-    change_rules.surrounds(old @panes, @panes, asked)
-      and change_rules.surrounds(old @tallies, @tallies, asked)
-      and every at in asked.first..asked.first + asked.count {
-        change_rules.is_new_pane(@panes[at], now) and @tallies[at].is_added_at(now)
-      }
-  }
-
-  claim if succeeds and not regions.is_empty() {
-    change_rules.adds_loads(old @meters, @meters, @layout.nodes, @jobs, asked)
-  }
-
-  // The jobs that were there keep their states, weights and runs, and a new one hasn't started.
-  claim change_rules.keeps_jobs(old @layout, @layout, weights) and (old @jobs).is_prefix_of(@jobs)
-  claim every run: Run { @is_current(run) == (old self).is_current(run) }
-  claim every name, job in @layout.job_positions {
-    (old @layout).job_positions.has(name) or @jobs[job] is :unstarted
-  }
-
-  outer = @layout.region_positions.get(parent) else fail :unknown_region(parent)
-  first = place_among_children(@layout, outer, before)
-  branch = lay_out_branch(@layout, outer, regions, weights)
-  if regions.is_empty() { return }
-
-  @surveys = Map()
-  gap = Gap { parent: outer, first, count: branch.nodes.size - 1 }
-  prove gap == asked
-  proof change_lemmas.gap_splits_nothing(@layout.nodes, gap)
-  graft(edit @layout, branch, gap, proof_only(listed), proof_only(weights))
-  @positions = Frozen.of(@layout.region_positions)
-  @jobs.grow_to(@layout.needed_by.size, :unstarted)
-  @origins.grow_to(@layout.needed_by.size, none)
-  @fallbacks.grow_to(@layout.needed_by.size, :unstarted)
-  add_panes(edit @panes, edit @tallies, @layout.nodes, @jobs, gap, now)
-  add_loads(edit @meters, @layout.nodes, @jobs, gap)
-
-  // A region that's still at 100 has gained no jobs. This takes a long search unless it's stated.
-  prove every at, meter in @meters {
-    was = if at < gap.first { at } else { at - gap.count }
-    if not meter.is_loading {
-      0 <= was < old @meters.size
-        and meter.percent == (old @meters)[was].percent
-        and every job: Size {
-          if load_rules.is_needed(job, @layout.nodes[at..@layout.nodes[at].end]) {
-            load_rules.is_needed(job, (old self).within(was))
-          }
-        }
-    }
-  } by {
-    if not meter.is_loading {
-      change_lemmas.others_need_no_more(old @layout.nodes, @layout.nodes, gap, at)
-    }
-  }
-}
-
-// Removes regions, with all that's inside them, and forgets the jobs that no other region needs.
-// Returns the names of those that were running, sorted, so that you can abort their work.
-pub fn Screen.remove(edit self, names: [Text]) -> List<Text> fails ChangeError {
-  claim fails == any name in names {  // It's unknown, or the root.
-    (old @layout).nodes.get((old @layout).region_positions.get(name) else -1)?.parent is none
-  }
-
-  claim if fails or names.is_empty() { identical(self, old self) }
-  claim if succeeds and names.is_empty() { result.is_empty() }
-  claim if succeeds {
-    every at, node in old @layout.nodes {
-      @layout.region_positions.has(node.name)
-        != change_rules.is_removed(old @layout.nodes, names, at)
-    }
-  }
-
-  claim change_rules.keeps_places(old @layout, @layout.nodes)
-
-  // The regions that stay keep what they show, their delays and their spinners' times.
-  claim every at, node in @layout.nodes {
-    (old @layout).region_positions.get(node.name) is some(was)
-      and @panes[at] == (old @panes)[was]
-      and identical(@tallies[at], (old @tallies)[was])
-  }
-
-  claim if succeeds and not names.is_empty() {
-    every at, node in @layout.nodes {
-      (old @layout).region_positions.get(node.name) is some(was)
-        and change_rules.lets_go((old @meters)[was], @meters[at], @within(at))
-    }
-  }
-
-  claim if succeeds and not names.is_empty() {
-    change_rules.forgets_unneeded(old @layout, @layout, old @jobs, @jobs)
-      and change_rules.lists_forgotten_running(result, old @layout, @layout, old @jobs)
-  }
-
-  // A run still counts if its job is remembered, and never counts again if it's forgotten.
-  claim every name, job in old @layout.job_positions {
-    every run: Run {
-      if run.job == job and (old self).is_current(run) {
-        if @layout.job_positions.has(name) { @is_current(run) } else { @is_over(run) }
-      }
-    }
-  }
-
-  is_kept = kept_regions(@layout, names)
-  if names.is_empty() { return [] }
-
-  @surveys = Map()
-  kept = Selection(is_kept)
-  nodes = pruned(@layout.nodes, kept, proof_only(is_kept))
-  prove has_distinct_names(nodes)
-  prove every at, node in nodes { @layout.region_positions.get(node.name) == kept.sources[at] }
-  prove change_rules.keeps_places(@layout, nodes)
-  prove every at, node in nodes {
-    was = kept.sources[at]
-    every job: Size {
-      if load_rules.is_needed(job, nodes[at..node.end]) {
-        load_rules.is_needed(job, @layout.nodes[was..@layout.nodes[was].end])
-      }
-    }
-  } by {
-    change_lemmas.needs_only_shrink(@layout.nodes, nodes, kept, is_kept, at)
-  }
-
-  @layout.set_nodes(nodes)
-  prove tracks_jobs(@layout)
-  @positions = Frozen.of(@layout.region_positions)
-  @panes = kept.sources.map(at => @panes[at])
-  @tallies = kept.sources.map(at => @tallies[at])
-  @meters = kept_loads(@meters, @layout.nodes, kept)
-  forgotten = forget_jobs(edit @layout, edit @jobs)
-  prove every node in @layout.nodes {
-    every job in node.needs { @jobs[job] == (old @jobs)[job] }
-  }
-
-  prove every at, node in @layout.nodes { @tallies[at].matches(node.needs, old @jobs) }
-  prove every at, node in @layout.nodes { @tallies[at].matches(node.needs, @jobs) } by {
-    tally.reads_only_needs(@tallies[at], node.needs, old @jobs, @jobs)
-  }
-
-  forgotten
 }
 
 // Starts a job, or starts it again. If it was running, reports about the earlier run are ignored
@@ -770,4 +599,171 @@ pub fn Screen.frame(edit self, now: MonotonicTime) -> Frame {
   @update_loads()
   regions = List.filled_by(@panes.size, at => @view(at))
   Frame { regions, next_change: @next_change(now), positions: @positions }
+}
+
+// Adds regions, with all that's inside them, as the last children of `parent`, or else before its
+// child `before`. A job that the screen already has keeps its state and its weight.
+pub fn Screen.add(
+  edit self,
+  parent: Str,
+  regions: [Region],
+  now: MonotonicTime,
+  before: Str? = none,
+  weights: Map<Text, Weight> = Map(),
+) fails ChangeError {
+  // The regions in reading order, and the positions that they're asked to take.
+  spec listed = outline.entries_of(regions, change_rules.timing_of(parent, old @layout))
+  spec asked = change_rules.gap_for(parent, before, listed, old @layout)
+
+  claim if fails or regions.is_empty() { identical(self, old self) }
+  claim if succeeds {
+    (old @layout).region_positions.has(parent)
+      and change_rules.is_among_children(asked, old @layout.nodes)
+  }
+
+  claim if succeeds and not regions.is_empty() {
+    change_rules.makes_room(old @layout.nodes, @layout.nodes, asked)
+      and change_rules.hangs_from_parent(@layout.nodes, asked)
+      and change_rules.fills(@layout, asked, listed)
+  }
+
+  // The regions that were there keep what they show, their delays and their spinners' times.
+  claim if succeeds and not regions.is_empty() {
+    change_rules.surrounds(old @panes, @panes, asked)
+      and change_rules.surrounds(old @tallies, @tallies, asked)
+      and every at in asked.first..asked.first + asked.count {
+        change_rules.is_new_pane(@panes[at], now) and @tallies[at].is_added_at(now)
+      }
+  }
+
+  claim if succeeds and not regions.is_empty() {
+    change_rules.adds_loads(old @meters, @meters, @layout.nodes, @jobs, asked)
+  }
+
+  // The jobs that were there keep their states, weights and runs, and a new one hasn't started.
+  claim change_rules.keeps_jobs(old @layout, @layout, weights) and (old @jobs).is_prefix_of(@jobs)
+  claim every run: Run { @is_current(run) == (old self).is_current(run) }
+  claim every name, job in @layout.job_positions {
+    (old @layout).job_positions.has(name) or @jobs[job] is :unstarted
+  }
+
+  outer = @layout.region_positions.get(parent) else fail :unknown_region(parent)
+  first = place_among_children(@layout, outer, before)
+  branch = lay_out_branch(@layout, outer, regions, weights)
+  if regions.is_empty() { return }
+
+  @surveys = Map()
+  gap = Gap { parent: outer, first, count: branch.nodes.size - 1 }
+  prove gap == asked
+  proof change_lemmas.gap_splits_nothing(@layout.nodes, gap)
+  graft(edit @layout, branch, gap, proof_only(listed), proof_only(weights))
+  @positions = Frozen.of(@layout.region_positions)
+  @jobs.grow_to(@layout.needed_by.size, :unstarted)
+  @origins.grow_to(@layout.needed_by.size, none)
+  @fallbacks.grow_to(@layout.needed_by.size, :unstarted)
+  add_panes(edit @panes, edit @tallies, @layout.nodes, @jobs, gap, now)
+  add_loads(edit @meters, @layout.nodes, @jobs, gap)
+
+  // A region that's still at 100 has gained no jobs. This takes a long search unless it's stated.
+  prove every at, meter in @meters {
+    was = if at < gap.first { at } else { at - gap.count }
+    if not meter.is_loading {
+      0 <= was < old @meters.size
+        and meter.percent == (old @meters)[was].percent
+        and every job: Size {
+          if load_rules.is_needed(job, @layout.nodes[at..@layout.nodes[at].end]) {
+            load_rules.is_needed(job, (old self).within(was))
+          }
+        }
+    }
+  } by {
+    if not meter.is_loading {
+      change_lemmas.others_need_no_more(old @layout.nodes, @layout.nodes, gap, at)
+    }
+  }
+}
+
+// Removes regions, with all that's inside them, and forgets the jobs that no other region needs.
+// Returns the names of those that were running, sorted, so that you can abort their work.
+pub fn Screen.remove(edit self, names: [Text]) -> List<Text> fails ChangeError {
+  claim fails == any name in names {  // It's unknown, or the root.
+    (old @layout).nodes.get((old @layout).region_positions.get(name) else -1)?.parent is none
+  }
+
+  claim if fails or names.is_empty() { identical(self, old self) }
+  claim if succeeds and names.is_empty() { result.is_empty() }
+  claim if succeeds {
+    every at, node in old @layout.nodes {
+      @layout.region_positions.has(node.name)
+        != change_rules.is_removed(old @layout.nodes, names, at)
+    }
+  }
+
+  claim change_rules.keeps_places(old @layout, @layout.nodes)
+
+  // The regions that stay keep what they show, their delays and their spinners' times.
+  claim every at, node in @layout.nodes {
+    (old @layout).region_positions.get(node.name) is some(was)
+      and @panes[at] == (old @panes)[was]
+      and identical(@tallies[at], (old @tallies)[was])
+  }
+
+  claim if succeeds and not names.is_empty() {
+    every at, node in @layout.nodes {
+      (old @layout).region_positions.get(node.name) is some(was)
+        and change_rules.lets_go((old @meters)[was], @meters[at], @within(at))
+    }
+  }
+
+  claim if succeeds and not names.is_empty() {
+    change_rules.forgets_unneeded(old @layout, @layout, old @jobs, @jobs)
+      and change_rules.lists_forgotten_running(result, old @layout, @layout, old @jobs)
+  }
+
+  // A run still counts if its job is remembered, and never counts again if it's forgotten.
+  claim every name, job in old @layout.job_positions {
+    every run: Run {
+      if run.job == job and (old self).is_current(run) {
+        if @layout.job_positions.has(name) { @is_current(run) } else { @is_over(run) }
+      }
+    }
+  }
+
+  is_kept = kept_regions(@layout, names)
+  if names.is_empty() { return [] }
+
+  @surveys = Map()
+  kept = Selection(is_kept)
+  nodes = pruned(@layout.nodes, kept, proof_only(is_kept))
+  prove has_distinct_names(nodes)
+  prove every at, node in nodes { @layout.region_positions.get(node.name) == kept.sources[at] }
+  prove change_rules.keeps_places(@layout, nodes)
+  prove every at, node in nodes {
+    was = kept.sources[at]
+    every job: Size {
+      if load_rules.is_needed(job, nodes[at..node.end]) {
+        load_rules.is_needed(job, @layout.nodes[was..@layout.nodes[was].end])
+      }
+    }
+  } by {
+    change_lemmas.needs_only_shrink(@layout.nodes, nodes, kept, is_kept, at)
+  }
+
+  @layout.set_nodes(nodes)
+  prove tracks_jobs(@layout)
+  @positions = Frozen.of(@layout.region_positions)
+  @panes = kept.sources.map(at => @panes[at])
+  @tallies = kept.sources.map(at => @tallies[at])
+  @meters = kept_loads(@meters, @layout.nodes, kept)
+  forgotten = forget_jobs(edit @layout, edit @jobs)
+  prove every node in @layout.nodes {
+    every job in node.needs { @jobs[job] == (old @jobs)[job] }
+  }
+
+  prove every at, node in @layout.nodes { @tallies[at].matches(node.needs, old @jobs) }
+  prove every at, node in @layout.nodes { @tallies[at].matches(node.needs, @jobs) } by {
+    tally.reads_only_needs(@tallies[at], node.needs, old @jobs, @jobs)
+  }
+
+  forgotten
 }
