@@ -7,7 +7,14 @@
 
 pub module
 
-part src/adding, src/laws, src/loads, src/removing, src/reveals, src/screen_rules, src/views
+part src/adding
+part src/laws
+part src/loads
+part src/removing
+part src/reports
+part src/reveals
+part src/screen_rules
+part src/views
 
 import ./src/change_lemmas
 import ./src/change_rules
@@ -383,39 +390,7 @@ pub fn Screen.finish(edit self, run: Run, outcome: Outcome = :done, now: Monoton
 
   claim @origins == old @origins
 
-  if not @is_own(run) or not @jobs[run.job].is_running(run.number) { return }
-  @jobs[run.job].finish(run.number, outcome)
-  for done, at in @layout.needed_by[run.job] {
-    // The regions so far have counted the job's time, and the rest are as they were.
-    invariant every i in 0..@layout.nodes.size {
-      @panes[i].showing == (old @panes)[i].showing
-        and @panes[i].is_stopped == (old @panes)[i].is_stopped
-        and @panes[i].was_seen_stopped == (old @panes)[i].was_seen_stopped
-        and if @layout.needed_by[run.job][..done].has(i) {
-          (old self).counts_finish(i, @panes[i], @tallies[i], run.job, @jobs, now)
-        } else {
-          @panes[i].work == (old @panes)[i].work
-        }
-    }
-
-    invariant @tallies.size == @layout.nodes.size and every i, node in @layout.nodes {
-      if @layout.needed_by[run.job][..done].has(i) {
-        @tallies[i].matches(node.needs, @jobs) and @tallies[i].keeps_starts((old @tallies)[i])
-      } else {
-        identical(@tallies[i], (old @tallies)[i])
-      }
-    }
-
-    invariant every i, pane in @panes { rules.runs_from_earliest(pane.work, @tallies[i].running) }
-
-    began = @tallies[at].running.times.get(run.job) else continue  // A run counts only once.
-    @tallies[at].note_end(run.job, @jobs[run.job])
-    proof tally.knows_activity(@tallies[at], @layout.nodes[at].needs, @jobs)
-    @panes[at].note_finish(@tallies[at].activity(), began, now)
-
-    // This takes a long search unless it's stated.
-    prove (old self).counts_finish(at, @panes[at], @tallies[at], run.job, @jobs, now)
-  }
+  @end_run(run, :finished(outcome, now))
 }
 
 // Ends a run, and puts its job back as it was before it began running. It does nothing if the run
@@ -439,43 +414,7 @@ pub fn Screen.cancel(edit self, run: Run) {
 
   claim identical(self, Screen { ..old self, jobs: @jobs, tallies: @tallies, panes: @panes })
 
-  if not @is_own(run) or not @jobs[run.job].is_running(run.number) { return }
-  @jobs[run.job] = @fallbacks[run.job]
-  for done, at in @layout.needed_by[run.job] {
-    // The regions so far are stopped, and the rest are as they were.
-    invariant every i, node in @layout.nodes {
-      if @layout.needed_by[run.job][..done].has(i) {
-        rules.stops((old @panes)[i], @panes[i], node.needs, @jobs)
-          and (old self).counts_finish(i, @panes[i], @tallies[i], run.job, @jobs, none)
-      } else {
-        @panes[i] == (old @panes)[i]
-      }
-    }
-
-    invariant @tallies.size == @layout.nodes.size and every i, node in @layout.nodes {
-      if @layout.needed_by[run.job][..done].has(i) {
-        @tallies[i].matches(node.needs, @jobs) and @tallies[i].keeps_starts((old @tallies)[i])
-      } else {
-        identical(@tallies[i], (old @tallies)[i])
-      }
-    }
-
-    invariant every i, pane in @panes { rules.runs_from_earliest(pane.work, @tallies[i].running) }
-
-    began = @tallies[at].running.times.get(run.job) else continue  // A run counts only once.
-    @tallies[at].note_end(run.job, @jobs[run.job])
-    proof tally.knows_activity(@tallies[at], @layout.nodes[at].needs, @jobs)
-    @panes[at].note_cancel(@tallies[at].activity(), began)
-
-    // This takes a long search unless it's stated.
-    prove (old self).counts_finish(at, @panes[at], @tallies[at], run.job, @jobs, none)
-      and rules.stops((old @panes)[at], @panes[at], @layout.nodes[at].needs, @jobs)
-  }
-}
-
-// Whether a run has the name and time of the latest that this screen started in its job's position.
-fn Screen.is_own(self, run: Run) -> Bool {
-  run.job < @origins.size and @origins[run.job] == run.origin
+  @end_run(run, :canceled)
 }
 
 // Decides what to draw now. The screen takes it that you do draw it, and counts a new spinner's

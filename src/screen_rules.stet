@@ -39,6 +39,24 @@ spec fn Screen.counts_finish(
     )
 }
 
+// The same for either ending. Only a cancel stops the region, and neither changes what it shows.
+spec fn Screen.ends_run(
+  self,
+  at: Int,
+  pane: Pane,
+  tally: Tally,
+  job: Size,
+  jobs: [Job],
+  ending: Ending,
+) -> Bool {
+  match ending {
+    :finished(_, now) => @counts_finish(at, pane, tally, job, jobs, now)
+      and pane == Pane { ..@panes[at], work: pane.work }
+    :canceled => @counts_finish(at, pane, tally, job, jobs, none)
+      and rules.stops(@panes[at], pane, @layout.nodes[at].needs, jobs)
+  }
+}
+
 // A job's start ends a stop in the region or inside it, where the last frame showed a stop without
 // a spinner. `before` are the panes as the start found them.
 spec fn Screen.ends_seen_stop(self, job: Size, at: Int, before: [Pane]) -> Bool {
