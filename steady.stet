@@ -294,47 +294,10 @@ pub fn Screen.start(edit self, name: Str, now: MonotonicTime) -> Run fails Repor
   job = @layout.job_positions.get(name) else fail :unknown_job(name)
   @run_count += 1
   run = Run { job, number: @run_count, origin: Origin(name, now) }
-  is_retry = @jobs[job] is :failed(_)
-  if @jobs[job] is not :running(_, _) { @fallbacks[job] = @jobs[job] }
-  @jobs[job] = :running(run.number, 0)
+  previous = replace(edit @jobs[job], :running(run.number, 0))
+  if previous is not :running(_, _) { @fallbacks[job] = previous }
   @origins[job] = run.origin
-
-  // The regions whose stop this ends, of those that the last frame showed stopped with no spinner.
-  var resumed = List<Size>()
-  for done, at in @layout.needed_by[job] {
-    // The regions so far have begun work, unless another of their jobs has failed.
-    invariant every i, node in @layout.nodes {
-      if @layout.needed_by[job][..done].has(i) and not rules.has_failed(node.needs, @jobs) {
-        rules.begins_work((old @panes)[i], @panes[i], is_retry, now)
-          and rules.runs_from_earliest(@panes[i].work, @tallies[i].running)
-      } else {
-        @panes[i] == (old @panes)[i]
-      }
-    }
-
-    invariant every i: Size {
-      resumed.has(i)
-        == (@layout.needed_by[job][..done].has(i)
-          and rules.resumes((old @panes)[i], job, @layout.nodes[i].needs, @jobs))
-    }
-
-    invariant @tallies.size == @layout.nodes.size and every i, node in @layout.nodes {
-      if @layout.needed_by[job][..done].has(i) {
-        @tallies[i].matches(node.needs, @jobs)
-          and @tallies[i].has_started((old @tallies)[i], job, now)
-      } else {
-        identical(@tallies[i], (old @tallies)[i])
-      }
-    }
-
-    @tallies[at].note_start(job, now)
-    proof tally.knows_activity(@tallies[at], @layout.nodes[at].needs, @jobs)
-    if @tallies[at].activity() is :busy(since) {
-      if @panes[at].is_stopped and @panes[at].was_seen_stopped { resumed.push(at) }
-      @panes[at].begin_work(since, is_retry, now)
-    }
-  }
-
+  resumed = start_delays(edit @panes, edit @tallies, @layout, @jobs, job, previous, now)
   prove every at, node in @layout.nodes {
     @ends_seen_stop(job, at, old @panes) == any inner in resumed { at <= inner < node.end }
   }

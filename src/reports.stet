@@ -2,9 +2,85 @@
 
 part of steady
 
-// Whether a run has the name and time of the latest that this screen started in its job's position.
-fn Screen.is_own(self, run: Run) -> Bool {
-  run.job < @origins.size and @origins[run.job] == run.origin
+// Sets the delay running in each region that needs a job, which has just replaced `previous` with a
+// run. Returns the regions whose stop this ends, of those last shown stopped with no spinner.
+fn start_delays(
+  edit panes: List<Pane>,
+  edit tallies: List<Tally>,
+  screen: Layout,
+  jobs: [Job],
+  job: Size,
+  previous: Job,
+  now: MonotonicTime,
+) -> List<Size> {
+  proved require lists_needs(screen.needed_by, screen.nodes) and jobs.size == screen.needed_by.size
+  proved require panes.size == tallies.size == screen.nodes.size
+  proved require job < jobs.size and jobs[job] is :running(_, _)
+  proved require every at, node in screen.nodes {
+    tallies[at].matches(node.needs, jobs.with_item_at(job, previous))
+      and rules.matches_work(panes[at], node.needs, jobs.with_item_at(job, previous))
+      and rules.runs_from_earliest(panes[at].work, tallies[at].running)
+  }
+
+  claim panes.size == tallies.size == screen.nodes.size
+  claim every at, node in screen.nodes {
+    if node.needs.has(job) {
+      tallies[at].matches(node.needs, jobs) and tallies[at].has_started((old tallies)[at], job, now)
+    } else {
+      identical(tallies[at], (old tallies)[at])
+    }
+  }
+
+  claim every at, node in screen.nodes {
+    if node.needs.has(job) and not rules.has_failed(node.needs, jobs) {
+      rules.begins_work((old panes)[at], panes[at], previous is :failed(_), now)
+        and rules.runs_from_earliest(panes[at].work, tallies[at].running)
+    } else {
+      panes[at] == (old panes)[at]
+    }
+  }
+
+  claim every at: Size {
+    result.has(at)
+      == (at < panes.size and rules.resumes((old panes)[at], job, screen.nodes[at].needs, jobs))
+  }
+
+  is_retry = previous is :failed(_)
+  var resumed = List<Size>()
+  for done, at in screen.needed_by[job] {
+    // The regions so far have begun work, unless another of their jobs has failed.
+    invariant every i, node in screen.nodes {
+      if screen.needed_by[job][..done].has(i) and not rules.has_failed(node.needs, jobs) {
+        rules.begins_work((old panes)[i], panes[i], is_retry, now)
+          and rules.runs_from_earliest(panes[i].work, tallies[i].running)
+      } else {
+        panes[i] == (old panes)[i]
+      }
+    }
+
+    invariant every i: Size {
+      resumed.has(i)
+        == (screen.needed_by[job][..done].has(i)
+          and rules.resumes((old panes)[i], job, screen.nodes[i].needs, jobs))
+    }
+
+    invariant tallies.size == screen.nodes.size and every i, node in screen.nodes {
+      if screen.needed_by[job][..done].has(i) {
+        tallies[i].matches(node.needs, jobs) and tallies[i].has_started((old tallies)[i], job, now)
+      } else {
+        identical(tallies[i], (old tallies)[i])
+      }
+    }
+
+    tallies[at].note_start(job, now)
+    proof tally.knows_activity(tallies[at], screen.nodes[at].needs, jobs)
+    if tallies[at].activity() is :busy(since) {
+      if panes[at].is_stopped and panes[at].was_seen_stopped { resumed.push(at) }
+      panes[at].begin_work(since, is_retry, now)
+    }
+  }
+
+  resumed
 }
 
 type Ending = finished(Outcome, MonotonicTime?) | canceled
@@ -67,4 +143,9 @@ fn Screen.end_run(edit self, run: Run, ending: Ending) {
     // This takes a long search unless it's stated.
     prove (old self).ends_run(at, @panes[at], @tallies[at], run.job, @jobs, ending)
   }
+}
+
+// Whether a run has the name and time of the latest that this screen started in its job's position.
+fn Screen.is_own(self, run: Run) -> Bool {
+  run.job < @origins.size and @origins[run.job] == run.origin
 }

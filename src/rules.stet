@@ -149,6 +149,7 @@ pub spec fn begins_work(before: Pane, after: Pane, is_retry: Bool, now: Monotoni
     and after.work.total == before.work.total
     and after.work.spare == before.work.spare
     and after.work.counted_to == (if is_retry { now } else { before.work.counted_to })
+    and only_expires(before, after)
     and not shows_result(after)
     and if before.showing is :content { after.showing == :old_content(now) }
 }
