@@ -143,6 +143,8 @@ pub type Screen {
   claim @fallbacks.size == @jobs.size and every job in @fallbacks { job is not :running(_, _) }
   claim every at, node in @layout.nodes { @tallies[at].matches(node.needs, @jobs) }
   claim every at, pane in @panes { rules.runs_from_earliest(pane.work, @tallies[at].running) }
+  // A delay counts no time from before its region was added.
+  claim every pane in @panes { pane.added_at <= pane.work.counted_to }
   claim every at, survey in @surveys {
     at < @meters.size
       and survey.matches(@meters[at], @layout.nodes[at..@layout.nodes[at].end], @jobs)
@@ -153,6 +155,9 @@ pub type Screen {
   }
   // `add` and `remove` move regions to other positions, so they're left out of the claims that go
   // by position, and have their own about the regions that stay.
+  claim every pub method except [add, remove] {
+    every at, pane in @panes { pane.added_at == (old @panes)[at].added_at }
+  }
   claim every pub method except [start, cancel, add, remove] {
     every at, pane in @panes { pane.is_stopped == (old @panes)[at].is_stopped }
   }
@@ -193,7 +198,8 @@ pub fn Screen.new(root: Region, weights: Map<Text, Weight> = Map()) -> Screen fa
   claim if succeeds {
     every pane in result.panes {
       pane.showing is :hidden
-        and rules.is_reset(pane.work)
+        and pane.added_at == MonotonicTime.distant_past()
+        and rules.is_reset(pane)
         and not pane.is_stopped
         and not pane.was_seen_stopped
     }
@@ -495,6 +501,9 @@ pub fn Screen.frame(edit self, now: MonotonicTime) -> Frame {
   }
 
   claim every at, meter in old @meters { @has_caught_up(at, meter) }
+  claim every at, meter in @meters {
+    if load_rules.shows_waiting(@scene(), at) { meter.is_loading }
+  }
 
   update_panes(edit @panes, @layout.nodes, @jobs, now)
   proof lemmas.frame_is_sound(before, @panes, now)
@@ -534,7 +543,7 @@ pub fn Screen.add(
     change_rules.surrounds(old @panes, @panes, asked)
       and change_rules.surrounds(old @tallies, @tallies, asked)
       and every at in asked.first..asked.first + asked.count {
-        change_rules.is_new_pane(@panes[at], now) and @tallies[at].is_added_at(now)
+        change_rules.is_new_pane(@panes[at], now) and @tallies[at].all_run_from(now)
       }
   }
 

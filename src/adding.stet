@@ -235,7 +235,7 @@ fn add_panes(
         == (nodes[at].parent == gap.parent and rules.shows_children(panes[gap.parent]))
       and rules.matches_work(panes[at], nodes[at].needs, jobs)
       and tallies[at].matches(nodes[at].needs, jobs)
-      and tallies[at].is_added_at(now)
+      and tallies[at].all_run_from(now)
       and rules.runs_from_earliest(panes[at].work, tallies[at].running)
   }
 
@@ -248,7 +248,7 @@ fn add_panes(
     counted = Tally.of(node.needs, jobs, now)
     proof tally.knows_activity(counted, node.needs, jobs)
     is_in_sight = is_open and node.parent == gap.parent
-    new_panes.push(Pane.added(is_in_sight, counted.activity()))
+    new_panes.push(Pane.added(is_in_sight, counted.activity(), now))
     new_tallies.push(counted)
   }
 

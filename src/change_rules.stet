@@ -109,6 +109,8 @@ pub spec fn is_new_pane(pane: Pane, now: MonotonicTime) -> Bool {
   pane.showing is :hidden | :placeholder
     and not pane.is_stopped
     and not pane.was_seen_stopped
+    and pane.added_at == now
+    and pane.work.counted_to == now
     and pane.work.total == 0s
     and if pane.work.is_running { pane.work.as_of == now }
 }

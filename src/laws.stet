@@ -86,7 +86,6 @@ fn hand_over(edit screen: Screen, run: Run, next: Str, now: MonotonicTime) -> Pr
 spec fn Screen.is_in_order(self, at: Int, now: MonotonicTime) -> Bool {
   now >= @panes[at].work.counted_to
     and now >= @panes[at].work.spare.to
-    and now >= @tallies[at].added_at
     and every _, began in @tallies[at].running.times { now >= began }
 }
 

@@ -16,8 +16,10 @@ pub type Showing =
 
 pub data Pane {
   showing: Showing = :hidden,
+  // The regions that the screen was made with have always been there.
+  added_at: MonotonicTime = MonotonicTime.distant_past(),
   // How much of the delay its work has used.
-  work: Stopwatch = Stopwatch(),
+  work: Stopwatch = Stopwatch(MonotonicTime.distant_past()),
   // Whether one of its runs has been canceled since a start last gave it work to wait for.
   is_stopped: Bool = false,
   // Whether it was stopped in the last frame, and had no spinner.
@@ -43,10 +45,16 @@ pub type Access =
   | free
 
 // The pane of an added region, whose jobs may already be running.
-pub fn Pane.added(is_in_sight: Bool, activity: Activity) -> Pane {
-  var pane = Pane { showing: if is_in_sight { :placeholder } else { :hidden } }
+pub fn Pane.added(is_in_sight: Bool, activity: Activity, now: MonotonicTime) -> Pane {
+  var pane = Pane { showing: if is_in_sight { :placeholder } else { :hidden }, added_at: now }
+  pane.reset_delay()
   if activity is :busy(since) { pane.work.run_from(since) }
   pane
+}
+
+// Gives it a whole new delay. That never counts time from before the region was added.
+fn Pane.reset_delay(edit self, not_before: MonotonicTime = MonotonicTime.distant_past()) {
+  @work = Stopwatch(max(not_before, @added_at))
 }
 
 // Whether it's on screen without a current result.
@@ -60,7 +68,7 @@ pub fn Pane.has_young_spinner(self, timing: Timing, now: MonotonicTime) -> Bool 
 // Notes that a job has started, and left the region with work to wait for since the given time.
 // What ran before a retry ran while the region had failed, and doesn't count.
 pub fn Pane.begin_work(edit self, since: MonotonicTime, is_retry: Bool, now: MonotonicTime) {
-  if is_retry { @work = Stopwatch.after(now) }
+  if is_retry { @reset_delay(not_before: now) }
   @work.run_from(since)
   @is_stopped = false
   match @showing {
@@ -77,7 +85,7 @@ pub fn Pane.note_finish(edit self, activity: Activity, began: MonotonicTime, now
   match activity {
     :busy(since) => @work.count(Span { from: began, to: now else since }, since)
     :idle if now is some(to) and not @is_stopped => @work.count(Span { from: began, to }, none)
-    :idle | :failed => @work = Stopwatch()
+    :idle | :failed => @reset_delay()
   }
 }
 
@@ -91,7 +99,7 @@ pub fn Pane.note_cancel(edit self, activity: Activity, began: MonotonicTime) {
 pub fn Pane.note_frame(edit self, showing: Showing, own: Situation) {
   @showing = showing
   @was_seen_stopped = @is_stopped and showing is not :spinner(_)
-  if own.outcome is not none { @work = Stopwatch() }
+  if own.outcome is not none { @reset_delay() }
 }
 
 // Whether it's stopped, with no job running and no result to show.

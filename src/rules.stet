@@ -32,11 +32,11 @@ pub spec fn spinner_waits(before: Pane, after: Pane, timing: Timing, now: Monoto
 }
 
 // The region has a whole delay ahead of it.
-pub spec fn is_reset(work: Stopwatch) -> Bool {
-  not work.is_running
-    and work.total == 0s
-    and work.counted_to == MonotonicTime.distant_past()
-    and work.as_of == work.counted_to
+pub spec fn is_reset(pane: Pane) -> Bool {
+  not pane.work.is_running
+    and pane.work.total == 0s
+    and pane.work.counted_to == pane.added_at
+    and pane.work.as_of == pane.work.counted_to
 }
 
 // A delay that's running runs from the earliest start among the region's running jobs, unless that
@@ -103,7 +103,7 @@ pub spec fn counts_all_work(
 // for its end leaves the spinner due when it was. `jobs` and `since` are as the finish leaves them.
 pub spec fn counts_finish(
   before: Pane,
-  after: Stopwatch,
+  after: Pane,
   needs: [Size],
   jobs: [Job],
   began: MonotonicTime,
@@ -115,10 +115,10 @@ pub spec fn counts_finish(
     is_reset(after)
   } else {
     run = Span { from: began, to: now else since else began }
-    after.is_running == has_running(needs, jobs)
-      and counts_only_work(before.work, after, run)
-      and counts_all_work(before.work, after, run, since)
-      and if now is none { is_due_alike(before.work, after) }
+    after.work.is_running == has_running(needs, jobs)
+      and counts_only_work(before.work, after.work, run)
+      and counts_all_work(before.work, after.work, run, since)
+      and if now is none { is_due_alike(before.work, after.work) }
   }
 }
 
@@ -132,12 +132,9 @@ pub spec fn is_due_alike(before: Stopwatch, after: Stopwatch) -> Bool {
 pub spec fn stops(before: Pane, after: Pane, needs: [Size], jobs: [Job]) -> Bool {
   after.is_stopped
     and after.was_seen_stopped == before.was_seen_stopped
+    and after.added_at == before.added_at
     and after.showing == before.showing
-    and if is_busy(needs, jobs) {
-      is_due_alike(before.work, after.work)
-    } else {
-      is_reset(after.work)
-    }
+    and if is_busy(needs, jobs) { is_due_alike(before.work, after.work) } else { is_reset(after) }
 }
 
 // A start sets the delay running from where it stood, or a retry from its own time. It puts any
@@ -146,9 +143,11 @@ pub spec fn begins_work(before: Pane, after: Pane, is_retry: Bool, now: Monotoni
   after.work.is_running
     and not after.is_stopped
     and after.was_seen_stopped == before.was_seen_stopped
+    and after.added_at == before.added_at
     and after.work.total == before.work.total
     and after.work.spare == before.work.spare
-    and after.work.counted_to == (if is_retry { now } else { before.work.counted_to })
+    and after.work.counted_to
+      == (if is_retry { max(now, before.added_at) } else { before.work.counted_to })
     and only_expires(before, after)
     and not shows_result(after)
     and if before.showing is :content { after.showing == :old_content(now) }
@@ -290,7 +289,7 @@ pub spec fn matches_work(pane: Pane, needs: [Size], jobs: [Job]) -> Bool {
   (if pane.showing is :content { is_done(needs, jobs) })
     and (if pane.showing is :failure { has_failed(needs, jobs) })
     and pane.work.is_running == is_busy(needs, jobs)
-    and if has_failed(needs, jobs) { is_reset(pane.work) }
+    and if has_failed(needs, jobs) { is_reset(pane) }
 }
 
 // A spinner somewhere inside it hasn't had its minimum time.
@@ -319,9 +318,10 @@ pub spec data Scene { panes: List<Pane>, nodes: List<Node>, jobs: List<Job> }
 // leaves any other's delay alone.
 pub spec fn Scene.notes_frame(self, after: Pane, at: Int) -> Bool {
   after.is_stopped == @panes[at].is_stopped
+    and after.added_at == @panes[at].added_at
     and after.was_seen_stopped == (after.is_stopped and after.showing is not :spinner(_))
     and if has_ended(@nodes[at].needs, @jobs) {
-      is_reset(after.work)
+      is_reset(after)
     } else {
       after.work == @panes[at].work
     }

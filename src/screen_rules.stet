@@ -30,7 +30,7 @@ spec fn Screen.counts_finish(
   @tallies[at].running.times.get(job) is some(began)
     and rules.counts_finish(
       @panes[at],
-      pane.work,
+      pane,
       @layout.nodes[at].needs,
       jobs,
       began,

@@ -25,14 +25,15 @@ pub type Stopwatch {
   claim 0s <= @total <= @counted_to - MonotonicTime.distant_past() and @counted_to <= @as_of
   claim @spare == no_span or (@is_running and @counted_to < @spare.from < @spare.to)
 
-pub fn Stopwatch.new() -> Stopwatch {
-  past = MonotonicTime.distant_past()
-  Stopwatch { is_running: false, total: 0s, counted_to: past, as_of: past, spare: no_span }
-}
-
 // A stopwatch that counts nothing from before this time.
-pub fn Stopwatch.after(time: MonotonicTime) -> Stopwatch {
-  Stopwatch { is_running: false, total: 0s, counted_to: time, as_of: time, spare: no_span }
+pub fn Stopwatch.new(not_before: MonotonicTime) -> Stopwatch {
+  Stopwatch {
+    is_running: false,
+    total: 0s,
+    counted_to: not_before,
+    as_of: not_before,
+    spare: no_span,
+  }
 }
 
 // Takes the earliest start among the jobs that are running.

@@ -13,24 +13,17 @@ pub type Activity =
   | idle
   | failed
 
-pub type Tally {
-  pub readonly running: Starts,
-  failed: Set<Size>,
-  // No job counts as having started before the region was added.
-  pub readonly added_at: MonotonicTime,
-}
+pub type Tally { pub readonly running: Starts, failed: Set<Size> }
 
-pub fn Tally.new(added_at: MonotonicTime = MonotonicTime.distant_past()) -> Tally {
-  Tally { running: Starts(), failed: Set(), added_at }
-}
+pub fn Tally.new() -> Tally { Tally { running: Starts(), failed: Set() } }
 
 // The tally of a region that's added now, whose jobs may have started already.
 pub fn Tally.of(needs: [Size], jobs: [Job], now: MonotonicTime) -> Tally {
-  claim result.matches(needs, jobs) and result.is_added_at(now)
+  claim result.matches(needs, jobs) and result.all_run_from(now)
 
-  var tally = Tally(now)
+  var tally = Tally()
   for seen, job in needs {
-    invariant tally.matches(needs[..seen], jobs) and tally.is_added_at(now)
+    invariant tally.matches(needs[..seen], jobs) and tally.all_run_from(now)
 
     if jobs[job] is :running(_, _) {
       tally.note_start(job, now)
@@ -48,7 +41,7 @@ pub fn Tally.note_start(edit self, job: Size, now: MonotonicTime) {
     @failed.has(other) == (other != job and (old @failed).has(other))
   }
 
-  @running.add(job, max(now, @added_at))
+  @running.add(job, now)
   _ = @failed.swap_remove(job)
 }
 
@@ -79,26 +72,24 @@ pub spec fn Tally.matches(self, needs: [Size], jobs: [Job]) -> Bool {
   }
 }
 
-pub spec fn Tally.is_added_at(self, now: MonotonicTime) -> Bool {
-  @added_at == now and every _, time in @running.times { time == now }
+pub spec fn Tally.all_run_from(self, now: MonotonicTime) -> Bool {
+  every _, time in @running.times { time == now }
 }
 
-// A job runs from the earliest of its starts since it last ended, though not from before the add.
+// A job runs from the earliest of its starts since it last ended.
 pub spec fn Tally.has_started(self, before: Tally, job: Size, now: MonotonicTime) -> Bool {
-  time = max(now, before.added_at)
-  @running.times.get(job) == min(time, before.running.times.get(job) else time)
-    and @running.earliest == min(time, before.running.earliest else time)
+  @running.times.get(job) == min(now, before.running.times.get(job) else now)
+    and @running.earliest == min(now, before.running.earliest else now)
     and @keeps_others(before, job)
 }
 
 // The jobs that are still running have the times that they had.
 pub spec fn Tally.keeps_starts(self, before: Tally) -> Bool {
-  @added_at == before.added_at
-    and every job, time in @running.times { before.running.times.get(job) == time }
+  every job, time in @running.times { before.running.times.get(job) == time }
 }
 
 spec fn Tally.keeps_others(self, before: Tally, job: Size) -> Bool {
-  @added_at == before.added_at and every other: Size {
+  every other: Size {
     other == job or @running.times.get(other) == before.running.times.get(other)
   }
 }
