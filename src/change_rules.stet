@@ -7,6 +7,7 @@ import ./load_rules
 import ./outline { Entry }
 import ./pane { Pane }
 import ./progress { Meter }
+import ./rules
 
 // The timing that the region with this name hands down.
 pub spec fn timing_of(name: Str, layout: Layout) -> Timing {
@@ -112,7 +113,7 @@ pub spec fn is_new_pane(pane: Pane, now: MonotonicTime) -> Bool {
     and pane.added_at == now
     and pane.work.counted_to == now
     and pane.work.total == 0s
-    and if pane.work.is_running { pane.work.as_of == now }
+    and if rules.is_running(pane.work) { rules.ticks_from(pane.work) == now }
 }
 
 // The added regions' jobs that aren't done join the load that's under way, or else a new one

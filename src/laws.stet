@@ -40,28 +40,23 @@ fn hand_over(edit screen: Screen, run: Run, next: Str, now: MonotonicTime) -> Pr
 
   screen.finish(run, :done, now)
   spec between = screen
-  prove every at, node in before.layout.nodes {
+  prove every at in 0..before.layout.nodes.size {
     was = before.panes[at].work
     work = between.panes[at].work
-    if rules.is_busy(node.needs, before.jobs)
-        and not before.panes[at].is_stopped
-        and before.is_in_order(at, now) {
-      if work.is_running {
+    if before.can_hand_over(at, now) {
+      if rules.is_running(work) {
         rules.is_due_alike(was, work)
           and between.tallies[at].running.earliest is some(since)
           and since <= now
       } else {
-        work.total - was.total == now - was.as_of and work.counted_to <= now
+        work.total - was.total == now - rules.ticks_from(was) and work.counted_to <= now
       }
     }
   }
 
   started = screen.start(next, now)
   prove every at, node in before.layout.nodes {
-    if rules.is_busy(node.needs, before.jobs)
-        and not before.panes[at].is_stopped
-        and before.is_in_order(at, now)
-        and node.needs.has(started.job) {
+    if before.can_hand_over(at, now) and node.needs.has(started.job) {
       rules.is_due_alike(before.panes[at].work, screen.panes[at].work)
     }
   }
@@ -69,10 +64,7 @@ fn hand_over(edit screen: Screen, run: Run, next: Str, now: MonotonicTime) -> Pr
   proof_only(
     every at,
     node in before.layout.nodes {
-      if rules.is_busy(node.needs, before.jobs)
-          and not before.panes[at].is_stopped
-          and before.is_in_order(at, now)
-          and node.needs.has(started.job) {
+      if before.can_hand_over(at, now) and node.needs.has(started.job) {
         every time: MonotonicTime {
           rules.is_slow(screen.panes[at], node.timing, time)
             == rules.is_slow(before.panes[at], node.timing, time)
@@ -80,6 +72,13 @@ fn hand_over(edit screen: Screen, run: Run, next: Str, now: MonotonicTime) -> Pr
       }
     },
   )
+}
+
+// The region is busy, no cancel has stopped it, and this time is in order for it.
+spec fn Screen.can_hand_over(self, at: Int, now: MonotonicTime) -> Bool {
+  rules.is_busy(@layout.nodes[at].needs, @jobs)
+    and not @panes[at].is_stopped
+    and @is_in_order(at, now)
 }
 
 // This time is no earlier than any that the region's delay rests on.

@@ -104,7 +104,7 @@ pub fn Pane.note_frame(edit self, showing: Showing, own: Situation) {
 
 // Whether it's stopped, with no job running and no result to show.
 pub fn Pane.is_stalled(self, own: Situation) -> Bool {
-  @is_stopped and not @work.is_running and own.outcome is none
+  @is_stopped and @work.running_since is none and own.outcome is none
 }
 
 // Whether its result could appear now, without cutting any spinner short.
@@ -134,7 +134,7 @@ pub fn Pane.next(
     :spinner(_) | :content | :failure => @showing
     :old_content(since) if now - since < own.timing.keep_old or own.shelters_spinner => @showing
     :old_content(_) | :placeholder | :hidden => {
-      is_slow = @work.is_running and now - @work.as_of >= own.timing.delay - @work.total
+      is_slow = @work.has_reached(own.timing.delay, now)
       if is_slow and access is not :queued { :spinner(now) } else { :placeholder }
     }
   }

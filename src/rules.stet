@@ -31,24 +31,27 @@ pub spec fn spinner_waits(before: Pane, after: Pane, timing: Timing, now: Monoto
   }
 }
 
+pub spec fn is_running(work: Stopwatch) -> Bool { work.running_since is not none }
+
+// While a stopwatch is running, all the time since this counts on top of its total.
+pub spec fn ticks_from(work: Stopwatch) -> MonotonicTime {
+  max(work.counted_to, work.running_since else work.counted_to)
+}
+
 // The region has a whole delay ahead of it.
 pub spec fn is_reset(pane: Pane) -> Bool {
-  not pane.work.is_running
-    and pane.work.total == 0s
-    and pane.work.counted_to == pane.added_at
-    and pane.work.as_of == pane.work.counted_to
+  not is_running(pane.work) and pane.work.total == 0s and pane.work.counted_to == pane.added_at
 }
 
 // A delay that's running runs from the earliest start among the region's running jobs, unless that
 // time has been counted already.
 pub spec fn runs_from_earliest(work: Stopwatch, running: Starts) -> Bool {
-  if work.is_running { running.earliest is some(since) and runs_from(work, since) }
+  if is_running(work) { running.earliest is some(since) and runs_from(work, since) }
 }
 
 pub spec fn runs_from(work: Stopwatch, since: MonotonicTime) -> Bool {
-  work.is_running
-    and work.as_of == max(work.counted_to, since)
-    and (work.spare.to <= work.spare.from or work.as_of < work.spare.from)
+  work.running_since == since
+    and (work.spare.to <= work.spare.from or ticks_from(work) < work.spare.from)
 }
 
 spec fn covers(span: Span, time: MonotonicTime) -> Bool { span.from <= time < span.to }
@@ -89,9 +92,9 @@ pub spec fn counts_all_work(
 ) -> Bool {
   opaque
 
-  if run.to >= before.as_of and run.to >= before.spare.to and run.to >= (since else run.to) {
+  if run.to >= ticks_from(before) and run.to >= before.spare.to and run.to >= (since else run.to) {
     if since is none {
-      after.total - before.total == run.to - before.as_of and after.counted_to <= run.to
+      after.total - before.total == run.to - ticks_from(before) and after.counted_to <= run.to
     } else {
       is_due_alike(before, after)
     }
@@ -115,7 +118,7 @@ pub spec fn counts_finish(
     is_reset(after)
   } else {
     run = Span { from: began, to: now else since else began }
-    after.work.is_running == has_running(needs, jobs)
+    is_running(after.work) == has_running(needs, jobs)
       and counts_only_work(before.work, after.work, run)
       and counts_all_work(before.work, after.work, run, since)
       and if now is none { is_due_alike(before.work, after.work) }
@@ -124,7 +127,8 @@ pub spec fn counts_finish(
 
 // A spinner is due at the same time by either.
 pub spec fn is_due_alike(before: Stopwatch, after: Stopwatch) -> Bool {
-  after.is_running == before.is_running and after.total - before.total == after.as_of - before.as_of
+  is_running(after) == is_running(before)
+    and after.total - before.total == ticks_from(after) - ticks_from(before)
 }
 
 // A cancel stops a region, and changes nothing on screen. The delay carries on while another job
@@ -140,7 +144,7 @@ pub spec fn stops(before: Pane, after: Pane, needs: [Size], jobs: [Job]) -> Bool
 // A start sets the delay running from where it stood, or a retry from its own time. It puts any
 // result out of date and ends a stop.
 pub spec fn begins_work(before: Pane, after: Pane, is_retry: Bool, now: MonotonicTime) -> Bool {
-  after.work.is_running
+  is_running(after.work)
     and not after.is_stopped
     and after.was_seen_stopped == before.was_seen_stopped
     and after.added_at == before.added_at
@@ -288,7 +292,7 @@ pub spec fn is_busy(needs: [Size], jobs: [Job]) -> Bool {
 pub spec fn matches_work(pane: Pane, needs: [Size], jobs: [Job]) -> Bool {
   (if pane.showing is :content { is_done(needs, jobs) })
     and (if pane.showing is :failure { has_failed(needs, jobs) })
-    and pane.work.is_running == is_busy(needs, jobs)
+    and is_running(pane.work) == is_busy(needs, jobs)
     and if has_failed(needs, jobs) { is_reset(pane) }
 }
 
@@ -298,7 +302,7 @@ pub spec fn shelters(panes: [Pane], nodes: [Node], at: Int, now: MonotonicTime) 
 }
 
 pub spec fn is_slow(pane: Pane, timing: Timing, now: MonotonicTime) -> Bool {
-  pane.work.is_running and pane.work.total + (now - pane.work.as_of) >= timing.delay
+  is_running(pane.work) and pane.work.total + (now - ticks_from(pane.work)) >= timing.delay
 }
 
 // Whether what the region shows has had its time.
