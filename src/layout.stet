@@ -1,5 +1,6 @@
 // The caller's description of a screen, and the flat form that the rest of the package works on.
 
+import ./load_rules
 import ./outline
 
 pub type Wait = Duration where it >= 0s
@@ -216,6 +217,28 @@ fn unlist_needs(edit needed_by: List<List<Size>>, nodes: [Node]) {
 
     for needed in node.needs { needed_by[needed] = [] }
   }
+}
+
+// Returns the jobs that these regions need and that pass a test.
+pub fn jobs_where(regions: [Node], is_wanted: pure fn(Size) -> Bool) -> Set<Size> {
+  claim every job: Size {
+    result.has(job) == (load_rules.is_needed(job, regions) and is_wanted(job))
+  }
+
+  var found = Set<Size>()
+  for region in regions {
+    spec earlier = found
+    for seen, job in region.needs {
+      invariant every other: Size {
+        found.has(other)
+          == (earlier.has(other) or (region.needs[..seen].has(other) and is_wanted(other)))
+      }
+
+      if is_wanted(job) { found.add(job) }
+    }
+  }
+
+  found
 }
 
 // What's always true of a screen's layout.

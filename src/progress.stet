@@ -2,7 +2,7 @@
 
 import ./change_rules
 import ./jobs { Job, Share, whole }
-import ./layout { Node, Weight }
+import ./layout { Node, Weight, jobs_where }
 import ./load_rules
 import ./pane { Pane }
 
@@ -25,21 +25,11 @@ pub type Meter {
 pub fn Meter.new(regions: [Node], jobs: [Job]) -> Meter {
   claim load_rules.is_new_load(result, regions, jobs)
 
-  var members = Set<Size>()
-  for region in regions {
-    spec earlier = members
-    for seen, job in region.needs {
-      invariant every other: Size {
-        members.has(other)
-          == (earlier.has(other)
-            or (region.needs[..seen].has(other) and load_rules.is_outstanding(other, jobs)))
-      }
-
-      if jobs[job] is not :done { members.add(job) }
-    }
+  Meter {
+    is_loading: true,
+    percent: 0,
+    members: jobs_where(regions, job => jobs.get(job) is some(state) and state is not :done),
   }
-
-  Meter { is_loading: true, percent: 0, members }
 }
 
 // Notes that a job has started in the region, or inside it.
@@ -77,19 +67,7 @@ pub fn Meter.join_all(edit self, added: Set<Size>, regions: [Node], jobs: [Job])
 pub fn Meter.limited_to(self, regions: [Node]) -> Meter {
   claim change_rules.lets_go(self, result, regions)
 
-  var members = Set<Size>()
-  for region in regions {
-    spec earlier = members
-    for seen, job in region.needs {
-      invariant every other: Size {
-        members.has(other)
-          == (earlier.has(other) or (region.needs[..seen].has(other) and @members.has(other)))
-      }
-
-      if @members.has(job) { members.add(job) }
-    }
-  }
-
+  members = jobs_where(regions, job => @members.has(job))
   Meter { is_loading: @is_loading, percent: @percent, members }
 }
 

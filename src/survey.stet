@@ -2,7 +2,7 @@
 // begin the same region's load again and again, and would be slow if each had to search.
 
 import ./jobs { Job }
-import ./layout { Node }
+import ./layout { Node, jobs_where }
 import ./load_rules { is_needed, is_outstanding }
 import ./progress { Meter }
 
@@ -17,21 +17,10 @@ pub type Survey {
 pub fn Survey.new(regions: [Node], jobs: [Job]) -> Survey {
   claim result.finds_running(regions, jobs) and result.started is none
 
-  var running = Set<Size>()
-  for region in regions {
-    spec earlier = running
-    for seen, job in region.needs {
-      invariant every other: Size {
-        running.has(other)
-          == (earlier.has(other)
-            or (region.needs[..seen].has(other) and load_rules.is_running(other, jobs)))
-      }
-
-      if jobs[job] is :running(_, _) { running.add(job) }
-    }
+  Survey {
+    running: jobs_where(regions, job => jobs.get(job) is some(:running(_, _))),
+    started: none,
   }
-
-  Survey { running, started: none }
 }
 
 // Notes that one of the regions' jobs has started.
