@@ -304,13 +304,9 @@ pub fn Screen.start(edit self, name: Str, now: MonotonicTime) -> Run fails Repor
   if previous is not :running(_, _) { @fallbacks[job] = previous }
   @origins[job] = run.origin
   resumed = start_delays(edit @panes, edit @tallies, @layout, @jobs, job, previous, now)
-  prove every at, node in @layout.nodes {
-    @ends_seen_stop(job, at, old @panes) == any inner in resumed { at <= inner < node.end }
-  }
-
-  note_in_surveys(edit @surveys, job, @layout)
-  @join_loads(job)
-  @begin_attempt(job, resumed)
+  retried = join_loads(edit @meters, edit @surveys, @layout, @jobs, job, resumed)
+  prove every at in 0..@panes.size { retried.has(at) == @ends_seen_stop(job, at, old @panes) }
+  @begin_attempt(job, retried)
   run
 }
 

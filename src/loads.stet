@@ -2,87 +2,28 @@
 
 part of steady
 
-// Makes a job part of the load of each region that needs it, and of each region around those.
-fn Screen.join_loads(edit self, job: Size) {
-  proved require job < @jobs.size and @jobs[job] is :running(_, _)
-
-  claim every at, meter in old @meters { @has_joined(job, at, meter) }
-
-  for done, region in @layout.needed_by[job] {
-    invariant every i, node in @layout.nodes {
-      if any inner in @layout.needed_by[job][..done] { i <= inner < node.end } {
-        load_rules.joins_load((old @meters)[i], @meters[i], job, @within(i), @jobs)
-      } else {
-        identical(@meters[i], (old @meters)[i])
-      }
-    }
-
-    spec earlier = @meters
-    var next: Size? = region
-    while next is some(at) {
-      invariant if next is some(outer) { outer <= region < @layout.nodes[outer].end }
-      invariant every i, node in @layout.nodes {
-        if (next else -1) < i <= region < node.end {
-          load_rules.joins_load(earlier[i], @meters[i], job, @within(i), @jobs)
-        } else {
-          identical(@meters[i], earlier[i])
-        }
-      }
-
-      decreases next else -1
-
-      @meters[at].join(job, @layout.nodes[at..@layout.nodes[at].end], @jobs)
-      next = outer_region(@layout.nodes, at)
-    }
-  }
-}
-
-// Returns the position of a region's parent, or none for the root.
-fn outer_region(nodes: [Node], at: Size) -> Size? {
-  parent = try nodes[at].parent
-
-  // A user's `must terminate` needs this check, since it can't rely on the claim `is_tree`.
-  if parent >= at { panic("a parent is listed before its children") }
-  parent
-}
-
-// Returns the positions of these regions, and of all those around them.
-fn with_outer_regions(regions: [Size], nodes: [Node]) -> Set<Size> {
-  proved require is_tree(nodes) and every region in regions { region < nodes.size }
-
-  claim every at: Size {
-    result.has(at) == (at < nodes.size and any inner in regions { at <= inner < nodes[at].end })
-  }
-
-  var found = Set<Size>()
-  for done, region in regions {
-    invariant every i: Size {
-      found.has(i)
-        == (i < nodes.size and any inner in regions[..done] { i <= inner < nodes[i].end })
-    }
-
-    spec earlier = found
-    var next: Size? = region
-    while next is some(at) {
-      invariant if next is some(outer) { outer <= region < nodes[outer].end }
-      invariant every i: Size {
-        found.has(i) == (earlier.has(i) or (next else -1) < i <= region < nodes[i].end)
-      }
-
-      decreases next else -1
-
-      found.add(at)
-      next = outer_region(nodes, at)
-    }
-  }
-
-  found
-}
-
-// Tells the surveys of the regions that need a job, and of those around them, that it has started.
-fn note_in_surveys(edit surveys: Map<Size, Survey>, job: Size, screen: Layout) {
+// Makes a job that has started part of the load of each region that needs it, and of each region
+// around those, and tells their surveys. Returns those of them that are, or are around, one of the
+// regions that the start has resumed.
+fn join_loads(
+  edit meters: List<Meter>,
+  edit surveys: Map<Size, Survey>,
+  screen: Layout,
+  jobs: [Job],
+  job: Size,
+  resumed: Set<Size>,
+) -> Set<Size> {
   proved require is_tree(screen.nodes) and lists_needs(screen.needed_by, screen.nodes)
-  proved require job < screen.needed_by.size
+  proved require meters.size == screen.nodes.size and jobs.size == screen.needed_by.size
+  proved require job < jobs.size and jobs[job] is :running(_, _)
+
+  claim meters.size == old meters.size and every at, node in screen.nodes {
+    if load_rules.is_needed(job, screen.nodes[at..node.end]) {
+      load_rules.joins_load((old meters)[at], meters[at], job, screen.nodes[at..node.end], jobs)
+    } else {
+      identical(meters[at], (old meters)[at])
+    }
+  }
 
   claim every at, survey in surveys {
     (old surveys).get(at) is some(was)
@@ -95,45 +36,115 @@ fn note_in_surveys(edit surveys: Map<Size, Survey>, job: Size, screen: Layout) {
       }
   }
 
-  if surveys.is_empty() { return }
-  reached = with_outer_regions(screen.needed_by[job], screen.nodes)
-  prove every at, node in screen.nodes {
-    reached.has(at) == load_rules.is_needed(job, screen.nodes[at..node.end])
+  claim every at: Size {
+    result.has(at) == any inner in screen.needed_by[job] {
+      resumed.has(inner) and is_around(at, inner, screen.nodes)
+    }
   }
 
-  for at in reached {
-    invariant every i, survey in surveys {
-      (old surveys).get(i) is some(was)
-        and if reached.has(i) and not _rest.has(i) {
-          survey.has_noted(was, job)
-        } else {
-          identical(survey, was)
-        }
+  var retried = Set<Size>()
+  spec var reached: [Size] = []
+  for done, region in screen.needed_by[job] {
+    invariant every i: Size {
+      reached.has(i)
+        == any inner in screen.needed_by[job][..done] { is_around(i, inner, screen.nodes) }
     }
 
-    if edit surveys.get(at) is some(survey) { survey.note_start(job) }
+    invariant every i: Size {
+      retried.has(i) == any inner in screen.needed_by[job][..done] {
+        resumed.has(inner) and is_around(i, inner, screen.nodes)
+      }
+    }
+
+    invariant have_joined(old meters, meters, reached, job, screen.nodes, jobs)
+    invariant have_noted(old surveys, surveys, reached, job)
+
+    spec was_reached = reached
+    spec was_retried = retried
+    is_resumed = resumed.has(region)
+    var next: Size? = region
+    while next is some(at) {
+      invariant if next is some(outer) { is_around(outer, region, screen.nodes) }
+      invariant every i: Size {
+        is_passed = i > (next else -1) and is_around(i, region, screen.nodes)
+        reached.has(i) == (was_reached.has(i) or is_passed)
+          and retried.has(i) == (was_retried.has(i) or (is_passed and is_resumed))
+      }
+
+      invariant have_joined(old meters, meters, reached, job, screen.nodes, jobs)
+      invariant have_noted(old surveys, surveys, reached, job)
+      decreases next else -1
+
+      meters[at].join(job, screen.nodes[at..screen.nodes[at].end], jobs)
+      if not surveys.is_empty() and edit surveys.get(at) is some(survey) { survey.note_start(job) }
+      if is_resumed { retried.add(at) }
+      spec reached = reached + [at]
+      next = outer_region(screen.nodes, at)
+    }
+  }
+
+  retried
+}
+
+// The first region is the second, or has it inside.
+spec fn is_around(outer: Int, inner: Int, nodes: [Node]) -> Bool {
+  0 <= outer <= inner and outer < nodes.size and inner < nodes[outer].end
+}
+
+// Returns the position of a region's parent, or none for the root.
+fn outer_region(nodes: [Node], at: Size) -> Size? {
+  parent = try nodes[at].parent
+
+  // A user's `must terminate` needs this check, since it can't rely on the claim `is_tree`.
+  if parent >= at { panic("a parent is listed before its children") }
+  parent
+}
+
+spec fn have_joined(
+  before: [Meter],
+  after: [Meter],
+  reached: [Size],
+  job: Size,
+  nodes: [Node],
+  jobs: [Job],
+) -> Bool {
+  after.size == before.size == nodes.size and every at, node in nodes {
+    if reached.has(at) {
+      load_rules.joins_load(before[at], after[at], job, nodes[at..node.end], jobs)
+    } else {
+      identical(after[at], before[at])
+    }
   }
 }
 
-// Begins new loads in the regions that a job's start has resumed, and in those around them. One
-// that has a spinner keeps its bar, and so does one with another job running in it or inside it.
-fn Screen.begin_attempt(edit self, job: Size, resumed: [Size]) {
-  proved require every at in resumed { at < @panes.size and @layout.nodes[at].needs.has(job) }
+spec fn have_noted(
+  before: Map<Size, Survey>,
+  after: Map<Size, Survey>,
+  reached: [Size],
+  job: Size,
+) -> Bool {
+  every at, survey in after {
+    before.get(at) is some(was)
+      and if reached.has(at) { survey.has_noted(was, job) } else { identical(survey, was) }
+  }
+}
+
+// Begins new loads in the regions that a new attempt has reached. One that has a spinner keeps its
+// bar, and so does one with another job running in it or inside it.
+fn Screen.begin_attempt(edit self, job: Size, retried: Set<Size>) {
+  proved require every at in retried { at < @panes.size and load_rules.is_needed(job, @within(at)) }
 
   claim every at, meter in @meters {
-    if (any inner in resumed { at <= inner < @layout.nodes[at].end })
-        and @is_free_to_restart(job, at) {
+    if retried.has(at) and @is_free_to_restart(job, at) {
       load_rules.is_new_load(meter, @within(at), @jobs)
     } else {
       identical(meter, (old @meters)[at])
     }
   }
 
-  reached = with_outer_regions(resumed, @layout.nodes)
-  prove every at in reached { load_rules.is_needed(job, @within(at)) }
-  for at in reached {
+  for at in retried {
     invariant every i, meter in @meters {
-      if reached.has(i) and not _rest.has(i) and @is_free_to_restart(job, i) {
+      if retried.has(i) and not _rest.has(i) and @is_free_to_restart(job, i) {
         load_rules.is_new_load(meter, @within(i), @jobs)
       } else {
         identical(meter, (old @meters)[i])

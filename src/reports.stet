@@ -12,7 +12,7 @@ fn start_delays(
   job: Size,
   previous: Job,
   now: MonotonicTime,
-) -> List<Size> {
+) -> Set<Size> {
   proved require lists_needs(screen.needed_by, screen.nodes) and jobs.size == screen.needed_by.size
   proved require panes.size == tallies.size == screen.nodes.size
   proved require job < jobs.size and jobs[job] is :running(_, _)
@@ -46,7 +46,7 @@ fn start_delays(
   }
 
   is_retry = previous is :failed(_)
-  var resumed = List<Size>()
+  var resumed = Set<Size>()
   for done, at in screen.needed_by[job] {
     // The regions so far have begun work, unless another of their jobs has failed.
     invariant every i, node in screen.nodes {
@@ -75,7 +75,7 @@ fn start_delays(
     tallies[at].note_start(job, now)
     proof tally.knows_activity(tallies[at], screen.nodes[at].needs, jobs)
     if tallies[at].activity() is :busy(since) {
-      if panes[at].is_stopped and panes[at].was_seen_stopped { resumed.push(at) }
+      if panes[at].is_stopped and panes[at].was_seen_stopped { resumed.add(at) }
       panes[at].begin_work(since, is_retry, now)
     }
   }
