@@ -31,7 +31,7 @@ import ./src/pane { Access, Pane, Showing, Situation }
 import ./src/progress { Meter, stage_behind_failure, stage_of }
 import ./src/rules { Scene }
 import ./src/selection { Selection }
-import ./src/survey { Survey }
+import ./src/attempt_cache { AttemptCache }
 import ./src/tally { Tally }
 
 pub type Region = layout.Region
@@ -130,7 +130,7 @@ pub type Screen {
   meters: List<Meter>,
   // By the region's position, for those that a new attempt has reached since the last frame, add or
   // removal.
-  surveys: Map<Size, Survey>,
+  attempt_caches: Map<Size, AttemptCache>,
   run_count: Int,
 }
   claim is_tree(@layout.nodes) and @panes.size == @meters.size == @layout.nodes.size
@@ -145,9 +145,9 @@ pub type Screen {
   claim every at, pane in @panes { rules.runs_from_earliest(pane.work, @tallies[at].running) }
   // A delay counts no time from before its region was added.
   claim every pane in @panes { pane.added_at <= pane.work.counted_to }
-  claim every at, survey in @surveys {
+  claim every at, cache in @attempt_caches {
     at < @meters.size
-      and survey.matches(@meters[at], @layout.nodes[at..@layout.nodes[at].end], @jobs)
+      and cache.matches(@meters[at], @layout.nodes[at..@layout.nodes[at].end], @jobs)
   }
   // Only a start sets the time from which a job has been running.
   claim every pub method except [start, add, remove] {
@@ -230,7 +230,7 @@ pub fn Screen.new(root: Region, weights: Map<Text, Weight> = Map()) -> Screen fa
     origins: List.filled(unstarted.size, none),
     tallies: List.filled(flat.nodes.size, Tally()),
     panes: List.filled(flat.nodes.size, Pane {}),
-    surveys: Map(),
+    attempt_caches: Map(),
     run_count: 0,
     layout: flat,
   }
@@ -304,9 +304,9 @@ pub fn Screen.start(edit self, name: Str, now: MonotonicTime) -> Run fails Repor
   if previous is not :running(_, _) { @fallbacks[job] = previous }
   @origins[job] = run.origin
   resumed = start_delays(edit @panes, edit @tallies, @layout, @jobs, job, previous, now)
-  retried = join_loads(edit @meters, edit @surveys, @layout, @jobs, job, resumed)
-  prove every at in 0..@panes.size { retried.has(at) == @ends_seen_stop(job, at, old @panes) }
-  @begin_attempt(job, retried)
+  attempted = join_loads(edit @meters, edit @attempt_caches, @layout, @jobs, job, resumed)
+  prove every at in 0..@panes.size { attempted.has(at) == @ends_seen_stop(job, at, old @panes) }
+  @begin_attempt(job, attempted)
   run
 }
 
@@ -387,7 +387,7 @@ pub fn Screen.cancel(edit self, run: Run) {
 pub fn Screen.frame(edit self, now: MonotonicTime) -> Frame {
   spec before = (old self).scene()
 
-  claim @jobs == old @jobs and @origins == old @origins and identical(@surveys, Map())
+  claim @jobs == old @jobs and @origins == old @origins and identical(@attempt_caches, Map())
   claim result.regions.size == @panes.size
   claim every at, view in result.regions { @is_shown_by(view, at) }
 
@@ -559,7 +559,7 @@ pub fn Screen.add(
   branch = lay_out_branch(@layout, outer, regions, weights)
   if regions.is_empty() { return }
 
-  @surveys = Map()
+  @attempt_caches = Map()  // They go by position, and don't know of the added regions' jobs.
   gap = Gap { parent: outer, first, count: branch.nodes.size - 1 }
   prove gap == asked
   proof change_lemmas.gap_splits_nothing(@layout.nodes, gap)
@@ -639,7 +639,7 @@ pub fn Screen.remove(edit self, names: [Text]) -> List<Text> fails ChangeError {
   is_kept = kept_regions(@layout, names)
   if names.is_empty() { return [] }
 
-  @surveys = Map()
+  @attempt_caches = Map()  // They go by position, and may hold the removed regions' jobs.
   kept = Selection(is_kept)
   nodes = pruned(@layout.nodes, kept, proof_only(is_kept))
   prove has_distinct_names(nodes)

@@ -1,13 +1,19 @@
-// What each call does to the regions' loads.
+// What each call does to the regions' loads. A region's first load begins when it's made or added,
+// and only these begin another:
+//
+//   A job starts in it or inside it, with no load under way           join_loads
+//   That start is a new attempt after Stop, even with one under way   Screen.begin_attempt
+//   A frame shows it or one inside it waiting, with none under way    Screen.update_loads
+//   A region is added inside it, with none under way                  add_loads
 
 part of steady
 
 // Makes a job that has started part of the load of each region that needs it, and of each region
-// around those, and tells their surveys. Returns those of them that are, or are around, one of the
-// regions that the start has resumed.
+// around those, and tells their caches. Returns the regions that the start is a new attempt for,
+// which are those that it has resumed and all around them.
 fn join_loads(
   edit meters: List<Meter>,
-  edit surveys: Map<Size, Survey>,
+  edit caches: Map<Size, AttemptCache>,
   screen: Layout,
   jobs: [Job],
   job: Size,
@@ -25,13 +31,13 @@ fn join_loads(
     }
   }
 
-  claim every at, survey in surveys {
-    (old surveys).get(at) is some(was)
+  claim every at, cache in caches {
+    (old caches).get(at) is some(was)
       and if at < screen.nodes.size {
         if load_rules.is_needed(job, screen.nodes[at..screen.nodes[at].end]) {
-          survey.has_noted(was, job)
+          cache.has_noted(was, job)
         } else {
-          identical(survey, was)
+          identical(cache, was)
         }
       }
   }
@@ -42,7 +48,7 @@ fn join_loads(
     }
   }
 
-  var retried = Set<Size>()
+  var attempted = Set<Size>()
   spec var reached: [Size] = []
   for done, region in screen.needed_by[job] {
     invariant every i: Size {
@@ -51,16 +57,16 @@ fn join_loads(
     }
 
     invariant every i: Size {
-      retried.has(i) == any inner in screen.needed_by[job][..done] {
+      attempted.has(i) == any inner in screen.needed_by[job][..done] {
         resumed.has(inner) and is_around(i, inner, screen.nodes)
       }
     }
 
     invariant have_joined(old meters, meters, reached, job, screen.nodes, jobs)
-    invariant have_noted(old surveys, surveys, reached, job)
+    invariant have_noted(old caches, caches, reached, job)
 
     spec was_reached = reached
-    spec was_retried = retried
+    spec was_attempted = attempted
     is_resumed = resumed.has(region)
     var next: Size? = region
     while next is some(at) {
@@ -68,27 +74,22 @@ fn join_loads(
       invariant every i: Size {
         is_passed = i > (next else -1) and is_around(i, region, screen.nodes)
         reached.has(i) == (was_reached.has(i) or is_passed)
-          and retried.has(i) == (was_retried.has(i) or (is_passed and is_resumed))
+          and attempted.has(i) == (was_attempted.has(i) or (is_passed and is_resumed))
       }
 
       invariant have_joined(old meters, meters, reached, job, screen.nodes, jobs)
-      invariant have_noted(old surveys, surveys, reached, job)
+      invariant have_noted(old caches, caches, reached, job)
       decreases next else -1
 
       meters[at].join(job, screen.nodes[at..screen.nodes[at].end], jobs)
-      if not surveys.is_empty() and edit surveys.get(at) is some(survey) { survey.note_start(job) }
-      if is_resumed { retried.add(at) }
+      if not caches.is_empty() and edit caches.get(at) is some(cache) { cache.note_start(job) }
+      if is_resumed { attempted.add(at) }
       spec reached = reached + [at]
       next = outer_region(screen.nodes, at)
     }
   }
 
-  retried
-}
-
-// The first region is the second, or has it inside.
-spec fn is_around(outer: Int, inner: Int, nodes: [Node]) -> Bool {
-  0 <= outer <= inner and outer < nodes.size and inner < nodes[outer].end
+  attempted
 }
 
 // Returns the position of a region's parent, or none for the root.
@@ -100,51 +101,24 @@ fn outer_region(nodes: [Node], at: Size) -> Size? {
   parent
 }
 
-spec fn have_joined(
-  before: [Meter],
-  after: [Meter],
-  reached: [Size],
-  job: Size,
-  nodes: [Node],
-  jobs: [Job],
-) -> Bool {
-  after.size == before.size == nodes.size and every at, node in nodes {
-    if reached.has(at) {
-      load_rules.joins_load(before[at], after[at], job, nodes[at..node.end], jobs)
-    } else {
-      identical(after[at], before[at])
-    }
-  }
-}
-
-spec fn have_noted(
-  before: Map<Size, Survey>,
-  after: Map<Size, Survey>,
-  reached: [Size],
-  job: Size,
-) -> Bool {
-  every at, survey in after {
-    before.get(at) is some(was)
-      and if reached.has(at) { survey.has_noted(was, job) } else { identical(survey, was) }
-  }
-}
-
 // Begins new loads in the regions that a new attempt has reached. One that has a spinner keeps its
 // bar, and so does one with another job running in it or inside it.
-fn Screen.begin_attempt(edit self, job: Size, retried: Set<Size>) {
-  proved require every at in retried { at < @panes.size and load_rules.is_needed(job, @within(at)) }
+fn Screen.begin_attempt(edit self, job: Size, attempted: Set<Size>) {
+  proved require every at in attempted {
+    at < @panes.size and load_rules.is_needed(job, @within(at))
+  }
 
   claim every at, meter in @meters {
-    if retried.has(at) and @is_free_to_restart(job, at) {
+    if attempted.has(at) and @is_free_to_restart(job, at) {
       load_rules.is_new_load(meter, @within(at), @jobs)
     } else {
       identical(meter, (old @meters)[at])
     }
   }
 
-  for at in retried {
+  for at in attempted {
     invariant every i, meter in @meters {
-      if retried.has(i) and not _rest.has(i) and @is_free_to_restart(job, i) {
+      if attempted.has(i) and not _rest.has(i) and @is_free_to_restart(job, i) {
         load_rules.is_new_load(meter, @within(i), @jobs)
       } else {
         identical(meter, (old @meters)[i])
@@ -153,14 +127,39 @@ fn Screen.begin_attempt(edit self, job: Size, retried: Set<Size>) {
 
     if @panes[at].showing is :spinner(_) { continue }
     regions = @layout.nodes[at..@layout.nodes[at].end]
-    edit survey = @surveys.get_or_insert_by(at, () => Survey(regions, @jobs))
-    survey.begin_load_if_alone(edit @meters[at], job, regions, @jobs)
+    edit cache = @attempt_caches.get_or_insert_by(at, () => AttemptCache(regions, @jobs))
+    begin_again_if_alone(edit @meters[at], edit cache, job, regions, @jobs)
+  }
+}
+
+// Begins a new load for a job that has just started, unless another is running in the regions.
+fn begin_again_if_alone(
+  edit meter: Meter,
+  edit cache: AttemptCache,
+  job: Size,
+  regions: [Node],
+  jobs: [Job],
+) {
+  proved require cache.matches(meter, regions, jobs) and load_rules.is_needed(job, regions)
+
+  claim cache.matches(meter, regions, jobs)
+  claim if load_rules.runs_alone(job, regions, jobs) {
+    load_rules.is_new_load(meter, regions, jobs)
+  } else {
+    identical(meter, old meter)
+  }
+
+  if cache.has_other_running(job, jobs) { return }
+  if cache.take_started(job) is some(changed) {
+    meter.begin_again(changed, jobs)
+  } else {
+    meter = Meter(regions, jobs)
   }
 }
 
 // Brings each region's load up to date with its jobs, and with what's now on screen.
 fn Screen.update_loads(edit self) {
-  claim identical(@surveys, Map())
+  claim identical(@attempt_caches, Map())
   claim every at, meter in @meters {
     if load_rules.shows_waiting(@scene(), at) { meter.is_loading }
   }
@@ -168,7 +167,7 @@ fn Screen.update_loads(edit self) {
   claim if (old self).is_100_only_when_done() { @is_100_only_when_done() }
   claim every at, meter in old @meters { @has_caught_up(at, meter) }
 
-  @surveys = Map()
+  @attempt_caches = Map()  // Each describes a load under way, which this frame may end.
 
   prove every at, pane in @panes {
     every outer in 0..at {
@@ -200,16 +199,8 @@ fn Screen.update_loads(edit self) {
     }
 
     spec was = @meters[at]
-    prove (stage is :loading and @panes[at].showing is not :hidden)
-      == load_rules.shows_waiting(@scene(), at)
-
-    // A region can come back into sight waiting, though no job in it has started since its last
-    // load.
-    if stage is :loading and not @meters[at].is_loading and @panes[at].showing is not :hidden {
-      @meters[at] = Meter(@layout.nodes[at..node.end], @jobs)
-    }
-
-    @meters[at].update(stage, @jobs, @layout.weights)
+    prove (stage is :waiting) == load_rules.shows_waiting(@scene(), at)
+    @meters[at].update(stage, @layout.nodes[at..node.end], @jobs, @layout.weights)
     prove @has_caught_up(at, was)
     if @panes[at].showing is :failure { failure_end = max(failure_end, node.end) }
   }

@@ -8,8 +8,15 @@ import ./pane { Pane }
 
 pub type Percent = Int where 0 <= it <= 100
 
-// Where a region's load stands. It has failed if it ends without being complete.
-pub type Stage = loading | failed | complete
+// Where a frame finds a region's load.
+pub type Stage =
+  // The region or one inside it is shown waiting.
+  | waiting
+  // It's out of sight, with more to come.
+  | hidden
+  // It has ended without being complete.
+  | failed
+  | complete
 
 // The progress of one region's latest load.
 pub type Meter {
@@ -71,9 +78,15 @@ pub fn Meter.limited_to(self, regions: [Node]) -> Meter {
   Meter { is_loading: @is_loading, percent: @percent, members }
 }
 
-pub fn Meter.update(edit self, stage: Stage, jobs: [Job], weights: [Weight]) {
-  if not @is_loading { return }
-  @is_loading = stage is :loading
+// Notes a frame. A region that's shown waiting needs a load, even if no job in it has started since
+// its last, as when it comes back into sight out of turn.
+pub fn Meter.update(edit self, stage: Stage, regions: [Node], jobs: [Job], weights: [Weight]) {
+  if not @is_loading {
+    if stage is not :waiting { return }
+    self = Meter(regions, jobs)
+  }
+
+  @is_loading = stage is :waiting | :hidden
   @percent = if stage is :complete { 100 } else { max(@percent, min(@estimate(jobs, weights), 99)) }
 }
 
@@ -99,11 +112,8 @@ fn Meter.estimate(self, jobs: [Job], weights: [Weight]) -> Int {
 // Takes the panes of a region and of all those inside it.
 pub fn stage_of(panes: [Pane]) -> Stage {
   if panes.all(pane => pane.showing is :content) { return :complete }
-  if panes[0].showing is :hidden or panes.any(pane => pane.is_waiting()) {
-    :loading
-  } else {
-    :failed
-  }
+  if panes[0].showing is :hidden { return :hidden }
+  if panes.any(pane => pane.is_waiting()) { :waiting } else { :failed }
 }
 
 // Takes a region that an outer failure hides, and all those inside it. They have no results to wait
@@ -111,7 +121,7 @@ pub fn stage_of(panes: [Pane]) -> Stage {
 pub fn stage_behind_failure(regions: [Node], jobs: [Job]) -> Stage {
   if regions.all(region => region.needs.all(job => jobs[job] is :done)) { return :complete }
   if regions.any(region => region.needs.any(job => jobs[job] is :running(_, _))) {
-    :loading
+    :hidden
   } else {
     :failed
   }

@@ -1,5 +1,5 @@
-// The terms that the claims on `Screen` and its calls use. They call none of the code that they
-// judge.
+// The terms that the claims on `Screen`, its calls and their steps use. They call none of the code
+// that they judge.
 
 part of steady
 
@@ -14,6 +14,42 @@ spec fn Screen.has_joined(self, job: Size, at: Int, before: Meter) -> Bool {
     load_rules.joins_load(before, @meters[at], job, @within(at), @jobs)
   } else {
     identical(@meters[at], before)
+  }
+}
+
+// The first region is the second, or has it inside.
+spec fn is_around(outer: Int, inner: Int, nodes: [Node]) -> Bool {
+  0 <= outer <= inner and outer < nodes.size and inner < nodes[outer].end
+}
+
+// The job has joined the loads of the regions that have been reached, and no others.
+spec fn have_joined(
+  before: [Meter],
+  after: [Meter],
+  reached: [Size],
+  job: Size,
+  nodes: [Node],
+  jobs: [Job],
+) -> Bool {
+  after.size == before.size == nodes.size and every at, node in nodes {
+    if reached.has(at) {
+      load_rules.joins_load(before[at], after[at], job, nodes[at..node.end], jobs)
+    } else {
+      identical(after[at], before[at])
+    }
+  }
+}
+
+// The same for their caches.
+spec fn have_noted(
+  before: Map<Size, AttemptCache>,
+  after: Map<Size, AttemptCache>,
+  reached: [Size],
+  job: Size,
+) -> Bool {
+  every at, cache in after {
+    before.get(at) is some(was)
+      and if reached.has(at) { cache.has_noted(was, job) } else { identical(cache, was) }
   }
 }
 

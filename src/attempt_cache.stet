@@ -1,68 +1,46 @@
 // Remembers what a search of a region and those inside it found. A batch of starts after Stop may
-// begin the same region's load again and again, and would be slow if each had to search.
+// begin the same region's load again and again, and would be slow if each had to search. It's only
+// a cache, so dropping it changes no answer.
 
 import ./jobs { Job }
 import ./layout { Node, jobs_where }
 import ./load_rules { is_needed, is_outstanding }
 import ./progress { Meter }
 
-pub type Survey {
+pub type AttemptCache {
   // The regions' jobs that may still be running.
   running: Set<Size>,
-  // Those that have run since the survey last began the load, or none if it hasn't yet.
+  // Those that have run since a new attempt last began the load, or none if none has yet.
   started: Set<Size>?,
 }
 
 // Takes a region and all those inside it.
-pub fn Survey.new(regions: [Node], jobs: [Job]) -> Survey {
+pub fn AttemptCache.new(regions: [Node], jobs: [Job]) -> AttemptCache {
   claim result.finds_running(regions, jobs) and result.started is none
 
-  Survey {
+  AttemptCache {
     running: jobs_where(regions, job => jobs.get(job) is some(:running(_, _))),
     started: none,
   }
 }
 
 // Notes that one of the regions' jobs has started.
-pub fn Survey.note_start(edit self, job: Size) {
+pub fn AttemptCache.note_start(edit self, job: Size) {
   claim @has_noted(old self, job)
 
   @running.add(job)
   if edit @started is some(started) { started.add(job) }
 }
 
-// Begins a new load for a job that has just started, unless another is running in the regions.
-pub fn Survey.begin_load_if_alone(
-  edit self,
-  edit meter: Meter,
-  job: Size,
-  regions: [Node],
-  jobs: [Job],
-) {
-  // As a `proved require`, this would have every user's release prove the package's claims again.
-  spec was_sound = (old self).matches(old meter, regions, jobs) and is_needed(job, regions)
-
-  claim if was_sound { @matches(meter, regions, jobs) }
-  claim if was_sound {
-    if load_rules.runs_alone(job, regions, jobs) {
-      load_rules.is_new_load(meter, regions, jobs)
-    } else {
-      identical(meter, old meter)
-    }
-  }
-
-  if @has_other_running(job, jobs) { return }
-  if @started is some(started) {
-    meter.begin_again(started, jobs)
-  } else {
-    meter = Meter(regions, jobs)
-  }
-
-  @started = Set.of([job])
+// Notes that this job's start begins the load again. Returns the jobs that have run since the last
+// one that did, or none if this is the first.
+pub fn AttemptCache.take_started(edit self, job: Size) -> Set<Size>? {
+  replace(edit @started, Set.of([job]))
 }
 
-// It drops the jobs that it finds have ended, so none is looked at twice.
-fn Survey.has_other_running(edit self, job: Size, jobs: [Job]) -> Bool {
+// Whether any of the regions' other jobs is running. It drops those that it finds have ended, so
+// none is looked at twice.
+pub fn AttemptCache.has_other_running(edit self, job: Size, jobs: [Job]) -> Bool {
   claim result == any other in old @running { other != job and load_rules.is_running(other, jobs) }
   claim every other: Size {
     if other == job or load_rules.is_running(other, jobs) {
@@ -94,7 +72,7 @@ fn Survey.has_other_running(edit self, job: Size, jobs: [Job]) -> Bool {
   has_other
 }
 
-pub spec fn Survey.has_noted(self, before: Survey, job: Size) -> Bool {
+pub spec fn AttemptCache.has_noted(self, before: AttemptCache, job: Size) -> Bool {
   (every other: Size {
     @running.has(other) == (other == job or before.running.has(other))
   })
@@ -106,7 +84,7 @@ pub spec fn Survey.has_noted(self, before: Survey, job: Size) -> Bool {
     }
 }
 
-spec fn Survey.finds_running(self, regions: [Node], jobs: [Job]) -> Bool {
+spec fn AttemptCache.finds_running(self, regions: [Node], jobs: [Job]) -> Bool {
   every job: Size {
     if is_needed(job, regions) {
       @running.has(job) or not load_rules.is_running(job, jobs)
@@ -117,7 +95,7 @@ spec fn Survey.finds_running(self, regions: [Node], jobs: [Job]) -> Bool {
 }
 
 // Only the jobs that have started can make a new load differ from the one under way.
-pub spec fn Survey.matches(self, meter: Meter, regions: [Node], jobs: [Job]) -> Bool {
+pub spec fn AttemptCache.matches(self, meter: Meter, regions: [Node], jobs: [Job]) -> Bool {
   opaque
 
   @finds_running(regions, jobs)
