@@ -27,7 +27,7 @@ import ./src/load_rules
 import ./src/model
 import ./src/origin { Origin }
 import ./src/outline
-import ./src/pane { Access, Pane, Showing, Situation }
+import ./src/pane { Access, Holdup, Pane, Showing, Situation, worse_of }
 import ./src/progress { Meter, stage_behind_failure, stage_of }
 import ./src/rules { Scene }
 import ./src/selection { Selection }

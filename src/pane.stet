@@ -34,15 +34,30 @@ pub data Situation {
   shelters_spinner: Bool,
 }
 
+// Why a result has to wait for other regions.
+pub type Holdup =
+  | nothing
+  | work
+  // One of them is stalled, so the wait may never end.
+  | stop
+
+pub table worse_of(a: Holdup, b: Holdup) -> Holdup {
+  :stop    | _     => :stop
+  _        | :stop => :stop
+  :nothing | _     => b
+  :work    | _     => :work
+}
+
 // What the regions around one allow it, in one frame.
-pub type Access =
-  // It's out of sight.
-  | covered
-  // It can't show a new result. It gets no new spinner either, which could hold up those around it.
-  | queued
-  // Its result has to wait for a sibling's.
-  | held
-  | free
+pub data Access {
+  // Whether it's out of sight.
+  is_covered: Bool = false,
+  // What keeps it from its turn. Until then it gets no new result, and no new spinner either, which
+  // could hold up those around it.
+  ahead: Holdup = :nothing,
+  // What keeps back the siblings that have to appear with it.
+  beside: Holdup = :nothing,
+}
 
 // The pane of an added region, whose jobs may already be running.
 pub fn Pane.added(is_in_sight: Bool, activity: Activity, now: MonotonicTime) -> Pane {
@@ -114,28 +129,32 @@ pub fn Pane.is_ready(self, own: Situation, now: MonotonicTime) -> Bool {
     and not (outcome is :failed and own.shelters_spinner)
 }
 
-// Returns what the region shows in a frame that's drawn now. `waits_for_stop` says whether any
-// result of its own would have to wait for a stalled region.
-pub fn Pane.next(
-  self,
-  own: Situation,
-  access: Access,
-  waits_for_stop: Bool,
-  now: MonotonicTime,
-) -> Showing {
-  if access is :covered { return :hidden }
-  if access is :free and @is_ready(own, now) {
+// What it means for the siblings that go with it, before a frame.
+pub fn Pane.holdup_beside(self, own: Situation, now: MonotonicTime) -> Holdup {
+  if @is_ready(own, now) { :nothing } else if @is_stalled(own) { :stop } else { :work }
+}
+
+// What it means for the regions that are ordered after it, once it has noted the frame.
+pub fn Pane.holdup_after(self, own: Situation) -> Holdup {
+  if not @is_waiting() { :nothing } else if @is_stalled(own) { :stop } else { :work }
+}
+
+// Returns what the region shows in a frame that's drawn now.
+pub fn Pane.next(self, own: Situation, access: Access, now: MonotonicTime) -> Showing {
+  if access.is_covered { return :hidden }
+  holdup = worse_of(access.ahead, access.beside)
+  if holdup is :nothing and @is_ready(own, now) {
     return if own.outcome == :done { :content } else { :failure }
   }
 
-  is_stuck = @is_stalled(own) or (waits_for_stop and own.outcome is not none)
+  is_stuck = @is_stalled(own) or (holdup is :stop and own.outcome is not none)
   match @showing {
     :spinner(_) if is_stuck and not @has_young_spinner(own.timing, now) => :placeholder
     :spinner(_) | :content | :failure => @showing
     :old_content(since) if now - since < own.timing.keep_old or own.shelters_spinner => @showing
     :old_content(_) | :placeholder | :hidden => {
       is_slow = @work.has_reached(own.timing.delay, now)
-      if is_slow and access is not :queued { :spinner(now) } else { :placeholder }
+      if is_slow and access.ahead is :nothing { :spinner(now) } else { :placeholder }
     }
   }
 }
