@@ -28,10 +28,20 @@ pub data Pane {
 
 // What a region's own jobs and the regions inside it mean for it, in one frame.
 pub data Situation {
-  timing: Timing,
   outcome: Outcome?,
-  // Whether a spinner somewhere inside it hasn't had its minimum time, and so mustn't be covered.
+  // Whether it shows a spinner that hasn't had its minimum time.
+  has_young_spinner: Bool,
+  // Whether such a spinner is somewhere inside it, and so mustn't be covered.
   shelters_spinner: Bool,
+  // What keeps its children back, if they go together.
+  among_children: Holdup = :nothing,
+}
+
+// Whether its result could appear now, without cutting any spinner short.
+pub fn Situation.is_ready(self) -> Bool {
+  @outcome is some(outcome)
+    and not @has_young_spinner
+    and not (outcome is :failed and @shelters_spinner)
 }
 
 // Why a result has to wait for other regions.
@@ -122,16 +132,9 @@ pub fn Pane.is_stalled(self, own: Situation) -> Bool {
   @is_stopped and @work.running_since is none and own.outcome is none
 }
 
-// Whether its result could appear now, without cutting any spinner short.
-pub fn Pane.is_ready(self, own: Situation, now: MonotonicTime) -> Bool {
-  own.outcome is some(outcome)
-    and not @has_young_spinner(own.timing, now)
-    and not (outcome is :failed and own.shelters_spinner)
-}
-
 // What it means for the siblings that go with it, before a frame.
-pub fn Pane.holdup_beside(self, own: Situation, now: MonotonicTime) -> Holdup {
-  if @is_ready(own, now) { :nothing } else if @is_stalled(own) { :stop } else { :work }
+pub fn Pane.holdup_beside(self, own: Situation) -> Holdup {
+  if own.is_ready() { :nothing } else if @is_stalled(own) { :stop } else { :work }
 }
 
 // What it means for the regions that are ordered after it, once it has noted the frame.
@@ -140,20 +143,26 @@ pub fn Pane.holdup_after(self, own: Situation) -> Holdup {
 }
 
 // Returns what the region shows in a frame that's drawn now.
-pub fn Pane.next(self, own: Situation, access: Access, now: MonotonicTime) -> Showing {
+pub fn Pane.next(
+  self,
+  own: Situation,
+  access: Access,
+  timing: Timing,
+  now: MonotonicTime,
+) -> Showing {
   if access.is_covered { return :hidden }
   holdup = worse_of(access.ahead, access.beside)
-  if holdup is :nothing and @is_ready(own, now) {
+  if holdup is :nothing and own.is_ready() {
     return if own.outcome == :done { :content } else { :failure }
   }
 
   is_stuck = @is_stalled(own) or (holdup is :stop and own.outcome is not none)
   match @showing {
-    :spinner(_) if is_stuck and not @has_young_spinner(own.timing, now) => :placeholder
+    :spinner(_) if is_stuck and not own.has_young_spinner => :placeholder
     :spinner(_) | :content | :failure => @showing
-    :old_content(since) if now - since < own.timing.keep_old or own.shelters_spinner => @showing
+    :old_content(since) if now - since < timing.keep_old or own.shelters_spinner => @showing
     :old_content(_) | :placeholder | :hidden => {
-      is_slow = @work.has_reached(own.timing.delay, now)
+      is_slow = @work.has_reached(timing.delay, now)
       if is_slow and access.ahead is :nothing { :spinner(now) } else { :placeholder }
     }
   }

@@ -106,7 +106,8 @@ fn Meter.estimate(self, jobs: [Job], weights: [Weight]) -> Int {
     total += i128(weights[job]) * whole
   }
 
-  if total == 0 { 0 } else { Int(done * 100 / total) }
+  // Dividing is slow, and many jobs report no progress until they're done.
+  if done == 0 or total == 0 { 0 } else { Int(done * 100 / total) }
 }
 
 // Takes the panes of a region and of all those inside it.

@@ -12,10 +12,7 @@ fn update_panes(edit panes: List<Pane>, nodes: [Node], jobs: [Job], now: Monoton
   claim model.is_frame(before, panes, now)
 
   situations = situations_of(panes, nodes, jobs, now)
-  groups = group_holdups(panes, nodes, situations, now)
-  prove every at in 0..nodes.size {
-    before.panes[at].is_ready(situations[at], now) == before.could_appear(at, now)
-  }
+  prove every at in 0..nodes.size { situations[at].is_ready() == before.could_appear(at, now) }
 
   prove every at in 0..nodes.size {
     before.panes[at].is_stalled(situations[at]) == before.is_stalled(at)
@@ -49,7 +46,8 @@ fn update_panes(edit panes: List<Pane>, nodes: [Node], jobs: [Job], now: Monoton
     }
 
     access = if node.parent is some(parent) {
-      access_among(nodes[parent].order, inside[parent], queue.holdup_since(parent), groups[parent])
+      group = situations[parent].among_children
+      access_among(nodes[parent].order, inside[parent], queue.holdup_since(parent), group)
     } else {
       Access {}
     }
@@ -59,7 +57,7 @@ fn update_panes(edit panes: List<Pane>, nodes: [Node], jobs: [Job], now: Monoton
     }
 
     // The code and the model agree on whether its result appears.
-    prove (access.beside is :nothing and before.panes[at].is_ready(situations[at], now))
+    prove (access.beside is :nothing and situations[at].is_ready())
       == before.group_could_appear(at, now)
 
     prove (access.ahead is :stop) == before.is_behind_stop(panes, at) by {
@@ -69,7 +67,7 @@ fn update_panes(edit panes: List<Pane>, nodes: [Node], jobs: [Job], now: Monoton
     prove (access.beside is :stop) == before.is_beside_stop(at)
 
     spec earlier = panes
-    showing = panes[at].next(situations[at], access, now)
+    showing = panes[at].next(situations[at], access, node.timing, now)
     panes[at].note_frame(showing, situations[at])
     prove panes[at].showing == model.due(before, earlier, at, now)
     proof lemmas.due_looks_back(before, earlier, panes, at, now)
@@ -124,7 +122,10 @@ fn situations_of(panes: [Pane], nodes: [Node], jobs: [Job], now: MonotonicTime) 
   }
 
   claim result.size == nodes.size
-  claim every at, node in nodes { result[at].timing == node.timing }
+  claim every at, node in nodes {
+    result[at].has_young_spinner == rules.must_keep_spinning(panes[at], node.timing, now)
+  }
+
   claim every at in 0..nodes.size {
     result[at].shelters_spinner == rules.shelters(panes, nodes, at, now)
   }
@@ -134,6 +135,8 @@ fn situations_of(panes: [Pane], nodes: [Node], jobs: [Job], now: MonotonicTime) 
       and (result[at].outcome == :failed) == rules.has_failed(node.needs, jobs)
   }
 
+  claim every parent in 0..nodes.size { sums_up_children(parent, result, panes, nodes) }
+
   var situations = List<Situation>()
   for at, node in nodes {
     invariant situations.size == at
@@ -141,44 +144,30 @@ fn situations_of(panes: [Pane], nodes: [Node], jobs: [Job], now: MonotonicTime) 
       situations[i].shelters_spinner == rules.shelters(panes, nodes, i, now)
     }
 
+    invariant every i in 0..at { sums_up_children(i, situations, panes, nodes) }
+
     shelters_spinner = any inner in at + 1..node.end {
       panes[inner].has_young_spinner(nodes[inner].timing, now)
     }
 
     outcome = outcome_of(node.needs, jobs)
-    situations.push(Situation { timing: node.timing, outcome, shelters_spinner })
+    has_young_spinner = panes[at].has_young_spinner(node.timing, now)
+    own = Situation { outcome, has_young_spinner, shelters_spinner }
+    situations.push(own)
+
+    // A pass of its own for this would make a large frame about a tenth slower.
+    edit outer = situations[node.parent else continue]
+    outer.among_children = worse_of(outer.among_children, panes[at].holdup_beside(own))
   }
 
   situations
 }
 
-// Says for each region what would keep its children back, if they go together.
-fn group_holdups(
-  panes: [Pane],
-  nodes: [Node],
-  situations: [Situation],
-  now: MonotonicTime,
-) -> List<Holdup> {
-  proved require is_tree(nodes) and panes.size == situations.size == nodes.size
-
-  claim result.size == nodes.size
-  claim every parent in 0..nodes.size {
-    (result[parent] is not :nothing) == any at, node in nodes {
-      node.parent == parent and not panes[at].is_ready(situations[at], now)
-    }
-  }
-
-  claim every parent in 0..nodes.size {
-    (result[parent] is :stop) == any at, node in nodes {
-      node.parent == parent and panes[at].is_stalled(situations[at])
-    }
-  }
-
-  var groups = List.filled(nodes.size, Holdup.nothing)
-  for at, node in nodes {
-    parent = node.parent else continue
-    groups[parent] = worse_of(groups[parent], panes[at].holdup_beside(situations[at], now))
-  }
-
-  groups
+// A region's situation has the worst holdup among those of its children that are listed.
+spec fn sums_up_children(parent: Int, listed: [Situation], panes: [Pane], nodes: [Node]) -> Bool {
+  holdup = listed[parent].among_children
+  (holdup is not :nothing)
+      == (any at, own in listed { nodes[at].parent == parent and not own.is_ready() })
+    and (holdup is :stop)
+      == any at, own in listed { nodes[at].parent == parent and panes[at].is_stalled(own) }
 }
