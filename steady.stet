@@ -303,9 +303,14 @@ pub fn Screen.start(edit self, name: Str, now: MonotonicTime) -> Run fails Repor
   previous = replace(edit @jobs[job], :running(run.number, 0))
   if previous is not :running(_, _) { @fallbacks[job] = previous }
   @origins[job] = run.origin
-  resumed = start_delays(edit @panes, edit @tallies, @layout, @jobs, job, previous, now)
-  attempted = join_loads(edit @meters, edit @attempt_caches, @layout, @jobs, job, resumed)
+  attempted = join_loads(edit @meters, edit @attempt_caches, @layout, @jobs, @panes, @tallies, job)
+  prove every at, node in @layout.nodes {
+    rules.resumes(@panes[at], job, node.needs, @jobs)
+      == (node.needs.has(job) and resumes(@panes[at], @tallies[at], job))
+  }
+
   prove every at in 0..@panes.size { attempted.has(at) == @ends_seen_stop(job, at, old @panes) }
+  start_delays(edit @panes, edit @tallies, @layout, @jobs, job, previous, now)
   @begin_attempt(job, attempted)
   run
 }

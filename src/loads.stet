@@ -10,17 +10,19 @@ part of steady
 
 // Makes a job that has started part of the load of each region that needs it, and of each region
 // around those, and tells their caches. Returns the regions that the start is a new attempt for,
-// which are those that it has resumed and all around them.
+// which are those that it resumes and all around them. The panes are as the start found them.
 fn join_loads(
   edit meters: List<Meter>,
   edit caches: Map<Size, AttemptCache>,
   screen: Layout,
   jobs: [Job],
+  panes: [Pane],
+  tallies: [Tally],
   job: Size,
-  resumed: Set<Size>,
 ) -> Set<Size> {
   proved require is_tree(screen.nodes) and lists_needs(screen.needed_by, screen.nodes)
-  proved require meters.size == screen.nodes.size and jobs.size == screen.needed_by.size
+  proved require meters.size == panes.size == tallies.size == screen.nodes.size
+  proved require jobs.size == screen.needed_by.size
   proved require job < jobs.size and jobs[job] is :running(_, _)
 
   claim meters.size == old meters.size and every at, node in screen.nodes {
@@ -44,7 +46,7 @@ fn join_loads(
 
   claim every at: Size {
     result.has(at) == any inner in screen.needed_by[job] {
-      resumed.has(inner) and is_around(at, inner, screen.nodes)
+      resumes(panes[inner], tallies[inner], job) and is_around(at, inner, screen.nodes)
     }
   }
 
@@ -58,7 +60,7 @@ fn join_loads(
 
     invariant every i: Size {
       attempted.has(i) == any inner in screen.needed_by[job][..done] {
-        resumed.has(inner) and is_around(i, inner, screen.nodes)
+        resumes(panes[inner], tallies[inner], job) and is_around(i, inner, screen.nodes)
       }
     }
 
@@ -67,7 +69,7 @@ fn join_loads(
 
     spec was_reached = reached
     spec was_attempted = attempted
-    is_resumed = resumed.has(region)
+    is_resumed = resumes(panes[region], tallies[region], job)
     var next: Size? = region
     while next is some(at) {
       invariant if next is some(outer) { is_around(outer, region, screen.nodes) }
@@ -90,6 +92,11 @@ fn join_loads(
   }
 
   attempted
+}
+
+// Whether a start of one of a region's jobs ends a stop that the last frame showed with no spinner.
+fn resumes(pane: Pane, tally: Tally, job: Size) -> Bool {
+  pane.is_stopped and pane.was_seen_stopped and not tally.has_other_failed(job)
 }
 
 // Returns the position of a region's parent, or none for the root.

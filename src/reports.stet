@@ -3,7 +3,7 @@
 part of steady
 
 // Sets the delay running in each region that needs a job, which has just replaced `previous` with a
-// run. Returns the regions whose stop this ends, of those last shown stopped with no spinner.
+// run.
 fn start_delays(
   edit panes: List<Pane>,
   edit tallies: List<Tally>,
@@ -12,7 +12,7 @@ fn start_delays(
   job: Size,
   previous: Job,
   now: MonotonicTime,
-) -> Set<Size> {
+) {
   proved require lists_needs(screen.needed_by, screen.nodes) and jobs.size == screen.needed_by.size
   proved require panes.size == tallies.size == screen.nodes.size
   proved require job < jobs.size and jobs[job] is :running(_, _)
@@ -40,13 +40,7 @@ fn start_delays(
     }
   }
 
-  claim every at: Size {
-    result.has(at)
-      == (at < panes.size and rules.resumes((old panes)[at], job, screen.nodes[at].needs, jobs))
-  }
-
   is_retry = previous is :failed(_)
-  var resumed = Set<Size>()
   for done, at in screen.needed_by[job] {
     // The regions so far have begun work, unless another of their jobs has failed.
     invariant every i, node in screen.nodes {
@@ -56,12 +50,6 @@ fn start_delays(
       } else {
         panes[i] == (old panes)[i]
       }
-    }
-
-    invariant every i: Size {
-      resumed.has(i)
-        == (screen.needed_by[job][..done].has(i)
-          and rules.resumes((old panes)[i], job, screen.nodes[i].needs, jobs))
     }
 
     invariant tallies.size == screen.nodes.size and every i, node in screen.nodes {
@@ -74,13 +62,8 @@ fn start_delays(
 
     tallies[at].note_start(job, now)
     proof tally.knows_activity(tallies[at], screen.nodes[at].needs, jobs)
-    if tallies[at].activity() is :busy(since) {
-      if panes[at].is_stopped and panes[at].was_seen_stopped { resumed.add(at) }
-      panes[at].begin_work(since, is_retry, now)
-    }
+    if tallies[at].activity() is :busy(since) { panes[at].begin_work(since, is_retry, now) }
   }
-
-  resumed
 }
 
 type Ending = finished(Outcome, MonotonicTime?) | canceled

@@ -65,6 +65,8 @@ pub fn Tally.activity(self) -> Activity {
   if @running.earliest is some(since) { :busy(since) } else { :idle }
 }
 
+pub fn Tally.has_other_failed(self, job: Size) -> Bool { @failed.any(other => other != job) }
+
 pub spec fn Tally.matches(self, needs: [Size], jobs: [Job]) -> Bool {
   every job: Size {
     @running.times.has(job) == (needs.has(job) and job < jobs.size and jobs[job] is :running(_, _))
