@@ -83,7 +83,12 @@ fn join_loads(
       invariant have_noted(old caches, caches, reached, job)
       decreases next else -1
 
-      meters[at].join(job, screen.nodes[at..screen.nodes[at].end], jobs)
+      if meters[at].is_loading {
+        meters[at].join(job)
+      } else {
+        meters[at] = Meter(screen.nodes[at..screen.nodes[at].end], jobs)
+      }
+
       if not caches.is_empty() and edit caches.get(at) is some(cache) { cache.note_start(job) }
       if is_resumed { attempted.add(at) }
       spec reached = reached + [at]
@@ -231,7 +236,12 @@ fn add_loads(edit meters: List<Meter>, nodes: [Node], jobs: [Job], gap: Gap) {
       }
     }
 
-    if gap.parent < nodes[at].end { meters[at].join_all(joining, nodes[at..nodes[at].end], jobs) }
+    if gap.parent >= nodes[at].end { continue }
+    if meters[at].is_loading {
+      meters[at].join_all(joining)
+    } else {
+      meters[at] = Meter(nodes[at..nodes[at].end], jobs)
+    }
   }
 
   new_meters = List.filled_by(gap.count, n => {

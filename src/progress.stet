@@ -39,12 +39,10 @@ pub fn Meter.new(regions: [Node], jobs: [Job]) -> Meter {
   }
 }
 
-// Notes that a job has started in the region, or inside it.
-pub fn Meter.join(edit self, job: Size, regions: [Node], jobs: [Job]) {
-  claim load_rules.joins_load(old self, self, job, regions, jobs)
+// Makes a job part of the load that's under way.
+pub fn Meter.join(edit self, job: Size) { @members.add(job) }
 
-  if @is_loading { @members.add(job) } else { self = Meter(regions, jobs) }
-}
+pub fn Meter.join_all(edit self, added: Set<Size>) { @members.add_all(added) }
 
 // Begins a new load, given the only jobs that can have changed since this one began.
 pub fn Meter.begin_again(edit self, changed: Set<Size>, jobs: [Job]) {
@@ -63,11 +61,6 @@ pub fn Meter.begin_again(edit self, changed: Set<Size>, jobs: [Job]) {
 
   @percent = 0
   @is_loading = true
-}
-
-// Notes that regions have been added inside the region, and need these jobs that aren't done.
-pub fn Meter.join_all(edit self, added: Set<Size>, regions: [Node], jobs: [Job]) {
-  if @is_loading { @members.add_all(added) } else { self = Meter(regions, jobs) }
 }
 
 // Returns the same load, without the jobs that none of these regions needs.
