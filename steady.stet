@@ -16,6 +16,7 @@ part src/reveals
 part src/screen_rules
 part src/views
 
+import ./src/attempt_cache { AttemptCache }
 import ./src/change_lemmas
 import ./src/change_rules
 import ./src/jobs { Job, outcome_of, share_of }
@@ -31,7 +32,6 @@ import ./src/pane { Access, Holdup, Pane, Showing, Situation, worse_of }
 import ./src/progress { Meter, stage_behind_failure, stage_of }
 import ./src/rules { Scene }
 import ./src/selection { Selection }
-import ./src/attempt_cache { AttemptCache }
 import ./src/tally { Tally }
 
 pub type Region = layout.Region
@@ -125,6 +125,7 @@ pub type Screen {
   origins: List<Origin?>,
   // What each job goes back to if its run is canceled. It means nothing unless the job is running.
   fallbacks: List<Job>,
+  // For each region, the jobs that are running or have failed, what it shows, and its load.
   tallies: List<Tally>,
   panes: List<Pane>,
   meters: List<Meter>,
@@ -149,14 +150,14 @@ pub type Screen {
     at < @meters.size
       and cache.matches(@meters[at], @layout.nodes[at..@layout.nodes[at].end], @jobs)
   }
-  // Only a start sets the time from which a job has been running.
-  claim every pub method except [start, add, remove] {
-    every at, counted in @tallies { counted.keeps_starts((old @tallies)[at]) }
-  }
   // `add` and `remove` move regions to other positions, so they're left out of the claims that go
   // by position, and have their own about the regions that stay.
   claim every pub method except [add, remove] {
     every at, pane in @panes { pane.added_at == (old @panes)[at].added_at }
+  }
+  // Only a start sets the time from which a job has been running.
+  claim every pub method except [start, add, remove] {
+    every at, counted in @tallies { counted.keeps_starts((old @tallies)[at]) }
   }
   claim every pub method except [start, cancel, add, remove] {
     every at, pane in @panes { pane.is_stopped == (old @panes)[at].is_stopped }
@@ -303,6 +304,8 @@ pub fn Screen.start(edit self, name: Str, now: MonotonicTime) -> Run fails Repor
   previous = replace(edit @jobs[job], :running(run.number, 0))
   if previous is not :running(_, _) { @fallbacks[job] = previous }
   @origins[job] = run.origin
+
+  // The loads come first, since a new attempt goes by the stops that starting the delays will end.
   attempted = join_loads(edit @meters, edit @attempt_caches, @layout, @jobs, @panes, @tallies, job)
   prove every at, node in @layout.nodes {
     rules.resumes(@panes[at], job, node.needs, @jobs)
