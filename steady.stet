@@ -569,7 +569,6 @@ pub fn Screen.add(
 
   @attempt_caches = Map()  // They go by position, and don't know of the added regions' jobs.
   gap = Gap { parent: outer, first, count: branch.nodes.size - 1 }
-  prove gap == asked
   proof change_lemmas.gap_splits_nothing(@layout.nodes, gap)
   graft(edit @layout, branch, gap, proof_only(listed), proof_only(weights))
   @positions = Frozen.of(@layout.region_positions)

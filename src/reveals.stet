@@ -140,6 +140,8 @@ fn situations_of(panes: [Pane], nodes: [Node], jobs: [Job], now: MonotonicTime) 
   var situations = List<Situation>()
   for at, node in nodes {
     invariant situations.size == at
+
+    // The prover can guess this, but only by a long search.
     invariant every i in 0..at {
       situations[i].shelters_spinner == rules.shelters(panes, nodes, i, now)
     }
