@@ -1,4 +1,4 @@
-// The rules of NOTES.md about adding and removing regions. They call none of the code that they
+// The rules about adding and removing regions. They call none of the code that they
 // judge. `before` and `after` are on either side of one call.
 
 import ./jobs { Job }

@@ -1,4 +1,4 @@
-// The rules of NOTES.md about loads and their progress. They call none of the code that they judge.
+// The rules about loads and their progress. They call none of the code that they judge.
 // `before` and `after` are a region's meter on either side of one call.
 
 import ./jobs { Job }

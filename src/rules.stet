@@ -1,4 +1,4 @@
-// The rules of NOTES.md about what regions show. They call none of the code that they judge.
+// The rules about what regions show. They call none of the code that they judge.
 // `before` and `after` are a region's pane on either side of one call.
 
 import ./jobs { Job, Outcome }

@@ -1,4 +1,4 @@
-// Watches a screen from outside, and checks each frame against the rules in NOTES.md. It keeps its
+// Watches a screen from outside, and checks each frame against the documented rules. It keeps its
 // own record of the jobs, and shares no logic with the package.
 
 import steady { Appearance, Order, Timing, View }
